@@ -1,0 +1,1 @@
+// Breaks a stream of grouped rows into printed pages.
