@@ -1,0 +1,85 @@
+// Turns text from a database into lines that are safe to print, and that fit a column.
+
+import unicode { display_width }
+
+// Returns the words of `text`, in lines of at most `width` columns. A line feed starts a new line.
+// No line is blank, since a blank line of a row could leave a heading as the last thing to be seen
+// on its page.
+pub fn wrap(text: Str, width: Int) -> List<Text> {
+  require width >= 2, "a wide character takes two columns"
+
+  var lines = List<Text>()
+  for paragraph in text.split('\n') { fill_lines(edit lines, printable(paragraph), width) }
+  lines.retain(line => line.chars.any(is_visible))
+  lines
+}
+
+fn is_visible(c: Char) -> Bool { not c.is_space() and not unicode.is_default_ignorable(c) }
+
+// A form feed or an escape sequence in the data would move the printer's paper.
+fn printable(text: Str) -> Text {
+  if text.bytes.all(byte => byte is ' '..='~') { return text }
+
+  var safe = ""
+  for c in text.chars {
+    if not c.is_unsafe_to_print() {
+      safe.push_char(c)
+    } else if c.is_space() {
+      safe.push(' ')
+    } else if not unicode.is_default_ignorable(c) {
+      safe.push_char('\u{fffd}')
+    }
+  }
+
+  safe
+}
+
+fn fill_lines(edit lines: List<Text>, paragraph: Str, width: Int) {
+  var line = "", room = width
+  for word in paragraph.words() {
+    word_width = display_width(word)
+    if not line.is_empty() {
+      if word_width < room {
+        line.push(' ')
+        room -= 1
+      } else {
+        lines.push(replace(edit line, ""))
+        room = width
+      }
+    }
+
+    if word_width <= room {
+      line.add(word)
+      room -= word_width
+      continue
+    }
+
+    for piece in pieces(word, width) {
+      piece_width = display_width(piece)
+      if piece_width > room {
+        lines.push(replace(edit line, ""))
+        room = width
+      }
+
+      line.add(piece)
+      room -= piece_width
+    }
+  }
+
+  lines.push(line)
+}
+
+// Cuts a word wherever a line may end inside it. A letter stays with its accents, unless even that
+// much is wider than a line.
+fn pieces(word: Str, width: Int) -> List<Text> {
+  var found = List<Text>()
+  for grapheme in unicode.graphemes(word) {
+    if display_width(grapheme) <= width {
+      found.push(grapheme)
+    } else {
+      for c in grapheme.chars { found.push("{c}") }
+    }
+  }
+
+  found
+}
