@@ -1,0 +1,111 @@
+// A block is one line of a row, with everything that has to be on the same page as that line: the
+// headings above it, the subtotals below it, and the start of each footnote that it mentions. Pages
+// break only between blocks, so no choice of break can strand any of those.
+
+pub type Money = Decimal(2)
+
+// A line of a page's body. Its text is already wrapped and indented. If a row or a subtotal takes
+// several lines, its amount is on the last.
+pub type Line = heading(Text) | row(RowLine) | subtotal(TotalLine) | gap
+
+// `marks` has the numbers of the footnotes that the line mentions.
+pub data RowLine { text: Text, marks: List<Int>, amount: Money? }
+pub data TotalLine { text: Text, amount: Money? }
+
+pub data Note { number: Int, lines: List<Text> } where lines.size >= 1
+pub data NoteLine { number: Int, is_first: Bool, text: Text }
+
+// What's left of a footnote that has started.
+pub data Tail { number: Int = 0, lines: Deque<Text> = Deque() }
+
+pub fn Tail.next_line(edit self) -> NoteLine? {
+  claim (result is none) == (old @lines.size == 0)
+  claim if result is some(line) { not line.is_first and @lines.size == old @lines.size - 1 }
+  claim if result is none { @lines.size == 0 }
+
+  NoteLine { number: @number, is_first: false, text: try @lines.pop_front() }
+}
+
+// Every heading leads down to a row, and every subtotal leads up to one.
+pub spec fn strands_nothing(lines: [Line]) -> Bool {
+  (every at in 0..lines.size {
+    if lines[at] is :heading(_) {
+      at + 1 < lines.size and lines[at + 1] is :heading(_) | :row(_)
+    }
+  })
+    and (every at in 0..lines.size {
+      if lines[at] is :subtotal(_) { at > 0 and lines[at - 1] is :row(_) | :subtotal(_) }
+    })
+}
+
+pub spec fn marks_on(line: Line) -> [Int] {
+  if line is :row(row) { row.marks } else { [] }
+}
+
+pub spec fn mentioned(lines: [Line]) -> [Int] { lines.flat_map(marks_on) }
+
+pub spec fn started(notes: [NoteLine]) -> [Int] {
+  notes.filter(line => line.is_first).map(line => line.number)
+}
+
+pub spec fn cents_on(line: Line) -> Int {
+  if line is :row(row) and row.amount is some(amount) { amount.units } else { 0 }
+}
+
+// The total of the rows, without their subtotals.
+pub spec fn cents_in(lines: [Line]) -> Int { lines.sum(cents_on) }
+
+pub type Block {
+  // The headings of the groups that began earlier, which are printed if this block begins a page.
+  pub readonly repeated: Frozen<List<Text>>,
+  pub readonly lines: List<Line>,
+  pub readonly amount: Money,
+  // The footnotes, as far as the first line of the last one. Only `tail` may go on a later page.
+  pub readonly notes: List<NoteLine>,
+  pub readonly tail: Tail,
+}
+  claim @lines.size >= 1 and @lines[0] is :heading(_) | :row(_)
+  claim strands_nothing(@lines)
+  claim mentioned(@lines) == started(@notes)
+  claim @amount.units == cents_in(@lines)
+  claim @notes.size > 0 or @tail.lines.size == 0
+
+// What a block is made from.
+pub data Parts {
+  repeated: Frozen<List<Text>> = Frozen.of([]),
+  headings: List<Text> = [],
+  text: Text,
+  notes: List<Note> = [],
+  amount: Money? = none,
+  subtotals: List<TotalLine> = [],
+}
+
+pub fn Block.new(take parts: Parts) -> Block {
+  claim result.amount == (parts.amount else 0)
+
+  Parts { repeated, headings, text, notes, amount, subtotals } = take parts
+  var lines = List<Line>()
+  for heading in take headings { lines.push(:heading(heading)) }
+  lines.push(:row(RowLine { text, marks: notes.map(note => note.number), amount }))
+  if not subtotals.is_empty() {
+    for subtotal in take subtotals { lines.push(:subtotal(subtotal)) }
+    lines.push(:gap)
+  }
+
+  (note_lines, tail) = split_at_last_start(notes)
+  Block { repeated, lines, amount: amount else 0, notes: note_lines, tail }
+}
+
+fn split_at_last_start(notes: [Note]) -> (List<NoteLine>, Tail) {
+  claim started(result.0) == notes.map(note => note.number)
+  claim result.0.size > 0 or result.1.lines.size == 0
+
+  var lines = List<NoteLine>(), tail = Tail {}
+  for note in notes {
+    while tail.next_line() is some(line) { lines.push(line) }
+    lines.push(NoteLine { number: note.number, is_first: true, text: note.lines[0] })
+    tail = Tail { number: note.number, lines: Deque.of(note.lines[1..]) }
+  }
+
+  (lines, tail)
+}
