@@ -1,0 +1,134 @@
+// Holds blocks until they overflow a page, and then deals them onto sheets.
+
+import ./block { Block, Money, Tail }
+import ./breaks { body_after, choose_break, notes_after }
+import ./sheet { Fill, Sheet }
+
+// The page with the last row has the report's total, and carries nothing forward. Any pages after
+// that one have just the end of a footnote.
+pub type Stage = before_total | with_total | after_total
+
+pub data Draft { number: Int, stage: Stage, sheet: Sheet }
+
+// A row's line, the rule above the footnotes, and a footnote's line.
+pub const least_room = 3
+
+pub type Pager {
+  pub readonly room: Size,
+  pub readonly page_count: Int = 0,
+  // What the last page carried forward.
+  pub readonly carried: Money = 0,
+  // The end of a footnote that started on an earlier page.
+  tail: Tail = Tail {},
+  pub readonly blocks: List<Block> = [],
+  // How full a page would be with `tail` and `blocks`.
+  fill: Fill = Fill {},
+} where room >= least_room
+  claim every block in @blocks { fits_alone(block, @room) }
+
+pub fn fits_alone(block: Block, room: Size) -> Bool {
+  Fill {}.with_start_of(block).height() <= room
+}
+
+pub spec fn cents_of(blocks: [Block]) -> Int { blocks.sum(block => block.amount.units) }
+
+// The total of all that has been added, whether it's on a page yet or not.
+pub spec fn Pager.cents(self) -> Int { @carried.units + cents_of(@blocks) }
+
+// The pages take a total from `first` to `last`, and each brings forward what the one before
+// carried.
+pub spec fn carries(first: Money, drafts: [Draft], last: Money) -> Bool {
+  if drafts.size == 0 { return first == last }
+  drafts[0].sheet.brought_forward == first
+    and drafts[drafts.size - 1].sheet.carried_forward == last
+    and every at in 1..drafts.size {
+      drafts[at].sheet.brought_forward == drafts[at - 1].sheet.carried_forward
+    }
+}
+
+pub fn Pager.new(room: Size) -> Pager {
+  require room >= least_room
+
+  Pager { room }
+}
+
+// Returns the pages that are now finished. The new block is never on one, so a page knows whether
+// any row comes after it.
+pub fn Pager.add(edit self, take block: Block) -> List<Draft> {
+  require fits_alone(block, @room)
+  claim carries(old @carried, result, @carried)
+  claim @cents() == (old self).cents() + block.amount.units
+  claim @room == old @room and every draft in result { draft.sheet.room == @room }
+
+  var drafts = List<Draft>()
+  while @fill.height() > @room {
+    invariant carries(old @carried, drafts, @carried) and @cents() == (old self).cents()
+
+    sheet = @next_sheet()
+    drafts.push(Draft { number: @page_count, stage: :before_total, sheet })
+  }
+
+  @fill = @fill.with_all_of(block)
+  @blocks.push(block)
+  drafts
+}
+
+// Returns the rest of the pages. A report with no rows has one page.
+pub fn Pager.finish(take self) -> List<Draft> {
+  claim result.size >= 1 and every draft in result { draft.sheet.room == old @room }
+  spec total = result[result.size - 1].sheet.carried_forward
+  claim carries(old @carried, result, total) and total.units == (old self).cents()
+
+  var drafts = List<Draft>(), is_totaled = false
+  while not is_totaled or not @tail.lines.is_empty() {
+    invariant carries(old @carried, drafts, @carried) and @cents() == (old self).cents()
+
+    sheet = @next_sheet()
+    stage: Stage = if is_totaled {
+      :after_total
+    } else if @blocks.is_empty() {
+      :with_total
+    } else {
+      :before_total
+    }
+
+    drafts.push(Draft { number: @page_count, stage, sheet })
+    is_totaled = @blocks.is_empty()
+  }
+
+  drafts
+}
+
+// The end of an earlier footnote is placed first, so that footnotes stay in order and can't pile
+// up.
+fn Pager.next_sheet(edit self) -> Sheet {
+  claim result.brought_forward == old @carried and result.carried_forward == @carried
+  claim result.room == @room and @room == old @room and @page_count == old @page_count + 1
+  claim @cents() == (old self).cents()
+
+  var sheet = Sheet(@room, @carried)
+  sheet.continue_note(edit @tail)
+  start = sheet.fill()
+  count = choose_break(start, @blocks, @room)
+  for at in 0..count {
+    invariant sheet.room == @room and sheet.brought_forward == @carried
+    invariant sheet.carried_forward.units == @carried.units + cents_of(@blocks[..at])
+    invariant sheet.body.size == body_after(start, @blocks[..at])
+    invariant if at == 0 {
+      sheet.notes.size == start.notes
+    } else {
+      sheet.notes.size + @tail.lines.size == notes_after(start, @blocks[..at])
+    }
+
+    invariant @tail.lines.size == 0 or sheet.body.size + sheet.notes.size + 1 >= @room
+
+    @tail = sheet.place(@blocks[at])
+  }
+
+  @blocks.remove_range(0, count)
+  @page_count += 1
+  @carried = sheet.carried_forward
+  @fill = Fill { notes: @tail.lines.size }
+  for block in @blocks { @fill = @fill.with_all_of(block) }
+  sheet
+}
