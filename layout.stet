@@ -1,0 +1,133 @@
+// Divides the paper into columns, and words the lines that don't come from a row.
+
+import unicode
+import ./pager
+import ./wrap { wrap }
+
+// Text is UTF-8. It's passed as bytes so that bad text is refused, and doesn't stop the process.
+pub data Layout {
+  // Printed at the top of each page, beside its number.
+  title: [u8],
+  // The paper's columns and lines. Every page has exactly `height` lines.
+  width: u16,
+  height: u16,
+  // What rows are grouped by, outermost first, such as Country, Sector and Buyer. It may be empty.
+  levels: [[u8]],
+  description_title: [u8],
+  amount_title: [u8],
+}
+
+// `too_narrow` holds the least width that would do, and `too_short` the least height at this width.
+pub type BadLayout = not_utf8 | too_narrow(Int) | too_short(Int)
+
+// Each of these has room for any 64-bit number, so that no report outgrows its columns.
+const amount_width = "-92,233,720,368,547,758.08".size
+const mark_width = " [9223372036854775807]".size
+
+const gutter = 2
+const indent_step = 2
+
+// One line for what's brought forward, and one for what's carried forward.
+const carry_lines = 2
+
+// A layout that has been checked.
+pub type Format {
+  pub readonly width: u16,
+  pub readonly height: u16,
+  pub readonly levels: List<Text>,
+  // The title's first line, which the page's number goes beside, and the header's other lines.
+  pub readonly title: Text,
+  pub readonly header: List<Text>,
+  // The lines that are left for the body and the footnotes.
+  pub readonly room: Size,
+} where width >= least_width(levels.size), room >= pager.least_room
+  claim @height == 1 + @header.size + carry_lines + @room
+
+fn least_width(depth: Size) -> Int { depth * indent_step + mark_width + gutter + amount_width }
+
+pub fn Format.new(layout: Layout) -> Format fails BadLayout {
+  claim if succeeds {
+    result.height == layout.height and result.width == layout.width
+  }
+
+  width = layout.width
+  if width < least_width(layout.levels.size) { fail :too_narrow(least_width(layout.levels.size)) }
+  levels = layout.levels.map(level => decode(level))
+
+  var header = wrap(decode(layout.title), text_width(width))
+  title = if header.is_empty() { "" } else { header.remove(0) }
+  header.append(column_titles(decode(layout.description_title), decode(layout.amount_title), width))
+  header.push("-".repeat(width))
+
+  frame = 1 + header.size + carry_lines
+  least_height =
+    frame + room_needed(List.filled_by(levels.size, at => labels(levels[at], "", at, width)))
+  if layout.height < least_height { fail :too_short(least_height) }
+  Format { width, height: layout.height, levels, title, header, room: layout.height - frame }
+}
+
+fn decode(bytes: [u8]) -> Text fails BadLayout { bytes.utf8() else fail :not_utf8 }
+
+// The columns to the left of the amounts.
+fn text_width(width: u16) -> Int { Int(width) - gutter - amount_width }
+
+fn column_titles(description: Str, amount: Str, width: u16) -> List<Text> {
+  require width >= least_width(0)
+
+  left = wrap(description, text_width(width))
+  right = wrap(amount, amount_width)
+  List.filled_by(
+    max(left.size, right.size),
+    at => spread(left.get(at) else "", right.get(at) else "", width),
+  )
+}
+
+// Puts `left` and `right` at the two ends of a line.
+pub fn spread(left: Str, right: Str, width: u16) -> Text {
+  if right.is_empty() { return left }
+  "{left}{" ".repeat(space_between(left, right, width))}{right}"
+}
+
+// The same, with dots between them, which tell a total from a row.
+pub fn spread_with_dots(left: Str, right: Str, width: u16) -> Text {
+  "{left} {".".repeat(space_between(left, right, width) - 2)} {right}"
+}
+
+fn space_between(left: Str, right: Str, width: u16) -> Int {
+  width - unicode.display_width(left) - unicode.display_width(right)
+}
+
+// The lines that name a group: where it begins, at the top of a later page, and where it ends.
+pub data Labels { heading: List<Text>, continued: List<Text>, subtotal: List<Text> }
+
+pub fn Format.labels(self, depth: Size, name: Str) -> Labels {
+  require depth < @levels.size
+
+  labels(@levels[depth], name, depth, @width)
+}
+
+fn labels(level: Str, name: Str, depth: Size, width: u16) -> Labels {
+  require width >= least_width(depth)
+
+  Labels {
+    heading: indented("{level}: {name}", depth, width),
+    continued: indented("{level}: {name} (continued)", depth, width),
+    subtotal: indented("{level} total: {name}", depth, text_width(width)),
+  }
+}
+
+// The room that a line of a row in these groups may need: for all of their headings, all of their
+// subtotals with a gap after them, and the start of a footnote.
+pub fn room_needed(groups: [Labels]) -> Int {
+  claim result >= pager.least_room
+
+  names = groups.sum(group => max(group.heading.size, group.continued.size) + group.subtotal.size)
+  names + (if groups.is_empty() { 0 } else { 1 }) + pager.least_room
+}
+
+fn indented(text: Str, depth: Size, width: Int) -> List<Text> {
+  require width >= depth * indent_step + 2
+
+  indent = " ".repeat(depth * indent_step)
+  wrap(text, width - depth * indent_step).map(line => "{indent}{line}")
+}
