@@ -1,0 +1,51 @@
+import ./block { Block, Note, Parts, Tail, TotalLine }
+import ./layout { plain_layout }
+import ./sheet { Sheet }
+
+test "a page has its header, its totals around its body, and its footnotes at the foot" {
+  format = Format(plain_layout(50, 15, []))
+  var sheet = Sheet(format.room, 1000)
+  var tail = Tail { number: 8, lines: Deque.of(["in March."]) }
+  sheet.continue_note(edit tail)
+  _ = sheet.place(Block(Parts {
+    headings: ["Country: Peru"],
+    text: "  Pumps",
+    notes: [Note { number: 9, lines: ["Under review", "since May."] }],
+    amount: -0.05,
+    subtotals: [TotalLine { text: "Country total: Peru", amount: -0.05 }],
+  }))
+
+  expect print(Draft { number: 2, stage: :before_total, sheet }, format).text == """
+    Exposure                                    Page 2
+    Deal                                           EUR
+    --------------------------------------------------
+    Brought forward ......................... 1,000.00
+    Country: Peru
+      Pumps [9]                                  -0.05
+    Country total: Peru ........................ -0.05
+
+    Carried forward ........................... 999.95
+
+
+    -------- [8] continued
+        in March.
+    [9] Under review
+        since May.
+
+    """
+}
+
+test "nothing is brought to the first page, or carried on after the report's total" {
+  format = Format(plain_layout(50, 8, []))
+  sheet = Sheet(format.room, 0)
+  only = print(Draft { number: 1, stage: :with_total, sheet }, format)
+  expect only.text.lines()[3..] == ["", "Report total {".".repeat(32)} 0.00", "", "", ""]
+  after = print(Draft { number: 2, stage: :after_total, sheet }, format)
+  expect after.text.lines()[3..] == ["", "", "", "", ""]
+}
+
+test amount_text {
+  0                            => "0.00"
+  -1234.50                     => "-1,234.50"
+  Money.units(Int.min_value()) => "-92,233,720,368,547,758.08"
+}
