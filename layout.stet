@@ -60,8 +60,9 @@ pub fn Format.new(layout: Layout) -> Format fails BadLayout {
   header.push("-".repeat(width))
 
   frame = 1 + header.size + carry_lines
-  least_height =
-    frame + room_needed(List.filled_by(levels.size, at => labels(levels[at], "", at, width)))
+  var label_lines = 0
+  for depth, level in levels { label_lines += labels(level, "", depth, width).height() }
+  least_height = frame + room_needed(label_lines)
   if layout.height < least_height { fail :too_short(least_height) }
   Format { width, height: layout.height, levels, title, header, room: layout.height - frame }
 }
@@ -116,13 +117,19 @@ fn labels(level: Str, name: Str, depth: Size, width: u16) -> Labels {
   }
 }
 
-// The room that a line of a row in these groups may need: for all of their headings, all of their
-// subtotals with a gap after them, and the start of a footnote.
-pub fn room_needed(groups: [Labels]) -> Int {
-  claim result >= pager.least_room
+// The most lines that a group's labels take on one page.
+pub fn Labels.height(self) -> Int { max(@heading.size, @continued.size) + @subtotal.size }
 
-  names = groups.sum(group => max(group.heading.size, group.continued.size) + group.subtotal.size)
-  names + (if groups.is_empty() { 0 } else { 1 }) + pager.least_room
+// The room that a line of a row may need, if its groups' labels take `label_lines`. That includes
+// the gap after their subtotals, and the start of a footnote.
+pub fn room_needed(label_lines: Int) -> Int {
+  label_lines + (if label_lines == 0 { 0 } else { 1 }) + pager.least_room
+}
+
+pub fn Format.row_indent(self) -> Text { " ".repeat(@levels.size * indent_step) }
+
+pub fn Format.description(self, text: Str) -> List<Text> {
+  indented(text, @levels.size, text_width(@width))
 }
 
 fn indented(text: Str, depth: Size, width: Int) -> List<Text> {

@@ -1,0 +1,138 @@
+// Finds where groups begin and end, keeps their totals, and turns each row into blocks.
+
+import ./block { Block, Money, Parts, TotalLine }
+import ./layout { Format, Labels, room_needed }
+import ./pager { cents_of }
+import ./row { BadRow, Row, WrappedRow, decode, wrap_row }
+
+type Group { name: Text, labels: Labels, total: Money = 0 }
+
+// A row waits for the next one, which shows whether subtotals go below it. It's in the first
+// `shared` of its groups with the row before, and begins the others.
+type HeldRow { row: WrappedRow, shared: Size }
+
+pub type Grouper {
+  // The held row's groups, outermost first.
+  groups: List<Group> = [],
+  // Their headings for the top of a page, which all of their rows share.
+  repeated: Frozen<List<Text>> = Frozen.of([]),
+  held: HeldRow? = none,
+  // The total of the rows so far, including the held one.
+  pub readonly total: Money = 0,
+}
+  claim if @held is some(held) { held.shared <= @groups.size }
+
+pub fn Grouper.new() -> Grouper { Grouper {} }
+
+pub spec fn Grouper.held_cents(self) -> Int {
+  if @held is some(held) { held.row.amount.units } else { 0 }
+}
+
+// Holds `row`, and returns the blocks of the row before it.
+pub fn Grouper.push(edit self, row: Row, format: Format) -> List<Block> fails BadRow {
+  claim if fails { identical(self, old self) }
+  claim if succeeds {
+    @total == old @total + row.amount and @held_cents() == row.amount.units
+  }
+
+  claim if succeeds { cents_of(result) == (old self).held_cents() }
+
+  if row.groups.size != format.levels.size { fail :wrong_group_count }
+  shared = shared_depth(@groups, row.groups)
+  opened = open_groups(row.groups, shared, format)
+  name_lines = @groups[..shared].sum(label_height) + opened.sum(label_height)
+  if room_needed(name_lines) > format.room { fail :names_too_long }
+
+  wrapped = wrap_row(row, format)
+  total = @total.checked_add(row.amount) else fail :total_too_large
+  if @groups[..shared].any(group => group.total.checked_add(row.amount) is none) {
+    fail :total_too_large
+  }
+
+  blocks = @held_blocks(shared)
+  if not opened.is_empty() {
+    @groups.truncate(shared)
+    @groups.append(opened)
+    @repeated = continued_headings(@groups)
+  }
+
+  for edit group in @groups { group.total += row.amount }
+  @total = total
+  @held = HeldRow { row: wrapped, shared }
+  blocks
+}
+
+// Ends every group, and returns the blocks of the last row.
+pub fn Grouper.finish(take self) -> List<Block> {
+  claim cents_of(result) == (old self).held_cents()
+
+  @held_blocks(0)
+}
+
+// Returns how many of `groups` go on in a row that has these names.
+fn shared_depth(groups: [Group], names: [[u8]]) -> Size {
+  claim result <= groups.size and result <= names.size
+
+  var depth = 0
+  while depth < groups.size and depth < names.size and groups[depth].name.bytes == names[depth] {
+    depth += 1
+  }
+
+  depth
+}
+
+fn open_groups(names: [[u8]], shared: Size, format: Format) -> List<Group> fails BadRow {
+  require names.size == format.levels.size
+
+  var opened = List<Group>()
+  for depth in shared..names.size {
+    name = decode(names[depth])
+    opened.push(Group { name, labels: format.labels(depth, name) })
+  }
+
+  opened
+}
+
+fn label_height(group: Group) -> Int { group.labels.height() }
+
+fn continued_headings(groups: [Group]) -> Frozen<List<Text>> {
+  Frozen.of(groups.flat_map(group => group.labels.continued))
+}
+
+// Returns a block for each line of the held row, after which only the first `going_on` groups go
+// on.
+fn Grouper.held_blocks(self, going_on: Size) -> List<Block> {
+  require going_on <= @groups.size
+  claim cents_of(result) == @held_cents()
+
+  held = @held else return []
+  var blocks = List<Block>()
+  for at, text in held.row.lines {
+    var parts = Parts { repeated: @repeated, text }
+    if at == 0 and held.shared < @groups.size {
+      parts.repeated = continued_headings(@groups[..held.shared])
+      parts.headings = @groups[held.shared..].flat_map(group => group.labels.heading)
+    }
+
+    if at == held.row.lines.size - 1 {
+      parts.amount = held.row.amount
+      parts.subtotals = subtotals(@groups[going_on..])
+    }
+
+    blocks.push(Block(parts))
+  }
+
+  blocks
+}
+
+fn subtotals(ended: [Group]) -> List<TotalLine> {
+  var lines = List<TotalLine>()
+  for group in reverse ended {
+    for at, text in group.labels.subtotal {
+      is_last = at == group.labels.subtotal.size - 1
+      lines.push(TotalLine { text, amount: if is_last { group.total } else { none } })
+    }
+  }
+
+  lines
+}

@@ -1,0 +1,82 @@
+import ./block { Line, RowLine }
+import ./layout { plain_layout }
+
+fn two_levels() -> Format { Format(plain_layout(60, 14, ["Country", "Buyer"])) }
+
+fn row(groups: [[u8]], amount: Money, description: Str = "Deal") -> Row {
+  Row { groups, description, amount }
+}
+
+fn brief(line: Line) -> Text {
+  match line {
+    :heading(text) => text
+    :row(RowLine { text, amount, .. }) | :subtotal(TotalLine { text, amount }) => {
+      if amount is some(known) { "{text} = {known}" } else { text }
+    }
+    :gap => ""
+  }
+}
+
+fn blocks_of(rows: [Row]) -> List<Block> {
+  var grouper = Grouper(), blocks = List<Block>()
+  for each_row in rows { blocks.append(grouper.push(each_row, two_levels())) }
+  blocks + grouper.finish()
+}
+
+test "a group ends when its name changes, or the name of a group around it" {
+  blocks = blocks_of([
+    row(["Chile", "Acme"], 1),
+    row(["Chile", "Acme"], 2),
+    row(["Chile", "Zeta"], 4),
+    row(["Peru", "Zeta"], -8),
+  ])
+
+  expect blocks.map(block => block.lines.map(brief).join("|")) == [
+    "Country: Chile|  Buyer: Acme|    Deal = 1.00",
+    "    Deal = 2.00|  Buyer total: Acme = 3.00|",
+    "  Buyer: Zeta|    Deal = 4.00|  Buyer total: Zeta = 4.00|Country total: Chile = 7.00|",
+    "Country: Peru|  Buyer: Zeta|    Deal = -8.00|  Buyer total: Zeta = -8.00|Country total: Peru = -8.00|",
+  ]
+
+  expect blocks.map(block => block.repeated.join("|")) == [
+    "",
+    "Country: Chile (continued)|  Buyer: Acme (continued)",
+    "Country: Chile (continued)",
+    "",
+  ]
+}
+
+test "a row of several lines has its amount on the last" {
+  blocks = blocks_of([row(["Peru", "Zeta"], 5, "Pumps\nValves")])
+  expect blocks[0].lines.map(brief) == ["Country: Peru", "  Buyer: Zeta", "    Pumps"]
+  expect brief(blocks[1].lines[0]) == "    Valves = 5.00"
+  expect blocks[1].repeated.size == 2
+}
+
+test "a row with no description still has a line" {
+  expect brief(blocks_of([row(["Peru", "Zeta"], 5, " ")])[0].lines[2]) == "     = 5.00"
+}
+
+test "a row that can't be printed is refused" {
+  var grouper = Grouper()
+  bad: List<u8> = [0xe9]
+  expect grouper.push(row(["Peru"], 1), two_levels()) fails :wrong_group_count
+  expect grouper.push(row(["Peru", bad], 1), two_levels()) fails :not_utf8
+  expect grouper.push(
+    Row { ..row(["Peru", "Zeta"], 1), description: bad },
+    two_levels(),
+  ) fails :not_utf8
+  expect grouper.push(row(["Peru", "a\nb"], 1), two_levels()) fails :names_too_long
+  expect grouper.finish().is_empty()
+}
+
+test "a row is refused if any of its totals would overflow" {
+  most = Money.units(Int.max_value())
+  var grouper = Grouper()
+  _ = grouper.push(row(["Chile", "Acme"], most), two_levels())
+  expect grouper.push(row(["Peru", "Zeta"], 0.01), two_levels()) fails :total_too_large
+
+  _ = grouper.push(row(["Peru", "Zeta"], -most), two_levels())
+  expect grouper.push(row(["Peru", "Zeta"], -0.02), two_levels()) fails :total_too_large
+  expect grouper.push(row(["Peru", "Zeta"], -0.01), two_levels()) succeeds
+}
