@@ -15,16 +15,19 @@ pub const least_room = 3
 
 pub type Pager {
   pub readonly room: Size,
-  pub readonly page_count: Int = 0,
+  page_count: Int = 0,
   // What the last page carried forward.
   pub readonly carried: Money = 0,
   // The end of a footnote that started on an earlier page.
   tail: Tail = Tail {},
-  pub readonly blocks: List<Block> = [],
+  blocks: List<Block> = [],
   // How full a page would be with `tail` and `blocks`.
   fill: Fill = Fill {},
 } where room >= least_room
   claim every block in @blocks { fits_alone(block, @room) }
+  // However long the report, no more than a page of blocks is held, and the one that overflows it.
+  claim @blocks.size <= @room + 1
+  claim @blocks.size <= @fill.body
 
 pub fn fits_alone(block: Block, room: Size) -> Bool {
   Fill {}.with_start_of(block).height() <= room
@@ -52,36 +55,45 @@ pub fn Pager.new(room: Size) -> Pager {
   Pager { room }
 }
 
-// Returns the pages that are now finished. The new block is never on one, so a page knows whether
-// any row comes after it.
-pub fn Pager.add(edit self, take block: Block) -> List<Draft> {
-  require fits_alone(block, @room)
+// Returns the pages that are now finished. The newest block is never on one, so a page knows
+// whether any row comes after it.
+pub fn Pager.add(edit self, take blocks: List<Block>) -> List<Draft> {
+  require blocks.all(block => fits_alone(block, @room))
   claim carries(old @carried, result, @carried)
-  claim @cents() == (old self).cents() + block.amount.units
+  claim @cents() == (old self).cents() + cents_of(old blocks)
   claim @room == old @room and every draft in result { draft.sheet.room == @room }
 
   var drafts = List<Draft>()
-  while @fill.height() > @room {
-    invariant carries(old @carried, drafts, @carried) and @cents() == (old self).cents()
+  for at, block in take blocks {
+    invariant carries(old @carried, drafts, @carried)
+    invariant @cents() == (old self).cents() + cents_of((old blocks)[..at])
 
-    sheet = @next_sheet()
-    drafts.push(Draft { number: @page_count, stage: :before_total, sheet })
+    while @fill.height() > @room {
+      invariant carries(old @carried, drafts, @carried)
+      invariant @cents() == (old self).cents() + cents_of((old blocks)[..at])
+
+      sheet = @next_sheet()
+      drafts.push(Draft { number: @page_count, stage: :before_total, sheet })
+    }
+
+    @fill = @fill.with_all_of(block)
+    @blocks.push(block)
   }
 
-  @fill = @fill.with_all_of(block)
-  @blocks.push(block)
   drafts
 }
 
-// Returns the rest of the pages. A report with no rows has one page.
-pub fn Pager.finish(take self) -> List<Draft> {
+// Adds the last blocks, and returns the rest of the pages. A report with no rows has one page.
+pub fn Pager.finish(take self, take blocks: List<Block>) -> List<Draft> {
   claim result.size >= 1 and every draft in result { draft.sheet.room == old @room }
   spec total = result[result.size - 1].sheet.carried_forward
-  claim carries(old @carried, result, total) and total.units == (old self).cents()
+  claim carries(old @carried, result, total)
+  claim total.units == (old self).cents() + cents_of(old blocks)
 
-  var drafts = List<Draft>(), is_totaled = false
+  var drafts = @add(blocks), is_totaled = false
   while not is_totaled or not @tail.lines.is_empty() {
-    invariant carries(old @carried, drafts, @carried) and @cents() == (old self).cents()
+    invariant carries(old @carried, drafts, @carried)
+    invariant @cents() == (old self).cents() + cents_of(old blocks)
 
     sheet = @next_sheet()
     stage: Stage = if is_totaled {
@@ -128,7 +140,14 @@ fn Pager.next_sheet(edit self) -> Sheet {
   @blocks.remove_range(0, count)
   @page_count += 1
   @carried = sheet.carried_forward
-  @fill = Fill { notes: @tail.lines.size }
-  for block in @blocks { @fill = @fill.with_all_of(block) }
+  @fill = fill_of(@tail, @blocks)
   sheet
+}
+
+fn fill_of(tail: Tail, blocks: [Block]) -> Fill {
+  claim result.body >= blocks.size
+
+  var fill = Fill { notes: tail.lines.size }
+  for block in blocks { fill = fill.with_all_of(block) }
+  fill
 }

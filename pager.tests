@@ -6,11 +6,7 @@ fn row(note_height: Int = 0) -> Block {
   Block(Parts { text: "Pumps", amount: 1, notes })
 }
 
-fn deal(room: Size, blocks: [Block]) -> List<Draft> {
-  var pager = Pager(room), drafts = List<Draft>()
-  for block in blocks { drafts.append(pager.add(block)) }
-  drafts + pager.finish()
-}
+fn deal(room: Size, blocks: [Block]) -> List<Draft> { Pager(room).finish(blocks) }
 
 // How many lines each page has in its body, and in its footnotes.
 fn shapes(drafts: [Draft]) -> List<(Int, Int)> {
@@ -35,8 +31,8 @@ test "a report with no rows has one page" {
 
 test "a page comes out as soon as it has overflowed" {
   var pager = Pager(3)
-  for _ in 0..4 { expect pager.add(row()).is_empty() }
-  expect pager.add(row()).size == 1
+  for _ in 0..4 { expect pager.add([row()]).is_empty() }
+  expect pager.add([row()]).size == 1
 }
 
 test "a row waits for the next page if its footnote can't start on this one" {

@@ -1,1 +1,74 @@
-// Breaks a stream of grouped rows into printed pages.
+// Breaks a stream of grouped rows into printed pages, with repeated headings, subtotals, totals
+// that are carried forward, and footnotes.
+
+import ./block { Money }
+import ./groups { Grouper }
+import ./layout { BadLayout, Format, Layout }
+import ./page { Page, print }
+import ./pager { Draft, Pager }
+import ./row { BadRow, Row }
+
+// A report that's being printed. It holds about a page of rows.
+pub unique type Report { format: Format, grouper: Grouper, pager: Pager }
+  claim @pager.room == @format.room
+  // Every cent that was pushed is on a page, or is waiting for one.
+  claim @grouper.total.units == @pager.cents() + @grouper.held_cents()
+
+// The pages take a total from `first` to `last`, and each brings forward what the one before
+// carried.
+spec fn carries(first: Money, pages: [Page], last: Money) -> Bool {
+  if pages.size == 0 { return first == last }
+  pages[0].brought_forward == first
+    and pages[pages.size - 1].carried_forward == last
+    and every at in 1..pages.size { pages[at].brought_forward == pages[at - 1].carried_forward }
+}
+
+spec fn have_height(pages: [Page], height: Int) -> Bool {
+  every page in pages { page.text.bytes.count_of('\n') == height }
+}
+
+// Begins a report. End it with `finish`, or drop it to abandon it.
+export fn Report.new(layout: Layout) -> Report fails BadLayout {
+  claim if succeeds { result.format.height == layout.height }
+  claim if succeeds { result.pager.carried == 0 and result.grouper.total == 0 }
+
+  format = Format(layout)
+  Report { pager: Pager(format.room), format, grouper: Grouper() }
+}
+
+// Adds the next row, and returns the pages that are now finished, which is usually none. A row
+// that's refused changes nothing, so the report can go on without it.
+export fn Report.push(edit self, row: Row) -> List<Page> fails BadRow {
+  claim if fails { identical(self, old self) }
+  claim @format.height == old @format.height
+  claim if succeeds { @grouper.total == old @grouper.total + row.amount }
+  claim if succeeds { carries(old @pager.carried, result, @pager.carried) }
+  claim if succeeds { have_height(result, @format.height) }
+
+  blocks = @grouper.push(row, @format)
+  print_all(@pager.add(blocks), @format)
+}
+
+// Ends the report, and returns the rest of its pages. There's always at least one. This frees the
+// report, so don't drop it afterward.
+export fn Report.finish(take self) -> List<Page> {
+  claim result.size >= 1
+  claim carries(old @pager.carried, result, old @grouper.total)
+  claim have_height(result, old @format.height)
+
+  Report { format, grouper, pager } = take self
+  print_all(pager.finish(grouper.finish()), format)
+}
+
+fn print_all(drafts: [Draft], format: Format) -> List<Page> {
+  proved require every draft in drafts { draft.sheet.room == format.room }
+  claim result.size == drafts.size and have_height(result, format.height)
+  claim every at in 0..drafts.size {
+    result[at].brought_forward == drafts[at].sheet.brought_forward
+      and result[at].carried_forward == drafts[at].sheet.carried_forward
+  }
+
+  var pages = List<Page>()
+  for draft in drafts { pages.push(print(draft, format)) }
+  pages
+}
