@@ -19,6 +19,7 @@ pub type Grouper {
   held: HeldRow? = none,
   // The total of the rows so far, including the held one.
   pub readonly total: Money = 0,
+  note_count: Int = 0,
 }
   claim if @held is some(held) { held.shared <= @groups.size }
 
@@ -41,9 +42,10 @@ pub fn Grouper.push(edit self, row: Row, format: Format) -> List<Block> fails Ba
   shared = shared_depth(@groups, row.groups)
   opened = open_groups(row.groups, shared, format)
   name_lines = @groups[..shared].sum(label_height) + opened.sum(label_height)
-  if room_needed(name_lines) > format.room { fail :names_too_long }
+  spare_lines = format.room - room_needed(name_lines)
+  if spare_lines < 0 { fail :names_too_long }
 
-  wrapped = wrap_row(row, format)
+  wrapped = wrap_row(row, format, @note_count, spare_lines)
   total = @total.checked_add(row.amount) else fail :total_too_large
   if @groups[..shared].any(group => group.total.checked_add(row.amount) is none) {
     fail :total_too_large
@@ -58,6 +60,7 @@ pub fn Grouper.push(edit self, row: Row, format: Format) -> List<Block> fails Ba
 
   for edit group in @groups { group.total += row.amount }
   @total = total
+  @note_count += wrapped.note_count()
   @held = HeldRow { row: wrapped, shared }
   blocks
 }
@@ -107,8 +110,8 @@ fn Grouper.held_blocks(self, going_on: Size) -> List<Block> {
 
   held = @held else return []
   var blocks = List<Block>()
-  for at, text in held.row.lines {
-    var parts = Parts { repeated: @repeated, text }
+  for at, line in held.row.lines {
+    var parts = Parts { repeated: @repeated, text: line.text, notes: line.notes }
     if at == 0 and held.shared < @groups.size {
       parts.repeated = continued_headings(@groups[..held.shared])
       parts.headings = @groups[held.shared..].flat_map(group => group.labels.heading)

@@ -132,6 +132,15 @@ pub fn Format.description(self, text: Str) -> List<Text> {
   indented(text, @levels.size, text_width(@width))
 }
 
+pub fn Format.text_width(self) -> Int { text_width(@width) }
+
+pub fn mark(number: Int) -> Text { "[{number}]" }
+
+// Wraps a footnote so that it can hang to the right of its mark.
+pub fn Format.footnote(self, number: Int, text: Str) -> List<Text> {
+  wrap(text, @width - mark(number).size - 1)
+}
+
 fn indented(text: Str, depth: Size, width: Int) -> List<Text> {
   require width >= depth * indent_step + 2
 

@@ -1,7 +1,7 @@
 // Turns a sheet into a page of text.
 
 import ./block { Line, Money, NoteLine }
-import ./layout { Format, spread, spread_with_dots }
+import ./layout { Format, mark, spread, spread_with_dots }
 import ./pager { Draft }
 
 pub data Page {
@@ -88,14 +88,11 @@ fn body_line(line: Line, width: u16) -> Text {
 
 fn amount_text(amount: Money) -> Text { amount.text().with_commas() }
 
-pub fn mark(number: Int) -> Text { "[{number}]" }
-
 fn note_rule(first: NoteLine) -> Text {
   if first.is_first { "--------" } else { "-------- {mark(first.number)} continued" }
 }
 
 fn note_line(line: NoteLine) -> Text {
   label = mark(line.number)
-  if line.text.is_empty() { return label }
   "{if line.is_first { label } else { " ".repeat(label.size) }} {line.text}"
 }

@@ -47,3 +47,26 @@ test "a report goes on as if a refused row had never been pushed" {
   expect report.finish()
     == pages_of(layout, [row(["Peru"], "Pumps", 1), row(["Peru"], "Valves", 2)])
 }
+
+test "a footnote starts under its row, and runs on to the next page" {
+  noted = Row { ..row([], "Pumps", 1), footnotes: ["One.", "Two,\nthree,\nfour."] }
+  pages = pages_of(plain_layout(50, 10, []), [noted, Row { ..noted, footnotes: ["Five."] }])
+  expect pages.map(page => page.text.lines()[4..].join("\n")) == [
+    """
+      Pumps [1] [2]                                 1.00
+      Carried forward ............................. 1.00
+      --------
+      [1] One.
+      [2] Two,
+          three,
+      """,
+    """
+      Pumps [3]                                     1.00
+      Report total ................................ 2.00
+
+      -------- [2] continued
+          four.
+      [3] Five.
+      """,
+  ]
+}

@@ -1,7 +1,8 @@
 // A row as the caller gives it, and as lines that fit the page.
 
-import ./block { Money }
-import ./layout { Format }
+import unicode
+import ./block { Money, Note }
+import ./layout { Format, mark }
 
 // Text is UTF-8. The library copies what it keeps, so the caller may reuse its buffers.
 pub data Row {
@@ -10,6 +11,8 @@ pub data Row {
   groups: [[u8]],
   description: [u8],
   amount: Money,
+  // The library numbers these, and puts their marks after the description. A blank one is left out.
+  footnotes: [[u8]] = [],
 }
 
 pub type BadRow =
@@ -23,12 +26,51 @@ pub type BadRow =
 
 pub fn decode(bytes: [u8]) -> Str fails BadRow { bytes.utf8() else fail :not_utf8 }
 
-pub data WrappedRow { lines: List<Text>, amount: Money } where lines.size >= 1
+// A line of a description, and the footnotes whose marks go after it.
+pub data MarkedLine { text: Text, notes: List<Note> = [] }
 
-pub fn wrap_row(row: Row, format: Format) -> WrappedRow fails BadRow {
+pub data WrappedRow { lines: List<MarkedLine>, amount: Money } where lines.size >= 1
+
+pub fn WrappedRow.note_count(self) -> Int { @lines.sum(line => line.notes.size) }
+
+// When a line has several marks, all of its footnotes but the last have to be whole on its page. So
+// that this can't leave a large hole in the page before, they may only take this many lines.
+const max_pinned_lines = 10
+
+// The report has had `earlier_notes` footnotes. A page has `spare_lines` more than a line of this
+// row needs with one footnote.
+pub fn wrap_row(row: Row, format: Format, earlier_notes: Int, spare_lines: Int) -> WrappedRow
+    fails BadRow {
   claim if succeeds { result.amount == row.amount }
 
-  var lines = format.description(decode(row.description))
-  if lines.is_empty() { lines.push(format.row_indent()) }
+  var lines = format.description(decode(row.description)).map(text => MarkedLine { text })
+  var last = lines.pop() else MarkedLine { text: format.row_indent() }
+  for note in wrap_notes(row.footnotes, format, earlier_notes) {
+    if not has_room_for_mark(last, note.number, format, spare_lines) {
+      lines.push(replace(edit last, MarkedLine { text: format.row_indent() }))
+    }
+
+    last.notes.push(note)
+  }
+
+  lines.push(last)
   WrappedRow { lines, amount: row.amount }
+}
+
+fn wrap_notes(footnotes: [[u8]], format: Format, earlier_notes: Int) -> List<Note> fails BadRow {
+  var notes = List<Note>()
+  for text in footnotes {
+    number = earlier_notes + notes.size + 1
+    lines = format.footnote(number, decode(text))
+    if not lines.is_empty() { notes.push(Note { number, lines }) }
+  }
+
+  notes
+}
+
+fn has_room_for_mark(line: MarkedLine, number: Int, format: Format, spare_lines: Int) -> Bool {
+  marks = line.notes.sum(note => 1 + mark(note.number).size) + 1 + mark(number).size
+  pinned_lines = line.notes.sum(note => note.lines.size)
+  unicode.display_width(line.text) + marks <= format.text_width()
+    and pinned_lines <= min(spare_lines, max_pinned_lines)
 }

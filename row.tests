@@ -1,0 +1,32 @@
+import ./layout { plain_layout }
+
+// Returns each line's text and marks, where a description has 22 columns.
+fn marked(description: Str, footnotes: [[u8]], spare_lines: Int = 50) -> List<Text> {
+  row = Row { groups: [], description, amount: 1, footnotes }
+  wrapped = wrap_row(row, Format(plain_layout(50, 60, [])), 7, spare_lines)
+  wrapped.lines.map(line => "{line.text}{line.notes.map(note => note.number)}")
+}
+
+test "marks go after the description's last line, and are numbered on from earlier rows" {
+  expect marked("Pumps\nValves", ["a", "b"]) == ["Pumps[]", "Valves[8, 9]"]
+  expect marked("", ["a"]) == ["[8]"]
+}
+
+test "a blank footnote gets no mark" { expect marked("Pumps", ["", "a", " \n"]) == ["Pumps[8]"] }
+
+test "marks that don't fit beside the description go on a line of their own" {
+  expect marked("Pumps and turbines", ["a", "b"]) == ["Pumps and turbines[8]", "[9]"]
+  expect marked("Pumps and generators", ["a", "b"]) == ["Pumps and generators[]", "[8, 9]"]
+}
+
+test "a mark gets its own line if its footnote couldn't start on the same page as the one before" {
+  expect marked("Pumps", ["a\nb", "c"], 2) == ["Pumps[8, 9]"]
+  expect marked("Pumps", ["a\nb", "c"], 1) == ["Pumps[8]", "[9]"]
+  expect marked("Pumps", ["a\n".repeat(10), "c"]) == ["Pumps[8, 9]"]
+  expect marked("Pumps", ["a\n".repeat(11), "c"]) == ["Pumps[8]", "[9]"]
+}
+
+test "a footnote that isn't UTF-8 is refused" {
+  bad: List<u8> = [0xe9]
+  expect marked("Pumps", [bad]) fails BadRow.not_utf8
+}
