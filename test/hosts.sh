@@ -1,0 +1,33 @@
+#!/bin/sh
+# Builds the library for C, and tests it through the callers in hosts/c. It runs in the package's folder.
+set -eu
+
+out=$(mktemp -d)
+trap 'rm -rf "$out"' EXIT
+
+stet build --lib c paginator.stet -o "$out"
+for name in listing tests; do
+  cc -O2 -Wall -Wextra -I"$out" "hosts/c/$name.c" "$out/libpaginator.a" -pthread -o "$out/$name"
+done
+
+"$out/tests"
+"$out/listing" 72 24 < hosts/c/sample.tsv > "$out/pages"
+diff hosts/c/sample.txt "$out/pages"
+
+# Takes the exit status, the message, a printf format for the input, and the listing's arguments.
+expect_refusal() {
+  wanted=$1 message=$2 input=$3
+  shift 3
+  status=0
+  printf "$input" | "$out/listing" "$@" > "$out/pages" 2> "$out/errors" || status=$?
+  test "$status" -eq "$wanted"
+  grep -qF "$message" "$out/errors"
+  test ! -s "$out/pages"
+}
+
+expect_refusal 2 "usage" "" 80 65536
+expect_refusal 2 "at least 56 columns" "" 55 60
+expect_refusal 2 "at least 15 lines" "" 80 14
+expect_refusal 1 "row 2: it has fewer than five fields" 'a\tb\tc\td\t1\na\tb\n' 80 60
+expect_refusal 1 "row 1: its amount isn't a whole number" 'a\tb\tc\td\t1.50\n' 80 60
+expect_refusal 1 "row 1: its text isn't UTF-8" 'C\364te\tb\tc\td\t1\n' 80 60
