@@ -55,7 +55,12 @@ pub spec fn cents_on(line: Line) -> Int {
 // The total of the rows, without their subtotals.
 pub spec fn cents_in(lines: [Line]) -> Int { lines.sum(cents_on) }
 
+// What a page break just above a block would come between. `lone_row` is between two rows of a
+// group, where one of them is its first or its last.
+pub type Seam = outer_groups | inner_groups | rows | lone_row | inside_row
+
 pub type Block {
+  pub readonly seam: Seam,
   // The headings of the groups that began earlier, which are printed if this block begins a page.
   pub readonly repeated: Frozen<List<Text>>,
   pub readonly lines: List<Line>,
@@ -72,6 +77,7 @@ pub type Block {
 
 // What a block is made from.
 pub data Parts {
+  seam: Seam = :rows,
   repeated: Frozen<List<Text>> = Frozen.of([]),
   headings: List<Text> = [],
   text: Text,
@@ -83,7 +89,7 @@ pub data Parts {
 pub fn Block.new(take parts: Parts) -> Block {
   claim result.amount == (parts.amount else 0)
 
-  Parts { repeated, headings, text, notes, amount, subtotals } = take parts
+  Parts { seam, repeated, headings, text, notes, amount, subtotals } = take parts
   var lines = List<Line>()
   for heading in take headings { lines.push(:heading(heading)) }
   lines.push(:row(RowLine { text, marks: notes.map(note => note.number), amount }))
@@ -93,7 +99,7 @@ pub fn Block.new(take parts: Parts) -> Block {
   }
 
   (note_lines, tail) = split_at_last_start(notes)
-  Block { repeated, lines, amount: amount else 0, notes: note_lines, tail }
+  Block { seam, repeated, lines, amount: amount else 0, notes: note_lines, tail }
 }
 
 fn split_at_last_start(notes: [Note]) -> (List<NoteLine>, Tail) {

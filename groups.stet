@@ -1,6 +1,6 @@
 // Finds where groups begin and end, keeps their totals, and turns each row into blocks.
 
-import ./block { Block, Money, Parts, TotalLine }
+import ./block { Block, Money, Parts, Seam, TotalLine }
 import ./layout { Format, Labels, room_needed }
 import ./pager { cents_of }
 import ./row { BadRow, Row, WrappedRow, decode, wrap_row }
@@ -9,7 +9,7 @@ type Group { name: Text, labels: Labels, total: Money = 0 }
 
 // A row waits for the next one, which shows whether subtotals go below it. It's in the first
 // `shared` of its groups with the row before, and begins the others.
-type HeldRow { row: WrappedRow, shared: Size }
+type HeldRow { row: WrappedRow, shared: Size, is_second_in_group: Bool }
 
 pub type Grouper {
   // The held row's groups, outermost first.
@@ -61,7 +61,8 @@ pub fn Grouper.push(edit self, row: Row, format: Format) -> List<Block> fails Ba
   for edit group in @groups { group.total += row.amount }
   @total = total
   @note_count += wrapped.note_count()
-  @held = HeldRow { row: wrapped, shared }
+  is_second_in_group = shared == @groups.size and @held is some(before) and before.shared < shared
+  @held = HeldRow { row: wrapped, shared, is_second_in_group }
   blocks
 }
 
@@ -111,7 +112,8 @@ fn Grouper.held_blocks(self, going_on: Size) -> List<Block> {
   held = @held else return []
   var blocks = List<Block>()
   for at, line in held.row.lines {
-    var parts = Parts { repeated: @repeated, text: line.text, notes: line.notes }
+    seam: Seam = if at == 0 { held.seam_above(@groups.size, going_on) } else { :inside_row }
+    var parts = Parts { seam, repeated: @repeated, text: line.text, notes: line.notes }
     if at == 0 and held.shared < @groups.size {
       parts.repeated = continued_headings(@groups[..held.shared])
       parts.headings = @groups[held.shared..].flat_map(group => group.labels.heading)
@@ -126,6 +128,14 @@ fn Grouper.held_blocks(self, going_on: Size) -> List<Block> {
   }
 
   blocks
+}
+
+fn HeldRow.seam_above(self, depth: Size, going_on: Size) -> Seam {
+  if @shared < depth {
+    return if @shared == 0 { :outer_groups } else { :inner_groups }
+  }
+
+  if @is_second_in_group or going_on < depth { :lone_row } else { :rows }
 }
 
 fn subtotals(ended: [Group]) -> List<TotalLine> {

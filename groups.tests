@@ -80,3 +80,10 @@ test "a row is refused if any of its totals would overflow" {
   expect grouper.push(row(["Peru", "Zeta"], -0.02), two_levels()) fails :total_too_large
   expect grouper.push(row(["Peru", "Zeta"], -0.01), two_levels()) succeeds
 }
+
+test "each block knows what a break above it would separate" {
+  acme = List.filled(3, row(["Chile", "Acme"], 1)) + [row(["Chile", "Acme"], 1, "Pumps\nValves")]
+  blocks = blocks_of(acme + [row(["Chile", "Zeta"], 1), row(["Peru", "Zeta"], 1)])
+  expect blocks.map(block => block.seam)
+    == [:outer_groups, :lone_row, :rows, :lone_row, :inside_row, :inner_groups, :outer_groups]
+}

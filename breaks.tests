@@ -1,0 +1,50 @@
+import ./block { Note, Parts }
+
+fn lines(count: Int, seam: Seam) -> List<Block> {
+  List.filled(count, Block(Parts { seam, text: "Pumps" }))
+}
+
+fn noted(note_height: Int) -> List<Block> {
+  [
+    Block(Parts {
+      text: "Pumps",
+      notes: [Note { number: 1, lines: List.filled(note_height, "a") }],
+    }),
+  ]
+}
+
+fn on_page_of_20(blocks: [Block]) -> Int { choose_break(Fill {}, blocks, 20) }
+
+test "a page is filled if one break is as good as another" {
+  expect on_page_of_20(lines(21, :rows)) == 20
+  expect on_page_of_20(lines(21, :inside_row)) == 20
+}
+
+test "blocks that all fit stay together" {
+  expect on_page_of_20(lines(19, :rows) + lines(1, :outer_groups)) == 20
+}
+
+test "a page gives up a little to end with a group" {
+  expect on_page_of_20(lines(18, :rows) + lines(1, :outer_groups) + lines(9, :rows)) == 18
+  expect on_page_of_20(lines(17, :rows) + lines(1, :outer_groups) + lines(9, :rows)) == 20
+  expect on_page_of_20(lines(19, :rows) + lines(1, :inner_groups) + lines(9, :rows)) == 19
+  expect on_page_of_20(lines(18, :rows) + lines(1, :inner_groups) + lines(9, :rows)) == 20
+}
+
+test "a group's last row takes another with it" {
+  expect on_page_of_20(lines(20, :rows) + lines(1, :lone_row)) == 19
+}
+
+test "a row is split only if keeping it whole would leave a large hole" {
+  expect on_page_of_20(lines(13, :rows) + lines(9, :inside_row)) == 12
+  expect on_page_of_20(lines(12, :rows) + lines(9, :inside_row)) == 20
+}
+
+test "so is a footnote" {
+  expect on_page_of_20(lines(12, :rows) + noted(9)) == 12
+  expect on_page_of_20(lines(11, :rows) + noted(9)) == 12
+}
+
+test "a page that's full of an earlier footnote takes no blocks" {
+  expect choose_break(Fill { notes: 19 }, lines(1, :rows), 20) == 0
+}
