@@ -49,7 +49,7 @@ test "a group ends when its name changes, or the name of a group around it" {
 test "a row of several lines has its amount on the last" {
   blocks = blocks_of([row(["Peru", "Zeta"], 5, "Pumps\nValves")])
   expect blocks[0].lines.map(brief) == ["Country: Peru", "  Buyer: Zeta", "    Pumps"]
-  expect brief(blocks[1].lines[0]) == "    Valves = 5.00"
+  expect brief(blocks[1].lines[0]) == "      Valves = 5.00"
   expect blocks[1].repeated.size == 2
 }
 

@@ -128,8 +128,11 @@ pub fn room_needed(label_lines: Int) -> Int {
 
 pub fn Format.row_indent(self) -> Text { " ".repeat(@levels.size * indent_step) }
 
+// The lines after the first are indented further, so that a reader can see where each row begins.
 pub fn Format.description(self, text: Str) -> List<Text> {
-  indented(text, @levels.size, text_width(@width))
+  var lines = indented(text, @levels.size, text_width(@width) - indent_step)
+  for at in 1..lines.size { lines[at].insert(0, " ".repeat(indent_step)) }
+  lines
 }
 
 pub fn Format.text_width(self) -> Int { text_width(@width) }

@@ -8,7 +8,7 @@ fn marked(description: Str, footnotes: [[u8]], spare_lines: Int = 50) -> List<Te
 }
 
 test "marks go after the description's last line, and are numbered on from earlier rows" {
-  expect marked("Pumps\nValves", ["a", "b"]) == ["Pumps[]", "Valves[8, 9]"]
+  expect marked("Pumps\nValves", ["a", "b"]) == ["Pumps[]", "  Valves[8, 9]"]
   expect marked("", ["a"]) == ["[8]"]
 }
 

@@ -6,10 +6,10 @@ Country: Brazil
   Sector: Mining
     Buyer: Minas Serra Azul SA
       Conveyor systems, buyer credit, 8
-      years                                                18,250,000.00
+        years                                              18,250,000.00
       Two ore crushers with spare parts,
-      installation and three years of
-      training on site [1]                                  6,400,500.25
+        installation and three years of
+        training on site [1]                                6,400,500.25
       Less: share reinsured                                -4,930,100.05
     Buyer total: Minas Serra Azul SA ..................... 19,720,400.20
   Sector total: Mining ................................... 19,720,400.20
