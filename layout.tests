@@ -53,3 +53,8 @@ test "a line is measured in columns, and not in bytes" {
   expect spread("Côte 中", "1.00", 14) == "Côte 中   1.00"
   expect spread_with_dots("Côte 中", "1.00", 16) == "Côte 中 ... 1.00"
 }
+
+test "a title may be empty, and one column's may be taller than the other's" {
+  layout = Layout { ..plain_layout(50, 20, []), title: "", description_title: "Deal\nand terms" }
+  expect Format(layout).title == "" and Format(layout).header[1] == "and terms"
+}

@@ -1,3 +1,4 @@
+import unicode
 import ./layout { plain_layout }
 
 fn row(groups: [[u8]], description: Str, amount: Money) -> Row {
@@ -69,4 +70,43 @@ test "a footnote starts under its row, and runs on to the next page" {
       [3] Five.
       """,
   ]
+}
+
+data AnyRow { country: Text, buyer: Text, description: Text, amount: Money, footnotes: List<Text> }
+type Width = u16 where 54 <= it <= 70
+type Height = u16 where 13 <= it <= 30
+
+test "no text or amount makes a page outgrow the paper" (
+  rows: List<AnyRow>,
+  width: Width,
+  height: Height,
+) {
+  var report = Report(plain_layout(width, height, ["Country", "Buyer"])), pages = List<Page>()
+  for given in rows {
+    footnotes = given.footnotes.map(footnote => footnote.bytes)
+    finished = report.push(Row {
+      groups: [given.country, given.buyer],
+      description: given.description,
+      amount: given.amount,
+      footnotes,
+    }) catch e {
+      expect e is :names_too_long | :total_too_large
+      continue
+    }
+
+    pages.append(finished)
+  }
+
+  for page in pages + report.finish() {
+    expect page.text.lines().size == height
+    expect page.text.lines().all(line => unicode.display_width(line) <= width)
+    expect not page.text.chars.any(c => c.is_unsafe_to_print() and c != '\n')
+  }
+}
+
+test "the widest amount fits beside the widest description" {
+  widest = row([], "x".repeat(20), Money.units(Int.min_value()))
+  lines = pages_of(plain_layout(50, 8, []), [widest])[0].text.lines()
+  expect lines[4] == "{"x".repeat(20)}    -92,233,720,368,547,758.08"
+  expect lines[5] == "Report total .......... -92,233,720,368,547,758.08"
 }
