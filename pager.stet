@@ -28,6 +28,7 @@ pub type Pager {
   // However long the report, no more than a page of blocks is held, and the one that overflows it.
   claim @blocks.size <= @room + 1
   claim @blocks.size <= @fill.body
+  claim if @blocks.size == 0 and @tail.lines.size == 0 { @fill.height() == 0 }
 
 pub fn fits_alone(block: Block, room: Size) -> Bool {
   Fill {}.with_start_of(block).height() <= room
@@ -69,6 +70,7 @@ pub fn Pager.add(edit self, take blocks: List<Block>) -> List<Draft> {
     invariant @cents() == (old self).cents() + cents_of((old blocks)[..at])
 
     while @fill.height() > @room {
+      decreases (@blocks.size, @tail.lines.size)
       invariant carries(old @carried, drafts, @carried)
       invariant @cents() == (old self).cents() + cents_of((old blocks)[..at])
 
@@ -92,6 +94,7 @@ pub fn Pager.finish(take self, take blocks: List<Block>) -> List<Draft> {
 
   var drafts = @add(blocks), is_totaled = false
   while not is_totaled or not @tail.lines.is_empty() {
+    decreases (@blocks.size, @tail.lines.size, if is_totaled { 0 } else { 1 })
     invariant carries(old @carried, drafts, @carried)
     invariant @cents() == (old self).cents() + cents_of(old blocks)
 
@@ -118,6 +121,12 @@ fn Pager.next_sheet(edit self) -> Sheet {
   claim result.room == @room and @room == old @room and @page_count == old @page_count + 1
   claim @cents() == (old self).cents()
 
+  // Each page takes a block or a line of a footnote, unless there's none to take.
+  claim @blocks.size <= old @blocks.size
+  claim if @blocks.size == old @blocks.size {
+    @tail.lines.size < old @tail.lines.size or (@blocks.size == 0 and @tail.lines.size == 0)
+  }
+
   var sheet = Sheet(@room, @carried)
   sheet.continue_note(edit @tail)
   start = sheet.fill()
@@ -127,7 +136,7 @@ fn Pager.next_sheet(edit self) -> Sheet {
     invariant sheet.carried_forward.units == @carried.units + cents_of(@blocks[..at])
     invariant sheet.body.size == body_after(start, @blocks[..at])
     invariant if at == 0 {
-      sheet.notes.size == start.notes
+      sheet.notes.size == start.notes and @tail.lines.size + start.notes == old @tail.lines.size
     } else {
       sheet.notes.size + @tail.lines.size == notes_after(start, @blocks[..at])
     }
@@ -146,6 +155,7 @@ fn Pager.next_sheet(edit self) -> Sheet {
 
 fn fill_of(tail: Tail, blocks: [Block]) -> Fill {
   claim result.body >= blocks.size
+  claim if blocks.size == 0 { result == Fill { notes: tail.lines.size } }
 
   var fill = Fill { notes: tail.lines.size }
   for block in blocks { fill = fill.with_all_of(block) }

@@ -39,6 +39,7 @@ export fn Report.new(layout: Layout) -> Report fails BadLayout {
 // Adds the next row, and returns the pages that are now finished, which is usually none. A row
 // that's refused changes nothing, so the report can go on without it.
 export fn Report.push(edit self, row: Row) -> List<Page> fails BadRow {
+  claim terminates
   claim if fails { identical(self, old self) }
   claim @format.height == old @format.height
   claim if succeeds { @grouper.total == old @grouper.total + row.amount }
@@ -52,6 +53,7 @@ export fn Report.push(edit self, row: Row) -> List<Page> fails BadRow {
 // Ends the report, and returns the rest of its pages. There's always at least one. This frees the
 // report, so don't drop it afterward.
 export fn Report.finish(take self) -> List<Page> {
+  claim terminates
   claim result.size >= 1
   claim carries(old @pager.carried, result, old @grouper.total)
   claim have_height(result, old @format.height)
