@@ -31,3 +31,14 @@ expect_refusal 2 "at least 15 lines" "" 80 14
 expect_refusal 1 "row 2: it has fewer than five fields" 'a\tb\tc\td\t1\na\tb\n' 80 60
 expect_refusal 1 "row 1: its amount isn't a whole number" 'a\tb\tc\td\t1.50\n' 80 60
 expect_refusal 1 "row 1: its text isn't UTF-8" 'C\364te\tb\tc\td\t1\n' 80 60
+
+# A description and a footnote of a million words each, on the smallest and the largest paper.
+words() { yes "$1" | head -n 1000000 | tr '\n' ' '; }
+{ printf 'a\tb\tc\t'; words @; printf '\t1\t'; words '#'; echo; } > "$out/huge.tsv"
+for size in "56 16" "65535 65535"; do
+  "$out/listing" $size < "$out/huge.tsv" > "$out/pages"
+  test "$(tr -cd '@' < "$out/pages" | wc -c)" -eq 1000000
+  test "$(tr -cd '#' < "$out/pages" | wc -c)" -eq 1000000
+  pages=$(($(tr -cd '\f' < "$out/pages" | wc -c) + 1))
+  test "$(wc -l < "$out/pages")" -eq $((pages * ${size#* }))
+done
