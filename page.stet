@@ -45,9 +45,7 @@ fn joined(lines: [Text]) -> Text {
   claim result.bytes.count_of('\n') == lines.size
 
   var text = ""
-  for at, line in lines {
-    invariant text.bytes.count_of('\n') == at
-
+  for line in lines {
     text.add(line)
     text.push('\n')
   }

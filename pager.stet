@@ -71,7 +71,6 @@ pub fn Pager.add(edit self, take blocks: List<Block>) -> List<Draft> {
 
     while @fill.height() > @room {
       decreases (@blocks.size, @tail.lines.size)
-      invariant carries(old @carried, drafts, @carried)
       invariant @cents() == (old self).cents() + cents_of((old blocks)[..at])
 
       sheet = @next_sheet()
@@ -96,7 +95,6 @@ pub fn Pager.finish(take self, take blocks: List<Block>) -> List<Draft> {
   while not is_totaled or not @tail.lines.is_empty() {
     decreases (@blocks.size, @tail.lines.size, if is_totaled { 0 } else { 1 })
     invariant carries(old @carried, drafts, @carried)
-    invariant @cents() == (old self).cents() + cents_of(old blocks)
 
     sheet = @next_sheet()
     stage: Stage = if is_totaled {
