@@ -18,3 +18,29 @@
    its group's rows. A row that's refused changes nothing.
 6. Every row is under the headings of its own groups, on its own page.
 7. However long the report runs, the library holds only about a page of rows.
+
+## Other rules
+- Every page is padded to exactly its height, with its footnotes at the foot. The caller adds any form
+  feeds.
+- The first page brings nothing forward. The page with the last row has "Report total" in place of
+  "Carried forward", and any later page has only the end of a footnote. A report with no rows is one
+  page with a total of 0.00.
+- Amounts are written as -1,234.50, and the library's own words are in English.
+- The amounts' column is 26 wide, which fits any 64-bit amount. So paper needs 50 columns, and 2 more
+  for each level. Its width and height are 16-bit numbers.
+- A row is refused if a running total would overflow 64 bits, if its text isn't UTF-8, or if its groups'
+  headings and subtotals wouldn't fit on one page with a line of it and the start of a footnote. Names
+  are wrapped and never shortened, and a description or a footnote may be any length.
+- A row's amount is on its last line, so a row that's split counts on the page where it ends.
+- Footnotes are numbered through the whole report, and a blank one is left out. Their marks follow the
+  description. A mark gets a new line if it doesn't fit, or if the footnotes before it on that line
+  take more than 10 lines, or more than a page can spare.
+- Only a page's last footnote may run on. Its end comes before any new row or footnote gets room on the
+  next page, so a page may have nothing else.
+- A page ends at the break that costs least, and the latest of those. The cost is the lines left blank,
+  plus 0 between outermost groups, 1 between other groups, 3 between rows, 6 if that would part a
+  group's first or last row from the rest, and 12 inside a row or a footnote.
+- Text is measured in a terminal's columns, so a Chinese character takes two. A line feed starts a new
+  line, blank lines are dropped, and runs of spaces and tabs become one space. A word that's too long is
+  cut. A control character becomes a space if it's white space, and otherwise U+FFFD, and marks that
+  change the direction of text are dropped.
