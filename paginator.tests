@@ -110,3 +110,11 @@ test "the widest amount fits beside the widest description" {
   expect lines[4] == "{"x".repeat(20)}    -92,233,720,368,547,758.08"
   expect lines[5] == "Report total .......... -92,233,720,368,547,758.08"
 }
+
+test "a character that's wider than the paper doesn't make a line too wide" {
+  wide = "1\u{fe0f}{"\u{903}".repeat(99)}"
+  noted = Row { ..row([wide], wide, 1), footnotes: [wide] }
+  for page in pages_of(plain_layout(52, 40, ["Country"]), [noted]) {
+    expect page.text.lines().all(line => unicode.display_width(line) <= 52)
+  }
+}

@@ -54,23 +54,53 @@ fn fill_lines(edit lines: List<Text>, paragraph: Str, width: Int) {
       continue
     }
 
-    for piece in pieces(word, width) {
-      piece_width = display_width(piece)
-      if piece_width > room {
-        lines.push(replace(edit line, ""))
-        room = width
-      }
-
-      line.add(piece)
-      room -= piece_width
+    for at, part in cut(word, width) {
+      if at > 0 { lines.push(replace(edit line, "")) }
+      line.add(part)
+      room = width - display_width(part)
     }
   }
 
   lines.push(line)
 }
 
-// Cuts a word wherever a line may end inside it. A letter stays with its accents, unless even that
-// much is wider than a line.
+// Cuts a word that's too long into parts that each fit a line.
+fn cut(word: Str, width: Int) -> List<Text> {
+  var parts = List<Text>(), start = 0, end = 0, room = width
+  for piece in pieces(word, width) {
+    piece_width = display_width(piece)
+    if piece_width > room {
+      push_fitting(edit parts, word[start..end], width)
+      (start, room) = (end, width)
+    }
+
+    end += piece.size
+    room -= piece_width
+  }
+
+  push_fitting(edit parts, word[start..], width)
+  parts
+}
+
+// Pieces can be wider together than apart, as when they join up into an emoji. So each part is
+// measured as a whole, and halved until it fits.
+fn push_fitting(edit parts: List<Text>, part: Str, width: Int) {
+  decreases part.size
+
+  if display_width(part) <= width {
+    parts.push(part)
+    return
+  }
+
+  chars = part.char_list()
+  middle = chars[..chars.size / 2].sum(c => c.utf8_size())
+  if not (0 < middle < part.size) { panic("no character takes more than two columns") }
+  push_fitting(edit parts, part[..middle], width)
+  push_fitting(edit parts, part[middle..], width)
+}
+
+// Divides a word wherever a line may end inside it. A letter stays with its accents, unless even
+// that much is wider than a line.
 fn pieces(word: Str, width: Int) -> List<Text> {
   var found = List<Text>()
   for grapheme in unicode.graphemes(word) {

@@ -20,6 +20,20 @@ test "a character that's wider than a line is taken apart" {
   expect wrap("\u{1100}\u{1100}\u{1100}", 4) == ["\u{1100}\u{1100}", "\u{1100}"]
 }
 
+// U+FE0F has no width of its own, but it makes the 1 before it an emoji, which takes two columns.
+test "what's been taken apart still fits if it joins up again" {
+  word = "1\u{fe0f}{"\u{903}".repeat(5)}"
+  lines = wrap(word, 4)
+  expect lines.all(line => display_width(line) <= 4)
+  expect lines.join("") == word
+}
+
+test "no character is wider than the narrowest line" {
+  for code in 0..=0x10ffff {
+    if Char.of(u32(code)) is some(c) { expect display_width("{c}") <= 2 }
+  }
+}
+
 test "control characters never reach the printer" {
   expect wrap("a\u{c}b\u{b}c\rd\u{2028}e", 20) == ["a b c d e"]
   expect wrap("a\u{1b}[2J\u{0}", 20) == ["a\u{fffd}[2J\u{fffd}"]
@@ -50,12 +64,15 @@ test "characters that join up still fit" {
     "\u{1f3fd}",
     "\u{1f1e7}",
     "\u{600}",
+    "\u{903}",
   ]
   for a in parts {
     for b in parts {
       for c in parts {
         for width in 2..=5 {
-          expect wrap("{a}{b}{c}".repeat(3), width).all(line => display_width(line) <= width)
+          for text in ["{a}{b}{c}".repeat(3), "{a}{b}{c.repeat(7)}"] {
+            expect wrap(text, width).all(line => display_width(line) <= width)
+          }
         }
       }
     }
