@@ -4,14 +4,14 @@
 import random
 import unicode
 import ./block { Money }
-import ./layout { BadLayout, Layout }
+import ./layout { BadLayout, Layout, plain_layout }
 import ./page { Page }
 import ./paginator { Report }
 import ./row { BadRow, Row }
 
-const level_names: List<Text> = ["Country", "Sector", "Buyer"]
+pub const level_names: List<Text> = ["Country", "Sector", "Buyer"]
 
-data Deal { groups: List<Text>, description: Text, cents: Int, footnotes: List<Text> }
+pub data Deal { groups: List<Text>, description: Text, cents: Int, footnotes: List<Text> }
 
 type Role = heading | description | mark | amount(Int) | subtotal
 
@@ -148,7 +148,7 @@ fn some_words(edit rng: random.Rng, most: Int) -> Text {
     .join(" ")
 }
 
-fn next_deal(edit rng: random.Rng, take groups: List<Text>) -> Deal {
+pub fn next_deal(edit rng: random.Rng, take groups: List<Text>) -> Deal {
   for edit name in groups {
     if rng.below(6) == 0 { name = some_words(edit rng, 14) }
   }
@@ -162,7 +162,7 @@ fn next_deal(edit rng: random.Rng, take groups: List<Text>) -> Deal {
   }
 }
 
-fn push(edit report: Report, deal: Deal) -> List<Page> {
+pub fn push(edit report: Report, deal: Deal) -> List<Page> {
   groups = deal.groups.map(name => name.bytes)
   footnotes = deal.footnotes.map(footnote => footnote.bytes)
   report.push(Row {
@@ -173,8 +173,13 @@ fn push(edit report: Report, deal: Deal) -> List<Page> {
   })
 }
 
-type Depth = Int where 0 <= it <= 3
-type Extra = Int where 0 <= it <= 40
+pub type Depth = Int where 0 <= it <= 3
+pub type Extra = Int where 0 <= it <= 40
+
+// Paper that's so much larger than the smallest for this many levels.
+pub fn paper(depth: Depth, wider: Extra, taller: Extra) -> (u16, u16) {
+  (u16(50 + 2 * depth + wider), u16(8 + 2 * depth + min(depth, 1) + taller))
+}
 
 test "any report reads as one column, and keeps every rule" (
   seed: Int,
@@ -183,15 +188,8 @@ test "any report reads as one column, and keeps every rule" (
   taller: Extra,
 ) {
   levels = level_names[..depth].map(name => name.bytes)
-  layout = Layout {
-    title: "Exposure",
-    width: u16(50 + 2 * depth + wider),
-    height: u16(8 + 2 * depth + min(depth, 1) + taller),
-    levels,
-    description_title: "Deal",
-    amount_title: "EUR",
-  }
-
+  (width, height) = paper(depth, wider, taller)
+  layout = plain_layout(width, height, levels)
   var rng = random.new(seed), report = Report(layout), deals = List<Deal>(), pages = List<Page>()
   for _ in 0..rng.below(60) {
     deal = next_deal(edit rng, deals.last()?.groups else List.filled(depth, "A"))

@@ -1,0 +1,188 @@
+// Compares random reports with a slow paginator that's written from NOTES.md. It has the whole
+// report in hand and prices every break, so it says exactly where each page ends, and exactly which
+// rows are refused. It only counts lines, since reading.tests checks what they say.
+
+import random
+import unicode
+import ./layout { plain_layout }
+import ./page { Page }
+import ./paginator { Report }
+import ./reading { Deal, Depth, Extra, level_names, next_deal, paper, push }
+
+// `room` is the lines that a page has for its body and footnotes.
+data Paper { width: Int, room: Int }
+
+// The columns to the left of the amounts.
+fn Paper.left(self) -> Int { @width - 28 }
+
+// Returns the width of each line. No word of a random report is too long for one.
+fn widths(text: Str, width: Int) -> List<Int> {
+  var found = List<Int>()
+  for word in text.words() {
+    size = unicode.display_width(word)
+    if found.last() is some(last) and last + 1 + size <= width {
+      found[found.size - 1] = last + 1 + size
+    } else {
+      found.push(size)
+    }
+  }
+
+  found
+}
+
+// Each of these counts the lines that name a deal's groups, at some of the depths.
+fn Paper.headings(self, deal: Deal, from: Int, to: Int, suffix: Str = "") -> Int {
+  var lines = 0
+  for depth in from..to {
+    lines += widths("{level_names[depth]}: {deal.groups[depth]} {suffix}", @width - 2 * depth).size
+  }
+
+  lines
+}
+
+fn Paper.subtotals(self, deal: Deal, from: Int) -> Int {
+  var lines = 0
+  for depth in from..deal.groups.size {
+    lines += widths("{level_names[depth]} total: {deal.groups[depth]}", @left() - 2 * depth).size
+  }
+
+  if lines == 0 { 0 } else { lines + 1 }  // A blank line follows them.
+}
+
+// What's left of a page that has the deal's headings, one line of it, its subtotals, and the rule
+// and first line of a footnote.
+fn Paper.spare(self, deal: Deal) -> Int {
+  @room - @headings(deal, 0, deal.groups.size, "(continued)") - 1 - @subtotals(deal, 0) - 2
+}
+
+// Returns, for each of a deal's lines, the heights of the footnotes that it mentions.
+fn Paper.notes_by_line(self, deal: Deal, earlier_notes: Int) -> List<List<Int>> {
+  indent = 2 * deal.groups.size
+  description = widths(deal.description, @left() - indent - 2)
+  var lines = List.filled(max(description.size, 1), List<Int>())
+  var used = indent + (description.last() else 0) + (if description.size > 1 { 2 } else { 0 })
+  for at, footnote in deal.footnotes {
+    mark = " [{earlier_notes + at + 1}]".size
+    if used + mark > @left() or lines[lines.size - 1].sum() > min(10, @spare(deal)) {
+      lines.push([])
+      used = indent
+    }
+
+    used += mark
+    lines[lines.size - 1].push(widths(footnote, @width - mark).size)
+  }
+
+  lines
+}
+
+// How many groups the deal at `at` is in with the one before. That's none at the report's ends.
+fn shared_groups(deals: [Deal], at: Int) -> Int {
+  if at <= 0 or at >= deals.size { return 0 }
+  var depth = deals[at].groups.size
+  while deals[at - 1].groups[..depth] != deals[at].groups[..depth] { depth -= 1 }
+  depth
+}
+
+fn cost_of_break_above(deals: [Deal], at: Int) -> Int {
+  depth = deals[at].groups.size
+  if shared_groups(deals, at) < depth {
+    return if shared_groups(deals, at) == 0 { 0 } else { 1 }
+  }
+
+  if shared_groups(deals, at - 1) < depth or shared_groups(deals, at + 1) < depth { 6 } else { 3 }
+}
+
+// A line of a deal. `height` includes its headings and subtotals.
+data Piece { repeated: Int, height: Int, notes: List<Int>, cost_above: Int }
+
+fn Paper.pieces(self, deals: [Deal]) -> List<Piece> {
+  var pieces = List<Piece>()
+  for at, deal in deals {
+    depth = deal.groups.size
+    lines = @notes_by_line(deal, deals[..at].sum(earlier => earlier.footnotes.size))
+    for line, notes in lines {
+      begun = if line == 0 { shared_groups(deals, at) } else { depth }
+      going_on = if line == lines.size - 1 { shared_groups(deals, at + 1) } else { depth }
+      pieces.push(Piece {
+        repeated: @headings(deal, 0, begun, "(continued)"),
+        height: @headings(deal, begun, depth) + 1 + @subtotals(deal, going_on),
+        notes,
+        cost_above: if line == 0 { cost_of_break_above(deals, at) } else { 12 },
+      })
+    }
+  }
+
+  pieces
+}
+
+data Shape { body: Int, notes: Int }
+
+fn Shape.height(self) -> Int { @body + @notes + min(@notes, 1) }
+
+// The lines that `pieces` take after the end of an earlier footnote, if nothing is cut.
+fn whole(left_over: Int, pieces: [Piece]) -> Shape {
+  Shape {
+    body: (pieces.first()?.repeated else 0) + pieces.sum(piece => piece.height),
+    notes: left_over + pieces.sum(piece => piece.notes.sum()),
+  }
+}
+
+// Returns how many of `pieces` go on the next page.
+fn Paper.best_break(self, left_over: Int, pieces: [Piece]) -> Int {
+  if whole(left_over, pieces).height() <= @room { return pieces.size }
+  var priced = List<(Int, Int)>()
+  for count in 1..=min(pieces.size, @room) {
+    shape = whole(left_over, pieces[..count])
+    may_run_on = (pieces[count - 1].notes.last() else 1) - 1
+    if shape.height() <= @room {
+      priced.push((@room - shape.height() + pieces[count].cost_above, count))
+    } else if shape.height() - may_run_on <= @room {
+      priced.push((12, count))
+    }
+  }
+
+  (priced.min_by(((cost, count)) => (cost, -count)) else (0, 0)).1
+}
+
+fn Paper.shapes(self, deals: [Deal]) -> List<Shape> {
+  var pieces = @pieces(deals), left_over = 0, shapes = List<Shape>()
+  while shapes.is_empty() or not pieces.is_empty() or left_over > 0 {
+    count = @best_break(left_over, pieces)
+    shape = whole(left_over, pieces[..count])
+    left_over = max(shape.height() - @room, 0)
+    shapes.push(Shape { ..shape, notes: shape.notes - left_over })
+    pieces.remove_range(0, count)
+  }
+
+  shapes
+}
+
+fn shape_of(page: Page) -> Shape {
+  lines = page.text.lines()[4..]
+  total = lines.find_where(line => line.starts_with("Carried") or line.starts_with("Report"))
+  rule = lines.find_where(line => line.starts_with("--------"))
+  Shape { body: total else 0, notes: lines.size - 1 - (rule else (lines.size - 1)) }
+}
+
+test "each page ends at its cheapest break, and only a row that can't fit is refused" (
+  seed: Int,
+  depth: Depth,
+  wider: Extra,
+  taller: Extra,
+) {
+  (width, height) = paper(depth, wider, taller)
+  model = Paper { width, room: height - 5 }
+  var report = Report(plain_layout(width, height, level_names[..depth].map(name => name.bytes)))
+  var rng = random.new(seed), deals = List<Deal>(), pages = List<Page>()
+  for _ in 0..rng.below(80) {
+    deal = next_deal(edit rng, deals.last()?.groups else List.filled(depth, "A"))
+    if model.spare(deal) < 0 {
+      expect push(edit report, deal) fails :names_too_long
+    } else {
+      pages.append(push(edit report, deal))
+      deals.push(deal)
+    }
+  }
+
+  expect (pages + report.finish()).map(shape_of) == model.shapes(deals)
+}
