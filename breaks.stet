@@ -21,14 +21,28 @@ pub fn choose_break(start: Fill, blocks: [Block], room: Size) -> Size {
   claim result <= blocks.size
   claim every at in 0..result { can_start(start, blocks[..at], blocks[at], room) }
   claim if blocks.size > 0 and can_start(start, [], blocks[0], room) { result > 0 }
+  claim is_best_break(start, blocks, room, result)
 
   var fill = start, best = 0, best_cost = 0
   for at, block in blocks {
     invariant fill.body == body_after(start, blocks[..at])
     invariant fill.notes == notes_after(start, blocks[..at])
     invariant every earlier in 0..at { can_start(start, blocks[..earlier], blocks[earlier], room) }
+    invariant best <= at and (best == 0) == (at == 0)
+    invariant if at > 0 { at < blocks.size or height_after(start, blocks) > room }
+    invariant if best > 0 { best_cost == cost_of_break(start, blocks, room, best) }
+    invariant every other in 1..at + 1 { is_as_good(start, blocks, room, best, other) }
 
-    if fill.with_start_of(block).height() > room { break }
+    if fill.with_start_of(block).height() > room {
+      prove every other in at + 1..blocks.size + 1 {
+        not can_start(start, blocks[..other - 1], blocks[other - 1], room)
+      } by {
+        stays_too_full(start, blocks, room, at, other - 1)
+      }
+
+      break
+    }
+
     fill = fill.with_all_of(block)
     blank_lines = room - fill.height()
     cost = if blank_lines < 0 {
@@ -61,4 +75,52 @@ pub spec fn can_start(start: Fill, placed: [Block], next: Block, room: Int) -> B
   body = (if above == 0 { next.repeated.size } else { above }) + next.lines.size
   notes = notes_after(start, placed) + next.notes.size
   body + (if notes == 0 { 0 } else { notes + 1 }) <= room
+}
+
+pub spec fn height_after(start: Fill, placed: [Block]) -> Int {
+  notes = notes_after(start, placed)
+  body_after(start, placed) + (if notes == 0 { 0 } else { notes + 1 })
+}
+
+// A page takes all of the blocks if they fit. Otherwise no break that fits beats the one after
+// `count` of them.
+pub spec fn is_best_break(start: Fill, blocks: [Block], room: Int, count: Int) -> Bool {
+  if height_after(start, blocks) <= room { return count == blocks.size }
+  every other in 1..blocks.size + 1 {
+    if can_start(start, blocks[..other - 1], blocks[other - 1], room) {
+      is_as_good(start, blocks, room, count, other)
+    }
+  }
+}
+
+// Of two breaks that cost the same, the later is better.
+spec fn is_as_good(start: Fill, blocks: [Block], room: Int, count: Int, other: Int) -> Bool {
+  if not (0 < count <= blocks.size and 0 < other <= blocks.size) { return false }
+  saving = cost_of_break(start, blocks, room, other) - cost_of_break(start, blocks, room, count)
+  saving > 0 or (saving == 0 and count >= other)
+}
+
+// These are the costs in NOTES.md, written out again so that a slip in `seam_cost` would show.
+spec fn cost_of_break(start: Fill, blocks: [Block], room: Int, count: Int) -> Int {
+  require 0 <= count <= blocks.size
+
+  blank_lines = room - height_after(start, blocks[..count])
+  if blank_lines < 0 { return 12 }
+  next = blocks.get(count) else return 0
+  blank_lines + match next.seam {
+    :outer_groups => 0
+    :inner_groups => 1
+    :rows => 3
+    :lone_row => 6
+    :inside_row => 12
+  }
+}
+
+// Once a block can't start on a page, no later one can.
+proof fn stays_too_full(start: Fill, blocks: [Block], room: Int, at: Int, later: Int) {
+  require 0 <= at <= later < blocks.size, not can_start(start, blocks[..at], blocks[at], room)
+  decreases later
+  claim not can_start(start, blocks[..later], blocks[later], room)
+
+  if later > at { stays_too_full(start, blocks, room, at, later - 1) }
 }
