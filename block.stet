@@ -55,6 +55,11 @@ pub spec fn cents_on(line: Line) -> Int {
 // The total of the rows, without their subtotals.
 pub spec fn cents_in(lines: [Line]) -> Int { lines.sum(cents_on) }
 
+// Of the footnotes that one line mentions, all but the last have to be whole on its page.
+pub spec fn pinned_lines(notes: [Note]) -> Int {
+  notes[..max(notes.size - 1, 0)].sum(note => note.lines.size)
+}
+
 // What a page break just above a block would come between. `lone_row` is between two rows of a
 // group, where one of them is its first or its last.
 pub type Seam = outer_groups | inner_groups | rows | lone_row | inside_row
@@ -87,7 +92,10 @@ pub data Parts {
 }
 
 pub fn Block.new(take parts: Parts) -> Block {
-  claim result.amount == (parts.amount else 0)
+  claim result.amount == (parts.amount else 0) and result.repeated == parts.repeated
+  claim result.lines.size
+    == parts.headings.size + 1 + parts.subtotals.size + min(parts.subtotals.size, 1)
+  claim result.notes.size <= pinned_lines(parts.notes) + 1
 
   Parts { seam, repeated, headings, text, notes, amount, subtotals } = take parts
   var lines = List<Line>()
@@ -105,9 +113,13 @@ pub fn Block.new(take parts: Parts) -> Block {
 fn split_at_last_start(notes: [Note]) -> (List<NoteLine>, Tail) {
   claim started(result.0) == notes.map(note => note.number)
   claim result.0.size > 0 or result.1.lines.size == 0
+  claim result.0.size <= pinned_lines(notes) + 1
 
   var lines = List<NoteLine>(), tail = Tail {}
-  for note in notes {
+  for at, note in notes {
+    invariant lines.size + tail.lines.size == notes[..at].sum(each => each.lines.size)
+    invariant lines.size <= pinned_lines(notes[..at]) + 1
+
     while tail.next_line() is some(line) { lines.push(line) }
     lines.push(NoteLine { number: note.number, is_first: true, text: note.lines[0] })
     tail = Tail { number: note.number, lines: Deque.of(note.lines[1..]) }

@@ -1,8 +1,8 @@
 // Finds where groups begin and end, keeps their totals, and turns each row into blocks.
 
-import ./block { Block, Money, Parts, Seam, TotalLine }
+import ./block { Block, Money, Parts, Seam, TotalLine, pinned_lines }
 import ./layout { Format, Labels, room_needed }
-import ./pager { cents_of }
+import ./pager { all_fit_alone, cents_of }
 import ./row { BadRow, Row, WrappedRow, decode, wrap_row }
 
 type Group { name: Text, labels: Labels, total: Money = 0 }
@@ -12,6 +12,7 @@ type Group { name: Text, labels: Labels, total: Money = 0 }
 type HeldRow { row: WrappedRow, shared: Size, is_second_in_group: Bool }
 
 pub type Grouper {
+  pub readonly format: ProofOnly<Format>,
   // The held row's groups, outermost first.
   groups: List<Group> = [],
   // Their headings for the top of a page, which all of their rows share.
@@ -21,16 +22,38 @@ pub type Grouper {
   pub readonly total: Money = 0,
   note_count: Int = 0,
 }
-  claim if @held is some(held) { held.shared <= @groups.size }
+  claim @groups.size == if @held is none { 0 } else { @format.levels.size }
+  claim if @held is some(held) {
+    held.shared <= @groups.size and fits_page(held.row, @groups, @format.room)
+  }
+  claim @repeated.size == @groups.sum(group => group.labels.continued.size)
 
-pub fn Grouper.new() -> Grouper { Grouper {} }
+pub fn Grouper.new(format: Format) -> Grouper { Grouper { format: proof_only(format) } }
 
 pub spec fn Grouper.held_cents(self) -> Int {
   if @held is some(held) { held.row.amount.units } else { 0 }
 }
 
+// Each line of the row fits on one page with all of its groups' labels and the gap after
+// them, a rule, the footnotes that it pins, and the first line of its last one.
+spec fn fits_page(row: WrappedRow, groups: [Group], room: Int) -> Bool {
+  labels = label_lines(groups)
+  every line in row.lines {
+    labels + min(labels, 1) + 3 + pinned_lines(line.notes) <= room
+  }
+}
+
+spec fn label_lines(groups: [Group]) -> Int {
+  groups.sum(group => {
+    max(group.labels.heading.size, group.labels.continued.size) + group.labels.subtotal.size
+  })
+}
+
 // Holds `row`, and returns the blocks of the row before it.
 pub fn Grouper.push(edit self, row: Row, format: Format) -> List<Block> fails BadRow {
+  proved require identical(format, @format)
+  claim identical(@format, old @format)
+  claim if succeeds { all_fit_alone(result, format.room) }
   claim if fails { identical(self, old self) }
   claim if succeeds {
     @total == old @total + row.amount and @held_cents() == row.amount.units
@@ -69,6 +92,7 @@ pub fn Grouper.push(edit self, row: Row, format: Format) -> List<Block> fails Ba
 // Ends every group, and returns the blocks of the last row.
 pub fn Grouper.finish(take self) -> List<Block> {
   claim cents_of(result) == (old self).held_cents()
+  claim all_fit_alone(result, old @format.room)
 
   @held_blocks(0)
 }
@@ -100,6 +124,8 @@ fn open_groups(names: [[u8]], shared: Size, format: Format) -> List<Group> fails
 fn label_height(group: Group) -> Int { group.labels.height() }
 
 fn continued_headings(groups: [Group]) -> Frozen<List<Text>> {
+  claim result.size == groups.sum(group => group.labels.continued.size)
+
   Frozen.of(groups.flat_map(group => group.labels.continued))
 }
 
@@ -108,10 +134,13 @@ fn continued_headings(groups: [Group]) -> Frozen<List<Text>> {
 fn Grouper.held_blocks(self, going_on: Size) -> List<Block> {
   require going_on <= @groups.size
   claim cents_of(result) == @held_cents()
+  claim all_fit_alone(result, @format.room)
 
   held = @held else return []
   var blocks = List<Block>()
   for at, line in held.row.lines {
+    invariant all_fit_alone(blocks, @format.room)
+
     seam: Seam = if at == 0 { held.seam_above(@groups.size, going_on) } else { :inside_row }
     var parts = Parts { seam, repeated: @repeated, text: line.text, notes: line.notes }
     if at == 0 and held.shared < @groups.size {
@@ -124,6 +153,8 @@ fn Grouper.held_blocks(self, going_on: Size) -> List<Block> {
       parts.subtotals = subtotals(@groups[going_on..])
     }
 
+    proof labels_fit(@groups, if at == 0 { held.shared } else { @groups.size }, going_on)
+    prove parts.repeated.size + parts.headings.size + parts.subtotals.size <= label_lines(@groups)
     blocks.push(Block(parts))
   }
 
@@ -139,6 +170,8 @@ fn HeldRow.seam_above(self, depth: Size, going_on: Size) -> Seam {
 }
 
 fn subtotals(ended: [Group]) -> List<TotalLine> {
+  claim result.size == ended.sum(group => group.labels.subtotal.size)
+
   var lines = List<TotalLine>()
   for group in reverse ended {
     for at, text in group.labels.subtotal {
@@ -148,4 +181,13 @@ fn subtotals(ended: [Group]) -> List<TotalLine> {
   }
 
   lines
+}
+
+// Wherever groups begin and end, a line has no more labels than `label_lines` allows for.
+proof fn labels_fit(groups: [Group], begun: Int, going_on: Int) {
+  require 0 <= begun <= groups.size, 0 <= going_on <= groups.size
+  claim groups[..begun].sum(group => group.labels.continued.size)
+      + groups[begun..].flat_map(group => group.labels.heading).size
+      + groups[going_on..].sum(group => group.labels.subtotal.size)
+    <= label_lines(groups)
 }

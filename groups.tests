@@ -18,7 +18,7 @@ fn brief(line: Line) -> Text {
 }
 
 fn blocks_of(rows: [Row]) -> List<Block> {
-  var grouper = Grouper(), blocks = List<Block>()
+  var grouper = Grouper(two_levels()), blocks = List<Block>()
   for each_row in rows { blocks.append(grouper.push(each_row, two_levels())) }
   blocks + grouper.finish()
 }
@@ -58,7 +58,7 @@ test "a row with no description still has a line" {
 }
 
 test "a row that can't be printed is refused" {
-  var grouper = Grouper()
+  var grouper = Grouper(two_levels())
   bad: List<u8> = [0xe9]
   expect grouper.push(row(["Peru"], 1), two_levels()) fails :wrong_group_count
   expect grouper.push(row(["Peru", bad], 1), two_levels()) fails :not_utf8
@@ -72,7 +72,7 @@ test "a row that can't be printed is refused" {
 
 test "a row is refused if any of its totals would overflow" {
   most = Money.units(Int.max_value())
-  var grouper = Grouper()
+  var grouper = Grouper(two_levels())
   _ = grouper.push(row(["Chile", "Acme"], most), two_levels())
   expect grouper.push(row(["Peru", "Zeta"], 0.01), two_levels()) fails :total_too_large
 

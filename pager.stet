@@ -1,7 +1,7 @@
 // Holds blocks until they overflow a page, and then deals them onto sheets.
 
 import ./block { Block, Money, Tail }
-import ./breaks { body_after, choose_break, notes_after }
+import ./breaks { body_after, can_start, choose_break, notes_after }
 import ./sheet { Fill, Sheet }
 
 // The page with the last row has the report's total, and carries nothing forward. Any pages after
@@ -24,14 +24,15 @@ pub type Pager {
   // How full a page would be with `tail` and `blocks`.
   fill: Fill = Fill {},
 } where room >= least_room
-  claim every block in @blocks { fits_alone(block, @room) }
+  claim all_fit_alone(@blocks, @room)
   // However long the report, no more than a page of blocks is held, and the one that overflows it.
   claim @blocks.size <= @room + 1
   claim @blocks.size <= @fill.body
   claim if @blocks.size == 0 and @tail.lines.size == 0 { @fill.height() == 0 }
 
-pub fn fits_alone(block: Block, room: Size) -> Bool {
-  Fill {}.with_start_of(block).height() <= room
+// A block that no page had room for would hold up the report forever.
+pub spec fn all_fit_alone(blocks: [Block], room: Int) -> Bool {
+  every block in blocks { can_start(Fill {}, [], block, room) }
 }
 
 pub spec fn cents_of(blocks: [Block]) -> Int { blocks.sum(block => block.amount.units) }
@@ -59,7 +60,7 @@ pub fn Pager.new(room: Size) -> Pager {
 // Returns the pages that are now finished. The newest block is never on one, so a page knows
 // whether any row comes after it.
 pub fn Pager.add(edit self, take blocks: List<Block>) -> List<Draft> {
-  require blocks.all(block => fits_alone(block, @room))
+  proved require all_fit_alone(blocks, @room)
   claim carries(old @carried, result, @carried)
   claim @cents() == (old self).cents() + cents_of(old blocks)
   claim @room == old @room and every draft in result { draft.sheet.room == @room }
@@ -86,6 +87,7 @@ pub fn Pager.add(edit self, take blocks: List<Block>) -> List<Draft> {
 
 // Adds the last blocks, and returns the rest of the pages. A report with no rows has one page.
 pub fn Pager.finish(take self, take blocks: List<Block>) -> List<Draft> {
+  proved require all_fit_alone(blocks, @room)
   claim result.size >= 1 and every draft in result { draft.sheet.room == old @room }
   spec total = result[result.size - 1].sheet.carried_forward
   claim carries(old @carried, result, total)

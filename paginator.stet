@@ -10,7 +10,7 @@ import ./row { BadRow, Row }
 
 // A report that's being printed. It holds about a page of rows.
 pub unique type Report { format: Format, grouper: Grouper, pager: Pager }
-  claim @pager.room == @format.room
+  claim @pager.room == @format.room and identical(@grouper.format, @format)
   // Every cent that was pushed is on a page, or is waiting for one.
   claim @grouper.total.units == @pager.cents() + @grouper.held_cents()
 
@@ -33,7 +33,7 @@ export fn Report.new(layout: Layout) -> Report fails BadLayout {
   claim if succeeds { result.pager.carried == 0 and result.grouper.total == 0 }
 
   format = Format(layout)
-  Report { pager: Pager(format.room), format, grouper: Grouper() }
+  Report { pager: Pager(format.room), grouper: Grouper(format), format }
 }
 
 // Adds the next row, and returns the pages that are now finished, which is usually none. A row

@@ -1,7 +1,7 @@
 // A row as the caller gives it, and as lines that fit the page.
 
 import unicode
-import ./block { Money, Note }
+import ./block { Money, Note, pinned_lines }
 import ./layout { Format, mark }
 
 // Text is UTF-8. The library copies what it keeps, so the caller may reuse its buffers.
@@ -41,11 +41,18 @@ const max_pinned_lines = 10
 // row needs with one footnote.
 pub fn wrap_row(row: Row, format: Format, earlier_notes: Int, spare_lines: Int) -> WrappedRow
     fails BadRow {
+  proved require spare_lines >= 0
   claim if succeeds { result.amount == row.amount }
+  claim if succeeds {
+    every line in result.lines { pinned_lines(line.notes) <= spare_lines }
+  }
 
   var lines = format.description(decode(row.description)).map(text => MarkedLine { text })
   var last = lines.pop() else MarkedLine { text: format.row_indent() }
   for note in wrap_notes(row.footnotes, format, earlier_notes) {
+    invariant every line in lines { pinned_lines(line.notes) <= spare_lines }
+    invariant pinned_lines(last.notes) <= spare_lines
+
     if not has_room_for_mark(last, note.number, format, spare_lines) {
       lines.push(replace(edit last, MarkedLine { text: format.row_indent() }))
     }
@@ -70,7 +77,7 @@ fn wrap_notes(footnotes: [[u8]], format: Format, earlier_notes: Int) -> List<Not
 
 fn has_room_for_mark(line: MarkedLine, number: Int, format: Format, spare_lines: Int) -> Bool {
   marks = line.notes.sum(note => 1 + mark(note.number).size) + 1 + mark(number).size
-  pinned_lines = line.notes.sum(note => note.lines.size)
+  would_pin = line.notes.sum(note => note.lines.size)
   unicode.display_width(line.text) + marks <= format.text_width()
-    and pinned_lines <= min(spare_lines, max_pinned_lines)
+    and would_pin <= min(spare_lines, max_pinned_lines)
 }
