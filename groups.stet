@@ -3,7 +3,7 @@
 import ./block { Block, Money, Parts, Seam, TotalLine, pinned_lines }
 import ./layout { Format, Labels, room_needed }
 import ./pager { all_fit_alone, cents_of }
-import ./row { BadRow, Row, WrappedRow, decode, wrap_row }
+import ./row { BadRow, Row, WrappedRow, all_utf8, decode, wrap_row }
 
 type Group { name: Text, labels: Labels, total: Money = 0 }
 
@@ -22,6 +22,7 @@ pub type Grouper {
   pub readonly total: Money = 0,
   note_count: Int = 0,
 }
+  claim every depth, group in @groups { is_labeled(group, depth, @format) }
   claim @groups.size == if @held is none { 0 } else { @format.levels.size }
   claim if @held is some(held) {
     held.shared <= @groups.size and fits_page(held.row, @groups, @format.room)
@@ -49,11 +50,60 @@ spec fn label_lines(groups: [Group]) -> Int {
   })
 }
 
+// Whether `fault` is true of `row`, as the next row of the report.
+pub spec fn Grouper.has_fault(self, row: Row, fault: BadRow) -> Bool {
+  match fault {
+    :wrong_group_count => row.groups.size != @format.levels.size
+    :not_utf8 => not (all_utf8(row.groups) and is_utf8(row.description) and all_utf8(row.footnotes))
+    :names_too_long => {
+      labels = range_list(0, row.groups.size).sum(depth => name_lines(@format, row.groups, depth))
+      labels + min(labels, 1) + 3 > @format.room
+    }
+    :total_too_large => {
+      overflows(@total, row.amount) or any depth in 0..min(@groups.size, row.groups.size) {
+        same_names(@groups, row.groups, depth + 1) and overflows(@groups[depth].total, row.amount)
+      }
+    }
+  }
+}
+
+spec fn name_lines(format: Format, names: [[u8]], depth: Int) -> Int {
+  if 0 <= depth < min(names.size, format.levels.size)
+      and names[depth].utf8() is some(name)
+      and format.labels(depth, name) returns _ {
+    labels = format.labels(depth, name)
+    max(labels.heading.size, labels.continued.size) + labels.subtotal.size
+  } else {
+    0
+  }
+}
+
+spec fn overflows(total: Money, amount: Money) -> Bool {
+  not (Int.min_value() <= total.units + amount.units <= Int.max_value())
+}
+
+// The first `count` groups have these names.
+spec fn same_names(groups: [Group], names: [[u8]], count: Int) -> Bool {
+  count <= min(groups.size, names.size)
+    and every depth in 0..count { groups[depth].name.bytes == names[depth] }
+}
+
+spec fn is_labeled(group: Group, depth: Int, format: Format) -> Bool {
+  0 <= depth < format.levels.size
+    and format.labels(depth, group.name) returns _
+    and format.labels(depth, group.name) == group.labels
+}
+
 // Holds `row`, and returns the blocks of the row before it.
 pub fn Grouper.push(edit self, row: Row, format: Format) -> List<Block> fails BadRow {
   proved require identical(format, @format)
   claim identical(@format, old @format)
   claim if succeeds { all_fit_alone(result, format.room) }
+  claim if fails BadRow(fault) { (old self).has_fault(row, fault) }
+  claim if succeeds {
+    every fault: BadRow { not (old self).has_fault(row, fault) }
+  }
+
   claim if fails { identical(self, old self) }
   claim if succeeds {
     @total == old @total + row.amount and @held_cents() == row.amount.units
@@ -64,8 +114,10 @@ pub fn Grouper.push(edit self, row: Row, format: Format) -> List<Block> fails Ba
   if row.groups.size != format.levels.size { fail :wrong_group_count }
   shared = shared_depth(@groups, row.groups)
   opened = open_groups(row.groups, shared, format)
-  name_lines = @groups[..shared].sum(label_height) + opened.sum(label_height)
-  spare_lines = format.room - room_needed(name_lines)
+  label_count = @groups[..shared].sum(label_height) + opened.sum(label_height)
+  prove label_count == label_lines(@groups[..shared] + opened)
+  proof labels_are_of_names(@groups[..shared] + opened, row.groups, format)
+  spare_lines = format.room - room_needed(label_count)
   if spare_lines < 0 { fail :names_too_long }
 
   wrapped = wrap_row(row, format, @note_count, spare_lines)
@@ -99,7 +151,7 @@ pub fn Grouper.finish(take self) -> List<Block> {
 
 // Returns how many of `groups` go on in a row that has these names.
 fn shared_depth(groups: [Group], names: [[u8]]) -> Size {
-  claim result <= groups.size and result <= names.size
+  claim same_names(groups, names, result) and not same_names(groups, names, result + 1)
 
   var depth = 0
   while depth < groups.size and depth < names.size and groups[depth].name.bytes == names[depth] {
@@ -111,6 +163,15 @@ fn shared_depth(groups: [Group], names: [[u8]]) -> Size {
 
 fn open_groups(names: [[u8]], shared: Size, format: Format) -> List<Group> fails BadRow {
   require names.size == format.levels.size
+  proved require shared <= names.size
+  claim if all_utf8(names[shared..]) { succeeds } else { fails :not_utf8 }
+  claim if succeeds {
+    result.size == names.size - shared and every at, group in result {
+      group.name.bytes == names[shared + at]
+        and group.total == 0
+        and is_labeled(group, shared + at, format)
+    }
+  }
 
   var opened = List<Group>()
   for depth in shared..names.size {
@@ -190,4 +251,16 @@ proof fn labels_fit(groups: [Group], begun: Int, going_on: Int) {
       + groups[begun..].flat_map(group => group.labels.heading).size
       + groups[going_on..].sum(group => group.labels.subtotal.size)
     <= label_lines(groups)
+}
+
+proof fn labels_are_of_names(groups: [Group], names: [[u8]], format: Format) {
+  require same_names(groups, names, groups.size)
+  require every depth, group in groups { is_labeled(group, depth, format) }
+  decreases groups.size
+  claim label_lines(groups)
+    == range_list(0, groups.size).sum(depth => name_lines(format, names, depth))
+
+  if groups.size > 0 {
+    labels_are_of_names(groups[..groups.size - 1], names, format)
+  }
 }

@@ -58,3 +58,26 @@ test "a title may be empty, and one column's may be taller than the other's" {
   layout = Layout { ..plain_layout(50, 20, []), title: "", description_title: "Deal\nand terms" }
   expect Format(layout).title == "" and Format(layout).header[1] == "and terms"
 }
+
+type Levels = List<Text> where it.size <= 5
+
+test "the size in a refusal is the least that would do, whatever the titles" (
+  title: Text,
+  column: Text,
+  levels: Levels,
+) {
+  plain = plain_layout(0, 0, [])
+  names = levels.map(level => level.bytes)
+  layout = Layout { ..plain, title, amount_title: column, levels: names }
+  width = u16(50 + 2 * levels.size)
+  expect Format(Layout { ..layout, width: width - 1 }) fails :too_narrow(least) and least == width
+
+  _ = Format(Layout { ..layout, width }) catch e {
+    :too_short(height) = e else panic("the paper is wide enough")
+    expect Format(Layout { ..layout, width, height: u16(height - 1) }) fails :too_short(_)
+    expect Format(Layout { ..layout, width, height: u16(height) }) succeeds
+    return
+  }
+
+  panic("paper with no lines is refused")
+}

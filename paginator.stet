@@ -40,6 +40,13 @@ export fn Report.new(layout: Layout) -> Report fails BadLayout {
 // that's refused changes nothing, so the report can go on without it.
 export fn Report.push(edit self, row: Row) -> List<Page> fails BadRow {
   claim terminates
+
+  // A row is refused if it has a fault, and only then, and the reason that's given is true.
+  claim if fails BadRow(fault) { (old @grouper).has_fault(row, fault) }
+  claim if succeeds {
+    every fault: BadRow { not (old @grouper).has_fault(row, fault) }
+  }
+
   claim if fails { identical(self, old self) }
   claim @format.height == old @format.height
   claim if succeeds { @grouper.total == old @grouper.total + row.amount }

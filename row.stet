@@ -26,6 +26,10 @@ pub type BadRow =
 
 pub fn decode(bytes: [u8]) -> Str fails BadRow { bytes.utf8() else fail :not_utf8 }
 
+pub spec fn all_utf8(texts: [[u8]]) -> Bool {
+  every text in texts { is_utf8(text) }
+}
+
 // A line of a description, and the footnotes whose marks go after it.
 pub data MarkedLine { text: Text, notes: List<Note> = [] }
 
@@ -42,6 +46,12 @@ const max_pinned_lines = 10
 pub fn wrap_row(row: Row, format: Format, earlier_notes: Int, spare_lines: Int) -> WrappedRow
     fails BadRow {
   proved require spare_lines >= 0
+  claim if is_utf8(row.description) and all_utf8(row.footnotes) {
+    succeeds
+  } else {
+    fails :not_utf8
+  }
+
   claim if succeeds { result.amount == row.amount }
   claim if succeeds {
     every line in result.lines { pinned_lines(line.notes) <= spare_lines }
@@ -65,6 +75,8 @@ pub fn wrap_row(row: Row, format: Format, earlier_notes: Int, spare_lines: Int) 
 }
 
 fn wrap_notes(footnotes: [[u8]], format: Format, earlier_notes: Int) -> List<Note> fails BadRow {
+  claim if all_utf8(footnotes) { succeeds } else { fails :not_utf8 }
+
   var notes = List<Note>()
   for text in footnotes {
     number = earlier_notes + notes.size + 1
