@@ -2,6 +2,7 @@
 
 import unicode
 import ./pager
+import ./showing { spans }
 import ./wrap { wrap }
 
 // Text is UTF-8. It's passed as bytes so that bad text is refused, and doesn't stop the process.
@@ -85,12 +86,17 @@ fn column_titles(description: Str, amount: Str, width: u16) -> List<Text> {
 
 // Puts `left` and `right` at the two ends of a line.
 pub fn spread(left: Str, right: Str, width: u16) -> Text {
+  claim spans(result, left, right)
+
   if right.is_empty() { return left }
   "{left}{" ".repeat(space_between(left, right, width))}{right}"
 }
 
 // The same, with dots between them, which tell a total from a row.
 pub fn spread_with_dots(left: Str, right: Str, width: u16) -> Text {
+  spec dots = result.size - left.size - right.size - 2
+  claim result.bytes == left.bytes + " " + repeated_byte('.', dots) + " " + right.bytes
+
   "{left} {".".repeat(space_between(left, right, width) - 2)} {right}"
 }
 

@@ -3,6 +3,10 @@
 import ./block { Line, Money, NoteLine }
 import ./layout { Format, mark, spread, spread_with_dots }
 import ./pager { Draft }
+import ./showing {
+  lines_of, shows, shows_brought, shows_carried, shows_line, shows_note, shows_rule, written,
+  written_marks,
+}
 
 pub data Page {
   // The first page is 1.
@@ -14,12 +18,17 @@ pub data Page {
   text: Text,
 }
 
+pub spec fn is_page_of(page: Page, draft: Draft, format: Format) -> Bool {
+  page.number == draft.number
+    and page.brought_forward == draft.sheet.brought_forward
+    and page.carried_forward == draft.sheet.carried_forward
+    and shows(lines_of(page.text), draft, format)
+}
+
 pub fn print(draft: Draft, format: Format) -> Page {
   proved require draft.sheet.room == format.room
   claim result.text.bytes.count_of('\n') == format.height
-  claim result.number == draft.number
-  claim result.brought_forward == draft.sheet.brought_forward
-  claim result.carried_forward == draft.sheet.carried_forward
+  claim is_page_of(result, draft, format)
 
   sheet = draft.sheet
   width = format.width
@@ -43,9 +52,14 @@ pub fn print(draft: Draft, format: Format) -> Page {
 fn joined(lines: [Text]) -> Text {
   require lines.all(line => not line.has('\n'))
   claim result.bytes.count_of('\n') == lines.size
+  claim lines_of(result).size == lines.size + 1 and lines_of(result)[lines.size] == ""
+  claim every at, line in lines { lines_of(result)[at] == line.bytes }
 
   var text = ""
-  for line in lines {
+  for at, line in lines {
+    invariant lines_of(text) == lines[..at].map(each => each.bytes) + [""]
+
+    proof adds_line(text, line)
     text.add(line)
     text.push('\n')
   }
@@ -53,12 +67,29 @@ fn joined(lines: [Text]) -> Text {
   text
 }
 
+proof fn adds_line(text: [u8], line: [u8]) {
+  require text.size == 0 or text[text.size - 1] == '\n', not line.has('\n')
+
+  spec before = text.parts('\n')
+  claim (text + line + ['\n']).parts('\n') == before[..before.size - 1] + [line, ""]
+
+  parts_join(line, '\n', [])
+  if text.size > 0 {
+    parts_join(text[..text.size - 1], '\n', [])
+    parts_join(text[..text.size - 1], '\n', line + ['\n'])
+  }
+}
+
 fn top_line(draft: Draft, width: u16) -> Text {
+  claim shows_brought(result, draft)
+
   if draft.number == 1 or draft.stage is :after_total { return "" }
   spread_with_dots("Brought forward", amount_text(draft.sheet.brought_forward), width)
 }
 
 fn bottom_line(draft: Draft, width: u16) -> Text {
+  claim shows_carried(result, draft)
+
   label = match draft.stage {
     :before_total => "Carried forward"
     :with_total => "Report total"
@@ -69,11 +100,18 @@ fn bottom_line(draft: Draft, width: u16) -> Text {
 }
 
 fn body_line(line: Line, width: u16) -> Text {
+  claim shows_line(result, line)
+
   match line {
     :heading(text) => text
     :row(row) => {
       var text = copy row.text
-      for number in row.marks { text.add(" {mark(number)}") }
+      for at, number in row.marks {
+        invariant text.bytes == row.text.bytes + written_marks(row.marks[..at])
+
+        text.add(" {mark(number)}")
+      }
+
       if row.amount is some(amount) { spread(text, amount_text(amount), width) } else { text }
     }
     :subtotal(total) => {
@@ -84,13 +122,22 @@ fn body_line(line: Line, width: u16) -> Text {
   }
 }
 
-fn amount_text(amount: Money) -> Text { amount.text().with_commas() }
+fn amount_text(amount: Money) -> Text {
+  claim result.bytes == written(amount.units)
+
+  sign = if amount < 0 { "-" } else { "" }
+  "{sign}{(amount.units / 100).abs().with_commas()}.{(amount.units % 100).abs().zero_pad(2)}"
+}
 
 fn note_rule(first: NoteLine) -> Text {
+  claim shows_rule(result, first)
+
   if first.is_first { "--------" } else { "-------- {mark(first.number)} continued" }
 }
 
 fn note_line(line: NoteLine) -> Text {
+  claim shows_note(result, line)
+
   label = mark(line.number)
   "{if line.is_first { label } else { " ".repeat(label.size) }} {line.text}"
 }

@@ -49,3 +49,7 @@ test amount_text {
   -1234.50                     => "-1,234.50"
   Money.units(Int.min_value()) => "-92,233,720,368,547,758.08"
 }
+
+test "an amount is written as the standard library writes it" (amount: Money) {
+  expect amount_text(amount) == amount.text().with_commas()
+}

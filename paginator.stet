@@ -4,7 +4,7 @@
 import ./block { Money }
 import ./groups { Grouper }
 import ./layout { BadLayout, Format, Layout }
-import ./page { Page, print }
+import ./page { Page, is_page_of, print }
 import ./pager { Draft, Pager }
 import ./row { BadRow, Row }
 
@@ -25,6 +25,11 @@ spec fn carries(first: Money, pages: [Page], last: Money) -> Bool {
 
 spec fn have_height(pages: [Page], height: Int) -> Bool {
   every page in pages { page.text.bytes.count_of('\n') == height }
+}
+
+// Each page's text shows its draft's sheet, whose type keeps the rules for a page.
+spec fn are_pages_of(pages: [Page], drafts: [Draft], format: Format) -> Bool {
+  pages.size == drafts.size and every at, page in pages { is_page_of(page, drafts[at], format) }
 }
 
 // Begins a report. End it with `finish`, or drop it to abandon it.
@@ -52,6 +57,9 @@ export fn Report.push(edit self, row: Row) -> List<Page> fails BadRow {
   claim if succeeds { @grouper.total == old @grouper.total + row.amount }
   claim if succeeds { carries(old @pager.carried, result, @pager.carried) }
   claim if succeeds { have_height(result, @format.height) }
+  claim if succeeds {
+    any drafts: List<Draft> { are_pages_of(result, drafts, @format) }
+  }
 
   blocks = @grouper.push(row, @format)
   print_all(@pager.add(blocks), @format)
@@ -64,6 +72,7 @@ export fn Report.finish(take self) -> List<Page> {
   claim result.size >= 1
   claim carries(old @pager.carried, result, old @grouper.total)
   claim have_height(result, old @format.height)
+  claim any drafts: List<Draft> { are_pages_of(result, drafts, old @format) }
 
   Report { format, grouper, pager } = take self
   print_all(pager.finish(grouper.finish()), format)
@@ -71,11 +80,7 @@ export fn Report.finish(take self) -> List<Page> {
 
 fn print_all(drafts: [Draft], format: Format) -> List<Page> {
   proved require every draft in drafts { draft.sheet.room == format.room }
-  claim result.size == drafts.size and have_height(result, format.height)
-  claim every at in 0..drafts.size {
-    result[at].brought_forward == drafts[at].sheet.brought_forward
-      and result[at].carried_forward == drafts[at].sheet.carried_forward
-  }
+  claim are_pages_of(result, drafts, format) and have_height(result, format.height)
 
   var pages = List<Page>()
   for draft in drafts { pages.push(print(draft, format)) }

@@ -1,0 +1,97 @@
+// What it means for a page's text to show its sheet. Only claims use this. It reads the lines that
+// the caller gets, and shares no code with page.stet, which writes them.
+
+import ./block { Line, NoteLine }
+import ./layout { Format }
+import ./pager { Draft }
+
+pub spec fn lines_of(text: Str) -> [[u8]] { text.bytes.parts('\n') }
+
+// From the top, a page has its header, what's brought forward, its body and what's carried forward.
+// Its footnotes are at the foot, under a rule, and all else is blank.
+pub spec fn shows(lines: [[u8]], draft: Draft, format: Format) -> Bool {
+  body = draft.sheet.body
+  notes = draft.sheet.notes
+  top = 1 + format.header.size
+  bottom = top + 1 + body.size
+  foot = format.height - notes.size
+  rule = foot - min(notes.size, 1)
+
+  // The last line feed has nothing after it.
+  lines.size == format.height + 1
+    and lines[format.height] == ""
+    and bottom < rule
+    and spans(lines[0], format.title, "Page " + signed_decimal(draft.number))
+    and (every at, text in format.header { lines[1 + at] == text.bytes })
+    and shows_brought(lines[top], draft)
+    and (every at, line in body { shows_line(lines[top + 1 + at], line) })
+    and shows_carried(lines[bottom], draft)
+    and (every at in bottom + 1..rule { lines[at] == "" })
+    and (notes.size == 0 or shows_rule(lines[rule], notes[0]))
+    and (every at, note in notes { shows_note(lines[foot + at], note) })
+}
+
+pub spec fn shows_brought(text: [u8], draft: Draft) -> Bool {
+  if draft.number == 1 or draft.stage is :after_total { return text == "" }
+  shows_total(text, "Brought forward", draft.sheet.brought_forward.units)
+}
+
+pub spec fn shows_carried(text: [u8], draft: Draft) -> Bool {
+  match draft.stage {
+    :before_total => shows_total(text, "Carried forward", draft.sheet.carried_forward.units)
+    :with_total => shows_total(text, "Report total", draft.sheet.carried_forward.units)
+    :after_total => text == ""
+  }
+}
+
+pub spec fn shows_line(text: [u8], line: Line) -> Bool {
+  match line {
+    :heading(heading) => text == heading.bytes
+    :row(row) => {
+      left = row.text.bytes + written_marks(row.marks)
+      if row.amount is some(amount) {
+        spans(text, left, written(amount.units))
+      } else {
+        text == left
+      }
+    }
+    :subtotal(total) => {
+      amount = total.amount else return text == total.text.bytes
+      shows_total(text, total.text, amount.units)
+    }
+    :gap => text == ""
+  }
+}
+
+pub spec fn shows_rule(text: [u8], first: NoteLine) -> Bool {
+  if first.is_first { return text == "--------" }
+  text == "-------- " + written_mark(first.number) + " continued"
+}
+
+pub spec fn shows_note(text: [u8], line: NoteLine) -> Bool {
+  mark = written_mark(line.number)
+  text == (if line.is_first { mark } else { repeated_byte(' ', mark.size) }) + " " + line.text.bytes
+}
+
+// `text` is `left`, some spaces, and `right`.
+pub spec fn spans(text: [u8], left: [u8], right: [u8]) -> Bool {
+  text == left + repeated_byte(' ', text.size - left.size - right.size) + right
+}
+
+pub spec fn shows_total(text: [u8], label: [u8], cents: Int) -> Bool {
+  dots = text.size - label.size - written(cents).size - 2
+  text == label + " " + repeated_byte('.', dots) + " " + written(cents)
+}
+
+// An amount, as in -1,234.50.
+pub spec fn written(cents: Int) -> [u8] {
+  size = max(cents, -cents)
+  digits = decimal_with_commas(size / 100) + "." + zero_padded(size % 100, 2)
+  if cents < 0 { "-" + digits } else { digits }
+}
+
+pub spec fn written_mark(number: Int) -> [u8] { "[" + signed_decimal(number) + "]" }
+
+pub spec fn written_marks(numbers: [Int]) -> [u8] {
+  numbers.flat_map(number => " " + written_mark(number))
+}
