@@ -18,9 +18,30 @@ pub data NoteLine { number: Int, is_first: Bool, text: Text }
 // What's left of a footnote that has started.
 pub data Tail { number: Int = 0, lines: Deque<Text> = Deque() }
 
+// A footnote in full, as the lines that are printed for it.
+pub spec fn Note.in_full(self) -> [NoteLine] {
+  [NoteLine { number: @number, is_first: true, text: @lines[0] }]
+    + later_lines(@number, @lines[1..])
+}
+
+pub spec fn Tail.rest(self) -> [NoteLine] {
+  opaque
+
+  claim result.size == @lines.size
+
+  later_lines(@number, @lines.items())
+}
+
+spec fn later_lines(number: Int, lines: [Text]) -> [NoteLine] {
+  lines.map(text => NoteLine { number, is_first: false, text })
+}
+
+pub spec fn in_full(notes: [Note]) -> [NoteLine] { notes.flat_map(note => note.in_full()) }
+
 pub fn Tail.next_line(edit self) -> NoteLine? {
   claim (result is none) == (old @lines.size == 0)
   claim if result is some(line) { not line.is_first and @lines.size == old @lines.size - 1 }
+  claim if result is some(line) { (old self).rest() == [line] + @rest() }
   claim if result is none { @lines.size == 0 }
 
   NoteLine { number: @number, is_first: false, text: try @lines.pop_front() }
@@ -80,6 +101,10 @@ pub type Block {
   claim @amount.units == cents_in(@lines)
   claim @notes.size > 0 or @tail.lines.size == 0
 
+pub spec fn notes_of(blocks: [Block]) -> [NoteLine] {
+  blocks.flat_map(block => block.notes + block.tail.rest())
+}
+
 // What a block is made from.
 pub data Parts {
   seam: Seam = :rows,
@@ -95,6 +120,7 @@ pub fn Block.new(take parts: Parts) -> Block {
   claim result.amount == (parts.amount else 0) and result.repeated == parts.repeated
   claim result.lines.size
     == parts.headings.size + 1 + parts.subtotals.size + min(parts.subtotals.size, 1)
+  claim result.notes + result.tail.rest() == in_full(parts.notes)
   claim result.notes.size <= pinned_lines(parts.notes) + 1
 
   Parts { seam, repeated, headings, text, notes, amount, subtotals } = take parts
@@ -113,14 +139,21 @@ pub fn Block.new(take parts: Parts) -> Block {
 fn split_at_last_start(notes: [Note]) -> (List<NoteLine>, Tail) {
   claim started(result.0) == notes.map(note => note.number)
   claim result.0.size > 0 or result.1.lines.size == 0
+  claim result.0 + result.1.rest() == in_full(notes)
   claim result.0.size <= pinned_lines(notes) + 1
 
   var lines = List<NoteLine>(), tail = Tail {}
   for at, note in notes {
     invariant lines.size + tail.lines.size == notes[..at].sum(each => each.lines.size)
     invariant lines.size <= pinned_lines(notes[..at]) + 1
+    invariant lines + tail.rest() == in_full(notes[..at])
 
-    while tail.next_line() is some(line) { lines.push(line) }
+    while tail.next_line() is some(line) {
+      invariant lines + tail.rest() == in_full(notes[..at])
+
+      lines.push(line)
+    }
+
     lines.push(NoteLine { number: note.number, is_first: true, text: note.lines[0] })
     tail = Tail { number: note.number, lines: Deque.of(note.lines[1..]) }
   }

@@ -85,6 +85,8 @@ pub spec fn height_after(start: Fill, placed: [Block]) -> Int {
 // A page takes all of the blocks if they fit. Otherwise no break that fits beats the one after
 // `count` of them.
 pub spec fn is_best_break(start: Fill, blocks: [Block], room: Int, count: Int) -> Bool {
+  opaque
+
   if height_after(start, blocks) <= room { return count == blocks.size }
   every other in 1..blocks.size + 1 {
     if can_start(start, blocks[..other - 1], blocks[other - 1], room) {

@@ -1,7 +1,7 @@
 // Holds blocks until they overflow a page, and then deals them onto sheets.
 
-import ./block { Block, Money, Tail }
-import ./breaks { body_after, can_start, choose_break, notes_after }
+import ./block { Block, Money, NoteLine, Tail, notes_of }
+import ./breaks { body_after, can_start, choose_break, is_best_break, notes_after }
 import ./sheet { Fill, Sheet }
 
 // The page with the last row has the report's total, and carries nothing forward. Any pages after
@@ -20,7 +20,7 @@ pub type Pager {
   pub readonly carried: Money = 0,
   // The end of a footnote that started on an earlier page.
   tail: Tail = Tail {},
-  blocks: List<Block> = [],
+  pub readonly blocks: List<Block> = [],
   // How full a page would be with `tail` and `blocks`.
   fill: Fill = Fill {},
 } where room >= least_room
@@ -51,6 +51,12 @@ pub spec fn carries(first: Money, drafts: [Draft], last: Money) -> Bool {
     }
 }
 
+pub spec fn blocks_on(drafts: [Draft]) -> [Block] { drafts.flat_map(draft => draft.sheet.blocks) }
+pub spec fn notes_on(drafts: [Draft]) -> [NoteLine] { drafts.flat_map(draft => draft.sheet.notes) }
+
+// The lines of footnotes that aren't on a page yet.
+pub spec fn Pager.waiting_notes(self) -> [NoteLine] { @tail.rest() + notes_of(@blocks) }
+
 pub fn Pager.new(room: Size) -> Pager {
   require room >= least_room
 
@@ -65,14 +71,24 @@ pub fn Pager.add(edit self, take blocks: List<Block>) -> List<Draft> {
   claim @cents() == (old self).cents() + cents_of(old blocks)
   claim @room == old @room and every draft in result { draft.sheet.room == @room }
 
+  // No block or line of a footnote is lost, repeated or moved.
+  claim identical(blocks_on(result) + @blocks, old @blocks + old blocks)
+  claim notes_on(result) + @waiting_notes() == (old self).waiting_notes() + notes_of(old blocks)
+
   var drafts = List<Draft>()
   for at, block in take blocks {
     invariant carries(old @carried, drafts, @carried)
     invariant @cents() == (old self).cents() + cents_of((old blocks)[..at])
+    invariant identical(blocks_on(drafts) + @blocks, old @blocks + (old blocks)[..at])
+    invariant notes_on(drafts) + @waiting_notes()
+      == (old self).waiting_notes() + notes_of((old blocks)[..at])
 
     while @fill.height() > @room {
       decreases (@blocks.size, @tail.lines.size)
       invariant @cents() == (old self).cents() + cents_of((old blocks)[..at])
+      invariant identical(blocks_on(drafts) + @blocks, old @blocks + (old blocks)[..at])
+      invariant notes_on(drafts) + @waiting_notes()
+        == (old self).waiting_notes() + notes_of((old blocks)[..at])
 
       sheet = @next_sheet()
       drafts.push(Draft { number: @page_count, stage: :before_total, sheet })
@@ -92,11 +108,16 @@ pub fn Pager.finish(take self, take blocks: List<Block>) -> List<Draft> {
   spec total = result[result.size - 1].sheet.carried_forward
   claim carries(old @carried, result, total)
   claim total.units == (old self).cents() + cents_of(old blocks)
+  claim identical(blocks_on(result), old @blocks + old blocks)
+  claim notes_on(result) == (old self).waiting_notes() + notes_of(old blocks)
 
   var drafts = @add(blocks), is_totaled = false
   while not is_totaled or not @tail.lines.is_empty() {
     decreases (@blocks.size, @tail.lines.size, if is_totaled { 0 } else { 1 })
     invariant carries(old @carried, drafts, @carried)
+    invariant identical(blocks_on(drafts) + @blocks, old @blocks + old blocks)
+    invariant notes_on(drafts) + @waiting_notes()
+      == (old self).waiting_notes() + notes_of(old blocks)
 
     sheet = @next_sheet()
     stage: Stage = if is_totaled {
@@ -120,6 +141,10 @@ fn Pager.next_sheet(edit self) -> Sheet {
   claim result.brought_forward == old @carried and result.carried_forward == @carried
   claim result.room == @room and @room == old @room and @page_count == old @page_count + 1
   claim @cents() == (old self).cents()
+  claim identical(result.blocks + @blocks, old @blocks)
+  claim result.notes + @waiting_notes() == (old self).waiting_notes()
+  spec left_over = Fill { notes: min(old @tail.lines.size, old @room - 1) }
+  claim is_best_break(left_over, old @blocks, @room, result.blocks.size)
 
   // Each page takes a block or a line of a footnote, unless there's none to take.
   claim @blocks.size <= old @blocks.size
@@ -130,6 +155,7 @@ fn Pager.next_sheet(edit self) -> Sheet {
   var sheet = Sheet(@room, @carried)
   sheet.continue_note(edit @tail)
   start = sheet.fill()
+  prove start == left_over
   count = choose_break(start, @blocks, @room)
   for at in 0..count {
     invariant sheet.room == @room and sheet.brought_forward == @carried
@@ -142,10 +168,16 @@ fn Pager.next_sheet(edit self) -> Sheet {
     }
 
     invariant @tail.lines.size == 0 or sheet.body.size + sheet.notes.size + 1 >= @room
+    invariant identical(sheet.blocks, @blocks[..at])
+    invariant sheet.notes + @tail.rest() == (old @tail).rest() + notes_of(@blocks[..at])
 
+    // A footnote that's still running has filled the page, so no block can replace it.
+    prove can_start(start, @blocks[..at], @blocks[at], @room)
+    prove @tail.lines.size == 0
     @tail = sheet.place(@blocks[at])
   }
 
+  prove notes_of(@blocks) == notes_of(@blocks[..count]) + notes_of(@blocks[count..])
   @blocks.remove_range(0, count)
   @page_count += 1
   @carried = sheet.carried_forward

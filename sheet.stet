@@ -29,11 +29,21 @@ pub type Sheet {
   pub readonly carried_forward: Money,
   pub readonly body: List<Line> = [],
   pub readonly notes: List<NoteLine> = [],
+  pub readonly blocks: ProofOnly<List<Block>> = proof_only([]),
 }
+  claim @body == body_of(@blocks)
   claim @body.size + (if @notes.size == 0 { 0 } else { @notes.size + 1 }) <= @room
   claim @carried_forward.units == @brought_forward.units + cents_in(@body)
   claim strands_nothing(@body)
   claim mentioned(@body) == started(@notes)
+
+// A page repeats the headings that its first block is under, and then has each block's lines.
+pub spec fn body_of(blocks: [Block]) -> [Line] {
+  opaque
+
+  first = blocks.first() else return []
+  first.repeated.map(heading => Line.heading(heading)) + blocks.flat_map(block => block.lines)
+}
 
 pub fn Sheet.new(room: Size, brought_forward: Money) -> Sheet {
   Sheet { room, brought_forward, carried_forward: brought_forward }
@@ -43,13 +53,18 @@ pub fn Sheet.fill(self) -> Fill { Fill { body: @body.size, notes: @notes.size } 
 
 // Moves as much of `tail` to the foot of the page as there's room for.
 pub fn Sheet.continue_note(edit self, edit tail: Tail) {
-  claim @body == old @body and @room == old @room
+  claim @body == old @body and identical(@blocks, old @blocks) and @room == old @room
+  claim @notes + tail.rest() == old @notes + (old tail).rest()
   claim @brought_forward == old @brought_forward and @carried_forward == old @carried_forward
   claim @notes.size + tail.lines.size == old @notes.size + old tail.lines.size
   claim @notes.size >= old @notes.size
   claim tail.lines.size == 0 or @body.size + @notes.size + 1 >= @room
 
-  while @body.size + @notes.size + 1 < @room { @notes.push(tail.next_line() else break) }
+  while @body.size + @notes.size + 1 < @room {
+    invariant @notes + tail.rest() == old @notes + (old tail).rest()
+
+    @notes.push(tail.next_line() else break)
+  }
 }
 
 // Puts a block on the page, and returns the part of its last footnote that didn't fit.
@@ -57,6 +72,13 @@ pub fn Sheet.place(edit self, take block: Block) -> Tail {
   proved require @fill().with_start_of(block).height() <= @room
   claim @room == old @room and @brought_forward == old @brought_forward
   claim @carried_forward == old @carried_forward + block.amount
+  claim @body.size
+    == (if old @body.size == 0 { block.repeated.size } else { old @body.size }) + block.lines.size
+  claim @notes.size + result.lines.size
+    == old @notes.size + block.notes.size + block.tail.lines.size
+  claim result.lines.size == 0 or @body.size + @notes.size + 1 >= @room
+  claim identical(@blocks, old @blocks + [block])
+  claim @notes + result.rest() == old @notes + block.notes + block.tail.rest()
 
   total = @carried_forward.checked_add(block.amount)
     else panic("a row is refused if it would make the total too large")
@@ -64,6 +86,7 @@ pub fn Sheet.place(edit self, take block: Block) -> Tail {
   @body.extend(block.lines)
   @notes.extend(block.notes)
   @carried_forward = total
+  @blocks = proof_only(@blocks + [block])
 
   var tail = copy block.tail
   @continue_note(edit tail)
