@@ -37,6 +37,46 @@ pub data WrappedRow { lines: List<MarkedLine>, amount: Money } where lines.size 
 
 pub fn WrappedRow.note_count(self) -> Int { @lines.sum(line => line.notes.size) }
 
+pub spec fn notes_in(lines: [MarkedLine]) -> [Note] { lines.flat_map(line => line.notes) }
+
+// It has the row's amount, each line of its description, and each of its footnotes, in order. Any
+// lines after the description are only there for their marks.
+pub spec fn WrappedRow.is_all_of(self, row: Row, format: Format, earlier_notes: Int) -> Bool {
+  opaque
+
+  text = row.description.utf8() else return false
+  @amount == row.amount
+    and format.description(text) returns _
+    and @lines.size >= format.description(text).size
+    and (every at, line in @lines {
+      if format.description(text).get(at) is some(given) {
+        line.text == given
+      } else {
+        is_spaces(line.text)
+      }
+    })
+    and notes_in(@lines) == numbered(row.footnotes, format, earlier_notes)
+}
+
+spec fn is_spaces(text: Str) -> Bool {
+  every byte in text.bytes { byte == ' ' }
+}
+
+// The footnotes that aren't blank, wrapped, and numbered on from `earlier_notes`.
+spec fn numbered(footnotes: [[u8]], format: Format, earlier_notes: Int) -> [Note] {
+  last = footnotes.last() else return []
+  before = numbered(footnotes[..footnotes.size - 1], format, earlier_notes)
+  number = earlier_notes + before.size + 1
+  if Int.min_value() <= number <= Int.max_value()
+      and last.utf8() is some(text)
+      and format.footnote(number, text) returns _
+      and format.footnote(number, text).size > 0 {
+    before + [Note { number, lines: format.footnote(number, text) }]
+  } else {
+    before
+  }
+}
+
 // When a line has several marks, all of its footnotes but the last have to be whole on its page. So
 // that this can't leave a large hole in the page before, they may only take this many lines.
 const max_pinned_lines = 10
@@ -52,14 +92,25 @@ pub fn wrap_row(row: Row, format: Format, earlier_notes: Int, spare_lines: Int) 
     fails :not_utf8
   }
 
-  claim if succeeds { result.amount == row.amount }
+  claim if succeeds {
+    result.amount == row.amount and result.is_all_of(row, format, earlier_notes)
+  }
+
   claim if succeeds {
     every line in result.lines { pinned_lines(line.notes) <= spare_lines }
   }
 
   var lines = format.description(decode(row.description)).map(text => MarkedLine { text })
   var last = lines.pop() else MarkedLine { text: format.row_indent() }
-  for note in wrap_notes(row.footnotes, format, earlier_notes) {
+  spec described = lines + [last]
+  notes = wrap_notes(row.footnotes, format, earlier_notes)
+  for done, note in notes {
+    invariant notes_in(lines) + last.notes == notes[..done]
+    invariant lines.size + 1 >= described.size
+    invariant every at, line in lines + [last] {
+      if at < described.size { line.text == described[at].text } else { is_spaces(line.text) }
+    }
+
     invariant every line in lines { pinned_lines(line.notes) <= spare_lines }
     invariant pinned_lines(last.notes) <= spare_lines
 
@@ -76,9 +127,12 @@ pub fn wrap_row(row: Row, format: Format, earlier_notes: Int, spare_lines: Int) 
 
 fn wrap_notes(footnotes: [[u8]], format: Format, earlier_notes: Int) -> List<Note> fails BadRow {
   claim if all_utf8(footnotes) { succeeds } else { fails :not_utf8 }
+  claim if succeeds { result == numbered(footnotes, format, earlier_notes) }
 
   var notes = List<Note>()
-  for text in footnotes {
+  for at, text in footnotes {
+    invariant notes == numbered(footnotes[..at], format, earlier_notes)
+
     number = earlier_notes + notes.size + 1
     lines = format.footnote(number, decode(text))
     if not lines.is_empty() { notes.push(Note { number, lines }) }
