@@ -116,10 +116,20 @@ pub data Parts {
   subtotals: List<TotalLine> = [],
 }
 
+// A blank line follows the subtotals, if there are any.
+pub spec fn lines_around(headings: [Text], row: RowLine, subtotals: [TotalLine]) -> [Line] {
+  above = headings.map(heading => Line.heading(heading)) + [Line.row(row)]
+  if subtotals.size == 0 { return above }
+  above + subtotals.map(subtotal => Line.subtotal(subtotal)) + [Line.gap]
+}
+
 pub fn Block.new(take parts: Parts) -> Block {
   claim result.amount == (parts.amount else 0) and result.repeated == parts.repeated
   claim result.lines.size
     == parts.headings.size + 1 + parts.subtotals.size + min(parts.subtotals.size, 1)
+  spec marks = (old parts).notes.map(note => note.number)
+  spec row = RowLine { text: (old parts).text, marks, amount: (old parts).amount }
+  claim result.lines == lines_around(parts.headings, row, parts.subtotals)
   claim result.notes + result.tail.rest() == in_full(parts.notes)
   claim result.notes.size <= pinned_lines(parts.notes) + 1
 

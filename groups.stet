@@ -2,10 +2,14 @@
 
 import ./block { Block, Money, Parts, Seam, TotalLine, pinned_lines }
 import ./layout { Format, Labels, room_needed }
+import ./listing {
+  Entry, are_grouped, are_labeled, column, fill, fills, is_labeled, adds_row, note_count,
+  same_names, subtotal_of, subtotals_of,
+}
 import ./pager { all_fit_alone, cents_of }
 import ./row { BadRow, Row, WrappedRow, all_utf8, decode, wrap_row }
 
-type Group { name: Text, labels: Labels, total: Money = 0 }
+pub data Group { name: Text, labels: Labels, total: Money = 0 }
 
 // A row waits for the next one, which shows whether subtotals go below it. It's in the first
 // `shared` of its groups with the row before, and begins the others.
@@ -21,13 +25,27 @@ pub type Grouper {
   // The total of the rows so far, including the held one.
   pub readonly total: Money = 0,
   note_count: Int = 0,
+  // The rows that have been accepted, and the blocks that have been returned for them.
+  pub readonly entries: ProofOnly<List<Entry>> = proof_only([]),
+  pub readonly blocks: ProofOnly<List<Block>> = proof_only([]),
 }
-  claim every depth, group in @groups { is_labeled(group, depth, @format) }
+  claim are_grouped(@entries, @format)
+  claim match @entries.last() {
+    none => @held is none and @blocks.size == 0
+    some(last) => {
+      @held is some(held)
+        and last == Entry { row: held.row, groups: @groups, shared: held.shared }
+        and fill(@blocks, column(@entries[..@entries.size - 1], last.shared))
+    }
+  }
+  claim @total.units == @entries.sum(entry => entry.row.amount.units)
+  claim @note_count == note_count(@entries)
+  claim are_labeled(@groups, @format)
   claim @groups.size == if @held is none { 0 } else { @format.levels.size }
   claim if @held is some(held) {
     held.shared <= @groups.size and fits_page(held.row, @groups, @format.room)
   }
-  claim @repeated.size == @groups.sum(group => group.labels.continued.size)
+  claim @repeated.value == @groups.flat_map(group => group.labels.continued)
 
 pub fn Grouper.new(format: Format) -> Grouper { Grouper { format: proof_only(format) } }
 
@@ -82,18 +100,6 @@ spec fn overflows(total: Money, amount: Money) -> Bool {
   not (Int.min_value() <= total.units + amount.units <= Int.max_value())
 }
 
-// The first `count` groups have these names.
-spec fn same_names(groups: [Group], names: [[u8]], count: Int) -> Bool {
-  count <= min(groups.size, names.size)
-    and every depth in 0..count { groups[depth].name.bytes == names[depth] }
-}
-
-spec fn is_labeled(group: Group, depth: Int, format: Format) -> Bool {
-  0 <= depth < format.levels.size
-    and format.labels(depth, group.name) returns _
-    and format.labels(depth, group.name) == group.labels
-}
-
 // Holds `row`, and returns the blocks of the row before it.
 pub fn Grouper.push(edit self, row: Row, format: Format) -> List<Block> fails BadRow {
   proved require identical(format, @format)
@@ -110,6 +116,8 @@ pub fn Grouper.push(edit self, row: Row, format: Format) -> List<Block> fails Ba
   }
 
   claim if succeeds { cents_of(result) == (old self).held_cents() }
+  claim if succeeds { adds_row(old @entries, row, format, @entries) }
+  claim if succeeds { identical(@blocks, old @blocks + result) }
 
   if row.groups.size != format.levels.size { fail :wrong_group_count }
   shared = shared_depth(@groups, row.groups)
@@ -137,6 +145,11 @@ pub fn Grouper.push(edit self, row: Row, format: Format) -> List<Block> fails Ba
   @total = total
   @note_count += wrapped.note_count()
   is_second_in_group = shared == @groups.size and @held is some(before) and before.shared < shared
+  spec entry = Entry { row: wrapped, groups: @groups, shared }
+  prove entry.follows(old @groups, format)
+  prove fill(@blocks + blocks, column(@entries, shared))
+  @entries = proof_only(@entries + [entry])
+  @blocks = proof_only(@blocks + blocks)
   @held = HeldRow { row: wrapped, shared, is_second_in_group }
   blocks
 }
@@ -145,6 +158,7 @@ pub fn Grouper.push(edit self, row: Row, format: Format) -> List<Block> fails Ba
 pub fn Grouper.finish(take self) -> List<Block> {
   claim cents_of(result) == (old self).held_cents()
   claim all_fit_alone(result, old @format.room)
+  claim fill(old @blocks + result, column(old @entries, 0))
 
   @held_blocks(0)
 }
@@ -185,8 +199,6 @@ fn open_groups(names: [[u8]], shared: Size, format: Format) -> List<Group> fails
 fn label_height(group: Group) -> Int { group.labels.height() }
 
 fn continued_headings(groups: [Group]) -> Frozen<List<Text>> {
-  claim result.size == groups.sum(group => group.labels.continued.size)
-
   Frozen.of(groups.flat_map(group => group.labels.continued))
 }
 
@@ -196,11 +208,14 @@ fn Grouper.held_blocks(self, going_on: Size) -> List<Block> {
   require going_on <= @groups.size
   claim cents_of(result) == @held_cents()
   claim all_fit_alone(result, @format.room)
+  claim fill(result, if @entries.last() is some(last) { last.places(going_on) } else { [] })
 
   held = @held else return []
+  spec entry = @entries[@entries.size - 1]
   var blocks = List<Block>()
   for at, line in held.row.lines {
     invariant all_fit_alone(blocks, @format.room)
+    invariant fill(blocks, entry.places(going_on)[..at])
 
     seam: Seam = if at == 0 { held.seam_above(@groups.size, going_on) } else { :inside_row }
     var parts = Parts { seam, repeated: @repeated, text: line.text, notes: line.notes }
@@ -216,7 +231,9 @@ fn Grouper.held_blocks(self, going_on: Size) -> List<Block> {
 
     proof labels_fit(@groups, if at == 0 { held.shared } else { @groups.size }, going_on)
     prove parts.repeated.size + parts.headings.size + parts.subtotals.size <= label_lines(@groups)
-    blocks.push(Block(parts))
+    block = Block(parts)
+    prove fills(block, entry.place(at, going_on))
+    blocks.push(block)
   }
 
   blocks
@@ -231,11 +248,18 @@ fn HeldRow.seam_above(self, depth: Size, going_on: Size) -> Seam {
 }
 
 fn subtotals(ended: [Group]) -> List<TotalLine> {
+  claim result == subtotals_of(ended)
   claim result.size == ended.sum(group => group.labels.subtotal.size)
 
   var lines = List<TotalLine>()
-  for group in reverse ended {
+  for depth, group in reverse ended {
+    invariant lines == subtotals_of(ended[depth..])
+    invariant lines.size == ended[depth..].sum(each => each.labels.subtotal.size)
+
+    spec inner = lines
     for at, text in group.labels.subtotal {
+      invariant lines == inner + subtotal_of(group)[..at]
+
       is_last = at == group.labels.subtotal.size - 1
       lines.push(TotalLine { text, amount: if is_last { group.total } else { none } })
     }
@@ -247,7 +271,7 @@ fn subtotals(ended: [Group]) -> List<TotalLine> {
 // Wherever groups begin and end, a line has no more labels than `label_lines` allows for.
 proof fn labels_fit(groups: [Group], begun: Int, going_on: Int) {
   require 0 <= begun <= groups.size, 0 <= going_on <= groups.size
-  claim groups[..begun].sum(group => group.labels.continued.size)
+  claim groups[..begun].flat_map(group => group.labels.continued).size
       + groups[begun..].flat_map(group => group.labels.heading).size
       + groups[going_on..].sum(group => group.labels.subtotal.size)
     <= label_lines(groups)
@@ -255,7 +279,7 @@ proof fn labels_fit(groups: [Group], begun: Int, going_on: Int) {
 
 proof fn labels_are_of_names(groups: [Group], names: [[u8]], format: Format) {
   require same_names(groups, names, groups.size)
-  require every depth, group in groups { is_labeled(group, depth, format) }
+  require are_labeled(groups, format)
   decreases groups.size
   claim label_lines(groups)
     == range_list(0, groups.size).sum(depth => name_lines(format, names, depth))

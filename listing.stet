@@ -1,0 +1,127 @@
+// What a report has to say, given the rows that were accepted: the report as one endless column,
+// before it's broken into pages. Only claims use this.
+
+import ./block { Block, Money, RowLine, TotalLine, in_full, lines_around }
+import ./groups { Group }
+import ./layout { Format }
+import ./row { Row, WrappedRow }
+
+// An accepted row and its groups, whose totals include it. It's in the first `shared` of them with
+// the row before, and begins the others.
+pub spec data Entry { row: WrappedRow, groups: List<Group>, shared: Int }
+
+// The first `count` groups have these names.
+pub spec fn same_names(groups: [Group], names: [[u8]], count: Int) -> Bool {
+  count <= min(groups.size, names.size)
+    and every depth in 0..count { groups[depth].name.bytes == names[depth] }
+}
+
+pub spec fn names_of(groups: [Group]) -> [[u8]] { groups.map(group => group.name.bytes) }
+
+pub spec fn are_labeled(groups: [Group], format: Format) -> Bool {
+  every depth, group in groups { is_labeled(group, depth, format) }
+}
+
+pub spec fn is_labeled(group: Group, depth: Int, format: Format) -> Bool {
+  0 <= depth < format.levels.size
+    and format.labels(depth, group.name) returns _
+    and format.labels(depth, group.name) == group.labels
+}
+
+// After a row that's in the groups `before`, those whose names are the same go on and add to their
+// totals, and the others start from nothing.
+pub spec fn Entry.follows(self, before: [Group], format: Format) -> Bool {
+  @groups.size == format.levels.size
+    and are_labeled(@groups, format)
+    and 0 <= @shared
+    and same_names(before, names_of(@groups), @shared)
+    and not same_names(before, names_of(@groups), @shared + 1)
+    and every depth, group in @groups {
+      group.total.units
+        == @row.amount.units + if depth < @shared { before[depth].total.units } else { 0 }
+    }
+}
+
+pub spec fn are_grouped(entries: [Entry], format: Format) -> Bool {
+  every at, entry in entries {
+    entry.follows(if at == 0 { [] } else { entries[at - 1].groups }, format)
+  }
+}
+
+// `after` is `before` with one more entry, which is for `row`.
+pub spec fn adds_row(before: [Entry], row: Row, format: Format, after: [Entry]) -> Bool {
+  last = after.last() else return false
+  after == before + [last]
+    and names_of(last.groups) == row.groups
+    and last.row.is_all_of(row, format, note_count(before))
+}
+
+pub spec fn note_count(entries: [Entry]) -> Int {
+  entries.sum(entry => entry.row.lines.sum(line => line.notes.size))
+}
+
+// Line `at` of a row, in its place among the groups. The first `begun` of them began above it, and
+// the first `going_on` go on below it.
+pub spec data Place { row: WrappedRow, at: Int, groups: List<Group>, begun: Int, going_on: Int }
+
+// Only a row's first line can begin a group, and only its last can end one.
+pub spec fn Entry.place(self, at: Int, going_on: Int) -> Place {
+  Place {
+    row: @row,
+    at,
+    groups: @groups,
+    begun: if at == 0 { @shared } else { @groups.size },
+    going_on: if at == @row.lines.size - 1 { going_on } else { @groups.size },
+  }
+}
+
+pub spec fn Entry.places(self, going_on: Int) -> [Place] {
+  claim result.size == @row.lines.size
+  claim every at, place in result { place == @place(at, going_on) }
+
+  List.filled_by(@row.lines.size, at => @place(at, going_on))
+}
+
+// Every line of every row, where `going_on` groups go on after the last.
+pub spec fn column(entries: [Entry], going_on: Int) -> [Place] {
+  last = entries.last() else return []
+  column(entries[..entries.size - 1], last.shared) + last.places(going_on)
+}
+
+pub spec fn fill(blocks: [Block], places: [Place]) -> Bool {
+  blocks.size == places.size and every at, block in blocks { fills(block, places[at]) }
+}
+
+// The block has the headings of the groups that begin there, the line itself, the subtotals of the
+// groups that end there, and its footnotes. On a new page, it repeats the other groups' headings.
+pub spec fn fills(block: Block, place: Place) -> Bool {
+  opaque
+
+  Place { row, at, groups, begun, going_on } = place
+  line = row.lines.get(at) else return false
+  if not (0 <= begun <= groups.size and 0 <= going_on <= groups.size) { return false }
+  amount: Money? = if at == row.lines.size - 1 { row.amount } else { none }
+  middle = RowLine { text: line.text, marks: line.notes.map(note => note.number), amount }
+  block.repeated.value == groups[..begun].flat_map(group => group.labels.continued)
+    and block.lines
+      == lines_around(headings_of(groups[begun..]), middle, subtotals_of(groups[going_on..]))
+    and block.notes + block.tail.rest() == in_full(line.notes)
+}
+
+pub spec fn headings_of(groups: [Group]) -> [Text] {
+  groups.flat_map(group => group.labels.heading)
+}
+
+// The innermost group ends first.
+pub spec fn subtotals_of(groups: [Group]) -> [TotalLine] {
+  outer = groups.first() else return []
+  subtotals_of(groups[1..]) + subtotal_of(outer)
+}
+
+// A group's total is on the last line of its label.
+pub spec fn subtotal_of(group: Group) -> [TotalLine] {
+  label = group.labels.subtotal
+  List.filled_by(label.size, at => {
+    TotalLine { text: label[at], amount: if at == label.size - 1 { group.total } else { none } }
+  })
+}
