@@ -3,8 +3,8 @@
 import ./block { Block, Money, Parts, Seam, TotalLine, pinned_lines }
 import ./layout { Format, Labels, room_needed }
 import ./listing {
-  Entry, are_grouped, are_labeled, column, fill, fills, is_labeled, adds_row, note_count,
-  same_names, subtotal_of, subtotals_of,
+  Entry, are_grouped, are_labeled, cents_of_rows, column, fill, fills, is_labeled, adds_row,
+  note_count, same_names, subtotal_of, subtotals_of,
 }
 import ./pager { all_fit_alone, cents_of }
 import ./row { BadRow, Row, WrappedRow, all_utf8, decode, wrap_row }
@@ -38,7 +38,7 @@ pub type Grouper {
         and fill(@blocks, column(@entries[..@entries.size - 1], last.shared))
     }
   }
-  claim @total.units == @entries.sum(entry => entry.row.amount.units)
+  claim @total.units == cents_of_rows(@entries)
   claim @note_count == note_count(@entries)
   claim are_labeled(@groups, @format)
   claim @groups.size == if @held is none { 0 } else { @format.levels.size }

@@ -1,9 +1,10 @@
 // What a report has to say, given the rows that were accepted: the report as one endless column,
 // before it's broken into pages. Only claims use this.
 
-import ./block { Block, Money, RowLine, TotalLine, in_full, lines_around }
+import ./block { Block, Money, RowLine, TotalLine, in_full, lines_around, notes_of }
 import ./groups { Group }
 import ./layout { Format }
+import ./pager { Draft, blocks_on, carries, come_to_total, notes_on }
 import ./row { Row, WrappedRow }
 
 // An accepted row and its groups, whose totals include it. It's in the first `shared` of them with
@@ -87,6 +88,21 @@ pub spec fn column(entries: [Entry], going_on: Int) -> [Place] {
   last = entries.last() else return []
   column(entries[..entries.size - 1], last.shared) + last.places(going_on)
 }
+
+// These are all of the pages of a report of these rows. They have each line of the column once and
+// in order, and each line of its footnotes, and they carry the total from 0 to that of all the
+// rows.
+pub spec fn is_report(drafts: [Draft], entries: [Entry], format: Format) -> Bool {
+  last = drafts.last() else return false
+  are_grouped(entries, format)
+    and fill(blocks_on(drafts), column(entries, 0))
+    and notes_on(drafts) == notes_of(blocks_on(drafts))
+    and come_to_total(0, drafts)
+    and carries(0, drafts, last.sheet.carried_forward)
+    and last.sheet.carried_forward.units == cents_of_rows(entries)
+}
+
+pub spec fn cents_of_rows(entries: [Entry]) -> Int { entries.sum(entry => entry.row.amount.units) }
 
 pub spec fn fill(blocks: [Block], places: [Place]) -> Bool {
   blocks.size == places.size and every at, block in blocks { fills(block, places[at]) }

@@ -20,7 +20,7 @@ pub type Pager {
   pub readonly carried: Money = 0,
   // The end of a footnote that started on an earlier page.
   tail: Tail = Tail {},
-  pub readonly blocks: List<Block> = [],
+  blocks: List<Block> = [],
   // How full a page would be with `tail` and `blocks`.
   fill: Fill = Fill {},
 } where room >= least_room
@@ -51,11 +51,44 @@ pub spec fn carries(first: Money, drafts: [Draft], last: Money) -> Bool {
     }
 }
 
+// The pages are numbered on from `earlier`, and each carries its total forward to another.
+pub spec fn go_on(earlier: Int, drafts: [Draft]) -> Bool {
+  every at, draft in drafts {
+    draft.number == earlier + at + 1 and draft.stage is :before_total
+  }
+}
+
+// The same, until exactly one page has the report's total. No page after that has a row.
+pub spec fn come_to_total(earlier: Int, drafts: [Draft]) -> Bool {
+  drafts.size > 0
+    and drafts[drafts.size - 1].stage is not :before_total
+    and are_staged(earlier, drafts)
+}
+
+spec fn are_staged(earlier: Int, drafts: [Draft]) -> Bool {
+  every at, draft in drafts {
+    is_after_total = at > 0 and drafts[at - 1].stage is not :before_total
+    draft.number == earlier + at + 1
+      and (draft.stage is :after_total) == is_after_total
+      and (not is_after_total or draft.sheet.blocks.size == 0)
+  }
+}
+
 pub spec fn blocks_on(drafts: [Draft]) -> [Block] { drafts.flat_map(draft => draft.sheet.blocks) }
 pub spec fn notes_on(drafts: [Draft]) -> [NoteLine] { drafts.flat_map(draft => draft.sheet.notes) }
 
 // The lines of footnotes that aren't on a page yet.
 pub spec fn Pager.waiting_notes(self) -> [NoteLine] { @tail.rest() + notes_of(@blocks) }
+
+// The pager has been given `added`, and has returned `drafts`. Each block and each line of a
+// footnote is on one of those, or is still waiting.
+pub spec fn Pager.has_dealt(self, added: [Block], drafts: [Draft]) -> Bool {
+  identical(blocks_on(drafts) + @blocks, added)
+    and notes_on(drafts) + @waiting_notes() == notes_of(added)
+    and go_on(0, drafts)
+    and @page_count == drafts.size
+    and carries(0, drafts, @carried)
+}
 
 pub fn Pager.new(room: Size) -> Pager {
   require room >= least_room
@@ -70,6 +103,7 @@ pub fn Pager.add(edit self, take blocks: List<Block>) -> List<Draft> {
   claim carries(old @carried, result, @carried)
   claim @cents() == (old self).cents() + cents_of(old blocks)
   claim @room == old @room and every draft in result { draft.sheet.room == @room }
+  claim go_on(old @page_count, result) and @page_count == old @page_count + result.size
 
   // No block or line of a footnote is lost, repeated or moved.
   claim identical(blocks_on(result) + @blocks, old @blocks + old blocks)
@@ -82,6 +116,7 @@ pub fn Pager.add(edit self, take blocks: List<Block>) -> List<Draft> {
     invariant identical(blocks_on(drafts) + @blocks, old @blocks + (old blocks)[..at])
     invariant notes_on(drafts) + @waiting_notes()
       == (old self).waiting_notes() + notes_of((old blocks)[..at])
+    invariant go_on(old @page_count, drafts) and @page_count == old @page_count + drafts.size
 
     while @fill.height() > @room {
       decreases (@blocks.size, @tail.lines.size)
@@ -89,6 +124,7 @@ pub fn Pager.add(edit self, take blocks: List<Block>) -> List<Draft> {
       invariant identical(blocks_on(drafts) + @blocks, old @blocks + (old blocks)[..at])
       invariant notes_on(drafts) + @waiting_notes()
         == (old self).waiting_notes() + notes_of((old blocks)[..at])
+      invariant go_on(old @page_count, drafts) and @page_count == old @page_count + drafts.size
 
       sheet = @next_sheet()
       drafts.push(Draft { number: @page_count, stage: :before_total, sheet })
@@ -108,6 +144,7 @@ pub fn Pager.finish(take self, take blocks: List<Block>) -> List<Draft> {
   spec total = result[result.size - 1].sheet.carried_forward
   claim carries(old @carried, result, total)
   claim total.units == (old self).cents() + cents_of(old blocks)
+  claim come_to_total(old @page_count, result)
   claim identical(blocks_on(result), old @blocks + old blocks)
   claim notes_on(result) == (old self).waiting_notes() + notes_of(old blocks)
 
@@ -118,6 +155,9 @@ pub fn Pager.finish(take self, take blocks: List<Block>) -> List<Draft> {
     invariant identical(blocks_on(drafts) + @blocks, old @blocks + old blocks)
     invariant notes_on(drafts) + @waiting_notes()
       == (old self).waiting_notes() + notes_of(old blocks)
+    invariant are_staged(old @page_count, drafts) and @page_count == old @page_count + drafts.size
+    invariant is_totaled == (drafts.last() is some(last) and last.stage is not :before_total)
+    invariant not is_totaled or @blocks.size == 0
 
     sheet = @next_sheet()
     stage: Stage = if is_totaled {

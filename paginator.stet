@@ -4,15 +4,23 @@
 import ./block { Money }
 import ./groups { Grouper }
 import ./layout { BadLayout, Format, Layout }
+import ./listing { adds_row, is_report }
 import ./page { Page, is_page_of, print }
 import ./pager { Draft, Pager }
 import ./row { BadRow, Row }
 
 // A report that's being printed. It holds about a page of rows.
-pub unique type Report { format: Format, grouper: Grouper, pager: Pager }
+pub unique type Report {
+  format: Format,
+  grouper: Grouper,
+  pager: Pager,
+  // The drafts of the pages that have been returned.
+  drafts: ProofOnly<List<Draft>> = proof_only([]),
+}
   claim @pager.room == @format.room and identical(@grouper.format, @format)
   // Every cent that was pushed is on a page, or is waiting for one.
   claim @grouper.total.units == @pager.cents() + @grouper.held_cents()
+  claim @pager.has_dealt(@grouper.blocks, @drafts)
 
 // The pages take a total from `first` to `last`, and each brings forward what the one before
 // carried.
@@ -36,6 +44,10 @@ spec fn are_pages_of(pages: [Page], drafts: [Draft], format: Format) -> Bool {
 export fn Report.new(layout: Layout) -> Report fails BadLayout {
   claim if succeeds { result.format.height == layout.height }
   claim if succeeds { result.pager.carried == 0 and result.grouper.total == 0 }
+  claim if succeeds { result.drafts.size == 0 and result.grouper.entries.size == 0 }
+  claim if succeeds {
+    result.format.width == layout.width and result.format.levels.size == layout.levels.size
+  }
 
   format = Format(layout)
   Report { pager: Pager(format.room), grouper: Grouper(format), format }
@@ -53,16 +65,23 @@ export fn Report.push(edit self, row: Row) -> List<Page> fails BadRow {
   }
 
   claim if fails { identical(self, old self) }
-  claim @format.height == old @format.height
+  claim identical(@format, old @format)
   claim if succeeds { @grouper.total == old @grouper.total + row.amount }
   claim if succeeds { carries(old @pager.carried, result, @pager.carried) }
   claim if succeeds { have_height(result, @format.height) }
   claim if succeeds {
-    any drafts: List<Draft> { are_pages_of(result, drafts, @format) }
+    adds_row(old @grouper.entries, row, @format, @grouper.entries)
+  }
+
+  claim if succeeds {
+    (old @drafts).is_prefix_of(@drafts)
+      and are_pages_of(result, @drafts[old @drafts.size..], @format)
   }
 
   blocks = @grouper.push(row, @format)
-  print_all(@pager.add(blocks), @format)
+  drafts = @pager.add(blocks)
+  @drafts = proof_only(@drafts + drafts)
+  print_all(drafts, @format)
 }
 
 // Ends the report, and returns the rest of its pages. There's always at least one. This frees the
@@ -72,10 +91,15 @@ export fn Report.finish(take self) -> List<Page> {
   claim result.size >= 1
   claim carries(old @pager.carried, result, old @grouper.total)
   claim have_height(result, old @format.height)
-  claim any drafts: List<Draft> { are_pages_of(result, drafts, old @format) }
+  claim any rest: List<Draft> {
+    are_pages_of(result, rest, old @format)
+      and is_report(old @drafts + rest, old @grouper.entries, old @format)
+  }
 
-  Report { format, grouper, pager } = take self
-  print_all(pager.finish(grouper.finish()), format)
+  Report { format, grouper, pager, .. } = take self
+  rest = pager.finish(grouper.finish())
+  prove is_report(old @drafts + rest, old @grouper.entries, format)
+  print_all(rest, format)
 }
 
 fn print_all(drafts: [Draft], format: Format) -> List<Page> {
