@@ -1,0 +1,107 @@
+// The rules in NOTES.md, as an analyst would check them. `Report.finish` claims `is_report` of any
+// report, which follows the way that it's built. These show that it rules out what would do harm.
+
+part proofs/report
+
+import ./block { Block, Note, in_full, notes_of }
+import ./groups { Group }
+import ./layout { Format }
+import ./listing { Entry, Place, are_grouped, cents_of_rows, column, fill, fills, is_report }
+import ./pager { Draft, blocks_on, notes_on }
+import ./row { notes_in }
+import ./showing { shows, shows_total }
+
+// If one page's text carries an amount forward, there's a next page, and its text brings the same
+// amount forward.
+pub proof fn what_is_carried_is_brought(
+  drafts: [Draft],
+  entries: [Entry],
+  format: Format,
+  texts: [[[u8]]],
+  page: Int,
+) {
+  require is_report(drafts, entries, format), texts.size == drafts.size
+  require every at, text in texts { shows(text, drafts[at], format) }
+  require 0 <= page < drafts.size, drafts[page].stage is :before_total
+
+  spec sheet = drafts[page].sheet
+  spec top = 1 + format.header.size
+  claim page + 1 < texts.size
+    and shows_total(
+      texts[page][top + 1 + sheet.body.size],
+      "Carried forward",
+      sheet.carried_forward.units,
+    )
+    and shows_total(texts[page + 1][top], "Brought forward", sheet.carried_forward.units)
+}
+
+// A subtotal is the total of its group's rows. The group is the rows from `first` to `last`, which
+// have the same names as far as `depth`, where the row before them doesn't.
+pub proof fn a_subtotal_adds_up(
+  entries: [Entry],
+  format: Format,
+  depth: Int,
+  first: Int,
+  last: Int,
+) {
+  require are_grouped(entries, format)
+  require 0 <= depth < format.levels.size, 0 <= first <= last < entries.size
+  require every at in first..=last { are_in_one_group(entries[at], entries[first], depth) }
+  require first == 0 or not are_in_one_group(entries[first - 1], entries[first], depth)
+  decreases last
+  claim entries[last].groups[depth].total.units == cents_of_rows(entries[first..last + 1])
+
+  shares_its_groups(entries, format, last, depth)
+  if last > first { a_subtotal_adds_up(entries, format, depth, first, last - 1) }
+}
+
+spec fn are_in_one_group(a: Entry, b: Entry, depth: Int) -> Bool {
+  depth < min(a.groups.size, b.groups.size)
+    and every outer in 0..depth + 1 { a.groups[outer].name == b.groups[outer].name }
+}
+
+// Someone who reads any page from its top finds each line of a row under the headings of that row's
+// own groups. `fills` puts only those groups' subtotals below it, so each is on a page with a row
+// of its group.
+pub proof fn a_row_is_under_its_own_headings(
+  drafts: [Draft],
+  entries: [Entry],
+  format: Format,
+  page: Int,
+  at: Int,
+) {
+  require is_report(drafts, entries, format)
+  require 0 <= page < drafts.size, 0 <= at < drafts[page].sheet.blocks.size
+
+  spec places = column(entries, 0)
+  spec top = blocks_on(drafts[..page]).size
+  claim top + at < places.size
+    and fills(drafts[page].sheet.blocks[at], places[top + at])
+    and headings_read(places[top..top + at + 1]) == names(places[top + at].groups)
+
+  page_is_a_slice(drafts, page)
+  column_is_joined_up(entries, format, 0)
+  reads_own_names(places[top..top + at + 1])
+}
+
+// The names of the groups that a reader takes the last of these lines to be in: those of the
+// repeated headings and of the headings since, without those whose subtotals have gone by.
+spec fn headings_read(page: [Place]) -> [Text] {
+  last = page.last() else return []
+  above = page[..page.size - 1]
+  begun = min(max(last.begun, 0), last.groups.size)
+  before = above.last() else return names(last.groups[..begun]) + names(last.groups[begun..])
+  still_open = min(max(before.going_on, 0), headings_read(above).size)
+  headings_read(above)[..still_open] + names(last.groups[begun..])
+}
+
+spec fn names(groups: [Group]) -> [Text] { groups.map(group => group.name) }
+
+// The feet of the pages, one after another, have each row's footnotes in full and in order.
+pub proof fn every_footnote_is_printed(drafts: [Draft], entries: [Entry], format: Format) {
+  require is_report(drafts, entries, format)
+  claim notes_on(drafts) == in_full(entries.flat_map(entry => notes_in(entry.row.lines)))
+
+  blocks_have_notes(blocks_on(drafts), column(entries, 0))
+  column_has_notes(entries, 0)
+}
