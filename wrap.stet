@@ -1,15 +1,22 @@
 // Turns text from a database into lines that are safe to print, and that fit a column.
 
-import unicode { display_width }
+import unicode
+import ./columns { adds_up, all_fit, ascii_is_its_size, fits, columns, measure }
 
 // Returns the words of `text`, in lines of at most `width` columns. A line feed starts a new line.
 // No line is blank, since a blank line of a row could leave a heading as the last thing to be seen
 // on its page.
 pub fn wrap(text: Str, width: Int) -> List<Text> {
   require width >= 2, "a wide character takes two columns"
+  claim all_fit(result, width)
 
   var lines = List<Text>()
-  for paragraph in text.split('\n') { fill_lines(edit lines, printable(paragraph), width) }
+  for paragraph in text.split('\n') {
+    invariant all_fit(lines, width)
+
+    fill_lines(edit lines, printable(paragraph), width)
+  }
+
   lines.retain(line => line.chars.any(is_visible))
   lines
 }
@@ -35,9 +42,17 @@ fn printable(text: Str) -> Text {
 }
 
 fn fill_lines(edit lines: List<Text>, paragraph: Str, width: Int) {
+  proved require width >= 0 and all_fit(lines, width)
+  claim all_fit(lines, width)
+
+  proof ascii_is_its_size("")
   var line = "", room = width
   for word in paragraph.words() {
-    word_width = display_width(word)
+    invariant all_fit(lines, width) and fits(line, width) and room == width - columns(line)
+
+    proof adds_up(line, word)
+    proof adds_up(line, "")
+    word_width = measure(word)
     if not line.is_empty() {
       if word_width < room {
         line.push(' ')
@@ -54,10 +69,14 @@ fn fill_lines(edit lines: List<Text>, paragraph: Str, width: Int) {
       continue
     }
 
+    prove line == ""
     for at, part in cut(word, width) {
+      invariant all_fit(lines, width) and fits(line, width) and room == width - columns(line)
+      invariant at > 0 or line == ""
+
       if at > 0 { lines.push(replace(edit line, "")) }
       line.add(part)
-      room = width - display_width(part)
+      room = width - measure(part)
     }
   }
 
@@ -66,9 +85,12 @@ fn fill_lines(edit lines: List<Text>, paragraph: Str, width: Int) {
 
 // Cuts a word that's too long into parts that each fit a line.
 fn cut(word: Str, width: Int) -> List<Text> {
+  proved require not word.has('\n')
+  claim all_fit(result, width)
+
   var parts = List<Text>(), start = 0, end = 0, room = width
   for piece in pieces(word, width) {
-    piece_width = display_width(piece)
+    piece_width = measure(piece)
     if piece_width > room {
       push_fitting(edit parts, word[start..end], width)
       (start, room) = (end, width)
@@ -85,9 +107,11 @@ fn cut(word: Str, width: Int) -> List<Text> {
 // Pieces can be wider together than apart, as when they join up into an emoji. So each part is
 // measured as a whole, and halved until it fits.
 fn push_fitting(edit parts: List<Text>, part: Str, width: Int) {
+  proved require not part.has('\n') and all_fit(parts, width)
   decreases part.size
+  claim all_fit(parts, width)
 
-  if display_width(part) <= width {
+  if measure(part) <= width {
     parts.push(part)
     return
   }
@@ -104,7 +128,7 @@ fn push_fitting(edit parts: List<Text>, part: Str, width: Int) {
 fn pieces(word: Str, width: Int) -> List<Text> {
   var found = List<Text>()
   for grapheme in unicode.graphemes(word) {
-    if display_width(grapheme) <= width {
+    if measure(grapheme) <= width {
       found.push(grapheme)
     } else {
       for c in grapheme.chars { found.push("{c}") }

@@ -1,3 +1,5 @@
+import unicode { display_width }
+
 test "lines are filled with whole words" {
   expect wrap("one two three four", 9) == ["one two", "three", "four"]
   expect wrap("one two three four", 10) == ["one two", "three four"]
