@@ -8,6 +8,8 @@ import ./listing {
 }
 import ./pager { all_fit_alone, cents_of }
 import ./row { BadRow, Row, WrappedRow, all_utf8, decode, wrap_row }
+import ./showing { block_fits }
+import ./proofs/widths { block_is_narrow_enough }
 
 pub data Group { name: Text, labels: Labels, total: Money = 0 }
 
@@ -46,6 +48,11 @@ pub type Grouper {
     held.shared <= @groups.size and fits_page(held.row, @groups, @format.room)
   }
   claim @repeated.value == @groups.flat_map(group => group.labels.continued)
+  claim every group in @groups { group.labels.fit(@format.width) }
+  claim if @held is some(held) {
+    every line in held.row.lines { line.fits(@format.width) }
+  }
+  claim every block in @blocks { block_fits(block, @format.width) }
 
 pub fn Grouper.new(format: Format) -> Grouper { Grouper { format: proof_only(format) } }
 
@@ -159,6 +166,7 @@ pub fn Grouper.finish(take self) -> List<Block> {
   claim cents_of(result) == (old self).held_cents()
   claim all_fit_alone(result, old @format.room)
   claim fill(old @blocks + result, column(old @entries, 0))
+  claim every block in old @blocks + result { block_fits(block, old @format.width) }
 
   @held_blocks(0)
 }
@@ -184,6 +192,7 @@ fn open_groups(names: [[u8]], shared: Size, format: Format) -> List<Group> fails
       group.name.bytes == names[shared + at]
         and group.total == 0
         and is_labeled(group, shared + at, format)
+        and group.labels.fit(format.width)
     }
   }
 
@@ -208,6 +217,7 @@ fn Grouper.held_blocks(self, going_on: Size) -> List<Block> {
   require going_on <= @groups.size
   claim cents_of(result) == @held_cents()
   claim all_fit_alone(result, @format.room)
+  claim every block in result { block_fits(block, @format.width) }
   claim fill(result, if @entries.last() is some(last) { last.places(going_on) } else { [] })
 
   held = @held else return []
@@ -215,6 +225,7 @@ fn Grouper.held_blocks(self, going_on: Size) -> List<Block> {
   var blocks = List<Block>()
   for at, line in held.row.lines {
     invariant all_fit_alone(blocks, @format.room)
+    invariant every block in blocks { block_fits(block, @format.width) }
     invariant fill(blocks, entry.places(going_on)[..at])
 
     seam: Seam = if at == 0 { held.seam_above(@groups.size, going_on) } else { :inside_row }
@@ -233,6 +244,7 @@ fn Grouper.held_blocks(self, going_on: Size) -> List<Block> {
     prove parts.repeated.size + parts.headings.size + parts.subtotals.size <= label_lines(@groups)
     block = Block(parts)
     prove fills(block, entry.place(at, going_on))
+    proof block_is_narrow_enough(block, entry.place(at, going_on), @format.width)
     blocks.push(block)
   }
 

@@ -1,8 +1,10 @@
 // Divides the paper into columns, and words the lines that don't come from a row.
 
-import unicode
+import ./columns {
+  adds_up, all_fit, ascii_is_its_size, columns, fits, indent_adds_up, is_ascii, measure,
+}
 import ./pager
-import ./showing { spans }
+import ./showing { spans, written_mark }
 import ./wrap { wrap }
 
 // Text is UTF-8. It's passed as bytes so that bad text is refused, and doesn't stop the process.
@@ -28,6 +30,9 @@ const mark_width = " [9223372036854775807]".size
 const gutter = 2
 const indent_step = 2
 
+// The columns that a line with an amount leaves for it.
+pub const amounts_margin = gutter + amount_width
+
 // One line for what's brought forward, and one for what's carried forward.
 const carry_lines = 2
 
@@ -43,6 +48,7 @@ pub type Format {
   pub readonly room: Size,
 } where width >= least_width(levels.size), room >= pager.least_room
   claim @height == 1 + @header.size + carry_lines + @room
+  claim fits(@title, @width - amounts_margin) and all_fit(@header, @width)
 
 fn least_width(depth: Size) -> Int { depth * indent_step + mark_width + gutter + amount_width }
 
@@ -58,6 +64,8 @@ pub fn Format.new(layout: Layout) -> Format fails BadLayout {
   var header = wrap(decode(layout.title), text_width(width))
   title = if header.is_empty() { "" } else { header.remove(0) }
   header.append(column_titles(decode(layout.description_title), decode(layout.amount_title), width))
+  proof ascii_is_its_size("")
+  proof ascii_is_its_size("-".repeat(width))
   header.push("-".repeat(width))
 
   frame = 1 + header.size + carry_lines
@@ -71,11 +79,13 @@ pub fn Format.new(layout: Layout) -> Format fails BadLayout {
 fn decode(bytes: [u8]) -> Text fails BadLayout { bytes.utf8() else fail :not_utf8 }
 
 // The columns to the left of the amounts.
-fn text_width(width: u16) -> Int { Int(width) - gutter - amount_width }
+fn text_width(width: u16) -> Int { Int(width) - amounts_margin }
 
 fn column_titles(description: Str, amount: Str, width: u16) -> List<Text> {
   require width >= least_width(0)
+  claim all_fit(result, width)
 
+  proof ascii_is_its_size("")
   left = wrap(description, text_width(width))
   right = wrap(amount, amount_width)
   List.filled_by(
@@ -86,29 +96,47 @@ fn column_titles(description: Str, amount: Str, width: u16) -> List<Text> {
 
 // Puts `left` and `right` at the two ends of a line.
 pub fn spread(left: Str, right: Str, width: u16) -> Text {
-  claim spans(result, left, right)
+  proved require fits(left, width - amounts_margin) and fits(right, amount_width)
+  claim fits(result, width)
+  claim right.size == 0 or spans(result, left, right)
 
   if right.is_empty() { return left }
+  spec spaces = width - columns(left) - columns(right)
+  proof indent_adds_up(spaces - 1, right)
+  proof adds_up(left, repeated_byte(' ', spaces - 1) + right.bytes)
   "{left}{" ".repeat(space_between(left, right, width))}{right}"
 }
 
 // The same, with dots between them, which tell a total from a row.
 pub fn spread_with_dots(left: Str, right: Str, width: u16) -> Text {
+  proved require fits(left, width - amounts_margin) and fits(right, amount_width)
+  claim fits(result, width)
   spec dots = result.size - left.size - right.size - 2
   claim result.bytes == left.bytes + " " + repeated_byte('.', dots) + " " + right.bytes
 
+  spec leader = repeated_byte('.', width - columns(left) - columns(right) - 2)
+  proof ascii_is_its_size(leader)
+  proof adds_up(leader, right)
+  proof adds_up(left, leader + " " + right.bytes)
   "{left} {".".repeat(space_between(left, right, width) - 2)} {right}"
 }
 
 fn space_between(left: Str, right: Str, width: u16) -> Int {
-  width - unicode.display_width(left) - unicode.display_width(right)
+  width - measure(left) - measure(right)
 }
 
 // The lines that name a group: where it begins, at the top of a later page, and where it ends.
 pub data Labels { heading: List<Text>, continued: List<Text>, subtotal: List<Text> }
 
+pub spec fn Labels.fit(self, width: Int) -> Bool {
+  all_fit(@heading, width)
+    and all_fit(@continued, width)
+    and all_fit(@subtotal, width - amounts_margin)
+}
+
 pub fn Format.labels(self, depth: Size, name: Str) -> Labels {
   require depth < @levels.size
+  claim result.fit(@width)
 
   labels(@levels[depth], name, depth, @width)
 }
@@ -132,27 +160,59 @@ pub fn room_needed(label_lines: Int) -> Int {
   label_lines + (if label_lines == 0 { 0 } else { 1 }) + pager.least_room
 }
 
-pub fn Format.row_indent(self) -> Text { " ".repeat(@levels.size * indent_step) }
+pub fn Format.row_indent(self) -> Text {
+  claim result.bytes == repeated_byte(' ', result.size)
+  claim fits(result, @width - amounts_margin - mark_width)
+
+  proof ascii_is_its_size(repeated_byte(' ', @levels.size * indent_step))
+  " ".repeat(@levels.size * indent_step)
+}
 
 // The lines after the first are indented further, so that a reader can see where each row begins.
 pub fn Format.description(self, text: Str) -> List<Text> {
+  claim all_fit(result, @width - amounts_margin)
+
   var lines = indented(text, @levels.size, text_width(@width) - indent_step)
-  for at in 1..lines.size { lines[at].insert(0, " ".repeat(indent_step)) }
+  for at in 1..lines.size {
+    invariant all_fit(lines, @width - amounts_margin)
+    invariant every later in at..lines.size {
+      fits(lines[later], @width - amounts_margin - indent_step)
+    }
+
+    proof indent_adds_up(indent_step, lines[at])
+    lines[at].insert(0, " ".repeat(indent_step))
+  }
+
   lines
 }
 
 pub fn Format.text_width(self) -> Int { text_width(@width) }
 
-pub fn mark(number: Int) -> Text { "[{number}]" }
+pub fn mark(number: Int) -> Text {
+  claim result.bytes == written_mark(number) and result.size <= mark_width
+  claim number < 0 or result.size < mark_width
+  claim fits(result, result.size) and columns(result) == result.size
+
+  proof ascii_is_its_size(written_mark(number))
+  "[{number}]"
+}
 
 // Wraps a footnote so that it can hang to the right of its mark.
 pub fn Format.footnote(self, number: Int, text: Str) -> List<Text> {
+  claim all_fit(result, @width - written_mark(number).size - 1)
+
   wrap(text, @width - mark(number).size - 1)
 }
 
 fn indented(text: Str, depth: Size, width: Int) -> List<Text> {
   require width >= depth * indent_step + 2
+  claim all_fit(result, width)
 
   indent = " ".repeat(depth * indent_step)
-  wrap(text, width - depth * indent_step).map(line => "{indent}{line}")
+  lines = wrap(text, width - depth * indent_step)
+  prove every line in lines { fits(indent.bytes + line.bytes, width) } by {
+    indent_adds_up(indent.size, line)
+  }
+
+  lines.map(line => "{indent}{line}")
 }

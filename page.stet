@@ -1,11 +1,12 @@
 // Turns a sheet into a page of text.
 
 import ./block { Line, Money, NoteLine }
+import ./columns { adds_up, all_fit, ascii_is_its_size, fits }
 import ./layout { Format, mark, spread, spread_with_dots }
 import ./pager { Draft }
 import ./showing {
-  lines_of, shows, shows_brought, shows_carried, shows_line, shows_note, shows_rule, written,
-  written_marks,
+  line_fits, lines_of, note_fits, sheet_fits, shows, shows_brought, shows_carried, shows_line,
+  shows_note, shows_rule, written, written_mark, written_marks,
 }
 
 pub data Page {
@@ -23,15 +24,18 @@ pub spec fn is_page_of(page: Page, draft: Draft, format: Format) -> Bool {
     and page.brought_forward == draft.sheet.brought_forward
     and page.carried_forward == draft.sheet.carried_forward
     and shows(lines_of(page.text), draft, format)
+    and every line in lines_of(page.text) { fits(line, format.width) }
 }
 
 pub fn print(draft: Draft, format: Format) -> Page {
-  proved require draft.sheet.room == format.room
+  proved require draft.sheet.room == format.room and sheet_fits(draft.sheet, format.width)
   claim result.text.bytes.count_of('\n') == format.height
   claim is_page_of(result, draft, format)
 
   sheet = draft.sheet
   width = format.width
+  proof ascii_is_its_size("")
+  proof ascii_is_its_size("Page " + signed_decimal(draft.number))
   var lines: List<Text> = [spread(format.title, "Page {draft.number}", width)]
   lines.extend(format.header)
   lines.push(top_line(draft, width))
@@ -41,6 +45,7 @@ pub fn print(draft: Draft, format: Format) -> Page {
   if sheet.notes.first() is some(first) { lines.push(note_rule(first)) }
   lines.append(sheet.notes.map(note_line))
 
+  prove all_fit(lines, width)
   Page {
     number: draft.number,
     brought_forward: sheet.brought_forward,
@@ -50,7 +55,7 @@ pub fn print(draft: Draft, format: Format) -> Page {
 }
 
 fn joined(lines: [Text]) -> Text {
-  require lines.all(line => not line.has('\n'))
+  proved require every line in lines { not line.has('\n') }
   claim result.bytes.count_of('\n') == lines.size
   claim lines_of(result).size == lines.size + 1 and lines_of(result)[lines.size] == ""
   claim every at, line in lines { lines_of(result)[at] == line.bytes }
@@ -81,27 +86,35 @@ proof fn adds_line(text: [u8], line: [u8]) {
 }
 
 fn top_line(draft: Draft, width: u16) -> Text {
-  claim shows_brought(result, draft)
+  proved require width >= 50
+  claim shows_brought(result, draft) and fits(result, width)
 
+  proof ascii_is_its_size("")
+  proof ascii_is_its_size("Brought forward")
   if draft.number == 1 or draft.stage is :after_total { return "" }
   spread_with_dots("Brought forward", amount_text(draft.sheet.brought_forward), width)
 }
 
 fn bottom_line(draft: Draft, width: u16) -> Text {
-  claim shows_carried(result, draft)
+  proved require width >= 50
+  claim shows_carried(result, draft) and fits(result, width)
 
+  proof ascii_is_its_size("")
   label = match draft.stage {
     :before_total => "Carried forward"
     :with_total => "Report total"
     :after_total => return ""
   }
 
+  proof ascii_is_its_size(label)
   spread_with_dots(label, amount_text(draft.sheet.carried_forward), width)
 }
 
 fn body_line(line: Line, width: u16) -> Text {
-  claim shows_line(result, line)
+  proved require line_fits(line, width)
+  claim shows_line(result, line) and fits(result, width)
 
+  proof ascii_is_its_size("")
   match line {
     :heading(text) => text
     :row(row) => {
@@ -123,21 +136,40 @@ fn body_line(line: Line, width: u16) -> Text {
 }
 
 fn amount_text(amount: Money) -> Text {
-  claim result.bytes == written(amount.units)
+  claim result.bytes == written(amount.units) and result.size > 0 and fits(result, 26)
 
+  proof has_few_digits(max(amount.units, -amount.units) / 100, 17)
+  proof has_few_digits(max(amount.units, -amount.units) % 100, 2)
+  proof ascii_is_its_size(written(amount.units))
   sign = if amount < 0 { "-" } else { "" }
   "{sign}{(amount.units / 100).abs().with_commas()}.{(amount.units % 100).abs().zero_pad(2)}"
 }
 
 fn note_rule(first: NoteLine) -> Text {
-  claim shows_rule(result, first)
+  claim shows_rule(result, first) and fits(result, 50)
 
+  proof ascii_is_its_size("--------")
+  proof ascii_is_its_size("-------- " + written_mark(first.number) + " continued")
   if first.is_first { "--------" } else { "-------- {mark(first.number)} continued" }
 }
 
 fn note_line(line: NoteLine) -> Text {
   claim shows_note(result, line)
+  claim every width: u16 {
+    if note_fits(line, width) { fits(result, width) }
+  }
 
   label = mark(line.number)
+  proof ascii_is_its_size(repeated_byte(' ', label.size))
+  proof adds_up(repeated_byte(' ', label.size), line.text)
+  proof adds_up(label, line.text)
   "{if line.is_first { label } else { " ".repeat(label.size) }} {line.text}"
+}
+
+proof fn has_few_digits(number: Int, digits: Int) {
+  require digits >= 1, 0 <= number < pow10(digits)
+  decreases digits
+  claim decimal(number).size <= digits
+
+  if number >= 10 and digits > 1 { has_few_digits(number / 10, digits - 1) }
 }

@@ -8,6 +8,8 @@ import ./listing { adds_row, is_report }
 import ./page { Page, is_page_of, print }
 import ./pager { Draft, Pager }
 import ./row { BadRow, Row }
+import ./showing { sheet_fits }
+import ./proofs/widths { sheets_are_narrow_enough }
 
 // A report that's being printed. It holds about a page of rows.
 pub unique type Report {
@@ -81,6 +83,8 @@ export fn Report.push(edit self, row: Row) -> List<Page> fails BadRow {
   blocks = @grouper.push(row, @format)
   drafts = @pager.add(blocks)
   @drafts = proof_only(@drafts + drafts)
+  proof sheets_are_narrow_enough(@drafts, @grouper.blocks, @format.width)
+  prove every at, draft in drafts { identical(draft, @drafts[old @drafts.size + at]) }
   print_all(drafts, @format)
 }
 
@@ -97,13 +101,23 @@ export fn Report.finish(take self) -> List<Page> {
   }
 
   Report { format, grouper, pager, .. } = take self
-  rest = pager.finish(grouper.finish())
+  blocks = grouper.finish()
+  spec all_blocks = old @grouper.blocks + blocks
+  rest = pager.finish(blocks)
+  proof sheets_are_narrow_enough(old @drafts + rest, all_blocks, format.width)
+  prove every at, draft in rest {
+    identical(draft, (old @drafts + rest)[old @drafts.size + at])
+  }
+
   prove is_report(old @drafts + rest, old @grouper.entries, format)
   print_all(rest, format)
 }
 
 fn print_all(drafts: [Draft], format: Format) -> List<Page> {
-  proved require every draft in drafts { draft.sheet.room == format.room }
+  proved require every draft in drafts {
+    draft.sheet.room == format.room and sheet_fits(draft.sheet, format.width)
+  }
+
   claim are_pages_of(result, drafts, format) and have_height(result, format.height)
 
   var pages = List<Page>()

@@ -1,8 +1,9 @@
 // A row as the caller gives it, and as lines that fit the page.
 
-import unicode
 import ./block { Money, Note, pinned_lines }
-import ./layout { Format, mark }
+import ./columns { adds_up, all_fit, ascii_is_its_size, columns, fits, measure }
+import ./layout { Format, amounts_margin, mark }
+import ./showing { written_mark, written_marks }
 
 // Text is UTF-8. The library copies what it keeps, so the caller may reuse its buffers.
 pub data Row {
@@ -77,6 +78,16 @@ spec fn numbered(footnotes: [[u8]], format: Format, earlier_notes: Int) -> [Note
   }
 }
 
+// The text and its marks stay clear of the amounts, and each footnote fits beside its mark.
+pub spec fn MarkedLine.fits(self, width: Int) -> Bool {
+  fits(@text.bytes + written_marks(@notes.map(note => note.number)), width - amounts_margin)
+    and every note in @notes { note_text_fits(note, width) }
+}
+
+pub spec fn note_text_fits(note: Note, width: Int) -> Bool {
+  all_fit(note.lines, width - written_mark(note.number).size - 1)
+}
+
 // When a line has several marks, all of its footnotes but the last have to be whole on its page. So
 // that this can't leave a large hole in the page before, they may only take this many lines.
 const max_pinned_lines = 10
@@ -85,7 +96,11 @@ const max_pinned_lines = 10
 // row needs with one footnote.
 pub fn wrap_row(row: Row, format: Format, earlier_notes: Int, spare_lines: Int) -> WrappedRow
     fails BadRow {
-  proved require spare_lines >= 0
+  proved require spare_lines >= 0 and earlier_notes >= 0
+  claim if succeeds {
+    every line in result.lines { line.fits(format.width) }
+  }
+
   claim if is_utf8(row.description) and all_utf8(row.footnotes) {
     succeeds
   } else {
@@ -113,11 +128,14 @@ pub fn wrap_row(row: Row, format: Format, earlier_notes: Int, spare_lines: Int) 
 
     invariant every line in lines { pinned_lines(line.notes) <= spare_lines }
     invariant pinned_lines(last.notes) <= spare_lines
+    invariant last.fits(format.width) and every line in lines { line.fits(format.width) }
 
     if not has_room_for_mark(last, note.number, format, spare_lines) {
       lines.push(replace(edit last, MarkedLine { text: format.row_indent() }))
     }
 
+    prove has_columns_for(last, note.number, format.width)
+    proof mark_fits(last, note, format.width)
     last.notes.push(note)
   }
 
@@ -128,6 +146,11 @@ pub fn wrap_row(row: Row, format: Format, earlier_notes: Int, spare_lines: Int) 
 fn wrap_notes(footnotes: [[u8]], format: Format, earlier_notes: Int) -> List<Note> fails BadRow {
   claim if all_utf8(footnotes) { succeeds } else { fails :not_utf8 }
   claim if succeeds { result == numbered(footnotes, format, earlier_notes) }
+  claim if succeeds {
+    every note in result {
+      note.number > earlier_notes and note_text_fits(note, format.width)
+    }
+  }
 
   var notes = List<Note>()
   for at, text in footnotes {
@@ -142,8 +165,42 @@ fn wrap_notes(footnotes: [[u8]], format: Format, earlier_notes: Int) -> List<Not
 }
 
 fn has_room_for_mark(line: MarkedLine, number: Int, format: Format, spare_lines: Int) -> Bool {
+  claim if result { has_columns_for(line, number, format.width) }
+  claim if result { line.notes.sum(note => note.lines.size) <= spare_lines }
+
   marks = line.notes.sum(note => 1 + mark(note.number).size) + 1 + mark(number).size
   would_pin = line.notes.sum(note => note.lines.size)
-  unicode.display_width(line.text) + marks <= format.text_width()
+  measure(line.text) + marks <= format.text_width()
     and would_pin <= min(spare_lines, max_pinned_lines)
+}
+
+proof fn marks_add_up(text: [u8], notes: [Note]) {
+  decreases notes.size
+
+  spec marks = written_marks(notes.map(note => note.number))
+  claim columns(text + marks)
+    == columns(text) + notes.sum(note => 1 + written_mark(note.number).size)
+  claim not marks.has('\n')
+
+  if notes.last() is some(last) {
+    before = notes[..notes.size - 1]
+    marks_add_up(text, before)
+    ascii_is_its_size(written_mark(last.number))
+    adds_up(text + written_marks(before.map(note => note.number)), written_mark(last.number))
+  }
+}
+
+spec fn has_columns_for(line: MarkedLine, number: Int, width: Int) -> Bool {
+  marks = line.notes.sum(note => 1 + written_mark(note.number).size) + 1 + written_mark(number).size
+  columns(line.text) + marks <= width - amounts_margin
+}
+
+proof fn mark_fits(line: MarkedLine, note: Note, width: Int) {
+  require line.fits(width), note_text_fits(note, width), has_columns_for(line, note.number, width)
+  claim fits(
+    line.text.bytes + written_marks((line.notes + [note]).map(each => each.number)),
+    width - amounts_margin,
+  )
+
+  marks_add_up(line.text, line.notes + [note])
 }

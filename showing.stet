@@ -1,9 +1,11 @@
 // What it means for a page's text to show its sheet. Only claims use this. It reads the lines that
 // the caller gets, and shares no code with page.stet, which writes them.
 
-import ./block { Line, NoteLine }
-import ./layout { Format }
+import ./block { Block, Line, NoteLine }
+import ./columns { all_fit, fits }
+import ./layout { Format, amounts_margin }
 import ./pager { Draft }
+import ./sheet { Sheet }
 
 pub spec fn lines_of(text: Str) -> [[u8]] { text.bytes.parts('\n') }
 
@@ -73,9 +75,10 @@ pub spec fn shows_note(text: [u8], line: NoteLine) -> Bool {
   text == (if line.is_first { mark } else { repeated_byte(' ', mark.size) }) + " " + line.text.bytes
 }
 
-// `text` is `left`, some spaces, and `right`.
+// `text` is `left`, at least two spaces, and `right`.
 pub spec fn spans(text: [u8], left: [u8], right: [u8]) -> Bool {
-  text == left + repeated_byte(' ', text.size - left.size - right.size) + right
+  spaces = text.size - left.size - right.size
+  spaces >= 2 and text == left + repeated_byte(' ', spaces) + right
 }
 
 pub spec fn shows_total(text: [u8], label: [u8], cents: Int) -> Bool {
@@ -94,4 +97,31 @@ pub spec fn written_mark(number: Int) -> [u8] { "[" + signed_decimal(number) + "
 
 pub spec fn written_marks(numbers: [Int]) -> [u8] {
   numbers.flat_map(number => " " + written_mark(number))
+}
+
+// The line will fit the paper once it's written, whatever its amount is.
+pub spec fn line_fits(line: Line, width: Int) -> Bool {
+  match line {
+    :heading(text) => fits(text, width)
+    :row(row) => fits(row.text.bytes + written_marks(row.marks), width - amounts_margin)
+    :subtotal(total) => fits(total.text, width - amounts_margin)
+    :gap => true
+  }
+}
+
+pub spec fn note_fits(line: NoteLine, width: Int) -> Bool {
+  fits(line.text, width - written_mark(line.number).size - 1)
+}
+
+pub spec fn sheet_fits(sheet: Sheet, width: Int) -> Bool {
+  (every line in sheet.body { line_fits(line, width) })
+    and (every line in sheet.notes { note_fits(line, width) })
+}
+
+pub spec fn block_fits(block: Block, width: Int) -> Bool {
+  opaque
+
+  all_fit(block.repeated, width)
+    and (every line in block.lines { line_fits(line, width) })
+    and (every line in block.notes + block.tail.rest() { note_fits(line, width) })
 }
