@@ -4,6 +4,8 @@
 
 pub type Money = Decimal(2)
 
+pub spec fn is_money(cents: Int) -> Bool { Int.min_value() <= cents <= Int.max_value() }
+
 // A line of a page's body. Its text is already wrapped and indented. If a row or a subtotal takes
 // several lines, its amount is on the last.
 pub type Line = heading(Text) | row(RowLine) | subtotal(TotalLine) | gap

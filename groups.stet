@@ -1,12 +1,12 @@
 // Finds where groups begin and end, keeps their totals, and turns each row into blocks.
 
-import ./block { Block, Money, Parts, Seam, TotalLine, pinned_lines }
+import ./block { Block, Money, Parts, Seam, TotalLine, is_money, pinned_lines }
 import ./layout { Format, Labels, room_needed }
 import ./listing {
   Entry, are_grouped, are_labeled, cents_of_rows, column, fill, fills, is_labeled, adds_row,
   note_count, same_names, subtotal_of, subtotals_of,
 }
-import ./pager { all_fit_alone, cents_of }
+import ./pager { all_fit_alone, cents_of, never_overflows, one_more_never_overflows }
 import ./row { BadRow, Row, WrappedRow, all_utf8, decode, wrap_row }
 import ./showing { block_fits }
 import ./proofs/widths { block_is_narrow_enough }
@@ -41,6 +41,7 @@ pub type Grouper {
     }
   }
   claim @total.units == cents_of_rows(@entries)
+  claim if @held is some(held) { is_money(@total.units - held.row.amount.units) }
   claim @note_count == note_count(@entries)
   claim are_labeled(@groups, @format)
   claim @groups.size == if @held is none { 0 } else { @format.levels.size }
@@ -103,9 +104,7 @@ spec fn name_lines(format: Format, names: [[u8]], depth: Int) -> Int {
   }
 }
 
-spec fn overflows(total: Money, amount: Money) -> Bool {
-  not (Int.min_value() <= total.units + amount.units <= Int.max_value())
-}
+spec fn overflows(total: Money, amount: Money) -> Bool { not is_money(total.units + amount.units) }
 
 // Holds `row`, and returns the blocks of the row before it.
 pub fn Grouper.push(edit self, row: Row, format: Format) -> List<Block> fails BadRow {
@@ -123,6 +122,7 @@ pub fn Grouper.push(edit self, row: Row, format: Format) -> List<Block> fails Ba
   }
 
   claim if succeeds { cents_of(result) == (old self).held_cents() }
+  claim if succeeds { never_overflows(old @total.units - cents_of(result), result) }
   claim if succeeds { adds_row(old @entries, row, format, @entries) }
   claim if succeeds { identical(@blocks, old @blocks + result) }
 
@@ -164,6 +164,7 @@ pub fn Grouper.push(edit self, row: Row, format: Format) -> List<Block> fails Ba
 // Ends every group, and returns the blocks of the last row.
 pub fn Grouper.finish(take self) -> List<Block> {
   claim cents_of(result) == (old self).held_cents()
+  claim never_overflows(old @total.units - cents_of(result), result)
   claim all_fit_alone(result, old @format.room)
   claim fill(old @blocks + result, column(old @entries, 0))
   claim every block in old @blocks + result { block_fits(block, old @format.width) }
@@ -216,6 +217,7 @@ fn continued_headings(groups: [Group]) -> Frozen<List<Text>> {
 fn Grouper.held_blocks(self, going_on: Size) -> List<Block> {
   require going_on <= @groups.size
   claim cents_of(result) == @held_cents()
+  claim never_overflows(@total.units - @held_cents(), result)
   claim all_fit_alone(result, @format.room)
   claim every block in result { block_fits(block, @format.width) }
   claim fill(result, if @entries.last() is some(last) { last.places(going_on) } else { [] })
@@ -224,6 +226,8 @@ fn Grouper.held_blocks(self, going_on: Size) -> List<Block> {
   spec entry = @entries[@entries.size - 1]
   var blocks = List<Block>()
   for at, line in held.row.lines {
+    invariant cents_of(blocks) == if at == held.row.lines.size { @held_cents() } else { 0 }
+    invariant never_overflows(@total.units - @held_cents(), blocks)
     invariant all_fit_alone(blocks, @format.room)
     invariant every block in blocks { block_fits(block, @format.width) }
     invariant fill(blocks, entry.places(going_on)[..at])
@@ -245,6 +249,7 @@ fn Grouper.held_blocks(self, going_on: Size) -> List<Block> {
     block = Block(parts)
     prove fills(block, entry.place(at, going_on))
     proof block_is_narrow_enough(block, entry.place(at, going_on), @format.width)
+    proof one_more_never_overflows(@total.units - @held_cents(), blocks, block)
     blocks.push(block)
   }
 

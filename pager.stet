@@ -1,6 +1,6 @@
 // Holds blocks until they overflow a page, and then deals them onto sheets.
 
-import ./block { Block, Money, NoteLine, Tail, notes_of }
+import ./block { Block, Money, NoteLine, Tail, is_money, notes_of }
 import ./breaks { body_after, can_start, choose_break, is_best_break, notes_after }
 import ./sheet { Fill, Sheet }
 
@@ -24,7 +24,7 @@ pub type Pager {
   // How full a page would be with `tail` and `blocks`.
   fill: Fill = Fill {},
 } where room >= least_room
-  claim all_fit_alone(@blocks, @room)
+  claim all_fit_alone(@blocks, @room) and never_overflows(@carried.units, @blocks)
   // However long the report, no more than a page of blocks is held, and the one that overflows it.
   claim @blocks.size <= @room + 1
   claim @blocks.size <= @fill.body
@@ -36,6 +36,11 @@ pub spec fn all_fit_alone(blocks: [Block], room: Int) -> Bool {
 }
 
 pub spec fn cents_of(blocks: [Block]) -> Int { blocks.sum(block => block.amount.units) }
+
+// Wherever a page ends among the blocks, what it carries forward fits in 64 bits.
+pub spec fn never_overflows(cents: Int, blocks: [Block]) -> Bool {
+  every count in 0..blocks.size + 1 { is_money(cents + cents_of(blocks[..count])) }
+}
 
 // The total of all that has been added, whether it's on a page yet or not.
 pub spec fn Pager.cents(self) -> Int { @carried.units + cents_of(@blocks) }
@@ -99,7 +104,7 @@ pub fn Pager.new(room: Size) -> Pager {
 // Returns the pages that are now finished. The newest block is never on one, so a page knows
 // whether any row comes after it.
 pub fn Pager.add(edit self, take blocks: List<Block>) -> List<Draft> {
-  proved require all_fit_alone(blocks, @room)
+  proved require all_fit_alone(blocks, @room) and never_overflows(@cents(), blocks)
   claim carries(old @carried, result, @carried)
   claim @cents() == (old self).cents() + cents_of(old blocks)
   claim @room == old @room and every draft in result { draft.sheet.room == @room }
@@ -131,6 +136,8 @@ pub fn Pager.add(edit self, take blocks: List<Block>) -> List<Draft> {
     }
 
     @fill = @fill.with_all_of(block)
+    prove is_money((old self).cents() + cents_of((old blocks)[..at + 1]))
+    proof one_more_never_overflows(@carried.units, @blocks, block)
     @blocks.push(block)
   }
 
@@ -139,7 +146,7 @@ pub fn Pager.add(edit self, take blocks: List<Block>) -> List<Draft> {
 
 // Adds the last blocks, and returns the rest of the pages. A report with no rows has one page.
 pub fn Pager.finish(take self, take blocks: List<Block>) -> List<Draft> {
-  proved require all_fit_alone(blocks, @room)
+  proved require all_fit_alone(blocks, @room) and never_overflows(@cents(), blocks)
   claim result.size >= 1 and every draft in result { draft.sheet.room == old @room }
   spec total = result[result.size - 1].sheet.carried_forward
   claim carries(old @carried, result, total)
@@ -214,10 +221,12 @@ fn Pager.next_sheet(edit self) -> Sheet {
     // A footnote that's still running has filled the page, so no block can replace it.
     prove can_start(start, @blocks[..at], @blocks[at], @room)
     prove @tail.lines.size == 0
+    prove is_money(@carried.units + cents_of(@blocks[..at + 1]))
     @tail = sheet.place(@blocks[at])
   }
 
   prove notes_of(@blocks) == notes_of(@blocks[..count]) + notes_of(@blocks[count..])
+  proof rest_never_overflows(@carried.units, @blocks, count)
   @blocks.remove_range(0, count)
   @page_count += 1
   @carried = sheet.carried_forward
@@ -232,4 +241,20 @@ fn fill_of(tail: Tail, blocks: [Block]) -> Fill {
   var fill = Fill { notes: tail.lines.size }
   for block in blocks { fill = fill.with_all_of(block) }
   fill
+}
+
+proof fn rest_never_overflows(cents: Int, blocks: [Block], done: Int) {
+  require never_overflows(cents, blocks), 0 <= done <= blocks.size
+  claim never_overflows(cents + cents_of(blocks[..done]), blocks[done..])
+
+  prove every count in 0..blocks.size - done + 1 {
+    cents_of(blocks[..done]) + cents_of(blocks[done..][..count]) == cents_of(blocks[..done + count])
+  }
+}
+
+pub proof fn one_more_never_overflows(cents: Int, blocks: [Block], next: Block) {
+  require never_overflows(cents, blocks), is_money(cents + cents_of(blocks) + next.amount.units)
+  claim never_overflows(cents, blocks + [next])
+
+  prove every count in 0..blocks.size + 1 { identical((blocks + [next])[..count], blocks[..count]) }
 }

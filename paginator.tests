@@ -118,3 +118,12 @@ test "a character that's wider than the paper doesn't make a line too wide" {
     expect page.text.lines().all(line => unicode.display_width(line) <= 52)
   }
 }
+
+test "a total that swings between its limits is carried over every break" {
+  most = Money.units(Int.max_value())
+  swing: List<Money> = [most, -most, -most, -0.01, 0.01, most]
+  rows = (swing + swing).map(amount => row([], "Pumps\nValves\nPipes", amount))
+  pages = pages_of(plain_layout(50, 8, []), rows)
+  carried: List<Money> = [most, 0, -most, -most - 0.01, -most, 0]
+  expect pages.map(page => page.carried_forward) == carried + carried
+}

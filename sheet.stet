@@ -1,7 +1,9 @@
 // What's on one page, before it's turned into text. The rules for a page are claims on this type,
 // so they hold however the breaks are chosen.
 
-import ./block { Block, Line, Money, NoteLine, Tail, cents_in, mentioned, started, strands_nothing }
+import ./block {
+  Block, Line, Money, NoteLine, Tail, cents_in, is_money, mentioned, started, strands_nothing,
+}
 
 // How many lines a page's body and footnotes take.
 pub data Fill { body: Size = 0, notes: Size = 0 }
@@ -70,6 +72,7 @@ pub fn Sheet.continue_note(edit self, edit tail: Tail) {
 // Puts a block on the page, and returns the part of its last footnote that didn't fit.
 pub fn Sheet.place(edit self, take block: Block) -> Tail {
   proved require @fill().with_start_of(block).height() <= @room
+  proved require is_money(@carried_forward.units + block.amount.units)
   claim @room == old @room and @brought_forward == old @brought_forward
   claim @carried_forward == old @carried_forward + block.amount
   claim @body.size
@@ -80,12 +83,10 @@ pub fn Sheet.place(edit self, take block: Block) -> Tail {
   claim identical(@blocks, old @blocks + [block])
   claim @notes + result.rest() == old @notes + block.notes + block.tail.rest()
 
-  total = @carried_forward.checked_add(block.amount)
-    else panic("a row is refused if it would make the total too large")
   if @body.is_empty() { @body = block.repeated.map(heading => Line.heading(heading)) }
   @body.extend(block.lines)
   @notes.extend(block.notes)
-  @carried_forward = total
+  @carried_forward += block.amount
   @blocks = proof_only(@blocks + [block])
 
   var tail = copy block.tail
