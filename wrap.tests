@@ -55,6 +55,32 @@ test "any text fits, and keeps all of its letters" (text: Text, width: Width) {
   expect letters(lines.join("")) == letters(text)
 }
 
+// Wrapping is what the proofs take on trust, so this one looks at digits and punctuation too.
+test "any text keeps all that can be seen of it, in order, and no line is blank" (
+  text: Text,
+  width: Width,
+) {
+  lines = wrap(text, width)
+  expect seen(lines.join("")) == seen(text)
+  expect lines.all(line => not seen(line).is_empty())
+}
+
+// What a reader should see, where U+FFFD stands for a control character.
+fn seen(text: Str) -> List<Char> {
+  shown = text.char_list().filter(c => not c.is_space() and not unicode.is_default_ignorable(c))
+  shown.map(c => if c.is_unsafe_to_print() { '\u{fffd}' } else { c })
+}
+
+type Words = List<Text> where it.size <= 12
+
+test "a word is cut only if it's too long for a line" (texts: Words, width: Width) {
+  words = texts.filter(word => {
+    0 < display_width(word) <= width and seen(word) == word.char_list()
+  })
+
+  expect wrap(words.join(" "), width).join(" ") == words.join(" ")
+}
+
 test "characters that join up still fit" {
   parts: List<Str> = [
     "a",
