@@ -94,9 +94,13 @@ fn column_titles(description: Str, amount: Str, width: u16) -> List<Text> {
   )
 }
 
+spec fn fit_side_by_side(left: Str, right: Str, width: Int) -> Bool {
+  fits(right, width) and fits(left, width - gutter - columns(right))
+}
+
 // Puts `left` and `right` at the two ends of a line.
 pub fn spread(left: Str, right: Str, width: u16) -> Text {
-  proved require fits(left, width - amounts_margin) and fits(right, amount_width)
+  proved require fit_side_by_side(left, right, width)
   claim fits(result, width)
   claim right.size == 0 or spans(result, left, right)
 
@@ -109,7 +113,7 @@ pub fn spread(left: Str, right: Str, width: u16) -> Text {
 
 // The same, with dots between them, which tell a total from a row.
 pub fn spread_with_dots(left: Str, right: Str, width: u16) -> Text {
-  proved require fits(left, width - amounts_margin) and fits(right, amount_width)
+  proved require fit_side_by_side(left, right, width)
   claim fits(result, width)
   spec dots = result.size - left.size - right.size - 2
   claim result.bytes == left.bytes + " " + repeated_byte('.', dots) + " " + right.bytes

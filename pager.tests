@@ -6,7 +6,11 @@ fn row(note_height: Int = 0) -> Block {
   Block(Parts { text: "Pumps", amount: 1, notes })
 }
 
-fn deal(room: Size, blocks: [Block]) -> List<Draft> { Pager(room).finish(blocks) }
+fn deal(room: Size, blocks: [Block]) -> List<Draft> {
+  proved require all_fit_alone(blocks, room) and never_overflows(0, blocks)
+
+  Pager(room).finish(blocks)
+}
 
 // How many lines each page has in its body, and in its footnotes.
 fn shapes(drafts: [Draft]) -> List<(Int, Int)> {
