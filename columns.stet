@@ -60,6 +60,7 @@ pub fn measure(text: Str) -> Int {
 pub proof fn adds_up(left: [u8], right: [u8]) {
   claim columns(left + " " + right) == columns(left) + 1 + columns(right)
 
+  // The words of the whole are those of its two sides.
   parts_join(left, ' ', right)
 }
 
@@ -68,6 +69,7 @@ pub proof fn ascii_is_its_size(text: [u8]) {
   decreases text.size
   claim columns(text) == text.size
 
+  // Split it at a space, until it's a single word.
   if text.find(' ') is some(at) {
     ascii_is_its_size(text[..at])
     ascii_is_its_size(text[at + 1..])
@@ -82,6 +84,7 @@ pub proof fn indent_adds_up(spaces: Int, text: [u8]) {
   require spaces >= 0
   claim columns(repeated_byte(' ', spaces) + text) == spaces + columns(text)
 
+  // The indent's last space joins the rest of it to the text.
   if spaces > 0 {
     adds_up(repeated_byte(' ', spaces - 1), text)
     ascii_is_its_size(repeated_byte(' ', spaces - 1))

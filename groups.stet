@@ -269,10 +269,7 @@ fn subtotals(ended: [Group]) -> List<TotalLine> {
   claim result.size == ended.sum(group => group.labels.subtotal.size)
 
   var lines = List<TotalLine>()
-  for depth, group in reverse ended {
-    invariant lines == subtotals_of(ended[depth..])
-    invariant lines.size == ended[depth..].sum(each => each.labels.subtotal.size)
-
+  for group in reverse ended {
     spec inner = lines
     for at, text in group.labels.subtotal {
       invariant lines == inner + subtotal_of(group)[..at]

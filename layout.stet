@@ -64,7 +64,6 @@ pub fn Format.new(layout: Layout) -> Format fails BadLayout {
   var header = wrap(decode(layout.title), text_width(width))
   title = if header.is_empty() { "" } else { header.remove(0) }
   header.append(column_titles(decode(layout.description_title), decode(layout.amount_title), width))
-  proof ascii_is_its_size("")
   proof ascii_is_its_size("-".repeat(width))
   header.push("-".repeat(width))
 

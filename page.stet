@@ -61,9 +61,7 @@ fn joined(lines: [Text]) -> Text {
   claim every at, line in lines { lines_of(result)[at] == line.bytes }
 
   var text = ""
-  for at, line in lines {
-    invariant lines_of(text) == lines[..at].map(each => each.bytes) + [""]
-
+  for line in lines {
     proof adds_line(text, line)
     text.add(line)
     text.push('\n')
@@ -78,11 +76,7 @@ proof fn adds_line(text: [u8], line: [u8]) {
   spec before = text.parts('\n')
   claim (text + line + ['\n']).parts('\n') == before[..before.size - 1] + [line, ""]
 
-  parts_join(line, '\n', [])
-  if text.size > 0 {
-    parts_join(text[..text.size - 1], '\n', [])
-    parts_join(text[..text.size - 1], '\n', line + ['\n'])
-  }
+  if text.size > 0 { parts_join(text[..text.size - 1], '\n', []) }
 }
 
 fn top_line(draft: Draft, width: u16) -> Text {
@@ -90,7 +84,6 @@ fn top_line(draft: Draft, width: u16) -> Text {
   claim shows_brought(result, draft) and fits(result, width)
 
   proof ascii_is_its_size("")
-  proof ascii_is_its_size("Brought forward")
   if draft.number == 1 or draft.stage is :after_total { return "" }
   spread_with_dots("Brought forward", amount_text(draft.sheet.brought_forward), width)
 }
@@ -106,7 +99,6 @@ fn bottom_line(draft: Draft, width: u16) -> Text {
     :after_total => return ""
   }
 
-  proof ascii_is_its_size(label)
   spread_with_dots(label, amount_text(draft.sheet.carried_forward), width)
 }
 
@@ -114,7 +106,6 @@ fn body_line(line: Line, width: u16) -> Text {
   proved require line_fits(line, width)
   claim shows_line(result, line) and fits(result, width)
 
-  proof ascii_is_its_size("")
   match line {
     :heading(text) => text
     :row(row) => {
@@ -139,7 +130,6 @@ fn amount_text(amount: Money) -> Text {
   claim result.bytes == written(amount.units) and result.size > 0 and fits(result, 26)
 
   proof has_few_digits(max(amount.units, -amount.units) / 100, 17)
-  proof has_few_digits(max(amount.units, -amount.units) % 100, 2)
   proof ascii_is_its_size(written(amount.units))
   sign = if amount < 0 { "-" } else { "" }
   "{sign}{(amount.units / 100).abs().with_commas()}.{(amount.units % 100).abs().zero_pad(2)}"
@@ -149,7 +139,6 @@ fn note_rule(first: NoteLine) -> Text {
   claim shows_rule(result, first) and fits(result, 50)
 
   proof ascii_is_its_size("--------")
-  proof ascii_is_its_size("-------- " + written_mark(first.number) + " continued")
   if first.is_first { "--------" } else { "-------- {mark(first.number)} continued" }
 }
 
@@ -162,7 +151,6 @@ fn note_line(line: NoteLine) -> Text {
   label = mark(line.number)
   proof ascii_is_its_size(repeated_byte(' ', label.size))
   proof adds_up(repeated_byte(' ', label.size), line.text)
-  proof adds_up(label, line.text)
   "{if line.is_first { label } else { " ".repeat(label.size) }} {line.text}"
 }
 

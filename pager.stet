@@ -246,15 +246,9 @@ fn fill_of(tail: Tail, blocks: [Block]) -> Fill {
 proof fn rest_never_overflows(cents: Int, blocks: [Block], done: Int) {
   require never_overflows(cents, blocks), 0 <= done <= blocks.size
   claim never_overflows(cents + cents_of(blocks[..done]), blocks[done..])
-
-  prove every count in 0..blocks.size - done + 1 {
-    cents_of(blocks[..done]) + cents_of(blocks[done..][..count]) == cents_of(blocks[..done + count])
-  }
 }
 
 pub proof fn one_more_never_overflows(cents: Int, blocks: [Block], next: Block) {
   require never_overflows(cents, blocks), is_money(cents + cents_of(blocks) + next.amount.units)
   claim never_overflows(cents, blocks + [next])
-
-  prove every count in 0..blocks.size + 1 { identical((blocks + [next])[..count], blocks[..count]) }
 }

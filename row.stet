@@ -153,9 +153,7 @@ fn wrap_notes(footnotes: [[u8]], format: Format, earlier_notes: Int) -> List<Not
   }
 
   var notes = List<Note>()
-  for at, text in footnotes {
-    invariant notes == numbered(footnotes[..at], format, earlier_notes)
-
+  for text in footnotes {
     number = earlier_notes + notes.size + 1
     lines = format.footnote(number, decode(text))
     if not lines.is_empty() { notes.push(Note { number, lines }) }

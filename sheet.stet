@@ -62,11 +62,7 @@ pub fn Sheet.continue_note(edit self, edit tail: Tail) {
   claim @notes.size >= old @notes.size
   claim tail.lines.size == 0 or @body.size + @notes.size + 1 >= @room
 
-  while @body.size + @notes.size + 1 < @room {
-    invariant @notes + tail.rest() == old @notes + (old tail).rest()
-
-    @notes.push(tail.next_line() else break)
-  }
+  while @body.size + @notes.size + 1 < @room { @notes.push(tail.next_line() else break) }
 }
 
 // Puts a block on the page, and returns the part of its last footnote that didn't fit.

@@ -11,11 +11,7 @@ pub fn wrap(text: Str, width: Int) -> List<Text> {
   claim all_fit(result, width)
 
   var lines = List<Text>()
-  for paragraph in text.split('\n') {
-    invariant all_fit(lines, width)
-
-    fill_lines(edit lines, printable(paragraph), width)
-  }
+  for paragraph in text.split('\n') { fill_lines(edit lines, printable(paragraph), width) }
 
   lines.retain(line => line.chars.any(is_visible))
   lines
@@ -51,7 +47,6 @@ fn fill_lines(edit lines: List<Text>, paragraph: Str, width: Int) {
     invariant all_fit(lines, width) and fits(line, width) and room == width - columns(line)
 
     proof adds_up(line, word)
-    proof adds_up(line, "")
     word_width = measure(word)
     if not line.is_empty() {
       if word_width < room {
@@ -69,7 +64,6 @@ fn fill_lines(edit lines: List<Text>, paragraph: Str, width: Int) {
       continue
     }
 
-    prove line == ""
     for at, part in cut(word, width) {
       invariant all_fit(lines, width) and fits(line, width) and room == width - columns(line)
       invariant at > 0 or line == ""

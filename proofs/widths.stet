@@ -16,8 +16,6 @@ pub proof fn block_is_narrow_enough(block: Block, place: Place, width: Int) {
   require every group in place.groups { group.labels.fit(width) }
   claim block_fits(block, width)
 
-  prove 0 <= place.begun <= place.groups.size and 0 <= place.going_on <= place.groups.size
-
   headings_fit(place.groups[..place.begun], width)
   headings_fit(place.groups[place.begun..], width)
   subtotals_fit(place.groups[place.going_on..], width)
@@ -77,8 +75,6 @@ proof fn each_sheet_fits(drafts: [Draft], width: Int) {
 
   if drafts.last() is some(last) {
     before = drafts[..drafts.size - 1]
-    prove identical(blocks_on(drafts), blocks_on(before) + last.sheet.blocks)
-    prove notes_on(drafts) == notes_on(before) + last.sheet.notes
     each_sheet_fits(before, width)
     lines_fit(last.sheet.blocks, width)
   }
