@@ -1,5 +1,7 @@
 // Chooses where a page ends.
 
+part proofs/breaks
+
 import ./block { Block, Seam }
 import ./sheet { Fill }
 
@@ -116,13 +118,4 @@ spec fn cost_of_break(start: Fill, blocks: [Block], room: Int, count: Int) -> In
     :lone_row => 6
     :inside_row => 12
   }
-}
-
-// Once a block can't start on a page, no later one can.
-proof fn stays_too_full(start: Fill, blocks: [Block], room: Int, at: Int, later: Int) {
-  require 0 <= at <= later < blocks.size, not can_start(start, blocks[..at], blocks[at], room)
-  decreases later
-  claim not can_start(start, blocks[..later], blocks[later], room)
-
-  if later > at { stays_too_full(start, blocks, room, at, later - 1) }
 }

@@ -1,9 +1,11 @@
 // Finds where groups begin and end, keeps their totals, and turns each row into blocks.
 
+part proofs/groups
+
 import ./block { Block, Money, Parts, Seam, TotalLine, is_money, pinned_lines }
 import ./layout { Format, Labels, room_needed }
 import ./listing {
-  Entry, are_grouped, are_labeled, cents_of_rows, column, fill, fills, is_labeled, adds_row,
+  Entry, adds_row, are_grouped, are_labeled, cents_of_rows, column, fill, fills, is_labeled,
   note_count, same_names, subtotal_of, subtotals_of,
 }
 import ./pager { all_fit_alone, cents_of, never_overflows, one_more_never_overflows }
@@ -31,6 +33,7 @@ pub type Grouper {
   pub readonly entries: ProofOnly<List<Entry>> = proof_only([]),
   pub readonly blocks: ProofOnly<List<Block>> = proof_only([]),
 }
+  // The held row is the last entry, and `blocks` has every line of the others.
   claim are_grouped(@entries, @format)
   claim match @entries.last() {
     none => @held is none and @blocks.size == 0
@@ -45,10 +48,11 @@ pub type Grouper {
   claim @note_count == note_count(@entries)
   claim are_labeled(@groups, @format)
   claim @groups.size == if @held is none { 0 } else { @format.levels.size }
+  claim @repeated.value == @groups.flat_map(group => group.labels.continued)
+  // What has been accepted fits the paper's height, and its width.
   claim if @held is some(held) {
     held.shared <= @groups.size and fits_page(held.row, @groups, @format.room)
   }
-  claim @repeated.value == @groups.flat_map(group => group.labels.continued)
   claim every group in @groups { group.labels.fit(@format.width) }
   claim if @held is some(held) {
     every line in held.row.lines { line.fits(@format.width) }
@@ -61,8 +65,8 @@ pub spec fn Grouper.held_cents(self) -> Int {
   if @held is some(held) { held.row.amount.units } else { 0 }
 }
 
-// Each line of the row fits on one page with all of its groups' labels and the gap after
-// them, a rule, the footnotes that it pins, and the first line of its last one.
+// Each line of the row fits on one page with all of its groups' labels and the gap after them, a
+// rule, the footnotes that it pins, and the first line of its last one.
 spec fn fits_page(row: WrappedRow, groups: [Group], room: Int) -> Bool {
   labels = label_lines(groups)
   every line in row.lines {
@@ -280,25 +284,4 @@ fn subtotals(ended: [Group]) -> List<TotalLine> {
   }
 
   lines
-}
-
-// Wherever groups begin and end, a line has no more labels than `label_lines` allows for.
-proof fn labels_fit(groups: [Group], begun: Int, going_on: Int) {
-  require 0 <= begun <= groups.size, 0 <= going_on <= groups.size
-  claim groups[..begun].flat_map(group => group.labels.continued).size
-      + groups[begun..].flat_map(group => group.labels.heading).size
-      + groups[going_on..].sum(group => group.labels.subtotal.size)
-    <= label_lines(groups)
-}
-
-proof fn labels_are_of_names(groups: [Group], names: [[u8]], format: Format) {
-  require same_names(groups, names, groups.size)
-  require are_labeled(groups, format)
-  decreases groups.size
-  claim label_lines(groups)
-    == range_list(0, groups.size).sum(depth => name_lines(format, names, depth))
-
-  if groups.size > 0 {
-    labels_are_of_names(groups[..groups.size - 1], names, format)
-  }
 }

@@ -1,5 +1,7 @@
 // Turns a sheet into a page of text.
 
+part proofs/page
+
 import ./block { Line, Money, NoteLine }
 import ./columns { adds_up, all_fit, ascii_is_its_size, fits }
 import ./layout { Format, mark, spread, spread_with_dots }
@@ -68,15 +70,6 @@ fn joined(lines: [Text]) -> Text {
   }
 
   text
-}
-
-proof fn adds_line(text: [u8], line: [u8]) {
-  require text.size == 0 or text[text.size - 1] == '\n', not line.has('\n')
-
-  spec before = text.parts('\n')
-  claim (text + line + ['\n']).parts('\n') == before[..before.size - 1] + [line, ""]
-
-  if text.size > 0 { parts_join(text[..text.size - 1], '\n', []) }
 }
 
 fn top_line(draft: Draft, width: u16) -> Text {
@@ -152,12 +145,4 @@ fn note_line(line: NoteLine) -> Text {
   proof ascii_is_its_size(repeated_byte(' ', label.size))
   proof adds_up(repeated_byte(' ', label.size), line.text)
   "{if line.is_first { label } else { " ".repeat(label.size) }} {line.text}"
-}
-
-proof fn has_few_digits(number: Int, digits: Int) {
-  require digits >= 1, 0 <= number < pow10(digits)
-  decreases digits
-  claim decimal(number).size <= digits
-
-  if number >= 10 and digits > 1 { has_few_digits(number / 10, digits - 1) }
 }

@@ -1,5 +1,7 @@
 // Holds blocks until they overflow a page, and then deals them onto sheets.
 
+part proofs/pager
+
 import ./block { Block, Money, NoteLine, Tail, is_money, notes_of }
 import ./breaks { body_after, can_start, choose_break, is_best_break, notes_after }
 import ./sheet { Fill, Sheet }
@@ -241,14 +243,4 @@ fn fill_of(tail: Tail, blocks: [Block]) -> Fill {
   var fill = Fill { notes: tail.lines.size }
   for block in blocks { fill = fill.with_all_of(block) }
   fill
-}
-
-proof fn rest_never_overflows(cents: Int, blocks: [Block], done: Int) {
-  require never_overflows(cents, blocks), 0 <= done <= blocks.size
-  claim never_overflows(cents + cents_of(blocks[..done]), blocks[done..])
-}
-
-pub proof fn one_more_never_overflows(cents: Int, blocks: [Block], next: Block) {
-  require never_overflows(cents, blocks), is_money(cents + cents_of(blocks) + next.amount.units)
-  claim never_overflows(cents, blocks + [next])
 }

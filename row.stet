@@ -1,5 +1,7 @@
 // A row as the caller gives it, and as lines that fit the page.
 
+part proofs/row
+
 import ./block { Money, Note, pinned_lines }
 import ./columns { adds_up, all_fit, ascii_is_its_size, columns, fits, measure }
 import ./layout { Format, amounts_margin, mark }
@@ -170,35 +172,4 @@ fn has_room_for_mark(line: MarkedLine, number: Int, format: Format, spare_lines:
   would_pin = line.notes.sum(note => note.lines.size)
   measure(line.text) + marks <= format.text_width()
     and would_pin <= min(spare_lines, max_pinned_lines)
-}
-
-proof fn marks_add_up(text: [u8], notes: [Note]) {
-  decreases notes.size
-
-  spec marks = written_marks(notes.map(note => note.number))
-  claim columns(text + marks)
-    == columns(text) + notes.sum(note => 1 + written_mark(note.number).size)
-  claim not marks.has('\n')
-
-  if notes.last() is some(last) {
-    before = notes[..notes.size - 1]
-    marks_add_up(text, before)
-    ascii_is_its_size(written_mark(last.number))
-    adds_up(text + written_marks(before.map(note => note.number)), written_mark(last.number))
-  }
-}
-
-spec fn has_columns_for(line: MarkedLine, number: Int, width: Int) -> Bool {
-  marks = line.notes.sum(note => 1 + written_mark(note.number).size) + 1 + written_mark(number).size
-  columns(line.text) + marks <= width - amounts_margin
-}
-
-proof fn mark_fits(line: MarkedLine, note: Note, width: Int) {
-  require line.fits(width), note_text_fits(note, width), has_columns_for(line, note.number, width)
-  claim fits(
-    line.text.bytes + written_marks((line.notes + [note]).map(each => each.number)),
-    width - amounts_margin,
-  )
-
-  marks_add_up(line.text, line.notes + [note])
 }

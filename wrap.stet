@@ -1,7 +1,7 @@
 // Turns text from a database into lines that are safe to print, and that fit a column.
 
 import unicode
-import ./columns { adds_up, all_fit, ascii_is_its_size, fits, columns, measure }
+import ./columns { adds_up, all_fit, ascii_is_its_size, columns, fits, measure }
 
 // Returns the words of `text`, in lines of at most `width` columns. A line feed starts a new line.
 // No line is blank, since a blank line of a row could leave a heading as the last thing to be seen

@@ -1,0 +1,20 @@
+// The lemmas behind page.stet.
+
+part of page
+
+proof fn adds_line(text: [u8], line: [u8]) {
+  require text.size == 0 or text[text.size - 1] == '\n', not line.has('\n')
+
+  spec before = text.parts('\n')
+  claim (text + line + ['\n']).parts('\n') == before[..before.size - 1] + [line, ""]
+
+  if text.size > 0 { parts_join(text[..text.size - 1], '\n', []) }
+}
+
+proof fn has_few_digits(number: Int, digits: Int) {
+  require digits >= 1, 0 <= number < pow10(digits)
+  decreases digits
+  claim decimal(number).size <= digits
+
+  if number >= 10 and digits > 1 { has_few_digits(number / 10, digits - 1) }
+}
