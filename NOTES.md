@@ -28,9 +28,10 @@
 - Amounts are written as -1,234.50, and the library's own words are in English.
 - The amounts' column is 26 wide, which fits any 64-bit amount. So paper needs 50 columns, and 2 more
   for each level. Its width and height are 16-bit numbers.
-- A row is refused if a running total would overflow 64 bits, if its text isn't UTF-8, or if its groups'
-  headings and subtotals wouldn't fit on one page with a line of it and the start of a footnote. Names
-  are wrapped and never shortened, and a description or a footnote may be any length.
+- A row is refused if it doesn't have a name for each level, if a running total would overflow 64 bits,
+  if its text isn't UTF-8, or if its groups' headings and subtotals wouldn't fit on one page with a line
+  of it, the blank line after them, and a footnote's rule and first line. Names are wrapped and never
+  shortened, and a description or a footnote may be any length.
 - A row's amount is on its last line, so a row that's split counts on the page where it ends.
 - Footnotes are numbered through the whole report, and a blank one is left out. Their marks follow the
   description. A mark gets a new line if it doesn't fit, or if the footnotes before it on that line

@@ -83,36 +83,60 @@ Use a report from one thread at a time. Running out of memory aborts the process
 check inside the library. NOTES.md has the smaller rules, such as how a break is chosen.
 
 ## What's proved
-- Each page's `brought_forward` is the `carried_forward` of the page before, and the first page's is 0.
-  A page carries what it brought plus the rows that are on it, and the last page carries the total of
-  all the rows that were accepted.
-- A page's text has exactly as many lines as the layout's height.
-- On its own page, every heading leads down to a line of a row, and every subtotal leads up to one.
-- The footnotes that start on a page are exactly those that it mentions, in the same order.
-- A row that's refused changes nothing.
-- Between calls, a report holds its newest row, and at most one more line of earlier rows than a page
-  has room for. That doesn't limit how long those rows' footnotes are.
-- `push` and `finish` always come to an end.
+These hold of the text that `push` and `finish` return, for any layout and any rows.
+- **Totals.** What a page prints as carried forward, the next prints as brought forward, and the
+  pages' two fields have the same amounts. A page carries what it brought plus the rows that are on
+  it. Exactly one page prints the report's total, which is that of all the rows that were accepted.
+  Each subtotal is the total of its group's rows.
+- **Size.** A page has exactly as many lines as the layout's height, and none is wider than its width.
+  At least two columns part a row's text from its amount.
+- **Rows.** Each line of each accepted row is printed once and in order, with the row's amount on the
+  last. On its own page it's under the headings of its own groups.
+- **Headings and subtotals.** On its own page, every heading leads down to a line of a row, and every
+  subtotal leads up to the last line of its own group's last row.
+- **Footnotes.** Those that start on a page are exactly those that it mentions, in the same order.
+  They're numbered in order, and each of their lines is printed once and in order, however far they
+  run on.
+- **Refusals.** A row is refused only for a reason in NOTES.md, and the reason that's given is true of
+  it. Any other row is accepted, and each of its lines fits on an empty page with its headings,
+  subtotals and the start of its footnotes. A row that's refused changes nothing.
+- **Breaks.** Of the breaks that fit among the lines that are being held, a page ends at the cheapest,
+  and the latest of those.
+- **Memory and time.** Between calls, a report holds its newest row, and at most one more line of
+  earlier rows than a page has room for. That doesn't limit how long those rows' footnotes are. `push`
+  and `finish` always come to an end.
 
-The rules on headings, subtotals, footnotes and a page's own amounts are proved of the list of lines
-that's chosen for the page (sheet.stet). Writing those lines and amounts as text is only tested.
+proved.stet states the main rules as a reader would check them. listing.stet says what a whole report
+has to hold, and showing.stet what it means for a page's text to show that.
 
-**Checked at run time:** that no line has a line feed of its own, which the proof of the height relies
-on; that each line of an accepted row fits on an empty page with its headings and subtotals; and that
-no arithmetic overflows.
+**Where the proofs stop,** and what's only tested:
+- **Wrapping.** The proofs take the lines that a title, a group's name, a description or a footnote is
+  wrapped to, and show only that they fit. That those lines have every word in order, that none is
+  blank or has a control character, and that a heading or a subtotal has the right wording and at
+  least one line, is only tested (wrap.tests and reading.tests).
+- **Width** is proved as the sum of a line's words and spaces. A word in ASCII takes a column for each
+  byte, and any other what the `unicode` library says. That the sum is the library's width for the
+  whole line is only tested (columns.tests).
+- **Breaks.** That each break is priced as the right kind, that enough rows are held to see the best
+  one, and which line a footnote's mark goes on, are only tested. model.tests compares random reports
+  with a slow paginator that has all of the rows in hand.
+- **Layouts.** Which layouts are refused, and the size that a refusal asks for, are only tested.
+- **Calls from C.** That nothing leaks is only tested. test/hosts.sh runs the demo, a million rows in
+  under 100 KB, and one row of two million words.
 
-**Only tested:** that no line is wider than the paper; that every word is printed once and in order;
-that subtotals are right; that the right headings are repeated; which rows are refused; which break is
-chosen; and that nothing leaks. reading.tests reads random reports back from their text, against a
-model that has no pages. test/hosts.sh runs the demo, a million rows in under 100 KB, and one row of two
-million words.
+**Checked at run time,** where a failure aborts the process: that no count of lines, pages or footnotes
+overflows 64 bits; that indexes are in range, as when a long word is cut; and that no single character
+is wider than a line, which a test tries for every character. The proofs are about calls that pass
+these checks.
 
 ## Where things are
 | File | What it does |
 |-|-|
 | paginator.stet | The three calls that C makes |
-| layout.stet, wrap.stet | Divide the paper into columns, and wrap text to them |
+| layout.stet, wrap.stet, columns.stet | Divide the paper into columns, and measure and wrap text to them |
 | row.stet, groups.stet | Turn rows into blocks, with headings, subtotals and footnotes |
 | block.stet, sheet.stet | What can't be split, and what's on one page. Their types keep the rules |
 | breaks.stet, pager.stet | Choose where each page ends, and hold blocks until then |
 | page.stet | Writes a page as text |
+| listing.stet, showing.stet, proved.stet | Say what a report has to be. Only proofs use them |
+| proofs/ | Lemmas, and the proofs that took a long search |
