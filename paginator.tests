@@ -127,3 +127,13 @@ test "a total that swings between its limits is carried over every break" {
   carried: List<Money> = [most, 0, -most, -most - 0.01, -most, 0]
   expect pages.map(page => page.carried_forward) == carried + carried
 }
+
+// Under the footnote's end there's room for three lines, which is a cheaper hole than a split row.
+test "a page ends with just the end of a footnote, if that keeps the next row whole" {
+  noted = Row { ..row(["Chile"], "Pumps", 1), footnotes: ["Late.\n".repeat(11)] }
+  tall = row(["Peru"], "Pumps\nValves\nPipes\nSpares", 2)
+  pages = pages_of(plain_layout(52, 15, ["Country"]), [noted, tall])
+  expect pages.map(page => page.text.count("Late.")) == [5, 6, 0]
+  expect not pages[1].text.contains("Peru")
+  expect pages[2].text.lines()[4..8] == ["Country: Peru", "  Pumps", "    Valves", "    Pipes"]
+}
