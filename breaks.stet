@@ -22,7 +22,8 @@ const split_cost = 12
 pub fn choose_break(start: Fill, blocks: [Block], room: Size) -> Size {
   claim result <= blocks.size
   claim every at in 0..result { can_start(start, blocks[..at], blocks[at], room) }
-  claim if blocks.size > 0 and can_start(start, [], blocks[0], room) { result > 0 }
+  claim if blocks.size > 0 and can_start(start, [], blocks[0], room) { is_not_empty(start, result) }
+
   claim is_best_break(start, blocks, room, result)
 
   var fill = start, best = 0, best_cost = 0
@@ -90,18 +91,29 @@ pub spec fn is_best_break(start: Fill, blocks: [Block], room: Int, count: Int) -
   opaque
 
   if height_after(start, blocks) <= room { return count == blocks.size }
-  every other in 1..blocks.size + 1 {
-    if can_start(start, blocks[..other - 1], blocks[other - 1], room) {
-      is_as_good(start, blocks, room, count, other)
-    }
+  every other in 0..blocks.size + 1 {
+    if can_end(start, blocks, room, other) { is_as_good(start, blocks, room, count, other) }
   }
 }
 
+// A page can end after any number of blocks that it has room for, as long as it isn't empty.
+spec fn can_end(start: Fill, blocks: [Block], room: Int, count: Int) -> Bool {
+  require 0 <= count <= blocks.size
+
+  if count == 0 {
+    return is_not_empty(start, count) and height_after(start, []) <= room
+  }
+
+  can_start(start, blocks[..count - 1], blocks[count - 1], room)
+}
+
+spec fn is_not_empty(start: Fill, count: Int) -> Bool { start.body + start.notes + count > 0 }
+
 // Of two breaks that cost the same, the later is better.
 spec fn is_as_good(start: Fill, blocks: [Block], room: Int, count: Int, other: Int) -> Bool {
-  if not (0 < count <= blocks.size and 0 < other <= blocks.size) { return false }
+  if not (0 <= count <= blocks.size and 0 <= other <= blocks.size) { return false }
   saving = cost_of_break(start, blocks, room, other) - cost_of_break(start, blocks, room, count)
-  saving > 0 or (saving == 0 and count >= other)
+  is_not_empty(start, count) and (saving > 0 or (saving == 0 and count >= other))
 }
 
 // These are the costs in NOTES.md, written out again so that a slip in `seam_cost` would show.

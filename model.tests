@@ -129,11 +129,12 @@ fn whole(left_over: Int, pieces: [Piece]) -> Shape {
 
 // Returns how many of `pieces` go on the next page.
 fn Paper.best_break(self, left_over: Int, pieces: [Piece]) -> Int {
-  if whole(left_over, pieces).height() <= @room { return pieces.size }
+  if pieces.is_empty() or whole(left_over, pieces).height() <= @room { return pieces.size }
   var priced = List<(Int, Int)>()
-  for count in 1..=min(pieces.size, @room) {
+  for count in 0..=min(pieces.size, @room) {
     shape = whole(left_over, pieces[..count])
-    may_run_on = (pieces[count - 1].notes.last() else 1) - 1
+    if shape.height() == 0 { continue }  // No page is empty.
+    may_run_on = (pieces[..count].last()?.notes.last() else 1) - 1
     if shape.height() <= @room {
       priced.push((@room - shape.height() + pieces[count].cost_above, count))
     } else if shape.height() - may_run_on <= @room {
