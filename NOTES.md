@@ -40,7 +40,8 @@
   next page, so a page may have nothing else.
 - A page ends at the break that costs least, and the latest of those. The cost is the lines left blank,
   plus 0 between outermost groups, 1 between other groups, 3 between rows, 6 if that would part a
-  group's first or last row from the rest, and 12 inside a row or a footnote.
+  group's first or last row from the rest, and 12 inside a row or a footnote. A page that has the end
+  of a footnote may end above its first row, but no page is empty.
 - Text is measured in a terminal's columns, so a Chinese character takes two. A line feed starts a new
   line, blank lines are dropped, and runs of spaces and tabs become one space. A word that's too long is
   cut. A control character becomes a space if it's white space, and otherwise U+FFFD, and marks that

@@ -26,15 +26,20 @@ pub fn choose_break(start: Fill, blocks: [Block], room: Size) -> Size {
 
   claim is_best_break(start, blocks, room, result)
 
-  var fill = start, best = 0, best_cost = 0
+  // A page that has the end of a footnote may end above its first block, but an empty one may not.
+  first = blocks.first() else return 0
+  is_empty = start.height() == 0
+  var fill = start, best = 0, best_cost = room - start.height() + seam_cost(first.seam)
   for at, block in blocks {
     invariant fill.body == body_after(start, blocks[..at])
     invariant fill.notes == notes_after(start, blocks[..at])
     invariant every earlier in 0..at { can_start(start, blocks[..earlier], blocks[earlier], room) }
-    invariant best <= at and (best == 0) == (at == 0)
+    invariant best <= at and (at == 0 or is_not_empty(start, best))
     invariant if at > 0 { at < blocks.size or height_after(start, blocks) > room }
-    invariant if best > 0 { best_cost == cost_of_break(start, blocks, room, best) }
-    invariant every other in 1..at + 1 { is_as_good(start, blocks, room, best, other) }
+    invariant if start.height() <= room { best_cost == cost_of_break(start, blocks, room, best) }
+    invariant every other in 0..at + 1 {
+      if is_not_empty(start, other) { is_as_good(start, blocks, room, best, other) }
+    }
 
     if fill.with_start_of(block).height() > room {
       prove every other in at + 1..blocks.size + 1 {
@@ -55,7 +60,7 @@ pub fn choose_break(start: Fill, blocks: [Block], room: Size) -> Size {
       blank_lines + seam_cost(next.seam)
     }
 
-    if best == 0 or cost <= best_cost { (best, best_cost) = (at + 1, cost) }
+    if (is_empty and at == 0) or cost <= best_cost { (best, best_cost) = (at + 1, cost) }
   }
 
   best

@@ -45,6 +45,16 @@ test "so is a footnote" {
   expect on_page_of_20(lines(11, :rows) + noted(9)) == 12
 }
 
+test "a page that has the end of a footnote takes no blocks, if that's cheaper" {
+  long_row = lines(1, :rows) + lines(29, :inside_row)
+  expect choose_break(Fill { notes: 11 }, long_row, 20) == 0
+  expect choose_break(Fill { notes: 10 }, long_row, 20) == 9
+}
+
+test "but an empty page always takes one" {
+  expect choose_break(Fill {}, lines(1, :outer_groups) + lines(9, :inside_row), 3) == 3
+}
+
 test "a page that's full of an earlier footnote takes no blocks" {
   expect choose_break(Fill { notes: 19 }, lines(1, :rows), 20) == 0
 }

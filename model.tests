@@ -129,7 +129,7 @@ fn whole(left_over: Int, pieces: [Piece]) -> Shape {
 
 // Returns how many of `pieces` go on the next page.
 fn Paper.best_break(self, left_over: Int, pieces: [Piece]) -> Int {
-  if pieces.is_empty() or whole(left_over, pieces).height() <= @room { return pieces.size }
+  if whole(left_over, pieces).height() <= @room { return pieces.size }
   var priced = List<(Int, Int)>()
   for count in 0..=min(pieces.size, @room) {
     shape = whole(left_over, pieces[..count])
