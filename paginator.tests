@@ -137,3 +137,11 @@ test "a page ends with just the end of a footnote, if that keeps the next row wh
   expect not pages[1].text.contains("Peru")
   expect pages[2].text.lines()[4..8] == ["Country: Peru", "  Pumps", "    Valves", "    Pipes"]
 }
+
+// Neither U+2800, the braille blank, nor U+FFF9, which starts an annotation, puts ink on paper.
+test "a line with nothing to see can't leave a heading at the end of a page" {
+  blanks = "{each("\u{2800}", "\u{fff9}")}\n".repeat(5)
+  padded = Row { ..row(["Peru"], "{blanks}Pumps", 1), footnotes: [blanks] }
+  layout = plain_layout(52, 11, ["Country"])
+  expect pages_of(layout, [padded]) == pages_of(layout, [row(["Peru"], "Pumps", 1)])
+}
