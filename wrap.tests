@@ -67,8 +67,27 @@ test "any text keeps all that can be seen of it, in order, and no line is blank"
 
 // What a reader should see, where U+FFFD stands for a control character.
 fn seen(text: Str) -> List<Char> {
-  shown = text.char_list().filter(c => not c.is_space() and not unicode.is_default_ignorable(c))
-  shown.map(c => if c.is_unsafe_to_print() { '\u{fffd}' } else { c })
+  text.char_list().filter(takes_ink).map(c => if c.is_unsafe_to_print() { '\u{fffd}' } else { c })
+}
+
+// This goes by Unicode's categories, so that it doesn't share a slip with `is_visible`.
+fn takes_ink(c: Char) -> Bool {
+  match unicode.category(c) {
+    :space_separator | :line_separator | :paragraph_separator => false
+    :control => not c.is_space()
+    // The only ones that are drawn are signs that span what follows, as the Arabic number sign
+    // does.
+    :format => unicode.grapheme_count("{c}1") == 1
+    else => c != '\u{2800}' and not unicode.is_default_ignorable(c)
+  }
+}
+
+test "every character has a line to itself if it can be seen, and none if it can't" {
+  for code in 0..=0x10ffff {
+    if Char.of(u32(code)) is some(c) {
+      expect wrap("{c}", 2) == seen("{c}").map(shown => "{shown}")
+    }
+  }
 }
 
 type Words = List<Text> where it.size <= 12
