@@ -43,6 +43,6 @@
   group's first or last row from the rest, and 12 inside a row or a footnote. A page that has the end
   of a footnote may end above its first row, but no page is empty.
 - Text is measured in a terminal's columns, so a Chinese character takes two. A line feed starts a new
-  line, blank lines are dropped, and runs of spaces and tabs become one space. A word that's too long is
-  cut. A control character becomes a space if it's white space, and otherwise U+FFFD, and marks that
-  change the direction of text are dropped.
+  line, lines with nothing to see are dropped, and runs of spaces and tabs become one space. A word
+  that's too long is cut. A control character becomes a space if it's white space, and otherwise
+  U+FFFD, and marks that change the direction of text are dropped.

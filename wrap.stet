@@ -17,7 +17,14 @@ pub fn wrap(text: Str, width: Int) -> List<Text> {
   lines
 }
 
-fn is_visible(c: Char) -> Bool { not c.is_space() and not unicode.is_default_ignorable(c) }
+fn is_visible(c: Char) -> Bool {
+  match c {
+    // Unicode doesn't class these as spaces or as ignorable, but they print nothing: the braille
+    // blank, the marks around an annotation, and the controls that arrange hieroglyphs.
+    '\u{2800}' | '\u{fff9}'..='\u{fffb}' | '\u{13430}'..='\u{1343f}' => false
+    else => not c.is_space() and not unicode.is_default_ignorable(c)
+  }
+}
 
 // A form feed or an escape sequence in the data would move the printer's paper.
 fn printable(text: Str) -> Text {
