@@ -43,7 +43,7 @@ pub fn WrappedRow.note_count(self) -> Int { @lines.sum(line => line.notes.size) 
 pub spec fn notes_in(lines: [MarkedLine]) -> [Note] { lines.flat_map(line => line.notes) }
 
 // It has the row's amount, each line of its description, and each of its footnotes, in order. Any
-// lines after the description are only there for their marks.
+// lines after the description are only there for their marks, or for the amount if it has no other.
 pub spec fn WrappedRow.is_all_of(self, row: Row, format: Format, earlier_notes: Int) -> Bool {
   opaque
 
@@ -55,7 +55,7 @@ pub spec fn WrappedRow.is_all_of(self, row: Row, format: Format, earlier_notes: 
       if format.description(text).get(at) is some(given) {
         line.text == given
       } else {
-        is_spaces(line.text)
+        is_spaces(line.text) and (line.notes.size > 0 or @lines.size == 1)
       }
     })
     and notes_in(@lines) == numbered(row.footnotes, format, earlier_notes)
@@ -117,7 +117,8 @@ pub fn wrap_row(row: Row, format: Format, earlier_notes: Int, spare_lines: Int) 
     every line in result.lines { pinned_lines(line.notes) <= spare_lines }
   }
 
-  var lines = format.description(decode(row.description)).map(text => MarkedLine { text })
+  description = format.description(decode(row.description))
+  var lines = description.map(text => MarkedLine { text })
   var last = lines.pop() else MarkedLine { text: format.row_indent() }
   spec described = lines + [last]
   notes = wrap_notes(row.footnotes, format, earlier_notes)
@@ -128,6 +129,8 @@ pub fn wrap_row(row: Row, format: Format, earlier_notes: Int, spare_lines: Int) 
       if at < described.size { line.text == described[at].text } else { is_spaces(line.text) }
     }
 
+    invariant if done == 0 { lines + [last] == described } else { last.notes.size > 0 }
+    invariant every at in description.size..lines.size { lines[at].notes.size > 0 }
     invariant every line in lines { pinned_lines(line.notes) <= spare_lines }
     invariant pinned_lines(last.notes) <= spare_lines
     invariant last.fits(format.width) and every line in lines { line.fits(format.width) }
@@ -167,6 +170,9 @@ fn wrap_notes(footnotes: [[u8]], format: Format, earlier_notes: Int) -> List<Not
 fn has_room_for_mark(line: MarkedLine, number: Int, format: Format, spare_lines: Int) -> Bool {
   claim if result { has_columns_for(line, number, format.width) }
   claim if result { line.notes.sum(note => note.lines.size) <= spare_lines }
+  claim if line.notes.size == 0 and spare_lines >= 0 {
+    result == has_columns_for(line, number, format.width)
+  }
 
   marks = line.notes.sum(note => 1 + mark(note.number).size) + 1 + mark(number).size
   would_pin = line.notes.sum(note => note.lines.size)
