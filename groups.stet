@@ -171,6 +171,7 @@ pub fn Grouper.finish(take self) -> List<Block> {
   claim never_overflows(old @total.units - cents_of(result), result)
   claim all_fit_alone(result, old @format.room)
   claim fill(old @blocks + result, column(old @entries, 0))
+  claim old @entries.size == 0 or result.size > 0
   claim every block in old @blocks + result { block_fits(block, old @format.width) }
 
   @held_blocks(0)

@@ -4,7 +4,7 @@
 import ./block { Block, Money, RowLine, TotalLine, in_full, lines_around, notes_of }
 import ./groups { Group }
 import ./layout { Format }
-import ./pager { Draft, blocks_on, carries, come_to_total, notes_on }
+import ./pager { Draft, blocks_on, carries, come_to_total, notes_on, total_is_under_a_row }
 import ./row { Row, WrappedRow }
 
 // An accepted row and its groups, whose totals include it. It's in the first `shared` of them with
@@ -98,6 +98,7 @@ pub spec fn is_report(drafts: [Draft], entries: [Entry], format: Format) -> Bool
     and fill(blocks_on(drafts), column(entries, 0))
     and notes_on(drafts) == notes_of(blocks_on(drafts))
     and come_to_total(0, drafts)
+    and (entries.size == 0 or total_is_under_a_row(drafts))
     and carries(0, drafts, last.sheet.carried_forward)
     and last.sheet.carried_forward.units == cents_of_rows(entries)
 }

@@ -81,6 +81,13 @@ spec fn are_staged(earlier: Int, drafts: [Draft]) -> Bool {
   }
 }
 
+// The report's total isn't left on a page without a row.
+pub spec fn total_is_under_a_row(drafts: [Draft]) -> Bool {
+  every draft in drafts {
+    draft.stage is not :with_total or draft.sheet.blocks.size > 0
+  }
+}
+
 pub spec fn blocks_on(drafts: [Draft]) -> [Block] { drafts.flat_map(draft => draft.sheet.blocks) }
 pub spec fn notes_on(drafts: [Draft]) -> [NoteLine] { drafts.flat_map(draft => draft.sheet.notes) }
 
@@ -111,6 +118,7 @@ pub fn Pager.add(edit self, take blocks: List<Block>) -> List<Draft> {
   claim @cents() == (old self).cents() + cents_of(old blocks)
   claim @room == old @room and every draft in result { draft.sheet.room == @room }
   claim go_on(old @page_count, result) and @page_count == old @page_count + result.size
+  claim old blocks.size == 0 or @blocks.size > 0
 
   // No block or line of a footnote is lost, repeated or moved.
   claim identical(blocks_on(result) + @blocks, old @blocks + old blocks)
@@ -118,6 +126,7 @@ pub fn Pager.add(edit self, take blocks: List<Block>) -> List<Draft> {
 
   var drafts = List<Draft>()
   for at, block in take blocks {
+    invariant at == 0 or @blocks.size > 0
     invariant carries(old @carried, drafts, @carried)
     invariant @cents() == (old self).cents() + cents_of((old blocks)[..at])
     invariant identical(blocks_on(drafts) + @blocks, old @blocks + (old blocks)[..at])
@@ -154,6 +163,7 @@ pub fn Pager.finish(take self, take blocks: List<Block>) -> List<Draft> {
   claim carries(old @carried, result, total)
   claim total.units == (old self).cents() + cents_of(old blocks)
   claim come_to_total(old @page_count, result)
+  claim old blocks.size == 0 or total_is_under_a_row(result)
   claim identical(blocks_on(result), old @blocks + old blocks)
   claim notes_on(result) == (old self).waiting_notes() + notes_of(old blocks)
 
@@ -167,6 +177,8 @@ pub fn Pager.finish(take self, take blocks: List<Block>) -> List<Draft> {
     invariant are_staged(old @page_count, drafts) and @page_count == old @page_count + drafts.size
     invariant is_totaled == (drafts.last() is some(last) and last.stage is not :before_total)
     invariant not is_totaled or @blocks.size == 0
+    invariant old blocks.size == 0
+      or (total_is_under_a_row(drafts) and (is_totaled or @blocks.size > 0))
 
     sheet = @next_sheet()
     stage: Stage = if is_totaled {
