@@ -59,6 +59,31 @@ test "a title may be empty, and one column's may be taller than the other's" {
   expect Format(layout).title == "" and Format(layout).header[1] == "and terms"
 }
 
+type Count = Int where 0 <= it <= 60
+
+test "the header has every word of each title, in order" (title: Count, left: Count, right: Count) {
+  format = Format(Layout {
+    ..plain_layout(50, 99, []),
+    title: numbered_words("t", title),
+    description_title: numbered_words("l", left),
+    amount_title: numbered_words("r", right),
+  })
+
+  words = "{format.title} {format.header.join(" ")}".words().map(word => "{word}")
+  for (letter, count) in [("t", title), ("l", left), ("r", right)] {
+    expect words.filter(word => word.starts_with(letter)).join(" ") == numbered_words(letter, count)
+  }
+}
+
+fn numbered_words(letter: Str, count: Count) -> Text {
+  List.filled_by(count, at => "{letter}{at}").join(" ")
+}
+
+test "a level's own name may take several lines of the least height" {
+  expect Format(plain_layout(52, 0, ["Country of the guarantor"])) fails :too_short(12)
+  expect Format(plain_layout(52, 0, ["Country of origin"])) fails :too_short(11)
+}
+
 type Levels = List<Text> where it.size <= 5
 
 test "the size in a refusal is the least that would do, whatever the titles" (
@@ -75,7 +100,12 @@ test "the size in a refusal is the least that would do, whatever the titles" (
   _ = Format(Layout { ..layout, width }) catch e {
     :too_short(height) = e else panic("the paper is wide enough")
     expect Format(Layout { ..layout, width, height: u16(height - 1) }) fails :too_short(_)
-    expect Format(Layout { ..layout, width, height: u16(height) }) succeeds
+
+    // That's just enough for a row whose groups have blank names, with a footnote's rule and line.
+    format = Format(Layout { ..layout, width, height: u16(height) })
+    blank = List.filled_by(levels.size, depth => format.labels(depth, ""))
+    label_lines = blank.sum(found => found.continued.size + found.subtotal.size)
+    expect format.room == label_lines + min(levels.size, 1) + 3
     return
   }
 

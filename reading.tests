@@ -77,6 +77,9 @@ fn words_of(lines: [Str]) -> List<Text> {
   words
 }
 
+// No other word of a random report has a decimal point.
+fn ends_with_amount(line: Str) -> Bool { line.get(line.size - 3) == '.' }
+
 // What hasn't been read yet, and the total of what has.
 type Reader { body: List<Word>, notes: List<Text>, cents: Int = 0, has_seen_total: Bool = false }
 
@@ -84,6 +87,7 @@ fn Reader.read_page(edit self, page: Page, layout: Layout) {
   lines = page.text.lines()
   expect lines.size == layout.height
   expect lines.all(line => unicode.display_width(line) <= layout.width)
+  expect lines.filter(ends_with_amount).all(line => unicode.display_width(line) == layout.width)
   expect words_of(lines[..2]) == words_of(["Exposure Page {page.number} Deal EUR"])
 
   expect page.brought_forward.units == @cents
