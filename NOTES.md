@@ -3,7 +3,15 @@
 ## Open questions
 - **Should rows that are out of order be refused?** They aren't. The library doesn't know the
   database's collation, and can't remember every group of an endless stream. A group ends when a row
-  has another name for it, so a name that comes back later gets a second heading and subtotal.
+  has another name for it, so a name that comes back later gets a second heading and subtotal. Refusing
+  would need the caller to say how names are ordered.
+- **Should names that print the same be one group?** They're one only if their bytes are the same. So
+  "Acme" and "Acme " get two headings that look alike, each with part of the total, even though a
+  database may sort them as equal and mix their rows. The library could compare names as they're
+  printed, but would then merge two buyers that the database keeps apart.
+- **Should text that looks like the library's own be changed?** It's printed as it's given. So a
+  description that says "see [1]" seems to mention a footnote that may be on another page, and a line
+  feed in a name can start a line that looks like a heading. Such text could be refused or escaped.
 - **Is one amount for each row enough?** SPEC.md speaks of "the amount carried forward", so a row has
   one amount, a report has one currency, and what's carried forward is the total of the whole report
   so far.
@@ -27,7 +35,8 @@
   page with a total of 0.00.
 - Amounts are written as -1,234.50, and the library's own words are in English.
 - The amounts' column is 26 wide, which fits any 64-bit amount. So paper needs 50 columns, and 2 more
-  for each level. Its width and height are 16-bit numbers.
+  for each level. Its width and height are 16-bit numbers. The least height is for groups with blank
+  names, so paper that's accepted may still be too short for a row whose names wrap.
 - A row is refused if it doesn't have a name for each level, if a running total would overflow 64 bits,
   if its text isn't UTF-8, or if its groups' headings and subtotals wouldn't fit on one page with a line
   of it, the blank line after them, and a footnote's rule and first line. Names are wrapped and never

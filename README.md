@@ -86,12 +86,13 @@ check inside the library. NOTES.md has the smaller rules, such as how a break is
 These hold of the text that `push` and `finish` return, for any layout and any rows.
 - **Totals.** What a page prints as carried forward, the next prints as brought forward, and the
   pages' two fields have the same amounts. A page carries what it brought plus the rows that are on
-  it. Exactly one page prints the report's total, which is that of all the rows that were accepted.
-  Each subtotal is the total of its group's rows.
+  it. Exactly one page prints the report's total, which is that of all the rows that were accepted,
+  and it's the page with the last row. Each subtotal is the total of its group's rows.
 - **Size.** A page has exactly as many lines as the layout's height, and none is wider than its width.
   At least two columns part a row's text from its amount.
 - **Rows.** Each line of each accepted row is printed once and in order, with the row's amount on the
-  last. On its own page it's under the headings of its own groups.
+  last. On its own page it's under the headings of its own groups. Any line that's added after its
+  description has a mark or the amount.
 - **Headings and subtotals.** On its own page, every heading leads down to a line of a row, and every
   subtotal leads up to the last line of its own group's last row.
 - **Footnotes.** Those that start on a page are exactly those that it mentions, in the same order.
@@ -101,7 +102,7 @@ These hold of the text that `push` and `finish` return, for any layout and any r
   it. Any other row is accepted, and each of its lines fits on an empty page with its headings,
   subtotals and the start of its footnotes. A row that's refused changes nothing.
 - **Breaks.** Of the breaks that fit among the lines that are being held, a page ends at the cheapest,
-  and the latest of those.
+  and the latest of those. A page that has the end of a footnote may end above its first row.
 - **Memory and time.** Between calls, a report holds its newest row, and at most one more line of
   earlier rows than a page has room for. That doesn't limit how long those rows' footnotes are. `push`
   and `finish` always come to an end.
@@ -113,13 +114,14 @@ has to hold, and showing.stet what it means for a page's text to show that.
 - **Wrapping.** The proofs take the lines that a title, a group's name, a description or a footnote is
   wrapped to, and show only that they fit. That those lines have every word in order, that none is
   blank or has a control character, and that a heading or a subtotal has the right wording and at
-  least one line, is only tested (wrap.tests and reading.tests).
+  least one line, is only tested (wrap.tests, layout.tests and reading.tests).
 - **Width** is proved as the sum of a line's words and spaces. A word in ASCII takes a column for each
   byte, and any other what the `unicode` library says. That the sum is the library's width for the
-  whole line is only tested (columns.tests).
-- **Breaks.** That each break is priced as the right kind, that enough rows are held to see the best
-  one, and which line a footnote's mark goes on, are only tested. model.tests compares random reports
-  with a slow paginator that has all of the rows in hand.
+  whole line is only tested (columns.tests), and so is that amounts line up at the right edge.
+- **Breaks.** The cheapest break is proved of `Pager.next_sheet`, which makes every page, and isn't
+  stated again of the text. That each break is priced as the right kind, that enough rows are held to
+  see the best one, and which line a footnote's mark goes on, are only tested. model.tests compares
+  random reports with a slow paginator that has all of the rows in hand.
 - **Layouts.** Which layouts are refused, and the size that a refusal asks for, are only tested.
 - **Calls from C.** That nothing leaks is only tested. test/hosts.sh runs the demo, a million rows in
   under 100 KB, and one row of two million words.
