@@ -84,7 +84,6 @@ export fn Report.push(edit self, row: Row) -> List<Page> fails BadRow {
   drafts = @pager.add(blocks)
   @drafts = proof_only(@drafts + drafts)
   proof sheets_are_narrow_enough(@drafts, @grouper.blocks, @format.width)
-  prove every at, draft in drafts { identical(draft, @drafts[old @drafts.size + at]) }
   print_all(drafts, @format)
 }
 

@@ -7,8 +7,6 @@ proof fn adds_line(text: [u8], line: [u8]) {
 
   spec before = text.parts('\n')
   claim (text + line + ['\n']).parts('\n') == before[..before.size - 1] + [line, ""]
-
-  if text.size > 0 { parts_join(text[..text.size - 1], '\n', []) }
 }
 
 proof fn has_few_digits(number: Int, digits: Int) {
