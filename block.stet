@@ -2,9 +2,7 @@
 // headings above it, the subtotals below it, and the start of each footnote that it mentions. Pages
 // break only between blocks, so no choice of break can strand any of those.
 
-pub type Money = Decimal(2)
-
-pub spec fn is_money(cents: Int) -> Bool { Int.min_value() <= cents <= Int.max_value() }
+import ./amounts { Money }
 
 // A line of a page's body. Its text is already wrapped and indented. If a row or a subtotal takes
 // several lines, its amount is on the last.

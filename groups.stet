@@ -2,7 +2,8 @@
 
 part proofs/groups
 
-import ./block { Block, Money, Parts, Seam, TotalLine, is_money, pinned_lines }
+import ./amounts { Money, is_money }
+import ./block { Block, Parts, Seam, TotalLine, pinned_lines }
 import ./layout { Format, Labels, room_needed }
 import ./listing {
   Entry, adds_row, are_grouped, are_labeled, cents_of_rows, column, fill, fills, is_labeled,

@@ -1,7 +1,8 @@
 // What a report has to say, given the rows that were accepted: the report as one endless column,
 // before it's broken into pages. Only claims use this.
 
-import ./block { Block, Money, RowLine, TotalLine, in_full, lines_around, notes_of }
+import ./amounts { Money }
+import ./block { Block, RowLine, TotalLine, in_full, lines_around, notes_of }
 import ./groups { Group }
 import ./layout { Format }
 import ./pager { Draft, blocks_on, carries, come_to_total, notes_on, total_is_under_a_row }

@@ -2,13 +2,14 @@
 
 part proofs/page
 
-import ./block { Line, Money, NoteLine }
+import ./amounts { Money, amount_text }
+import ./block { Line, NoteLine }
 import ./columns { adds_up, all_fit, ascii_is_its_size, fits }
 import ./layout { Format, mark, spread, spread_with_dots }
 import ./pager { Draft }
 import ./showing {
   line_fits, lines_of, note_fits, sheet_fits, shows, shows_brought, shows_carried, shows_line,
-  shows_note, shows_rule, written, written_mark, written_marks,
+  shows_note, shows_rule, written_mark, written_marks,
 }
 
 pub data Page {
@@ -117,15 +118,6 @@ fn body_line(line: Line, width: u16) -> Text {
     }
     :gap => ""
   }
-}
-
-fn amount_text(amount: Money) -> Text {
-  claim result.bytes == written(amount.units) and result.size > 0 and fits(result, 26)
-
-  proof has_few_digits(max(amount.units, -amount.units) / 100, 17)
-  proof ascii_is_its_size(written(amount.units))
-  sign = if amount < 0 { "-" } else { "" }
-  "{sign}{(amount.units / 100).abs().with_commas()}.{(amount.units % 100).abs().zero_pad(2)}"
 }
 
 fn note_rule(first: NoteLine) -> Text {

@@ -43,13 +43,3 @@ test "nothing is brought to the first page, or carried on after the report's tot
   after = print(Draft { number: 2, stage: :after_total, sheet }, format)
   expect after.text.lines()[3..] == ["", "", "", "", ""]
 }
-
-test amount_text {
-  0                            => "0.00"
-  -1234.50                     => "-1,234.50"
-  Money.units(Int.min_value()) => "-92,233,720,368,547,758.08"
-}
-
-test "an amount is written as the standard library writes it" (amount: Money) {
-  expect amount_text(amount) == amount.text().with_commas()
-}

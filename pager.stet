@@ -2,7 +2,8 @@
 
 part proofs/pager
 
-import ./block { Block, Money, NoteLine, Tail, is_money, notes_of }
+import ./amounts { Money, is_money }
+import ./block { Block, NoteLine, Tail, notes_of }
 import ./breaks { body_after, can_start, choose_break, is_best_break, notes_after }
 import ./sheet { Fill, Sheet }
 

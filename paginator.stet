@@ -1,7 +1,7 @@
 // Breaks a stream of grouped rows into printed pages, with repeated headings, subtotals, totals
 // that are carried forward, and footnotes.
 
-import ./block { Money }
+import ./amounts { Money }
 import ./groups { Grouper }
 import ./layout { BadLayout, Format, Layout }
 import ./listing { adds_row, is_report }

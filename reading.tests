@@ -3,7 +3,7 @@
 
 import random
 import unicode
-import ./block { Money }
+import ./amounts { Money }
 import ./layout { BadLayout, Layout, plain_layout }
 import ./page { Page }
 import ./paginator { Report }

@@ -2,7 +2,8 @@
 
 part proofs/row
 
-import ./block { Money, Note, pinned_lines }
+import ./amounts { Money }
+import ./block { Note, pinned_lines }
 import ./columns { adds_up, all_fit, ascii_is_its_size, columns, fits, measure }
 import ./layout { Format, amounts_margin, mark }
 import ./showing { written_mark, written_marks }

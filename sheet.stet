@@ -1,9 +1,8 @@
 // What's on one page, before it's turned into text. The rules for a page are claims on this type,
 // so they hold however the breaks are chosen.
 
-import ./block {
-  Block, Line, Money, NoteLine, Tail, cents_in, is_money, mentioned, started, strands_nothing,
-}
+import ./amounts { Money, is_money }
+import ./block { Block, Line, NoteLine, Tail, cents_in, mentioned, started, strands_nothing }
 
 // How many lines a page's body and footnotes take.
 pub data Fill { body: Size = 0, notes: Size = 0 }

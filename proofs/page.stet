@@ -8,11 +8,3 @@ proof fn adds_line(text: [u8], line: [u8]) {
   spec before = text.parts('\n')
   claim (text + line + ['\n']).parts('\n') == before[..before.size - 1] + [line, ""]
 }
-
-proof fn has_few_digits(number: Int, digits: Int) {
-  require digits >= 1, 0 <= number < pow10(digits)
-  decreases digits
-  claim decimal(number).size <= digits
-
-  if number >= 10 and digits > 1 { has_few_digits(number / 10, digits - 1) }
-}
