@@ -54,11 +54,11 @@ pub type Grouper {
   claim if @held is some(held) {
     held.shared <= @groups.size and fits_page(held.row, @groups, @format.room)
   }
-  claim every group in @groups { group.labels.fit(@format.width) }
+  claim every group in @groups { group.labels.fit(@format.grid) }
   claim if @held is some(held) {
-    every line in held.row.lines { line.fits(@format.width) }
+    every line in held.row.lines { line.fits(@format.grid) }
   }
-  claim every block in @blocks { block_fits(block, @format.width) }
+  claim every block in @blocks { block_fits(block, @format.grid) }
 
 pub fn Grouper.new(format: Format) -> Grouper { Grouper { format: proof_only(format) } }
 
@@ -173,7 +173,7 @@ pub fn Grouper.finish(take self) -> List<Block> {
   claim all_fit_alone(result, old @format.room)
   claim fill(old @blocks + result, column(old @entries, 0))
   claim old @entries.size == 0 or result.size > 0
-  claim every block in old @blocks + result { block_fits(block, old @format.width) }
+  claim every block in old @blocks + result { block_fits(block, old @format.grid) }
 
   @held_blocks(0)
 }
@@ -199,7 +199,7 @@ fn open_groups(names: [[u8]], shared: Size, format: Format) -> List<Group> fails
       group.name.bytes == names[shared + at]
         and group.total == 0
         and is_labeled(group, shared + at, format)
-        and group.labels.fit(format.width)
+        and group.labels.fit(format.grid)
     }
   }
 
@@ -225,7 +225,7 @@ fn Grouper.held_blocks(self, going_on: Size) -> List<Block> {
   claim cents_of(result) == @held_cents()
   claim never_overflows(@total.units - @held_cents(), result)
   claim all_fit_alone(result, @format.room)
-  claim every block in result { block_fits(block, @format.width) }
+  claim every block in result { block_fits(block, @format.grid) }
   claim fill(result, if @entries.last() is some(last) { last.places(going_on) } else { [] })
 
   held = @held else return []
@@ -235,7 +235,7 @@ fn Grouper.held_blocks(self, going_on: Size) -> List<Block> {
     invariant cents_of(blocks) == if at == held.row.lines.size { @held_cents() } else { 0 }
     invariant never_overflows(@total.units - @held_cents(), blocks)
     invariant all_fit_alone(blocks, @format.room)
-    invariant every block in blocks { block_fits(block, @format.width) }
+    invariant every block in blocks { block_fits(block, @format.grid) }
     invariant fill(blocks, entry.places(going_on)[..at])
 
     seam: Seam = if at == 0 { held.seam_above(@groups.size, going_on) } else { :inside_row }
@@ -254,7 +254,7 @@ fn Grouper.held_blocks(self, going_on: Size) -> List<Block> {
     prove parts.repeated.size + parts.headings.size + parts.subtotals.size <= label_lines(@groups)
     block = Block(parts)
     prove fills(block, entry.place(at, going_on))
-    proof block_is_narrow_enough(block, entry.place(at, going_on), @format.width)
+    proof block_is_narrow_enough(block, entry.place(at, going_on), @format.grid)
     proof one_more_never_overflows(@total.units - @held_cents(), blocks, block)
     blocks.push(block)
   }

@@ -1,8 +1,10 @@
 // Divides the paper into columns, and words the lines that don't come from a row.
 
+import ./amounts { Column }
 import ./columns {
   adds_up, all_fit, ascii_is_its_size, columns, fits, indent_adds_up, is_ascii, measure,
 }
+import ./grid { Grid, gutter, margin }
 import ./pager
 import ./showing { spans, written_mark }
 import ./wrap { wrap }
@@ -23,22 +25,19 @@ pub data Layout {
 // `too_narrow` holds the least width that would do, and `too_short` the least height at this width.
 pub type BadLayout = not_utf8 | too_narrow(Int) | too_short(Int)
 
-// Each of these has room for any 64-bit number, so that no report outgrows its columns.
-const amount_width = "-92,233,720,368,547,758.08".size
+// Each of these has room for any 64-bit number, so that no report outgrows its paper.
+const page_number_margin = 28
 const mark_width = " [9223372036854775807]".size
 
-const gutter = 2
+const narrowest_paper = 50
 const indent_step = 2
-
-// The columns that a line with an amount leaves for it.
-pub const amounts_margin = gutter + amount_width
 
 // One line for what's brought forward, and one for what's carried forward.
 const carry_lines = 2
 
 // A layout that has been checked.
 pub type Format {
-  pub readonly width: u16,
+  pub readonly grid: Grid,
   pub readonly height: u16,
   pub readonly levels: List<Text>,
   // The title's first line, which the page's number goes beside, and the header's other lines.
@@ -46,51 +45,57 @@ pub type Format {
   pub readonly header: List<Text>,
   // The lines that are left for the body and the footnotes.
   pub readonly room: Size,
-} where width >= least_width(levels.size), room >= pager.least_room
+}
+  where grid.width >= narrowest_paper,
+    grid.text_width >= least_text_width(levels.size),
+    room >= pager.least_room
   claim @height == 1 + @header.size + carry_lines + @room
-  claim fits(@title, @width - amounts_margin) and all_fit(@header, @width)
+  claim fits(@title, @grid.width - page_number_margin) and all_fit(@header, @grid.width)
 
-fn least_width(depth: Size) -> Int { depth * indent_step + mark_width + gutter + amount_width }
+fn least_text_width(depth: Size) -> Int { depth * indent_step + mark_width }
 
 pub fn Format.new(layout: Layout) -> Format fails BadLayout {
   claim if succeeds {
-    result.height == layout.height and result.width == layout.width
+    result.height == layout.height and result.grid.width == layout.width
   }
 
   width = layout.width
-  if width < least_width(layout.levels.size) { fail :too_narrow(least_width(layout.levels.size)) }
+  amount_columns: List<Column> = [Column { width: 26, is_totalled: true }]
+  least_width = max(least_text_width(layout.levels.size) + margin(amount_columns), narrowest_paper)
+  if width < least_width { fail :too_narrow(least_width) }
+  grid = Grid(width, amount_columns)
   levels = layout.levels.map(level => decode(level))
 
-  var header = wrap(decode(layout.title), text_width(width))
+  var header = wrap(decode(layout.title), width - page_number_margin)
   title = if header.is_empty() { "" } else { header.remove(0) }
-  header.append(column_titles(decode(layout.description_title), decode(layout.amount_title), width))
+  header.append(
+    column_titles(decode(layout.description_title), [decode(layout.amount_title)], grid)
+  )
   proof ascii_is_its_size("-".repeat(width))
   header.push("-".repeat(width))
 
   frame = 1 + header.size + carry_lines
   var label_lines = 0
-  for depth, level in levels { label_lines += labels(level, "", depth, width).height() }
+  for depth, level in levels { label_lines += labels(level, "", depth, grid).height() }
   least_height = frame + room_needed(label_lines)
   if layout.height < least_height { fail :too_short(least_height) }
-  Format { width, height: layout.height, levels, title, header, room: layout.height - frame }
+  Format { grid, height: layout.height, levels, title, header, room: layout.height - frame }
 }
 
 fn decode(bytes: [u8]) -> Text fails BadLayout { bytes.utf8() else fail :not_utf8 }
 
-// The columns to the left of the amounts.
-fn text_width(width: u16) -> Int { Int(width) - amounts_margin }
-
-fn column_titles(description: Str, amount: Str, width: u16) -> List<Text> {
-  require width >= least_width(0)
-  claim all_fit(result, width)
+fn column_titles(description: Str, titles: [Text], grid: Grid) -> List<Text> {
+  require grid.text_width >= least_text_width(0), titles.size == grid.columns.size
+  claim all_fit(result, grid.width)
 
   proof ascii_is_its_size("")
-  left = wrap(description, text_width(width))
-  right = wrap(amount, amount_width)
-  List.filled_by(
-    max(left.size, right.size),
-    at => spread(left.get(at) else "", right.get(at) else "", width),
-  )
+  left = wrap(description, grid.text_width)
+  right = List.filled_by(titles.size, at => wrap(titles[at], grid.columns[at].width))
+  var height = left.size
+  for lines in right { height = max(height, lines.size) }
+  List.filled_by(height, at => {
+    grid.line(left.get(at) else "", right.map(lines => lines.get(at) else ""))
+  })
 }
 
 spec fn fit_side_by_side(left: Str, right: Str, width: Int) -> Bool {
@@ -110,20 +115,6 @@ pub fn spread(left: Str, right: Str, width: u16) -> Text {
   "{left}{" ".repeat(space_between(left, right, width))}{right}"
 }
 
-// The same, with dots between them, which tell a total from a row.
-pub fn spread_with_dots(left: Str, right: Str, width: u16) -> Text {
-  proved require fit_side_by_side(left, right, width)
-  claim fits(result, width)
-  spec dots = result.size - left.size - right.size - 2
-  claim result.bytes == left.bytes + " " + repeated_byte('.', dots) + " " + right.bytes
-
-  spec leader = repeated_byte('.', width - columns(left) - columns(right) - 2)
-  proof ascii_is_its_size(leader)
-  proof adds_up(leader, right)
-  proof adds_up(left, leader + " " + right.bytes)
-  "{left} {".".repeat(space_between(left, right, width) - 2)} {right}"
-}
-
 fn space_between(left: Str, right: Str, width: u16) -> Int {
   width - measure(left) - measure(right)
 }
@@ -131,26 +122,26 @@ fn space_between(left: Str, right: Str, width: u16) -> Int {
 // The lines that name a group: where it begins, at the top of a later page, and where it ends.
 pub data Labels { heading: List<Text>, continued: List<Text>, subtotal: List<Text> }
 
-pub spec fn Labels.fit(self, width: Int) -> Bool {
-  all_fit(@heading, width)
-    and all_fit(@continued, width)
-    and all_fit(@subtotal, width - amounts_margin)
+pub spec fn Labels.fit(self, grid: Grid) -> Bool {
+  all_fit(@heading, grid.width)
+    and all_fit(@continued, grid.width)
+    and all_fit(@subtotal, grid.text_width)
 }
 
 pub fn Format.labels(self, depth: Size, name: Str) -> Labels {
   require depth < @levels.size
-  claim result.fit(@width)
+  claim result.fit(@grid)
 
-  labels(@levels[depth], name, depth, @width)
+  labels(@levels[depth], name, depth, @grid)
 }
 
-fn labels(level: Str, name: Str, depth: Size, width: u16) -> Labels {
-  require width >= least_width(depth)
+fn labels(level: Str, name: Str, depth: Size, grid: Grid) -> Labels {
+  require grid.text_width >= least_text_width(depth)
 
   Labels {
-    heading: indented("{level}: {name}", depth, width),
-    continued: indented("{level}: {name} (continued)", depth, width),
-    subtotal: indented("{level} total: {name}", depth, text_width(width)),
+    heading: indented("{level}: {name}", depth, grid.width),
+    continued: indented("{level}: {name} (continued)", depth, grid.width),
+    subtotal: indented("{level} total: {name}", depth, grid.text_width),
   }
 }
 
@@ -165,7 +156,7 @@ pub fn room_needed(label_lines: Int) -> Int {
 
 pub fn Format.row_indent(self) -> Text {
   claim result.bytes == repeated_byte(' ', result.size)
-  claim fits(result, @width - amounts_margin - mark_width)
+  claim fits(result, @grid.text_width - mark_width)
 
   proof ascii_is_its_size(repeated_byte(' ', @levels.size * indent_step))
   " ".repeat(@levels.size * indent_step)
@@ -173,14 +164,12 @@ pub fn Format.row_indent(self) -> Text {
 
 // The lines after the first are indented further, so that a reader can see where each row begins.
 pub fn Format.description(self, text: Str) -> List<Text> {
-  claim all_fit(result, @width - amounts_margin)
+  claim all_fit(result, @grid.text_width)
 
-  var lines = indented(text, @levels.size, text_width(@width) - indent_step)
+  var lines = indented(text, @levels.size, @grid.text_width - indent_step)
   for at in 1..lines.size {
-    invariant all_fit(lines, @width - amounts_margin)
-    invariant every later in at..lines.size {
-      fits(lines[later], @width - amounts_margin - indent_step)
-    }
+    invariant all_fit(lines, @grid.text_width)
+    invariant every later in at..lines.size { fits(lines[later], @grid.text_width - indent_step) }
 
     proof indent_adds_up(indent_step, lines[at])
     lines[at].insert(0, " ".repeat(indent_step))
@@ -188,8 +177,6 @@ pub fn Format.description(self, text: Str) -> List<Text> {
 
   lines
 }
-
-pub fn Format.text_width(self) -> Int { text_width(@width) }
 
 pub fn mark(number: Int) -> Text {
   claim result.bytes == written_mark(number) and result.size <= mark_width
@@ -202,9 +189,9 @@ pub fn mark(number: Int) -> Text {
 
 // Wraps a footnote so that it can hang to the right of its mark.
 pub fn Format.footnote(self, number: Int, text: Str) -> List<Text> {
-  claim all_fit(result, @width - written_mark(number).size - 1)
+  claim all_fit(result, @grid.width - written_mark(number).size - 1)
 
-  wrap(text, @width - mark(number).size - 1)
+  wrap(text, @grid.width - mark(number).size - 1)
 }
 
 fn indented(text: Str, depth: Size, width: Int) -> List<Text> {

@@ -51,7 +51,6 @@ test "a group's labels are indented, and its subtotal's stays clear of the amoun
 
 test "a line is measured in columns, and not in bytes" {
   expect spread("Côte 中", "1.00", 14) == "Côte 中   1.00"
-  expect spread_with_dots("Côte 中", "1.00", 16) == "Côte 中 ... 1.00"
 }
 
 test "a title may be empty, and one column's may be taller than the other's" {

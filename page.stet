@@ -5,7 +5,8 @@ part proofs/page
 import ./amounts { Money, amount_text }
 import ./block { Line, NoteLine }
 import ./columns { adds_up, all_fit, ascii_is_its_size, fits }
-import ./layout { Format, mark, spread, spread_with_dots }
+import ./grid { Grid }
+import ./layout { Format, mark, spread }
 import ./pager { Draft }
 import ./showing {
   line_fits, lines_of, note_fits, sheet_fits, shows, shows_brought, shows_carried, shows_line,
@@ -27,28 +28,28 @@ pub spec fn is_page_of(page: Page, draft: Draft, format: Format) -> Bool {
     and page.brought_forward == draft.sheet.brought_forward
     and page.carried_forward == draft.sheet.carried_forward
     and shows(lines_of(page.text), draft, format)
-    and every line in lines_of(page.text) { fits(line, format.width) }
+    and every line in lines_of(page.text) { fits(line, format.grid.width) }
 }
 
 pub fn print(draft: Draft, format: Format) -> Page {
-  proved require draft.sheet.room == format.room and sheet_fits(draft.sheet, format.width)
+  proved require draft.sheet.room == format.room and sheet_fits(draft.sheet, format.grid)
   claim result.text.bytes.count_of('\n') == format.height
   claim is_page_of(result, draft, format)
 
   sheet = draft.sheet
-  width = format.width
+  grid = format.grid
   proof ascii_is_its_size("")
   proof ascii_is_its_size("Page " + signed_decimal(draft.number))
-  var lines: List<Text> = [spread(format.title, "Page {draft.number}", width)]
+  var lines: List<Text> = [spread(format.title, "Page {draft.number}", grid.width)]
   lines.extend(format.header)
-  lines.push(top_line(draft, width))
-  lines.append(sheet.body.map(line => body_line(line, width)))
-  lines.push(bottom_line(draft, width))
+  lines.push(top_line(draft, grid))
+  lines.append(sheet.body.map(line => body_line(line, grid)))
+  lines.push(bottom_line(draft, grid))
   lines.grow_by(sheet.room - sheet.fill().height(), "")
   if sheet.notes.first() is some(first) { lines.push(note_rule(first)) }
   lines.append(sheet.notes.map(note_line))
 
-  prove all_fit(lines, width)
+  prove all_fit(lines, grid.width)
   Page {
     number: draft.number,
     brought_forward: sheet.brought_forward,
@@ -73,18 +74,18 @@ fn joined(lines: [Text]) -> Text {
   text
 }
 
-fn top_line(draft: Draft, width: u16) -> Text {
-  proved require width >= 50
-  claim shows_brought(result, draft) and fits(result, width)
+fn top_line(draft: Draft, grid: Grid) -> Text {
+  proved require grid.text_width >= 22
+  claim shows_brought(result, draft, grid) and fits(result, grid.width)
 
   proof ascii_is_its_size("")
   if draft.number == 1 or draft.stage is :after_total { return "" }
-  spread_with_dots("Brought forward", amount_text(draft.sheet.brought_forward), width)
+  grid.line("Brought forward", [amount_text(draft.sheet.brought_forward)], '.')
 }
 
-fn bottom_line(draft: Draft, width: u16) -> Text {
-  proved require width >= 50
-  claim shows_carried(result, draft) and fits(result, width)
+fn bottom_line(draft: Draft, grid: Grid) -> Text {
+  proved require grid.text_width >= 22
+  claim shows_carried(result, draft, grid) and fits(result, grid.width)
 
   proof ascii_is_its_size("")
   label = match draft.stage {
@@ -93,12 +94,12 @@ fn bottom_line(draft: Draft, width: u16) -> Text {
     :after_total => return ""
   }
 
-  spread_with_dots(label, amount_text(draft.sheet.carried_forward), width)
+  grid.line(label, [amount_text(draft.sheet.carried_forward)], '.')
 }
 
-fn body_line(line: Line, width: u16) -> Text {
-  proved require line_fits(line, width)
-  claim shows_line(result, line) and fits(result, width)
+fn body_line(line: Line, grid: Grid) -> Text {
+  proved require line_fits(line, grid)
+  claim shows_line(result, line, grid) and fits(result, grid.width)
 
   match line {
     :heading(text) => text
@@ -110,11 +111,11 @@ fn body_line(line: Line, width: u16) -> Text {
         text.add(" {mark(number)}")
       }
 
-      if row.amount is some(amount) { spread(text, amount_text(amount), width) } else { text }
+      if row.amount is some(amount) { grid.line(text, [amount_text(amount)]) } else { text }
     }
     :subtotal(total) => {
       amount = total.amount else return total.text
-      spread_with_dots(total.text, amount_text(amount), width)
+      grid.line(total.text, [amount_text(amount)], '.')
     }
     :gap => ""
   }

@@ -48,7 +48,7 @@ export fn Report.new(layout: Layout) -> Report fails BadLayout {
   claim if succeeds { result.pager.carried == 0 and result.grouper.total == 0 }
   claim if succeeds { result.drafts.size == 0 and result.grouper.entries.size == 0 }
   claim if succeeds {
-    result.format.width == layout.width and result.format.levels.size == layout.levels.size
+    result.format.grid.width == layout.width and result.format.levels.size == layout.levels.size
   }
 
   format = Format(layout)
@@ -83,7 +83,7 @@ export fn Report.push(edit self, row: Row) -> List<Page> fails BadRow {
   blocks = @grouper.push(row, @format)
   drafts = @pager.add(blocks)
   @drafts = proof_only(@drafts + drafts)
-  proof sheets_are_narrow_enough(@drafts, @grouper.blocks, @format.width)
+  proof sheets_are_narrow_enough(@drafts, @grouper.blocks, @format.grid)
   print_all(drafts, @format)
 }
 
@@ -103,7 +103,7 @@ export fn Report.finish(take self) -> List<Page> {
   blocks = grouper.finish()
   spec all_blocks = old @grouper.blocks + blocks
   rest = pager.finish(blocks)
-  proof sheets_are_narrow_enough(old @drafts + rest, all_blocks, format.width)
+  proof sheets_are_narrow_enough(old @drafts + rest, all_blocks, format.grid)
   prove every at, draft in rest {
     identical(draft, (old @drafts + rest)[old @drafts.size + at])
   }
@@ -114,7 +114,7 @@ export fn Report.finish(take self) -> List<Page> {
 
 fn print_all(drafts: [Draft], format: Format) -> List<Page> {
   proved require every draft in drafts {
-    draft.sheet.room == format.room and sheet_fits(draft.sheet, format.width)
+    draft.sheet.room == format.room and sheet_fits(draft.sheet, format.grid)
   }
 
   claim are_pages_of(result, drafts, format) and have_height(result, format.height)

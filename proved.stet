@@ -31,8 +31,14 @@ pub proof fn what_is_carried_is_brought(
       texts[page][top + 1 + sheet.body.size],
       "Carried forward",
       sheet.carried_forward.units,
+      format.grid,
     )
-    and shows_total(texts[page + 1][top], "Brought forward", sheet.carried_forward.units)
+    and shows_total(
+      texts[page + 1][top],
+      "Brought forward",
+      sheet.carried_forward.units,
+      format.grid,
+    )
 }
 
 // A subtotal is the total of its group's rows. The group is the rows from `first` to `last`, which

@@ -5,7 +5,8 @@ part proofs/row
 import ./amounts { Money }
 import ./block { Note, pinned_lines }
 import ./columns { adds_up, all_fit, ascii_is_its_size, columns, fits, measure }
-import ./layout { Format, amounts_margin, mark }
+import ./grid { Grid }
+import ./layout { Format, mark }
 import ./showing { written_mark, written_marks }
 
 // Text is UTF-8. The library copies what it keeps, so the caller may reuse its buffers.
@@ -82,9 +83,9 @@ spec fn numbered(footnotes: [[u8]], format: Format, earlier_notes: Int) -> [Note
 }
 
 // The text and its marks stay clear of the amounts, and each footnote fits beside its mark.
-pub spec fn MarkedLine.fits(self, width: Int) -> Bool {
-  fits(@text.bytes + written_marks(@notes.map(note => note.number)), width - amounts_margin)
-    and every note in @notes { note_text_fits(note, width) }
+pub spec fn MarkedLine.fits(self, grid: Grid) -> Bool {
+  fits(@text.bytes + written_marks(@notes.map(note => note.number)), grid.text_width)
+    and every note in @notes { note_text_fits(note, grid.width) }
 }
 
 pub spec fn note_text_fits(note: Note, width: Int) -> Bool {
@@ -101,7 +102,7 @@ pub fn wrap_row(row: Row, format: Format, earlier_notes: Int, spare_lines: Int) 
     fails BadRow {
   proved require spare_lines >= 0 and earlier_notes >= 0
   claim if succeeds {
-    every line in result.lines { line.fits(format.width) }
+    every line in result.lines { line.fits(format.grid) }
   }
 
   claim if is_utf8(row.description) and all_utf8(row.footnotes) {
@@ -134,14 +135,14 @@ pub fn wrap_row(row: Row, format: Format, earlier_notes: Int, spare_lines: Int) 
     invariant every at in description.size..lines.size { lines[at].notes.size > 0 }
     invariant every line in lines { pinned_lines(line.notes) <= spare_lines }
     invariant pinned_lines(last.notes) <= spare_lines
-    invariant last.fits(format.width) and every line in lines { line.fits(format.width) }
+    invariant last.fits(format.grid) and every line in lines { line.fits(format.grid) }
 
     if not has_room_for_mark(last, note.number, format, spare_lines) {
       lines.push(replace(edit last, MarkedLine { text: format.row_indent() }))
     }
 
-    prove has_columns_for(last, note.number, format.width)
-    proof mark_fits(last, note, format.width)
+    prove has_columns_for(last, note.number, format.grid)
+    proof mark_fits(last, note, format.grid)
     last.notes.push(note)
   }
 
@@ -154,7 +155,7 @@ fn wrap_notes(footnotes: [[u8]], format: Format, earlier_notes: Int) -> List<Not
   claim if succeeds { result == numbered(footnotes, format, earlier_notes) }
   claim if succeeds {
     every note in result {
-      note.number > earlier_notes and note_text_fits(note, format.width)
+      note.number > earlier_notes and note_text_fits(note, format.grid.width)
     }
   }
 
@@ -169,14 +170,14 @@ fn wrap_notes(footnotes: [[u8]], format: Format, earlier_notes: Int) -> List<Not
 }
 
 fn has_room_for_mark(line: MarkedLine, number: Int, format: Format, spare_lines: Int) -> Bool {
-  claim if result { has_columns_for(line, number, format.width) }
+  claim if result { has_columns_for(line, number, format.grid) }
   claim if result { line.notes.sum(note => note.lines.size) <= spare_lines }
   claim if line.notes.size == 0 and spare_lines >= 0 {
-    result == has_columns_for(line, number, format.width)
+    result == has_columns_for(line, number, format.grid)
   }
 
   marks = line.notes.sum(note => 1 + mark(note.number).size) + 1 + mark(number).size
   would_pin = line.notes.sum(note => note.lines.size)
-  measure(line.text) + marks <= format.text_width()
+  measure(line.text) + marks <= format.grid.text_width
     and would_pin <= min(spare_lines, max_pinned_lines)
 }

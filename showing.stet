@@ -1,9 +1,10 @@
 // What it means for a page's text to show its sheet. Only claims use this. It reads the lines that
-// the caller gets, and shares no code with page.stet, which writes them.
+// the caller gets, and shares no code with page.stet or grid.stet, which write them.
 
 import ./block { Block, Line, NoteLine }
-import ./columns { all_fit, fits }
-import ./layout { Format, amounts_margin }
+import ./columns { all_fit, columns, fits }
+import ./grid { Grid }
+import ./layout { Format }
 import ./pager { Draft }
 import ./sheet { Sheet }
 
@@ -25,41 +26,41 @@ pub spec fn shows(lines: [[u8]], draft: Draft, format: Format) -> Bool {
     and bottom < rule
     and spans(lines[0], format.title, "Page " + signed_decimal(draft.number))
     and (every at, text in format.header { lines[1 + at] == text.bytes })
-    and shows_brought(lines[top], draft)
-    and (every at, line in body { shows_line(lines[top + 1 + at], line) })
-    and shows_carried(lines[bottom], draft)
+    and shows_brought(lines[top], draft, format.grid)
+    and (every at, line in body { shows_line(lines[top + 1 + at], line, format.grid) })
+    and shows_carried(lines[bottom], draft, format.grid)
     and (every at in bottom + 1..rule { lines[at] == "" })
     and (notes.size == 0 or shows_rule(lines[rule], notes[0]))
     and (every at, note in notes { shows_note(lines[foot + at], note) })
 }
 
-pub spec fn shows_brought(text: [u8], draft: Draft) -> Bool {
+pub spec fn shows_brought(text: [u8], draft: Draft, grid: Grid) -> Bool {
   if draft.number == 1 or draft.stage is :after_total { return text == "" }
-  shows_total(text, "Brought forward", draft.sheet.brought_forward.units)
+  shows_total(text, "Brought forward", draft.sheet.brought_forward.units, grid)
 }
 
-pub spec fn shows_carried(text: [u8], draft: Draft) -> Bool {
+pub spec fn shows_carried(text: [u8], draft: Draft, grid: Grid) -> Bool {
   match draft.stage {
-    :before_total => shows_total(text, "Carried forward", draft.sheet.carried_forward.units)
-    :with_total => shows_total(text, "Report total", draft.sheet.carried_forward.units)
+    :before_total => shows_total(text, "Carried forward", draft.sheet.carried_forward.units, grid)
+    :with_total => shows_total(text, "Report total", draft.sheet.carried_forward.units, grid)
     :after_total => text == ""
   }
 }
 
-pub spec fn shows_line(text: [u8], line: Line) -> Bool {
+pub spec fn shows_line(text: [u8], line: Line, grid: Grid) -> Bool {
   match line {
     :heading(heading) => text == heading.bytes
     :row(row) => {
       left = row.text.bytes + written_marks(row.marks)
       if row.amount is some(amount) {
-        spans(text, left, written(amount.units))
+        text == lined_up(left, [written(amount.units)], grid, ' ')
       } else {
         text == left
       }
     }
     :subtotal(total) => {
       amount = total.amount else return text == total.text.bytes
-      shows_total(text, total.text, amount.units)
+      shows_total(text, total.text, amount.units, grid)
     }
     :gap => text == ""
   }
@@ -81,9 +82,25 @@ pub spec fn spans(text: [u8], left: [u8], right: [u8]) -> Bool {
   spaces >= 2 and text == left + repeated_byte(' ', spaces) + right
 }
 
-pub spec fn shows_total(text: [u8], label: [u8], cents: Int) -> Bool {
-  dots = text.size - label.size - written(cents).size - 2
-  text == label + " " + repeated_byte('.', dots) + " " + written(cents)
+pub spec fn shows_total(text: [u8], label: [u8], cents: Int, grid: Grid) -> Bool {
+  text == lined_up(label, [written(cents)], grid, '.')
+}
+
+// `left`, and then each cell that isn't empty, as far along as makes it end at its column's right
+// edge. `leader` leads to the first of them, with a space at each end.
+pub spec fn lined_up(left: [u8], cells: [[u8]], grid: Grid, leader: u8) -> [u8] {
+  cell = cells.last() else return left
+  before = lined_up(left, cells[..cells.size - 1], grid, leader)
+  if cell.size == 0 { return before }
+  gap = right_edge(grid, cells.size - 1) - columns(before) - columns(cell)
+  filler = if before.size == left.size { leader } else { ' ' }
+  before + " " + repeated_byte(filler, gap - 2) + " " + cell
+}
+
+// The last column ends at the paper's right edge, and each has two spaces before it.
+pub spec fn right_edge(grid: Grid, at: Int) -> Int {
+  later = grid.columns[min(max(at + 1, 0), grid.columns.size)..]
+  grid.width - later.sum(column => 2 + column.width)
 }
 
 // An amount, as in -1,234.50.
@@ -100,11 +117,11 @@ pub spec fn written_marks(numbers: [Int]) -> [u8] {
 }
 
 // The line will fit the paper once it's written, whatever its amount is.
-pub spec fn line_fits(line: Line, width: Int) -> Bool {
+pub spec fn line_fits(line: Line, grid: Grid) -> Bool {
   match line {
-    :heading(text) => fits(text, width)
-    :row(row) => fits(row.text.bytes + written_marks(row.marks), width - amounts_margin)
-    :subtotal(total) => fits(total.text, width - amounts_margin)
+    :heading(text) => fits(text, grid.width)
+    :row(row) => fits(row.text.bytes + written_marks(row.marks), grid.text_width)
+    :subtotal(total) => fits(total.text, grid.text_width)
     :gap => true
   }
 }
@@ -113,15 +130,15 @@ pub spec fn note_fits(line: NoteLine, width: Int) -> Bool {
   fits(line.text, width - written_mark(line.number).size - 1)
 }
 
-pub spec fn sheet_fits(sheet: Sheet, width: Int) -> Bool {
-  (every line in sheet.body { line_fits(line, width) })
-    and (every line in sheet.notes { note_fits(line, width) })
+pub spec fn sheet_fits(sheet: Sheet, grid: Grid) -> Bool {
+  (every line in sheet.body { line_fits(line, grid) })
+    and (every line in sheet.notes { note_fits(line, grid.width) })
 }
 
-pub spec fn block_fits(block: Block, width: Int) -> Bool {
+pub spec fn block_fits(block: Block, grid: Grid) -> Bool {
   opaque
 
-  all_fit(block.repeated, width)
-    and (every line in block.lines { line_fits(line, width) })
-    and (every line in block.notes + block.tail.rest() { note_fits(line, width) })
+  all_fit(block.repeated, grid.width)
+    and (every line in block.lines { line_fits(line, grid) })
+    and (every line in block.notes + block.tail.rest() { note_fits(line, grid.width) })
 }

@@ -18,16 +18,18 @@ proof fn marks_add_up(text: [u8], notes: [Note]) {
   }
 }
 
-spec fn has_columns_for(line: MarkedLine, number: Int, width: Int) -> Bool {
+spec fn has_columns_for(line: MarkedLine, number: Int, grid: Grid) -> Bool {
   marks = line.notes.sum(note => 1 + written_mark(note.number).size) + 1 + written_mark(number).size
-  columns(line.text) + marks <= width - amounts_margin
+  columns(line.text) + marks <= grid.text_width
 }
 
-proof fn mark_fits(line: MarkedLine, note: Note, width: Int) {
-  require line.fits(width), note_text_fits(note, width), has_columns_for(line, note.number, width)
+proof fn mark_fits(line: MarkedLine, note: Note, grid: Grid) {
+  require line.fits(grid),
+    note_text_fits(note, grid.width),
+    has_columns_for(line, note.number, grid)
   claim fits(
     line.text.bytes + written_marks((line.notes + [note]).map(each => each.number)),
-    width - amounts_margin,
+    grid.text_width,
   )
 
   marks_add_up(line.text, line.notes + [note])

@@ -2,52 +2,52 @@
 
 import ../block { Block, Note, in_full, notes_of }
 import ../columns { all_fit, fits }
+import ../grid { Grid }
 import ../groups { Group }
-import ../layout { amounts_margin }
 import ../listing { Place, fills, headings_of, subtotals_of }
 import ../pager { Draft, blocks_on, notes_on }
 import ../row { note_text_fits }
 import ../sheet { body_of }
 import ../showing { block_fits, line_fits, note_fits, sheet_fits }
 
-pub proof fn block_is_narrow_enough(block: Block, place: Place, width: Int) {
+pub proof fn block_is_narrow_enough(block: Block, place: Place, grid: Grid) {
   require fills(block, place), 0 <= place.at < place.row.lines.size
-  require place.row.lines[place.at].fits(width)
-  require every group in place.groups { group.labels.fit(width) }
-  claim block_fits(block, width)
+  require place.row.lines[place.at].fits(grid)
+  require every group in place.groups { group.labels.fit(grid) }
+  claim block_fits(block, grid)
 
-  headings_fit(place.groups[..place.begun], width)
-  headings_fit(place.groups[place.begun..], width)
-  subtotals_fit(place.groups[place.going_on..], width)
-  footnotes_fit(place.row.lines[place.at].notes, width)
+  headings_fit(place.groups[..place.begun], grid)
+  headings_fit(place.groups[place.begun..], grid)
+  subtotals_fit(place.groups[place.going_on..], grid)
+  footnotes_fit(place.row.lines[place.at].notes, grid.width)
 }
 
-pub proof fn sheets_are_narrow_enough(drafts: [Draft], blocks: [Block], width: Int) {
-  require every block in blocks { block_fits(block, width) }
+pub proof fn sheets_are_narrow_enough(drafts: [Draft], blocks: [Block], grid: Grid) {
+  require every block in blocks { block_fits(block, grid) }
   require blocks_on(drafts).size <= blocks.size
   require identical(blocks_on(drafts), blocks[..blocks_on(drafts).size])
   require notes_on(drafts).is_prefix_of(notes_of(blocks))
-  claim every draft in drafts { sheet_fits(draft.sheet, width) }
+  claim every draft in drafts { sheet_fits(draft.sheet, grid) }
 
-  lines_fit(blocks, width)
-  each_sheet_fits(drafts, width)
+  lines_fit(blocks, grid)
+  each_sheet_fits(drafts, grid)
 }
 
-proof fn headings_fit(groups: [Group], width: Int) {
-  require every group in groups { group.labels.fit(width) }
+proof fn headings_fit(groups: [Group], grid: Grid) {
+  require every group in groups { group.labels.fit(grid) }
   decreases groups.size
-  claim all_fit(headings_of(groups), width)
-  claim all_fit(groups.flat_map(group => group.labels.continued), width)
+  claim all_fit(headings_of(groups), grid.width)
+  claim all_fit(groups.flat_map(group => group.labels.continued), grid.width)
 
-  if groups.size > 0 { headings_fit(groups[..groups.size - 1], width) }
+  if groups.size > 0 { headings_fit(groups[..groups.size - 1], grid) }
 }
 
-proof fn subtotals_fit(groups: [Group], width: Int) {
-  require every group in groups { group.labels.fit(width) }
+proof fn subtotals_fit(groups: [Group], grid: Grid) {
+  require every group in groups { group.labels.fit(grid) }
   decreases groups.size
-  claim every line in subtotals_of(groups) { fits(line.text, width - amounts_margin) }
+  claim every line in subtotals_of(groups) { fits(line.text, grid.text_width) }
 
-  if groups.size > 0 { subtotals_fit(groups[1..], width) }
+  if groups.size > 0 { subtotals_fit(groups[1..], grid) }
 }
 
 proof fn footnotes_fit(notes: [Note], width: Int) {
@@ -58,24 +58,24 @@ proof fn footnotes_fit(notes: [Note], width: Int) {
   if notes.size > 0 { footnotes_fit(notes[..notes.size - 1], width) }
 }
 
-proof fn lines_fit(blocks: [Block], width: Int) {
-  require every block in blocks { block_fits(block, width) }
+proof fn lines_fit(blocks: [Block], grid: Grid) {
+  require every block in blocks { block_fits(block, grid) }
   decreases blocks.size
-  claim every line in body_of(blocks) { line_fits(line, width) }
-  claim every line in notes_of(blocks) { note_fits(line, width) }
+  claim every line in body_of(blocks) { line_fits(line, grid) }
+  claim every line in notes_of(blocks) { note_fits(line, grid.width) }
 
-  if blocks.size > 0 { lines_fit(blocks[..blocks.size - 1], width) }
+  if blocks.size > 0 { lines_fit(blocks[..blocks.size - 1], grid) }
 }
 
-proof fn each_sheet_fits(drafts: [Draft], width: Int) {
-  require every block in blocks_on(drafts) { block_fits(block, width) }
-  require every line in notes_on(drafts) { note_fits(line, width) }
+proof fn each_sheet_fits(drafts: [Draft], grid: Grid) {
+  require every block in blocks_on(drafts) { block_fits(block, grid) }
+  require every line in notes_on(drafts) { note_fits(line, grid.width) }
   decreases drafts.size
-  claim every draft in drafts { sheet_fits(draft.sheet, width) }
+  claim every draft in drafts { sheet_fits(draft.sheet, grid) }
 
   if drafts.last() is some(last) {
     before = drafts[..drafts.size - 1]
-    each_sheet_fits(before, width)
-    lines_fit(last.sheet.blocks, width)
+    each_sheet_fits(before, grid)
+    lines_fit(last.sheet.blocks, grid)
   }
 }
