@@ -2,15 +2,15 @@
 // headings above it, the subtotals below it, and the start of each footnote that it mentions. Pages
 // break only between blocks, so no choice of break can strand any of those.
 
-import ./amounts { Money }
+import ./amounts { Money, amount_at }
 
 // A line of a page's body. Its text is already wrapped and indented. If a row or a subtotal takes
-// several lines, its amount is on the last.
+// several lines, the last has its figures, one for each column, and the others have an empty list.
 pub type Line = heading(Text) | row(RowLine) | subtotal(TotalLine) | gap
 
 // `marks` has the numbers of the footnotes that the line mentions.
-pub data RowLine { text: Text, marks: List<Int>, amount: Money? }
-pub data TotalLine { text: Text, amount: Money? }
+pub data RowLine { text: Text, marks: List<Int>, amounts: List<Money?> }
+pub data TotalLine { text: Text, totals: List<Money> }
 
 pub data Note { number: Int, lines: List<Text> } where lines.size >= 1
 pub data NoteLine { number: Int, is_first: Bool, text: Text }
@@ -69,12 +69,12 @@ pub spec fn started(notes: [NoteLine]) -> [Int] {
   notes.filter(line => line.is_first).map(line => line.number)
 }
 
-pub spec fn cents_on(line: Line) -> Int {
-  if line is :row(row) and row.amount is some(amount) { amount.units } else { 0 }
+pub spec fn cents_on(line: Line, index: Int) -> Int {
+  if line is :row(row) { amount_at(row.amounts, index) } else { 0 }
 }
 
-// The total of the rows, without their subtotals.
-pub spec fn cents_in(lines: [Line]) -> Int { lines.sum(cents_on) }
+// The total of the rows in one column, without their subtotals.
+pub spec fn cents_in(lines: [Line], index: Int) -> Int { lines.sum(line => cents_on(line, index)) }
 
 // Of the footnotes that one line mentions, all but the last have to be whole on its page.
 pub spec fn pinned_lines(notes: [Note]) -> Int {
@@ -90,7 +90,7 @@ pub type Block {
   // The headings of the groups that began earlier, which are printed if this block begins a page.
   pub readonly repeated: Frozen<List<Text>>,
   pub readonly lines: List<Line>,
-  pub readonly amount: Money,
+  pub readonly amounts: List<Money?>,
   // The footnotes, as far as the first line of the last one. Only `tail` may go on a later page.
   pub readonly notes: List<NoteLine>,
   pub readonly tail: Tail,
@@ -98,7 +98,7 @@ pub type Block {
   claim @lines.size >= 1 and @lines[0] is :heading(_) | :row(_)
   claim strands_nothing(@lines)
   claim mentioned(@lines) == started(@notes)
-  claim @amount.units == cents_in(@lines)
+  claim every index: Int { amount_at(@amounts, index) == cents_in(@lines, index) }
   claim @notes.size > 0 or @tail.lines.size == 0
 
 pub spec fn notes_of(blocks: [Block]) -> [NoteLine] {
@@ -112,7 +112,7 @@ pub data Parts {
   headings: List<Text> = [],
   text: Text,
   notes: List<Note> = [],
-  amount: Money? = none,
+  amounts: List<Money?> = [],
   subtotals: List<TotalLine> = [],
 }
 
@@ -124,26 +124,26 @@ pub spec fn lines_around(headings: [Text], row: RowLine, subtotals: [TotalLine])
 }
 
 pub fn Block.new(take parts: Parts) -> Block {
-  claim result.amount == (parts.amount else 0) and result.repeated == parts.repeated
+  claim result.amounts == parts.amounts and result.repeated == parts.repeated
   claim result.lines.size
     == parts.headings.size + 1 + parts.subtotals.size + min(parts.subtotals.size, 1)
   spec marks = (old parts).notes.map(note => note.number)
-  spec row = RowLine { text: (old parts).text, marks, amount: (old parts).amount }
+  spec row = RowLine { text: (old parts).text, marks, amounts: (old parts).amounts }
   claim result.lines == lines_around(parts.headings, row, parts.subtotals)
   claim result.notes + result.tail.rest() == in_full(parts.notes)
   claim result.notes.size <= pinned_lines(parts.notes) + 1
 
-  Parts { seam, repeated, headings, text, notes, amount, subtotals } = take parts
+  Parts { seam, repeated, headings, text, notes, amounts, subtotals } = take parts
   var lines = List<Line>()
   for heading in take headings { lines.push(:heading(heading)) }
-  lines.push(:row(RowLine { text, marks: notes.map(note => note.number), amount }))
+  lines.push(:row(RowLine { text, marks: notes.map(note => note.number), amounts }))
   if not subtotals.is_empty() {
     for subtotal in take subtotals { lines.push(:subtotal(subtotal)) }
     lines.push(:gap)
   }
 
   (note_lines, tail) = split_at_last_start(notes)
-  Block { seam, repeated, lines, amount: amount else 0, notes: note_lines, tail }
+  Block { seam, repeated, lines, amounts, notes: note_lines, tail }
 }
 
 fn split_at_last_start(notes: [Note]) -> (List<NoteLine>, Tail) {

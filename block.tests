@@ -1,16 +1,17 @@
 test "a block has its headings, its row, its subtotals and then a gap" {
-  total = TotalLine { text: "Total", amount: 7.50 }
-  block = Block(Parts { headings: ["Peru"], text: "Pumps", amount: 2.50, subtotals: [total] })
-  row = RowLine { text: "Pumps", marks: [], amount: 2.50 }
+  total = TotalLine { text: "Total", totals: [7.50, 0] }
+  block =
+    Block(Parts { headings: ["Peru"], text: "Pumps", amounts: [2.50, none], subtotals: [total] })
+  row = RowLine { text: "Pumps", marks: [], amounts: [2.50, none] }
   expect block.lines == [:heading("Peru"), :row(row), :subtotal(total), :gap]
-  expect block.amount == 2.50
+  expect block.amounts == [2.50, none]
 }
 
 test "only the rest of the last footnote may be left for a later page" {
   first = Note { number: 4, lines: ["a", "b"] }
   second = Note { number: 5, lines: ["c", "d", "e"] }
   block = Block(Parts { text: "Pumps", notes: [first, second] })
-  expect block.lines == [:row(RowLine { text: "Pumps", marks: [4, 5], amount: none })]
+  expect block.lines == [:row(RowLine { text: "Pumps", marks: [4, 5], amounts: [] })]
   expect block.notes.map(line => (line.number, line.is_first, line.text))
     == [(4, true, "a"), (4, false, "b"), (5, true, "c")]
   expect block.tail == Tail { number: 5, lines: Deque.of(["d", "e"]) }

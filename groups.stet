@@ -2,11 +2,14 @@
 
 part proofs/groups
 
-import ./amounts { Money, is_money }
+import ./amounts {
+  Column, Money, add_amounts, adds_amounts, amount_at, amounts_fit, are_zero, overflows, total_at,
+  totals_fit, zeros,
+}
 import ./block { Block, Parts, Seam, TotalLine, pinned_lines }
 import ./layout { Format, Labels, room_needed }
 import ./listing {
-  Entry, adds_row, are_grouped, are_labeled, cents_of_rows, column, fill, fills, is_labeled,
+  Entry, adds_row, are_grouped, are_labeled, are_totals_of, column, fill, fills, is_labeled,
   note_count, same_names, subtotal_of, subtotals_of,
 }
 import ./pager { all_fit_alone, cents_of, never_overflows, one_more_never_overflows }
@@ -14,7 +17,7 @@ import ./row { BadRow, Row, WrappedRow, all_utf8, decode, wrap_row }
 import ./showing { block_fits }
 import ./proofs/widths { block_is_narrow_enough }
 
-pub data Group { name: Text, labels: Labels, total: Money = 0 }
+pub data Group { name: Text, labels: Labels, totals: List<Money> }
 
 // A row waits for the next one, which shows whether subtotals go below it. It's in the first
 // `shared` of its groups with the row before, and begins the others.
@@ -27,8 +30,8 @@ pub type Grouper {
   // Their headings for the top of a page, which all of their rows share.
   repeated: Frozen<List<Text>> = Frozen.of([]),
   held: HeldRow? = none,
-  // The total of the rows so far, including the held one.
-  pub readonly total: Money = 0,
+  // The totals of the rows so far, including the held one.
+  pub readonly totals: List<Money>,
   note_count: Int = 0,
   // The rows that have been accepted, and the blocks that have been returned for them.
   pub readonly entries: ProofOnly<List<Entry>> = proof_only([]),
@@ -44,8 +47,12 @@ pub type Grouper {
         and fill(@blocks, column(@entries[..@entries.size - 1], last.shared))
     }
   }
-  claim @total.units == cents_of_rows(@entries)
-  claim if @held is some(held) { is_money(@total.units - held.row.amount.units) }
+  claim are_totals_of(@totals, @entries, @format.grid.columns)
+  claim every index, column in @format.grid.columns {
+    if column.is_totalled and @held is some(held) {
+      column.holds(total_at(@totals, index) - amount_at(held.row.amounts, index))
+    }
+  }
   claim @note_count == note_count(@entries)
   claim are_labeled(@groups, @format)
   claim @groups.size == if @held is none { 0 } else { @format.levels.size }
@@ -58,12 +65,25 @@ pub type Grouper {
   claim if @held is some(held) {
     every line in held.row.lines { line.fits(@format.grid) }
   }
+  claim totals_fit(@totals, @format.grid.columns)
+  claim every group in @groups { totals_fit(group.totals, @format.grid.columns) }
+  claim if @held is some(held) { amounts_fit(held.row.amounts, @format.grid.columns) }
   claim every block in @blocks { block_fits(block, @format.grid) }
 
-pub fn Grouper.new(format: Format) -> Grouper { Grouper { format: proof_only(format) } }
+pub fn Grouper.new(format: Format) -> Grouper {
+  Grouper { format: proof_only(format), totals: zeros(format.grid.columns) }
+}
 
-pub spec fn Grouper.held_cents(self) -> Int {
-  if @held is some(held) { held.row.amount.units } else { 0 }
+pub spec fn Grouper.held_cents(self, index: Int) -> Int {
+  if @held is some(held) { amount_at(held.row.amounts, index) } else { 0 }
+}
+
+// The blocks have the held row's amounts, and the totals fit their columns after each of them.
+pub spec fn Grouper.hands_on(self, blocks: [Block]) -> Bool {
+  every index, column in @format.grid.columns {
+    cents_of(blocks, index) == @held_cents(index)
+      and never_overflows(total_at(@totals, index) - @held_cents(index), blocks, index, column)
+  }
 }
 
 // Each line of the row fits on one page with all of its groups' labels and the gap after them, a
@@ -90,12 +110,29 @@ pub spec fn Grouper.has_fault(self, row: Row, fault: BadRow) -> Bool {
       labels = range_list(0, row.groups.size).sum(depth => name_lines(@format, row.groups, depth))
       labels + min(labels, 1) + 3 > @format.room
     }
-    :total_too_large => {
-      overflows(@total, row.amount) or any depth in 0..min(@groups.size, row.groups.size) {
-        same_names(@groups, row.groups, depth + 1) and overflows(@groups[depth].total, row.amount)
-      }
+    :wrong_amount_count => row.amounts.size != @format.grid.columns.size
+    :amount_too_wide(index) => is_first_too_wide(row.amounts, @format.grid.columns, index)
+    :total_too_large(index) => {
+      amounts_fit(row.amounts, @format.grid.columns)
+        and @would_overflow(row, index)
+        and every left in 0..index { not @would_overflow(row, left) }
     }
   }
+}
+
+spec fn is_first_too_wide(amounts: [Money?], columns: [Column], index: Int) -> Bool {
+  0 <= index < columns.size
+    and not columns[index].holds(amount_at(amounts, index))
+    and every left in 0..index { columns[left].holds(amount_at(amounts, left)) }
+}
+
+// In this column, the row would overflow the report's total, or that of a group that goes on.
+spec fn Grouper.would_overflow(self, row: Row, index: Int) -> Bool {
+  overflows(@totals, row.amounts, @format.grid.columns, index)
+    or any depth in 0..min(@groups.size, row.groups.size) {
+      same_names(@groups, row.groups, depth + 1)
+        and overflows(@groups[depth].totals, row.amounts, @format.grid.columns, index)
+    }
 }
 
 spec fn name_lines(format: Format, names: [[u8]], depth: Int) -> Int {
@@ -109,8 +146,6 @@ spec fn name_lines(format: Format, names: [[u8]], depth: Int) -> Int {
   }
 }
 
-spec fn overflows(total: Money, amount: Money) -> Bool { not is_money(total.units + amount.units) }
-
 // Holds `row`, and returns the blocks of the row before it.
 pub fn Grouper.push(edit self, row: Row, format: Format) -> List<Block> fails BadRow {
   proved require identical(format, @format)
@@ -123,11 +158,14 @@ pub fn Grouper.push(edit self, row: Row, format: Format) -> List<Block> fails Ba
 
   claim if fails { identical(self, old self) }
   claim if succeeds {
-    @total == old @total + row.amount and @held_cents() == row.amount.units
+    adds_amounts(old @totals, row.amounts, format.grid.columns, @totals)
   }
 
-  claim if succeeds { cents_of(result) == (old self).held_cents() }
-  claim if succeeds { never_overflows(old @total.units - cents_of(result), result) }
+  claim if succeeds {
+    every index: Int { @held_cents(index) == amount_at(row.amounts, index) }
+  }
+
+  claim if succeeds { (old self).hands_on(result) }
   claim if succeeds { adds_row(old @entries, row, format, @entries) }
   claim if succeeds { identical(@blocks, old @blocks + result) }
 
@@ -141,10 +179,9 @@ pub fn Grouper.push(edit self, row: Row, format: Format) -> List<Block> fails Ba
   if spare_lines < 0 { fail :names_too_long }
 
   wrapped = wrap_row(row, format, @note_count, spare_lines)
-  total = @total.checked_add(row.amount) else fail :total_too_large
-  if @groups[..shared].any(group => group.total.checked_add(row.amount) is none) {
-    fail :total_too_large
-  }
+  columns = format.grid.columns
+  check_amounts(row.amounts, columns)
+  check_totals(@totals, @groups[..shared], row.amounts, columns)
 
   blocks = @held_blocks(shared)
   if not opened.is_empty() {
@@ -153,8 +190,8 @@ pub fn Grouper.push(edit self, row: Row, format: Format) -> List<Block> fails Ba
     @repeated = continued_headings(@groups)
   }
 
-  for edit group in @groups { group.total += row.amount }
-  @total = total
+  for edit group in @groups { add_amounts(edit group.totals, row.amounts, columns) }
+  add_amounts(edit @totals, row.amounts, columns)
   @note_count += wrapped.note_count()
   is_second_in_group = shared == @groups.size and @held is some(before) and before.shared < shared
   spec entry = Entry { row: wrapped, groups: @groups, shared }
@@ -168,14 +205,66 @@ pub fn Grouper.push(edit self, row: Row, format: Format) -> List<Block> fails Ba
 
 // Ends every group, and returns the blocks of the last row.
 pub fn Grouper.finish(take self) -> List<Block> {
-  claim cents_of(result) == (old self).held_cents()
-  claim never_overflows(old @total.units - cents_of(result), result)
+  claim (old self).hands_on(result)
   claim all_fit_alone(result, old @format.room)
   claim fill(old @blocks + result, column(old @entries, 0))
   claim old @entries.size == 0 or result.size > 0
   claim every block in old @blocks + result { block_fits(block, old @format.grid) }
 
   @held_blocks(0)
+}
+
+fn check_amounts(amounts: [Money?], columns: [Column]) fails BadRow {
+  claim succeeds == amounts_fit(amounts, columns)
+  claim if fails BadRow(fault) {
+    if amounts.size == columns.size {
+      fault is :amount_too_wide(index) and is_first_too_wide(amounts, columns, index)
+    } else {
+      fault is :wrong_amount_count
+    }
+  }
+
+  if amounts.size != columns.size { fail :wrong_amount_count }
+  for index, column in columns {
+    if amounts[index] is some(amount) and not column.has_room_for(amount) {
+      fail :amount_too_wide(index)
+    }
+  }
+}
+
+// A group that the row begins needs no check, since its totals will be the row's own amounts.
+fn check_totals(totals: [Money], going_on: [Group], amounts: [Money?], columns: [Column])
+    fails BadRow {
+  proved require totals_fit(totals, columns) and amounts.size == columns.size
+  proved require every group in going_on { totals_fit(group.totals, columns) }
+  claim if succeeds {
+    every index in 0..columns.size { not any_overflows(totals, going_on, amounts, columns, index) }
+  }
+
+  claim if fails BadRow(fault) {
+    fault is :total_too_large(index)
+      and any_overflows(totals, going_on, amounts, columns, index)
+      and every left in 0..index { not any_overflows(totals, going_on, amounts, columns, left) }
+  }
+
+  for index, column in columns {
+    if not column.is_totalled { continue }
+    amount = amounts[index] else continue
+    has_room = column.has_room_for_sum(totals[index], amount)
+      and going_on.all(group => column.has_room_for_sum(group.totals[index], amount))
+    if not has_room { fail :total_too_large(index) }
+  }
+}
+
+spec fn any_overflows(
+  totals: [Money],
+  groups: [Group],
+  amounts: [Money?],
+  columns: [Column],
+  index: Int,
+) -> Bool {
+  overflows(totals, amounts, columns, index)
+    or any group in groups { overflows(group.totals, amounts, columns, index) }
 }
 
 // Returns how many of `groups` go on in a row that has these names.
@@ -197,7 +286,8 @@ fn open_groups(names: [[u8]], shared: Size, format: Format) -> List<Group> fails
   claim if succeeds {
     result.size == names.size - shared and every at, group in result {
       group.name.bytes == names[shared + at]
-        and group.total == 0
+        and are_zero(group.totals)
+        and totals_fit(group.totals, format.grid.columns)
         and is_labeled(group, shared + at, format)
         and group.labels.fit(format.grid)
     }
@@ -206,7 +296,11 @@ fn open_groups(names: [[u8]], shared: Size, format: Format) -> List<Group> fails
   var opened = List<Group>()
   for depth in shared..names.size {
     name = decode(names[depth])
-    opened.push(Group { name, labels: format.labels(depth, name) })
+    opened.push(Group {
+      name,
+      labels: format.labels(depth, name),
+      totals: zeros(format.grid.columns),
+    })
   }
 
   opened
@@ -222,8 +316,7 @@ fn continued_headings(groups: [Group]) -> Frozen<List<Text>> {
 // on.
 fn Grouper.held_blocks(self, going_on: Size) -> List<Block> {
   require going_on <= @groups.size
-  claim cents_of(result) == @held_cents()
-  claim never_overflows(@total.units - @held_cents(), result)
+  claim @hands_on(result)
   claim all_fit_alone(result, @format.room)
   claim every block in result { block_fits(block, @format.grid) }
   claim fill(result, if @entries.last() is some(last) { last.places(going_on) } else { [] })
@@ -232,8 +325,14 @@ fn Grouper.held_blocks(self, going_on: Size) -> List<Block> {
   spec entry = @entries[@entries.size - 1]
   var blocks = List<Block>()
   for at, line in held.row.lines {
-    invariant cents_of(blocks) == if at == held.row.lines.size { @held_cents() } else { 0 }
-    invariant never_overflows(@total.units - @held_cents(), blocks)
+    invariant every index in 0..@format.grid.columns.size {
+      cents_of(blocks, index) == if at == held.row.lines.size { @held_cents(index) } else { 0 }
+    }
+
+    invariant every index, column in @format.grid.columns {
+      never_overflows(total_at(@totals, index) - @held_cents(index), blocks, index, column)
+    }
+
     invariant all_fit_alone(blocks, @format.room)
     invariant every block in blocks { block_fits(block, @format.grid) }
     invariant fill(blocks, entry.places(going_on)[..at])
@@ -246,7 +345,7 @@ fn Grouper.held_blocks(self, going_on: Size) -> List<Block> {
     }
 
     if at == held.row.lines.size - 1 {
-      parts.amount = held.row.amount
+      parts.amounts = held.row.amounts
       parts.subtotals = subtotals(@groups[going_on..])
     }
 
@@ -255,7 +354,23 @@ fn Grouper.held_blocks(self, going_on: Size) -> List<Block> {
     block = Block(parts)
     prove fills(block, entry.place(at, going_on))
     proof block_is_narrow_enough(block, entry.place(at, going_on), @format.grid)
-    proof one_more_never_overflows(@total.units - @held_cents(), blocks, block)
+    prove every index, column in @format.grid.columns {
+      never_overflows(
+        total_at(@totals, index) - @held_cents(index),
+        blocks + [block],
+        index,
+        column,
+      )
+    } by {
+      one_more_never_overflows(
+        total_at(@totals, index) - @held_cents(index),
+        blocks,
+        block,
+        index,
+        column,
+      )
+    }
+
     blocks.push(block)
   }
 
@@ -281,7 +396,7 @@ fn subtotals(ended: [Group]) -> List<TotalLine> {
       invariant lines == inner + subtotal_of(group)[..at]
 
       is_last = at == group.labels.subtotal.size - 1
-      lines.push(TotalLine { text, amount: if is_last { group.total } else { none } })
+      lines.push(TotalLine { text, totals: if is_last { group.totals } else { [] } })
     }
   }
 

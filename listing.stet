@@ -1,11 +1,13 @@
 // What a report has to say, given the rows that were accepted: the report as one endless column,
 // before it's broken into pages. Only claims use this.
 
-import ./amounts { Money }
+import ./amounts { Column, Money, amount_at, total_at }
 import ./block { Block, RowLine, TotalLine, in_full, lines_around, notes_of }
 import ./groups { Group }
 import ./layout { Format }
-import ./pager { Draft, blocks_on, carries, come_to_total, notes_on, total_is_under_a_row }
+import ./pager {
+  Draft, blocks_on, carries_from_zero, come_to_total, notes_on, total_is_under_a_row,
+}
 import ./row { Row, WrappedRow }
 
 // An accepted row and its groups, whose totals include it. It's in the first `shared` of them with
@@ -39,8 +41,11 @@ pub spec fn Entry.follows(self, before: [Group], format: Format) -> Bool {
     and same_names(before, names_of(@groups), @shared)
     and not same_names(before, names_of(@groups), @shared + 1)
     and every depth, group in @groups {
-      group.total.units
-        == @row.amount.units + if depth < @shared { before[depth].total.units } else { 0 }
+      every index, column in format.grid.columns {
+        earlier = if depth < @shared { total_at(before[depth].totals, index) } else { 0 }
+        not column.is_totalled
+          or total_at(group.totals, index) == earlier + amount_at(@row.amounts, index)
+      }
     }
 }
 
@@ -91,7 +96,7 @@ pub spec fn column(entries: [Entry], going_on: Int) -> [Place] {
 }
 
 // These are all of the pages of a report of these rows. They have each line of the column once and
-// in order, and each line of its footnotes, and they carry the total from 0 to that of all the
+// in order, and each line of its footnotes, and they carry the totals from 0 to those of all the
 // rows.
 pub spec fn is_report(drafts: [Draft], entries: [Entry], format: Format) -> Bool {
   last = drafts.last() else return false
@@ -100,11 +105,20 @@ pub spec fn is_report(drafts: [Draft], entries: [Entry], format: Format) -> Bool
     and notes_on(drafts) == notes_of(blocks_on(drafts))
     and come_to_total(0, drafts)
     and (entries.size == 0 or total_is_under_a_row(drafts))
-    and carries(0, drafts, last.sheet.carried_forward)
-    and last.sheet.carried_forward.units == cents_of_rows(entries)
+    and carries_from_zero(drafts, last.sheet.carried_forward)
+    and are_totals_of(last.sheet.carried_forward, entries, format.grid.columns)
 }
 
-pub spec fn cents_of_rows(entries: [Entry]) -> Int { entries.sum(entry => entry.row.amount.units) }
+// Each totalled column has the sum of these rows in that column alone.
+pub spec fn are_totals_of(totals: [Money], entries: [Entry], columns: [Column]) -> Bool {
+  every index, column in columns {
+    if column.is_totalled { total_at(totals, index) == cents_of_rows(entries, index) }
+  }
+}
+
+pub spec fn cents_of_rows(entries: [Entry], index: Int) -> Int {
+  entries.sum(entry => amount_at(entry.row.amounts, index))
+}
 
 pub spec fn fill(blocks: [Block], places: [Place]) -> Bool {
   blocks.size == places.size and every at, block in blocks { fills(block, places[at]) }
@@ -118,8 +132,8 @@ pub spec fn fills(block: Block, place: Place) -> Bool {
   Place { row, at, groups, begun, going_on } = place
   line = row.lines.get(at) else return false
   if not (0 <= begun <= groups.size and 0 <= going_on <= groups.size) { return false }
-  amount: Money? = if at == row.lines.size - 1 { row.amount } else { none }
-  middle = RowLine { text: line.text, marks: line.notes.map(note => note.number), amount }
+  amounts: List<Money?> = if at == row.lines.size - 1 { row.amounts } else { [] }
+  middle = RowLine { text: line.text, marks: line.notes.map(note => note.number), amounts }
   block.repeated.value == groups[..begun].flat_map(group => group.labels.continued)
     and block.lines
       == lines_around(headings_of(groups[begun..]), middle, subtotals_of(groups[going_on..]))
@@ -140,6 +154,6 @@ pub spec fn subtotals_of(groups: [Group]) -> [TotalLine] {
 pub spec fn subtotal_of(group: Group) -> [TotalLine] {
   label = group.labels.subtotal
   List.filled_by(label.size, at => {
-    TotalLine { text: label[at], amount: if at == label.size - 1 { group.total } else { none } }
+    TotalLine { text: label[at], totals: if at == label.size - 1 { group.totals } else { [] } }
   })
 }

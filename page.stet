@@ -2,7 +2,7 @@
 
 part proofs/page
 
-import ./amounts { Money, amount_text }
+import ./amounts { Money, amount_text, totals_fit }
 import ./block { Line, NoteLine }
 import ./columns { adds_up, all_fit, ascii_is_its_size, fits }
 import ./grid { Grid }
@@ -10,15 +10,16 @@ import ./layout { Format, mark, spread }
 import ./pager { Draft }
 import ./showing {
   line_fits, lines_of, note_fits, sheet_fits, shows, shows_brought, shows_carried, shows_line,
-  shows_note, shows_rule, written_mark, written_marks,
+  shows_note, shows_rule, shows_total, written_mark, written_marks,
 }
 
 pub data Page {
   // The first page is 1.
   number: Int,
-  // The total of the rows on earlier pages, and that total with the rows on this one.
-  brought_forward: Money,
-  carried_forward: Money,
+  // For each column, the total of the rows on earlier pages, and that total with the rows on this
+  // one. A column that isn't totalled has 0.
+  brought_forward: List<Money>,
+  carried_forward: List<Money>,
   // As many lines as the layout's height, each ending with a line feed. It has no form feed.
   text: Text,
 }
@@ -33,6 +34,7 @@ pub spec fn is_page_of(page: Page, draft: Draft, format: Format) -> Bool {
 
 pub fn print(draft: Draft, format: Format) -> Page {
   proved require draft.sheet.room == format.room and sheet_fits(draft.sheet, format.grid)
+  proved require draft.sheet.columns == format.grid.columns
   claim result.text.bytes.count_of('\n') == format.height
   claim is_page_of(result, draft, format)
 
@@ -75,16 +77,16 @@ fn joined(lines: [Text]) -> Text {
 }
 
 fn top_line(draft: Draft, grid: Grid) -> Text {
-  proved require grid.text_width >= 22
+  proved require grid.text_width >= 22 and draft.sheet.columns == grid.columns
   claim shows_brought(result, draft, grid) and fits(result, grid.width)
 
   proof ascii_is_its_size("")
   if draft.number == 1 or draft.stage is :after_total { return "" }
-  grid.line("Brought forward", [amount_text(draft.sheet.brought_forward)], '.')
+  total_line("Brought forward", draft.sheet.brought_forward, grid)
 }
 
 fn bottom_line(draft: Draft, grid: Grid) -> Text {
-  proved require grid.text_width >= 22
+  proved require grid.text_width >= 22 and draft.sheet.columns == grid.columns
   claim shows_carried(result, draft, grid) and fits(result, grid.width)
 
   proof ascii_is_its_size("")
@@ -94,7 +96,19 @@ fn bottom_line(draft: Draft, grid: Grid) -> Text {
     :after_total => return ""
   }
 
-  grid.line(label, [amount_text(draft.sheet.carried_forward)], '.')
+  total_line(label, draft.sheet.carried_forward, grid)
+}
+
+fn total_line(label: Str, totals: [Money], grid: Grid) -> Text {
+  proved require fits(label, grid.text_width)
+    and (totals.size == 0 or totals_fit(totals, grid.columns))
+  claim shows_total(result, label, totals, grid) and fits(result, grid.width)
+
+  cells = List.filled_by(totals.size, index => {
+    if grid.columns[index].is_totalled { amount_text(totals[index]) } else { "" }
+  })
+
+  grid.line(label, cells, '.')
 }
 
 fn body_line(line: Line, grid: Grid) -> Text {
@@ -111,12 +125,11 @@ fn body_line(line: Line, grid: Grid) -> Text {
         text.add(" {mark(number)}")
       }
 
-      if row.amount is some(amount) { grid.line(text, [amount_text(amount)]) } else { text }
+      cells =
+        row.amounts.map(entry => if entry is some(amount) { amount_text(amount) } else { "-" })
+      grid.line(text, cells)
     }
-    :subtotal(total) => {
-      amount = total.amount else return total.text
-      grid.line(total.text, [amount_text(amount)], '.')
-    }
+    :subtotal(total) => total_line(total.text, total.totals, grid)
     :gap => ""
   }
 }

@@ -4,15 +4,15 @@ import ./sheet { Sheet }
 
 test "a page has its header, its totals around its body, and its footnotes at the foot" {
   format = Format(plain_layout(50, 15, []))
-  var sheet = Sheet(format.room, 1000)
+  var sheet = Sheet(format.room, format.grid.columns, [1000])
   var tail = Tail { number: 8, lines: Deque.of(["in March."]) }
   sheet.continue_note(edit tail)
   _ = sheet.place(Block(Parts {
     headings: ["Country: Peru"],
     text: "  Pumps",
     notes: [Note { number: 9, lines: ["Under review", "since May."] }],
-    amount: -0.05,
-    subtotals: [TotalLine { text: "Country total: Peru", amount: -0.05 }],
+    amounts: [-0.05],
+    subtotals: [TotalLine { text: "Country total: Peru", totals: [-0.05] }],
   }))
 
   expect print(Draft { number: 2, stage: :before_total, sheet }, format).text == """
@@ -37,7 +37,7 @@ test "a page has its header, its totals around its body, and its footnotes at th
 
 test "nothing is brought to the first page, or carried on after the report's total" {
   format = Format(plain_layout(50, 8, []))
-  sheet = Sheet(format.room, 0)
+  sheet = Sheet(format.room, format.grid.columns, [0])
   only = print(Draft { number: 1, stage: :with_total, sheet }, format)
   expect only.text.lines()[3..] == ["", "Report total {".".repeat(32)} 0.00", "", "", ""]
   after = print(Draft { number: 2, stage: :after_total, sheet }, format)

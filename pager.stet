@@ -2,7 +2,7 @@
 
 part proofs/pager
 
-import ./amounts { Money, is_money }
+import ./amounts { Column, Money, amount_at, are_zero, overflows, total_at, totals_fit, zeros }
 import ./block { Block, NoteLine, Tail, notes_of }
 import ./breaks { body_after, can_start, choose_break, is_best_break, notes_after }
 import ./sheet { Fill, Sheet }
@@ -18,16 +18,20 @@ pub const least_room = 3
 
 pub type Pager {
   pub readonly room: Size,
+  pub readonly columns: List<Column>,
   page_count: Int = 0,
   // What the last page carried forward.
-  pub readonly carried: Money = 0,
+  pub readonly carried: List<Money>,
   // The end of a footnote that started on an earlier page.
   tail: Tail = Tail {},
   blocks: List<Block> = [],
   // How full a page would be with `tail` and `blocks`.
   fill: Fill = Fill {},
 } where room >= least_room
-  claim all_fit_alone(@blocks, @room) and never_overflows(@carried.units, @blocks)
+  claim all_fit_alone(@blocks, @room) and totals_fit(@carried, @columns)
+  claim every index, column in @columns {
+    never_overflows(total_at(@carried, index), @blocks, index, column)
+  }
   // However long the report, no more than a page of blocks is held, and the one that overflows it.
   claim @blocks.size <= @room + 1
   claim @blocks.size <= @fill.body
@@ -38,25 +42,50 @@ pub spec fn all_fit_alone(blocks: [Block], room: Int) -> Bool {
   every block in blocks { can_start(Fill {}, [], block, room) }
 }
 
-pub spec fn cents_of(blocks: [Block]) -> Int { blocks.sum(block => block.amount.units) }
-
-// Wherever a page ends among the blocks, what it carries forward fits in 64 bits.
-pub spec fn never_overflows(cents: Int, blocks: [Block]) -> Bool {
-  every count in 0..blocks.size + 1 { is_money(cents + cents_of(blocks[..count])) }
+// The total of the blocks, in the column at `index`.
+pub spec fn cents_of(blocks: [Block], index: Int) -> Int {
+  blocks.sum(block => amount_at(block.amounts, index))
 }
 
-// The total of all that has been added, whether it's on a page yet or not.
-pub spec fn Pager.cents(self) -> Int { @carried.units + cents_of(@blocks) }
+// Wherever a page ends among the blocks, what it carries forward in this column fits there.
+pub spec fn never_overflows(cents: Int, blocks: [Block], index: Int, column: Column) -> Bool {
+  not column.is_totalled
+    or every count in 0..blocks.size + 1 { column.holds(cents + cents_of(blocks[..count], index)) }
+}
 
-// The pages take a total from `first` to `last`, and each brings forward what the one before
+// A column's total of all that has been added, whether it's on a page yet or not.
+pub spec fn Pager.cents(self, index: Int) -> Int {
+  total_at(@carried, index) + cents_of(@blocks, index)
+}
+
+pub spec fn Pager.can_add(self, blocks: [Block]) -> Bool {
+  all_fit_alone(blocks, @room)
+    and every index, column in @columns { never_overflows(@cents(index), blocks, index, column) }
+}
+
+// In each totalled column, it has what `earlier` had, and the amounts of `blocks`.
+pub spec fn Pager.has_gained(self, earlier: Pager, blocks: [Block]) -> Bool {
+  every index, column in earlier.columns {
+    if column.is_totalled {
+      @cents(index) == earlier.cents(index) + cents_of(blocks, index)
+    }
+  }
+}
+
+// The pages take the totals from `first` to `last`, and each brings forward what the one before
 // carried.
-pub spec fn carries(first: Money, drafts: [Draft], last: Money) -> Bool {
+pub spec fn carries(first: [Money], drafts: [Draft], last: [Money]) -> Bool {
   if drafts.size == 0 { return first == last }
   drafts[0].sheet.brought_forward == first
     and drafts[drafts.size - 1].sheet.carried_forward == last
     and every at in 1..drafts.size {
       drafts[at].sheet.brought_forward == drafts[at - 1].sheet.carried_forward
     }
+}
+
+pub spec fn carries_from_zero(drafts: [Draft], last: [Money]) -> Bool {
+  first = if drafts.size == 0 { last } else { drafts[0].sheet.brought_forward[..] }
+  are_zero(first) and carries(first, drafts, last)
 }
 
 // The pages are numbered on from `earlier`, and each carries its total forward to another.
@@ -102,22 +131,23 @@ pub spec fn Pager.has_dealt(self, added: [Block], drafts: [Draft]) -> Bool {
     and notes_on(drafts) + @waiting_notes() == notes_of(added)
     and go_on(0, drafts)
     and @page_count == drafts.size
-    and carries(0, drafts, @carried)
+    and carries_from_zero(drafts, @carried)
 }
 
-pub fn Pager.new(room: Size) -> Pager {
+pub fn Pager.new(room: Size, columns: [Column]) -> Pager {
   require room >= least_room
 
-  Pager { room }
+  Pager { room, columns, carried: zeros(columns) }
 }
 
 // Returns the pages that are now finished. The newest block is never on one, so a page knows
 // whether any row comes after it.
 pub fn Pager.add(edit self, take blocks: List<Block>) -> List<Draft> {
-  proved require all_fit_alone(blocks, @room) and never_overflows(@cents(), blocks)
+  proved require @can_add(blocks)
   claim carries(old @carried, result, @carried)
-  claim @cents() == (old self).cents() + cents_of(old blocks)
+  claim @has_gained(old self, old blocks)
   claim @room == old @room and every draft in result { draft.sheet.room == @room }
+  claim @columns == old @columns and every draft in result { draft.sheet.columns == @columns }
   claim go_on(old @page_count, result) and @page_count == old @page_count + result.size
   claim old blocks.size == 0 or @blocks.size > 0
 
@@ -129,7 +159,7 @@ pub fn Pager.add(edit self, take blocks: List<Block>) -> List<Draft> {
   for at, block in take blocks {
     invariant at == 0 or @blocks.size > 0
     invariant carries(old @carried, drafts, @carried)
-    invariant @cents() == (old self).cents() + cents_of((old blocks)[..at])
+    invariant @has_gained(old self, (old blocks)[..at])
     invariant identical(blocks_on(drafts) + @blocks, old @blocks + (old blocks)[..at])
     invariant notes_on(drafts) + @waiting_notes()
       == (old self).waiting_notes() + notes_of((old blocks)[..at])
@@ -137,7 +167,7 @@ pub fn Pager.add(edit self, take blocks: List<Block>) -> List<Draft> {
 
     while @fill.height() > @room {
       decreases (@blocks.size, @tail.lines.size)
-      invariant @cents() == (old self).cents() + cents_of((old blocks)[..at])
+      invariant @has_gained(old self, (old blocks)[..at])
       invariant identical(blocks_on(drafts) + @blocks, old @blocks + (old blocks)[..at])
       invariant notes_on(drafts) + @waiting_notes()
         == (old self).waiting_notes() + notes_of((old blocks)[..at])
@@ -148,8 +178,14 @@ pub fn Pager.add(edit self, take blocks: List<Block>) -> List<Draft> {
     }
 
     @fill = @fill.with_all_of(block)
-    prove is_money((old self).cents() + cents_of((old blocks)[..at + 1]))
-    proof one_more_never_overflows(@carried.units, @blocks, block)
+    prove every index, column in @columns {
+      never_overflows(total_at(@carried, index), @blocks + [block], index, column)
+    } by {
+      prove not column.is_totalled
+        or column.holds((old self).cents(index) + cents_of((old blocks)[..at + 1], index))
+      one_more_never_overflows(total_at(@carried, index), @blocks, block, index, column)
+    }
+
     @blocks.push(block)
   }
 
@@ -158,11 +194,17 @@ pub fn Pager.add(edit self, take blocks: List<Block>) -> List<Draft> {
 
 // Adds the last blocks, and returns the rest of the pages. A report with no rows has one page.
 pub fn Pager.finish(take self, take blocks: List<Block>) -> List<Draft> {
-  proved require all_fit_alone(blocks, @room) and never_overflows(@cents(), blocks)
+  proved require @can_add(blocks)
   claim result.size >= 1 and every draft in result { draft.sheet.room == old @room }
-  spec total = result[result.size - 1].sheet.carried_forward
-  claim carries(old @carried, result, total)
-  claim total.units == (old self).cents() + cents_of(old blocks)
+  claim every draft in result { draft.sheet.columns == old @columns }
+  spec totals = result[result.size - 1].sheet.carried_forward
+  claim carries(old @carried, result, totals)
+  claim every index, column in old @columns {
+    if column.is_totalled {
+      total_at(totals, index) == (old self).cents(index) + cents_of(old blocks, index)
+    }
+  }
+
   claim come_to_total(old @page_count, result)
   claim old blocks.size == 0 or total_is_under_a_row(result)
   claim identical(blocks_on(result), old @blocks + old blocks)
@@ -202,7 +244,8 @@ pub fn Pager.finish(take self, take blocks: List<Block>) -> List<Draft> {
 fn Pager.next_sheet(edit self) -> Sheet {
   claim result.brought_forward == old @carried and result.carried_forward == @carried
   claim result.room == @room and @room == old @room and @page_count == old @page_count + 1
-  claim @cents() == (old self).cents()
+  claim result.columns == @columns and @columns == old @columns
+  claim @has_gained(old self, [])
   claim identical(result.blocks + @blocks, old @blocks)
   claim result.notes + @waiting_notes() == (old self).waiting_notes()
   spec left_over = Fill { notes: min(old @tail.lines.size, old @room - 1) }
@@ -214,14 +257,22 @@ fn Pager.next_sheet(edit self) -> Sheet {
     @tail.lines.size < old @tail.lines.size or (@blocks.size == 0 and @tail.lines.size == 0)
   }
 
-  var sheet = Sheet(@room, @carried)
+  var sheet = Sheet(@room, @columns, @carried)
   sheet.continue_note(edit @tail)
   start = sheet.fill()
   prove start == left_over
   count = choose_break(start, @blocks, @room)
   for at in 0..count {
-    invariant sheet.room == @room and sheet.brought_forward == @carried
-    invariant sheet.carried_forward.units == @carried.units + cents_of(@blocks[..at])
+    invariant sheet.room == @room
+      and sheet.columns == @columns
+      and sheet.brought_forward == @carried
+    invariant every index, column in @columns {
+      if column.is_totalled {
+        total_at(sheet.carried_forward, index)
+          == total_at(@carried, index) + cents_of(@blocks[..at], index)
+      }
+    }
+
     invariant sheet.body.size == body_after(start, @blocks[..at])
     invariant if at == 0 {
       sheet.notes.size == start.notes and @tail.lines.size + start.notes == old @tail.lines.size
@@ -236,12 +287,23 @@ fn Pager.next_sheet(edit self) -> Sheet {
     // A footnote that's still running has filled the page, so no block can replace it.
     prove can_start(start, @blocks[..at], @blocks[at], @room)
     prove @tail.lines.size == 0
-    prove is_money(@carried.units + cents_of(@blocks[..at + 1]))
+    prove every index, column in @columns {
+      not overflows(sheet.carried_forward, @blocks[at].amounts, @columns, index)
+    } by {
+      prove not column.is_totalled
+        or column.holds(total_at(@carried, index) + cents_of(@blocks[..at + 1], index))
+    }
+
     @tail = sheet.place(@blocks[at])
   }
 
   prove notes_of(@blocks) == notes_of(@blocks[..count]) + notes_of(@blocks[count..])
-  proof rest_never_overflows(@carried.units, @blocks, count)
+  prove every index, column in @columns {
+    never_overflows(total_at(sheet.carried_forward, index), @blocks[count..], index, column)
+  } by {
+    rest_never_overflows(total_at(@carried, index), @blocks, count, index, column)
+  }
+
   @blocks.remove_range(0, count)
   @page_count += 1
   @carried = sheet.carried_forward

@@ -1,15 +1,16 @@
+import ./amounts { totalled }
 import ./block { Note, Parts }
 
 fn row(note_height: Int = 0) -> Block {
   lines = List.filled_by(note_height, at => "line {at}")
   notes: List<Note> = if note_height == 0 { [] } else { [Note { number: 1, lines }] }
-  Block(Parts { text: "Pumps", amount: 1, notes })
+  Block(Parts { text: "Pumps", amounts: [1], notes })
 }
 
 fn deal(room: Size, blocks: [Block]) -> List<Draft> {
-  proved require all_fit_alone(blocks, room) and never_overflows(0, blocks)
+  proved require all_fit_alone(blocks, room) and never_overflows(0, blocks, 0, totalled(26))
 
-  Pager(room).finish(blocks)
+  Pager(room, [totalled(26)]).finish(blocks)
 }
 
 // How many lines each page has in its body, and in its footnotes.
@@ -20,8 +21,8 @@ fn shapes(drafts: [Draft]) -> List<(Int, Int)> {
 test "pages are numbered, and each brings forward what the last one carried" {
   drafts = deal(3, List.filled(7, row()))
   expect drafts.map(draft => draft.number) == [1, 2, 3]
-  expect drafts.map(draft => draft.sheet.brought_forward) == [0, 3, 6]
-  expect drafts.map(draft => draft.sheet.carried_forward) == [3, 6, 7]
+  expect drafts.map(draft => draft.sheet.brought_forward) == [[0], [3], [6]]
+  expect drafts.map(draft => draft.sheet.carried_forward) == [[3], [6], [7]]
   expect drafts.map(draft => draft.stage) == [:before_total, :before_total, :with_total]
 }
 
@@ -34,7 +35,7 @@ test "a report with no rows has one page" {
 }
 
 test "a page comes out as soon as it has overflowed" {
-  var pager = Pager(3)
+  var pager = Pager(3, [totalled(26)])
   for _ in 0..4 { expect pager.add([row()]).is_empty() }
   expect pager.add([row()]).size == 1
 }

@@ -1,7 +1,7 @@
 // Breaks a stream of grouped rows into printed pages, with repeated headings, subtotals, totals
 // that are carried forward, and footnotes.
 
-import ./amounts { Money }
+import ./amounts { Money, adds_amounts, are_zero, total_at }
 import ./groups { Grouper }
 import ./layout { BadLayout, Format, Layout }
 import ./listing { adds_row, is_report }
@@ -20,13 +20,18 @@ pub unique type Report {
   drafts: ProofOnly<List<Draft>> = proof_only([]),
 }
   claim @pager.room == @format.room and identical(@grouper.format, @format)
+  claim @pager.columns == @format.grid.columns
   // Every cent that was pushed is on a page, or is waiting for one.
-  claim @grouper.total.units == @pager.cents() + @grouper.held_cents()
+  claim every index, column in @format.grid.columns {
+    if column.is_totalled {
+      total_at(@grouper.totals, index) == @pager.cents(index) + @grouper.held_cents(index)
+    }
+  }
   claim @pager.has_dealt(@grouper.blocks, @drafts)
 
-// The pages take a total from `first` to `last`, and each brings forward what the one before
+// The pages take the totals from `first` to `last`, and each brings forward what the one before
 // carried.
-spec fn carries(first: Money, pages: [Page], last: Money) -> Bool {
+spec fn carries(first: [Money], pages: [Page], last: [Money]) -> Bool {
   if pages.size == 0 { return first == last }
   pages[0].brought_forward == first
     and pages[pages.size - 1].carried_forward == last
@@ -45,14 +50,17 @@ spec fn are_pages_of(pages: [Page], drafts: [Draft], format: Format) -> Bool {
 // Begins a report. End it with `finish`, or drop it to abandon it.
 export fn Report.new(layout: Layout) -> Report fails BadLayout {
   claim if succeeds { result.format.height == layout.height }
-  claim if succeeds { result.pager.carried == 0 and result.grouper.total == 0 }
+  claim if succeeds {
+    are_zero(result.pager.carried) and are_zero(result.grouper.totals)
+  }
+
   claim if succeeds { result.drafts.size == 0 and result.grouper.entries.size == 0 }
   claim if succeeds {
     result.format.grid.width == layout.width and result.format.levels.size == layout.levels.size
   }
 
   format = Format(layout)
-  Report { pager: Pager(format.room), grouper: Grouper(format), format }
+  Report { pager: Pager(format.room, format.grid.columns), grouper: Grouper(format), format }
 }
 
 // Adds the next row, and returns the pages that are now finished, which is usually none. A row
@@ -68,7 +76,10 @@ export fn Report.push(edit self, row: Row) -> List<Page> fails BadRow {
 
   claim if fails { identical(self, old self) }
   claim identical(@format, old @format)
-  claim if succeeds { @grouper.total == old @grouper.total + row.amount }
+  claim if succeeds {
+    adds_amounts(old @grouper.totals, row.amounts, @format.grid.columns, @grouper.totals)
+  }
+
   claim if succeeds { carries(old @pager.carried, result, @pager.carried) }
   claim if succeeds { have_height(result, @format.height) }
   claim if succeeds {
@@ -92,7 +103,7 @@ export fn Report.push(edit self, row: Row) -> List<Page> fails BadRow {
 export fn Report.finish(take self) -> List<Page> {
   claim terminates
   claim result.size >= 1
-  claim carries(old @pager.carried, result, old @grouper.total)
+  claim carries(old @pager.carried, result, old @grouper.totals)
   claim have_height(result, old @format.height)
   claim any rest: List<Draft> {
     are_pages_of(result, rest, old @format)
@@ -114,7 +125,9 @@ export fn Report.finish(take self) -> List<Page> {
 
 fn print_all(drafts: [Draft], format: Format) -> List<Page> {
   proved require every draft in drafts {
-    draft.sheet.room == format.room and sheet_fits(draft.sheet, format.grid)
+    draft.sheet.room == format.room
+      and draft.sheet.columns == format.grid.columns
+      and sheet_fits(draft.sheet, format.grid)
   }
 
   claim are_pages_of(result, drafts, format) and have_height(result, format.height)

@@ -1,8 +1,8 @@
 import unicode
 import ./layout { plain_layout }
 
-fn row(groups: [[u8]], description: Str, amount: Money) -> Row {
-  Row { groups, description, amount }
+fn row(groups: [[u8]], description: Str, amounts: [Money?]) -> Row {
+  Row { groups, description, amounts }
 }
 
 fn pages_of(layout: Layout, rows: [Row]) -> List<Page> {
@@ -12,10 +12,10 @@ fn pages_of(layout: Layout, rows: [Row]) -> List<Page> {
 }
 
 test "a group that goes on has its heading again, under what's brought forward" {
-  rows = List.filled(9, row(["Peru"], "Pumps", 1000.01))
+  rows = List.filled(9, row(["Peru"], "Pumps", [1000.01]))
   pages = pages_of(plain_layout(52, 12, ["Country"]), rows)
   expect pages.size == 2
-  expect pages[0].carried_forward == 6000.06 and pages[1].brought_forward == 6000.06
+  expect pages[0].carried_forward == [6000.06] and pages[1].brought_forward == [6000.06]
   expect pages[1].text == """
     Exposure                                      Page 2
     Deal                                             EUR
@@ -41,16 +41,18 @@ test "a report with no rows is one page with a total of nothing" {
 test "a report goes on as if a refused row had never been pushed" {
   layout = plain_layout(52, 12, ["Country"])
   var report = Report(layout)
-  _ = report.push(row(["Peru"], "Pumps", 1))
-  expect report.push(row(["Chile"], "Pumps", Money.units(Int.max_value()))) fails :total_too_large
-  expect report.push(row(["Chile ".repeat(50)], "Pumps", 1)) fails :names_too_long
-  _ = report.push(row(["Peru"], "Valves", 2))
+  _ = report.push(row(["Peru"], "Pumps", [1]))
+  expect report.push(row(["Chile"], "Pumps", [
+    Money.units(Int.max_value()),
+  ])) fails :total_too_large(0)
+  expect report.push(row(["Chile ".repeat(50)], "Pumps", [1])) fails :names_too_long
+  _ = report.push(row(["Peru"], "Valves", [2]))
   expect report.finish()
-    == pages_of(layout, [row(["Peru"], "Pumps", 1), row(["Peru"], "Valves", 2)])
+    == pages_of(layout, [row(["Peru"], "Pumps", [1]), row(["Peru"], "Valves", [2])])
 }
 
 test "a footnote starts under its row, and runs on to the next page" {
-  noted = Row { ..row([], "Pumps", 1), footnotes: ["One.", "Two,\nthree,\nfour."] }
+  noted = Row { ..row([], "Pumps", [1]), footnotes: ["One.", "Two,\nthree,\nfour."] }
   pages = pages_of(plain_layout(50, 10, []), [noted, Row { ..noted, footnotes: ["Five."] }])
   expect pages.map(page => page.text.lines()[4..].join("\n")) == [
     """
@@ -87,10 +89,10 @@ test "no text or amount makes a page outgrow the paper" (
     finished = report.push(Row {
       groups: [given.country, given.buyer],
       description: given.description,
-      amount: given.amount,
+      amounts: [given.amount],
       footnotes,
     }) catch e {
-      expect e is :names_too_long | :total_too_large
+      expect e is :names_too_long | :total_too_large(_)
       continue
     }
 
@@ -105,7 +107,7 @@ test "no text or amount makes a page outgrow the paper" (
 }
 
 test "the widest amount fits beside the widest description" {
-  widest = row([], "x".repeat(20), Money.units(Int.min_value()))
+  widest = row([], "x".repeat(20), [Money.units(Int.min_value())])
   lines = pages_of(plain_layout(50, 8, []), [widest])[0].text.lines()
   expect lines[4] == "{"x".repeat(20)}    -92,233,720,368,547,758.08"
   expect lines[5] == "Report total .......... -92,233,720,368,547,758.08"
@@ -113,7 +115,7 @@ test "the widest amount fits beside the widest description" {
 
 test "a character that's wider than the paper doesn't make a line too wide" {
   wide = "1\u{fe0f}{"\u{903}".repeat(99)}"
-  noted = Row { ..row([wide], wide, 1), footnotes: [wide] }
+  noted = Row { ..row([wide], wide, [1]), footnotes: [wide] }
   for page in pages_of(plain_layout(52, 40, ["Country"]), [noted]) {
     expect page.text.lines().all(line => unicode.display_width(line) <= 52)
   }
@@ -122,16 +124,17 @@ test "a character that's wider than the paper doesn't make a line too wide" {
 test "a total that swings between its limits is carried over every break" {
   most = Money.units(Int.max_value())
   swing: List<Money> = [most, -most, -most, -0.01, 0.01, most]
-  rows = (swing + swing).map(amount => row([], "Pumps\nValves\nPipes", amount))
+  entries = (swing + swing).map(amount => some(amount))
+  rows = List.filled_by(entries.size, at => row([], "Pumps\nValves\nPipes", entries[at..at + 1]))
   pages = pages_of(plain_layout(50, 8, []), rows)
   carried: List<Money> = [most, 0, -most, -most - 0.01, -most, 0]
-  expect pages.map(page => page.carried_forward) == carried + carried
+  expect pages.flat_map(page => page.carried_forward) == carried + carried
 }
 
 // Under the footnote's end there's room for three lines, which is a cheaper hole than a split row.
 test "a page ends with just the end of a footnote, if that keeps the next row whole" {
-  noted = Row { ..row(["Chile"], "Pumps", 1), footnotes: ["Late.\n".repeat(11)] }
-  tall = row(["Peru"], "Pumps\nValves\nPipes\nSpares", 2)
+  noted = Row { ..row(["Chile"], "Pumps", [1]), footnotes: ["Late.\n".repeat(11)] }
+  tall = row(["Peru"], "Pumps\nValves\nPipes\nSpares", [2])
   pages = pages_of(plain_layout(52, 15, ["Country"]), [noted, tall])
   expect pages.map(page => page.text.count("Late.")) == [5, 6, 0]
   expect not pages[1].text.contains("Peru")
@@ -141,7 +144,7 @@ test "a page ends with just the end of a footnote, if that keeps the next row wh
 // Neither U+2800, the braille blank, nor U+FFF9, which starts an annotation, puts ink on paper.
 test "a line with nothing to see can't leave a heading at the end of a page" {
   blanks = "{each("\u{2800}", "\u{fff9}")}\n".repeat(5)
-  padded = Row { ..row(["Peru"], "{blanks}Pumps", 1), footnotes: [blanks] }
+  padded = Row { ..row(["Peru"], "{blanks}Pumps", [1]), footnotes: [blanks] }
   layout = plain_layout(52, 11, ["Country"])
-  expect pages_of(layout, [padded]) == pages_of(layout, [row(["Peru"], "Pumps", 1)])
+  expect pages_of(layout, [padded]) == pages_of(layout, [row(["Peru"], "Pumps", [1])])
 }

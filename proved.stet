@@ -6,13 +6,13 @@ part proofs/report
 import ./block { Block, Note, in_full, notes_of }
 import ./groups { Group }
 import ./layout { Format }
-import ./listing { Entry, Place, are_grouped, cents_of_rows, column, fill, fills, is_report }
+import ./listing { Entry, Place, are_grouped, are_totals_of, column, fill, fills, is_report }
 import ./pager { Draft, blocks_on, notes_on }
 import ./row { notes_in }
 import ./showing { shows, shows_total }
 
-// If one page's text carries an amount forward, there's a next page, and its text brings the same
-// amount forward.
+// If one page's text carries totals forward, there's a next page, and its text brings the same
+// totals forward.
 pub proof fn what_is_carried_is_brought(
   drafts: [Draft],
   entries: [Entry],
@@ -30,19 +30,15 @@ pub proof fn what_is_carried_is_brought(
     and shows_total(
       texts[page][top + 1 + sheet.body.size],
       "Carried forward",
-      sheet.carried_forward.units,
+      sheet.carried_forward,
       format.grid,
     )
-    and shows_total(
-      texts[page + 1][top],
-      "Brought forward",
-      sheet.carried_forward.units,
-      format.grid,
-    )
+    and shows_total(texts[page + 1][top], "Brought forward", sheet.carried_forward, format.grid)
 }
 
-// A subtotal is the total of its group's rows. The group is the rows from `first` to `last`, which
-// have the same names as far as `depth`, where the row before them doesn't.
+// In each totalled column, a subtotal is the total of its group's rows. The group is the rows from
+// `first` to `last`, which have the same names as far as `depth`, where the row before them
+// doesn't.
 pub proof fn a_subtotal_adds_up(
   entries: [Entry],
   format: Format,
@@ -55,7 +51,11 @@ pub proof fn a_subtotal_adds_up(
   require every at in first..=last { are_in_one_group(entries[at], entries[first], depth) }
   require first == 0 or not are_in_one_group(entries[first - 1], entries[first], depth)
   decreases last
-  claim entries[last].groups[depth].total.units == cents_of_rows(entries[first..last + 1])
+  claim are_totals_of(
+    entries[last].groups[depth].totals,
+    entries[first..last + 1],
+    format.grid.columns,
+  )
 
   shares_its_groups(entries, format, last, depth)
   if last > first { a_subtotal_adds_up(entries, format, depth, first, last - 1) }

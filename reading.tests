@@ -90,7 +90,7 @@ fn Reader.read_page(edit self, page: Page, layout: Layout) {
   expect lines.filter(ends_with_amount).all(line => unicode.display_width(line) == layout.width)
   expect words_of(lines[..2]) == words_of(["Exposure Page {page.number} Deal EUR"])
 
-  expect page.brought_forward.units == @cents
+  expect page.brought_forward == [Money.units(@cents)]
   brought = if page.number == 1 or @has_seen_total {
     ""
   } else {
@@ -102,7 +102,7 @@ fn Reader.read_page(edit self, page: Page, layout: Layout) {
   rule =
     lines.find_where(line => line == "--------" or line.starts_with("-------- ")) else lines.size
   marks = @read_body(words_of(lines[4..rule]))
-  expect page.carried_forward.units == @cents
+  expect page.carried_forward == [Money.units(@cents)]
 
   notes = words_of(lines[min(rule + 1, lines.size)..])
   expect notes == @notes.first_items(notes.size)
@@ -172,7 +172,7 @@ pub fn push(edit report: Report, deal: Deal) -> List<Page> {
   report.push(Row {
     groups,
     description: deal.description,
-    amount: Money.units(deal.cents),
+    amounts: [Money.units(deal.cents)],
     footnotes,
   })
 }

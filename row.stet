@@ -15,7 +15,8 @@ pub data Row {
   // have the same bytes for its name, and for the names of the groups around it.
   groups: [[u8]],
   description: [u8],
-  amount: Money,
+  // An entry for each of the layout's columns, from left to right: an amount, or none.
+  amounts: [Money?],
   // The library numbers these, and puts their marks after the description. A blank one is left out.
   footnotes: [[u8]] = [],
 }
@@ -26,8 +27,13 @@ pub type BadRow =
   | not_utf8
   // The headings and subtotals of the row's groups would leave no room for it on a page.
   | names_too_long
-  // A subtotal or the report's total wouldn't fit in 64 bits.
-  | total_too_large
+  // The amounts fit, but a subtotal or the report's total would be wider than its column, or
+  // wouldn't fit in 64 bits. This holds the leftmost such column, where the first is 0.
+  | total_too_large(Int)
+  // The row doesn't have one entry for each column.
+  | wrong_amount_count
+  // An amount is wider than its column. This holds the leftmost such column, where the first is 0.
+  | amount_too_wide(Int)
 
 pub fn decode(bytes: [u8]) -> Str fails BadRow { bytes.utf8() else fail :not_utf8 }
 
@@ -38,19 +44,20 @@ pub spec fn all_utf8(texts: [[u8]]) -> Bool {
 // A line of a description, and the footnotes whose marks go after it.
 pub data MarkedLine { text: Text, notes: List<Note> = [] }
 
-pub data WrappedRow { lines: List<MarkedLine>, amount: Money } where lines.size >= 1
+pub data WrappedRow { lines: List<MarkedLine>, amounts: List<Money?> } where lines.size >= 1
 
 pub fn WrappedRow.note_count(self) -> Int { @lines.sum(line => line.notes.size) }
 
 pub spec fn notes_in(lines: [MarkedLine]) -> [Note] { lines.flat_map(line => line.notes) }
 
-// It has the row's amount, each line of its description, and each of its footnotes, in order. Any
-// lines after the description are only there for their marks, or for the amount if it has no other.
+// It has the row's amounts, each line of its description, and each of its footnotes, in order. Any
+// lines after the description are only there for their marks, or for the amounts if it has no
+// other.
 pub spec fn WrappedRow.is_all_of(self, row: Row, format: Format, earlier_notes: Int) -> Bool {
   opaque
 
   text = row.description.utf8() else return false
-  @amount == row.amount
+  @amounts == row.amounts
     and format.description(text) returns _
     and @lines.size >= format.description(text).size
     and (every at, line in @lines {
@@ -112,7 +119,7 @@ pub fn wrap_row(row: Row, format: Format, earlier_notes: Int, spare_lines: Int) 
   }
 
   claim if succeeds {
-    result.amount == row.amount and result.is_all_of(row, format, earlier_notes)
+    result.amounts == row.amounts and result.is_all_of(row, format, earlier_notes)
   }
 
   claim if succeeds {
@@ -147,7 +154,7 @@ pub fn wrap_row(row: Row, format: Format, earlier_notes: Int, spare_lines: Int) 
   }
 
   lines.push(last)
-  WrappedRow { lines, amount: row.amount }
+  WrappedRow { lines, amounts: row.amounts }
 }
 
 fn wrap_notes(footnotes: [[u8]], format: Format, earlier_notes: Int) -> List<Note> fails BadRow {

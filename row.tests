@@ -2,7 +2,7 @@ import ./layout { plain_layout }
 
 // Returns each line's text and marks, where a description has 22 columns.
 fn marked(description: Str, footnotes: [[u8]], spare_lines: Int = 50) -> List<Text> {
-  row = Row { groups: [], description, amount: 1, footnotes }
+  row = Row { groups: [], description, amounts: [1], footnotes }
   wrapped = wrap_row(row, Format(plain_layout(50, 60, [])), 7, spare_lines)
   wrapped.lines.map(line => "{line.text}{line.notes.map(note => note.number)}")
 }

@@ -1,7 +1,7 @@
 // What's on one page, before it's turned into text. The rules for a page are claims on this type,
 // so they hold however the breaks are chosen.
 
-import ./amounts { Money, is_money }
+import ./amounts { Column, Money, add_amounts, adds_amounts, overflows, total_at, totals_fit }
 import ./block { Block, Line, NoteLine, Tail, cents_in, mentioned, started, strands_nothing }
 
 // How many lines a page's body and footnotes take.
@@ -26,15 +26,22 @@ pub fn Fill.with_all_of(self, block: Block) -> Fill {
 pub type Sheet {
   // The lines that the body and the footnotes share.
   pub readonly room: Size,
-  pub readonly brought_forward: Money,
-  pub readonly carried_forward: Money,
+  pub readonly columns: List<Column>,
+  pub readonly brought_forward: List<Money>,
+  pub readonly carried_forward: List<Money>,
   pub readonly body: List<Line> = [],
   pub readonly notes: List<NoteLine> = [],
   pub readonly blocks: ProofOnly<List<Block>> = proof_only([]),
 }
   claim @body == body_of(@blocks)
   claim @body.size + (if @notes.size == 0 { 0 } else { @notes.size + 1 }) <= @room
-  claim @carried_forward.units == @brought_forward.units + cents_in(@body)
+  claim totals_fit(@brought_forward, @columns) and totals_fit(@carried_forward, @columns)
+  claim every index, column in @columns {
+    if column.is_totalled {
+      total_at(@carried_forward, index)
+        == total_at(@brought_forward, index) + cents_in(@body, index)
+    }
+  }
   claim strands_nothing(@body)
   claim mentioned(@body) == started(@notes)
 
@@ -46,15 +53,20 @@ pub spec fn body_of(blocks: [Block]) -> [Line] {
   first.repeated.map(heading => Line.heading(heading)) + blocks.flat_map(block => block.lines)
 }
 
-pub fn Sheet.new(room: Size, brought_forward: Money) -> Sheet {
-  Sheet { room, brought_forward, carried_forward: brought_forward }
+pub fn Sheet.new(room: Size, columns: [Column], brought_forward: [Money]) -> Sheet {
+  proved require totals_fit(brought_forward, columns)
+
+  Sheet { room, columns, brought_forward, carried_forward: brought_forward }
 }
 
 pub fn Sheet.fill(self) -> Fill { Fill { body: @body.size, notes: @notes.size } }
 
 // Moves as much of `tail` to the foot of the page as there's room for.
 pub fn Sheet.continue_note(edit self, edit tail: Tail) {
-  claim @body == old @body and identical(@blocks, old @blocks) and @room == old @room
+  claim @body == old @body
+    and identical(@blocks, old @blocks)
+    and @room == old @room
+    and @columns == old @columns
   claim @notes + tail.rest() == old @notes + (old tail).rest()
   claim @brought_forward == old @brought_forward and @carried_forward == old @carried_forward
   claim @notes.size + tail.lines.size == old @notes.size + old tail.lines.size
@@ -67,9 +79,12 @@ pub fn Sheet.continue_note(edit self, edit tail: Tail) {
 // Puts a block on the page, and returns the part of its last footnote that didn't fit.
 pub fn Sheet.place(edit self, take block: Block) -> Tail {
   proved require @fill().with_start_of(block).height() <= @room
-  proved require is_money(@carried_forward.units + block.amount.units)
-  claim @room == old @room and @brought_forward == old @brought_forward
-  claim @carried_forward == old @carried_forward + block.amount
+  proved require every index in 0..@columns.size {
+    not overflows(@carried_forward, block.amounts, @columns, index)
+  }
+
+  claim @room == old @room and @columns == old @columns and @brought_forward == old @brought_forward
+  claim adds_amounts(old @carried_forward, block.amounts, @columns, @carried_forward)
   claim @body.size
     == (if old @body.size == 0 { block.repeated.size } else { old @body.size }) + block.lines.size
   claim @notes.size + result.lines.size
@@ -81,7 +96,7 @@ pub fn Sheet.place(edit self, take block: Block) -> Tail {
   if @body.is_empty() { @body = block.repeated.map(heading => Line.heading(heading)) }
   @body.extend(block.lines)
   @notes.extend(block.notes)
-  @carried_forward += block.amount
+  add_amounts(edit @carried_forward, block.amounts, @columns)
   @blocks = proof_only(@blocks + [block])
 
   var tail = copy block.tail

@@ -1,3 +1,4 @@
+import ./amounts { totalled }
 import ./block { Note, Parts }
 
 fn row(amount: Money, take note_lines: List<Text> = []) -> Block {
@@ -7,24 +8,29 @@ fn row(amount: Money, take note_lines: List<Text> = []) -> Block {
     [Note { number: 1, lines: note_lines }]
   }
 
-  Block(Parts { repeated: Frozen.of(["Peru (continued)"]), text: "Pumps", amount, notes })
+  Block(Parts {
+    repeated: Frozen.of(["Peru (continued)"]),
+    text: "Pumps",
+    amounts: [amount],
+    notes,
+  })
 }
 
 test "the headings are repeated above the first block alone" {
-  var sheet = Sheet(10, 100)
+  var sheet = Sheet(10, [totalled(26)], [100])
   _ = sheet.place(row(2.50))
   _ = sheet.place(row(-0.01))
   expect sheet.body is [:heading("Peru (continued)"), :row(_), :row(_)]
-  expect sheet.brought_forward == 100 and sheet.carried_forward == 102.49
+  expect sheet.brought_forward == [100] and sheet.carried_forward == [102.49]
 }
 
 test "a footnote fills the page, and the rest goes on the next" {
-  var first = Sheet(5, 0)
+  var first = Sheet(5, [totalled(26)], [0])
   var tail = first.place(row(1, ["a", "b", "c"]))
   expect first.notes.map(line => line.text) == ["a", "b"]
   expect first.fill().height() == 5
 
-  var second = Sheet(5, 1)
+  var second = Sheet(5, [totalled(26)], [1])
   second.continue_note(edit tail)
   expect second.notes == [NoteLine { number: 1, is_first: false, text: "c" }]
   expect tail.lines.is_empty()

@@ -1,6 +1,7 @@
 // What it means for a page's text to show its sheet. Only claims use this. It reads the lines that
 // the caller gets, and shares no code with page.stet or grid.stet, which write them.
 
+import ./amounts { Money, amounts_fit, total_at, totals_fit }
 import ./block { Block, Line, NoteLine }
 import ./columns { all_fit, columns, fits }
 import ./grid { Grid }
@@ -36,13 +37,13 @@ pub spec fn shows(lines: [[u8]], draft: Draft, format: Format) -> Bool {
 
 pub spec fn shows_brought(text: [u8], draft: Draft, grid: Grid) -> Bool {
   if draft.number == 1 or draft.stage is :after_total { return text == "" }
-  shows_total(text, "Brought forward", draft.sheet.brought_forward.units, grid)
+  shows_total(text, "Brought forward", draft.sheet.brought_forward, grid)
 }
 
 pub spec fn shows_carried(text: [u8], draft: Draft, grid: Grid) -> Bool {
   match draft.stage {
-    :before_total => shows_total(text, "Carried forward", draft.sheet.carried_forward.units, grid)
-    :with_total => shows_total(text, "Report total", draft.sheet.carried_forward.units, grid)
+    :before_total => shows_total(text, "Carried forward", draft.sheet.carried_forward, grid)
+    :with_total => shows_total(text, "Report total", draft.sheet.carried_forward, grid)
     :after_total => text == ""
   }
 }
@@ -52,16 +53,9 @@ pub spec fn shows_line(text: [u8], line: Line, grid: Grid) -> Bool {
     :heading(heading) => text == heading.bytes
     :row(row) => {
       left = row.text.bytes + written_marks(row.marks)
-      if row.amount is some(amount) {
-        text == lined_up(left, [written(amount.units)], grid, ' ')
-      } else {
-        text == left
-      }
+      text == lined_up(left, written_amounts(row.amounts), grid, ' ')
     }
-    :subtotal(total) => {
-      amount = total.amount else return text == total.text.bytes
-      shows_total(text, total.text, amount.units, grid)
-    }
+    :subtotal(total) => shows_total(text, total.text, total.totals, grid)
     :gap => text == ""
   }
 }
@@ -82,8 +76,20 @@ pub spec fn spans(text: [u8], left: [u8], right: [u8]) -> Bool {
   spaces >= 2 and text == left + repeated_byte(' ', spaces) + right
 }
 
-pub spec fn shows_total(text: [u8], label: [u8], cents: Int, grid: Grid) -> Bool {
-  text == lined_up(label, [written(cents)], grid, '.')
+pub spec fn shows_total(text: [u8], label: [u8], totals: [Money], grid: Grid) -> Bool {
+  text == lined_up(label, written_totals(totals, grid), grid, '.')
+}
+
+pub spec fn written_amounts(amounts: [Money?]) -> [[u8]] {
+  amounts.map(entry => if entry is some(amount) { written(amount.units) } else { "-" })
+}
+
+// A column that isn't totalled has nothing.
+pub spec fn written_totals(totals: [Money], grid: Grid) -> [[u8]] {
+  range_list(0, totals.size).map(index => {
+    is_totalled = grid.columns.get(index) is some(column) and column.is_totalled
+    if is_totalled { written(total_at(totals, index)) } else { "" }
+  })
 }
 
 // `left`, and then each cell that isn't empty, as far along as makes it end at its column's right
@@ -116,12 +122,18 @@ pub spec fn written_marks(numbers: [Int]) -> [u8] {
   numbers.flat_map(number => " " + written_mark(number))
 }
 
-// The line will fit the paper once it's written, whatever its amount is.
+// The line will fit the paper once it's written, and each figure will fit its column.
 pub spec fn line_fits(line: Line, grid: Grid) -> Bool {
   match line {
     :heading(text) => fits(text, grid.width)
-    :row(row) => fits(row.text.bytes + written_marks(row.marks), grid.text_width)
-    :subtotal(total) => fits(total.text, grid.text_width)
+    :row(row) => {
+      fits(row.text.bytes + written_marks(row.marks), grid.text_width)
+        and (row.amounts.size == 0 or amounts_fit(row.amounts, grid.columns))
+    }
+    :subtotal(total) => {
+      fits(total.text, grid.text_width)
+        and (total.totals.size == 0 or totals_fit(total.totals, grid.columns))
+    }
     :gap => true
   }
 }

@@ -2,12 +2,20 @@
 
 part of pager
 
-proof fn rest_never_overflows(cents: Int, blocks: [Block], done: Int) {
-  require never_overflows(cents, blocks), 0 <= done <= blocks.size
-  claim never_overflows(cents + cents_of(blocks[..done]), blocks[done..])
+proof fn rest_never_overflows(cents: Int, blocks: [Block], done: Int, index: Int, column: Column) {
+  require never_overflows(cents, blocks, index, column), 0 <= done <= blocks.size
+  claim never_overflows(cents + cents_of(blocks[..done], index), blocks[done..], index, column)
 }
 
-pub proof fn one_more_never_overflows(cents: Int, blocks: [Block], next: Block) {
-  require never_overflows(cents, blocks), is_money(cents + cents_of(blocks) + next.amount.units)
-  claim never_overflows(cents, blocks + [next])
+pub proof fn one_more_never_overflows(
+  cents: Int,
+  blocks: [Block],
+  next: Block,
+  index: Int,
+  column: Column,
+) {
+  require never_overflows(cents, blocks, index, column)
+  require not column.is_totalled
+    or column.holds(cents + cents_of(blocks, index) + amount_at(next.amounts, index))
+  claim never_overflows(cents, blocks + [next], index, column)
 }

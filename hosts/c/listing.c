@@ -44,11 +44,13 @@ static void explain_layout(paginator_BadLayout problem) {
 }
 
 static const char *explain_row(paginator_BadRow problem) {
-  switch (problem) {
+  switch (problem.kind) {
     case paginator_BadRow_wrong_group_count: return "it doesn't have a name for each level";
     case paginator_BadRow_not_utf8: return "its text isn't UTF-8";
     case paginator_BadRow_names_too_long: return "its headings leave no room for it on a page";
     case paginator_BadRow_total_too_large: return "it would make a total too large";
+    case paginator_BadRow_wrong_amount_count: return "it doesn't have an entry for each column";
+    case paginator_BadRow_amount_too_wide: return "its amount is too wide";
   }
   abort();
 }
@@ -77,7 +79,7 @@ static const char *push_line(paginator_Report *report, char *line, size_t size) 
     paginator_Row row = {
       .groups = {fields, BUYER + 1},
       .description = fields[DESCRIPTION],
-      .amount = cents,
+      .amounts = {&(paginator_Decimal2OrNone){.is_some = true, .value = cents}, 1},
       .footnotes = {fields + FOOTNOTES, count - FOOTNOTES},
     };
     paginator_PageListOrBadRow pushed = paginator_Report_push(report, &row);

@@ -55,7 +55,8 @@ static paginator_Report new_report(void) {
 static paginator_PageListOrBadRow push(paginator_Report *report, const char *country, const char *buyer,
                                        const char *description, int64_t cents, const char *footnote) {
   paginator_Bytes groups[] = {bytes(country), bytes(buyer)}, note = bytes(footnote);
-  paginator_Row row = {{groups, 2}, bytes(description), cents, {&note, 1}};
+  paginator_Decimal2OrNone amount = {.is_some = true, .value = cents};
+  paginator_Row row = {{groups, 2}, bytes(description), {&amount, 1}, {&note, 1}};
   return paginator_Report_push(report, &row);
 }
 
@@ -73,7 +74,7 @@ static void test_buffers_may_be_reused(void) {
   strcpy(buffer, "????");
 
   paginator_PageList pages = paginator_Report_finish((paginator_ReportTaken){&report});
-  EXPECT(pages.size == 1 && pages.data[0].carried_forward == 150);
+  EXPECT(pages.size == 1 && pages.data[0].carried_forward.data[0] == 150);
   EXPECT(contains(pages.data[0].text, "Peru [1]") && !contains(pages.data[0].text, "?"));
   paginator_drop_PageList(&pages);
 }
@@ -83,24 +84,28 @@ static void test_bad_rows_are_refused_and_a_report_may_be_abandoned(void) {
   EXPECT(push(&report, "Peru", "Acme", "Pumps", INT64_MAX, "").kind == paginator_PageListOrBadRow_ok);
 
   paginator_PageListOrBadRow latin1 = push(&report, "C\xf4te", "Acme", "Pumps", 0, "");
-  EXPECT(latin1.kind == paginator_PageListOrBadRow_failed && latin1.failed == paginator_BadRow_not_utf8);
+  EXPECT(latin1.kind == paginator_PageListOrBadRow_failed && latin1.failed.kind == paginator_BadRow_not_utf8);
   paginator_PageListOrBadRow large = push(&report, "Togo", "Acme", "Pumps", 1, "");
-  EXPECT(large.kind == paginator_PageListOrBadRow_failed && large.failed == paginator_BadRow_total_too_large);
+  EXPECT(large.kind == paginator_PageListOrBadRow_failed && large.failed.kind == paginator_BadRow_total_too_large);
   paginator_PageListOrBadRow empty = paginator_Report_push(&report, &(paginator_Row){0});
-  EXPECT(empty.kind == paginator_PageListOrBadRow_failed && empty.failed == paginator_BadRow_wrong_group_count);
+  EXPECT(empty.kind == paginator_PageListOrBadRow_failed && empty.failed.kind == paginator_BadRow_wrong_group_count);
 
   paginator_drop_Report(&report);
 }
 
+typedef struct {
+  int64_t number, carried_forward;
+} LastPage;
+
 // Checks that the pages go on from `last`, makes that the last of them, and frees them.
-static void check_pages(paginator_PageList pages, paginator_Page *last) {
+static void check_pages(paginator_PageList pages, LastPage *last) {
   for (size_t i = 0; i < pages.size; i++) {
     paginator_Page page = pages.data[i];
     size_t lines = 0;
     for (size_t at = 0; at < page.text.size; at++) lines += page.text.data[at] == '\n';
-    EXPECT(lines == 60 && page.number == last->number + 1 && page.brought_forward == last->carried_forward);
+    EXPECT(lines == 60 && page.number == last->number + 1 && page.brought_forward.data[0] == last->carried_forward);
     last->number = page.number;
-    last->carried_forward = page.carried_forward;
+    last->carried_forward = page.carried_forward.data[0];
   }
   paginator_drop_PageList(&pages);
 }
@@ -109,7 +114,7 @@ static void check_pages(paginator_PageList pages, paginator_Page *last) {
 static void test_a_million_rows_take_little_memory(void) {
   enum { ROWS = 1000000 };
   paginator_Report report = new_report();
-  paginator_Page last = {0};
+  LastPage last = {0};
   int64_t total = 0;
   for (int64_t i = 0; i < ROWS; i++) {
     char country[32], buyer[32];
