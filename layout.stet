@@ -1,6 +1,6 @@
 // Divides the paper into columns, and words the lines that don't come from a row.
 
-import ./amounts { Column }
+import ./amounts { Column, ColumnWidth }
 import ./columns {
   adds_up, all_fit, ascii_is_its_size, columns, fits, indent_adds_up, is_ascii, measure,
 }
@@ -8,6 +8,14 @@ import ./grid { Grid, gutter, margin }
 import ./pager
 import ./showing { spans, written_mark }
 import ./wrap { wrap }
+
+pub data AmountColumn {
+  title: [u8],
+  // From 4 to 26. An amount's sign and commas count, so -1,234.50 needs 9.
+  width: Int,
+  // Whether subtotals, and the totals of the pages and the report, have a figure here.
+  is_totalled: Bool,
+}
 
 // Text is UTF-8. It's passed as bytes so that bad text is refused, and doesn't stop the process.
 pub data Layout {
@@ -19,11 +27,13 @@ pub data Layout {
   // What rows are grouped by, outermost first, such as Country, Sector and Buyer. It may be empty.
   levels: [[u8]],
   description_title: [u8],
-  amount_title: [u8],
+  // From left to right. At least one has to be totalled.
+  columns: [AmountColumn],
 }
 
 // `too_narrow` holds the least width that would do, and `too_short` the least height at this width.
-pub type BadLayout = not_utf8 | too_narrow(Int) | too_short(Int)
+// `bad_columns` means that a column's width is out of range, or that no column is totalled.
+pub type BadLayout = not_utf8 | too_narrow(Int) | too_short(Int) | bad_columns
 
 // Each of these has room for any 64-bit number, so that no report outgrows its paper.
 const page_number_margin = 28
@@ -59,18 +69,19 @@ pub fn Format.new(layout: Layout) -> Format fails BadLayout {
     result.height == layout.height and result.grid.width == layout.width
   }
 
+  claim if succeeds { are_as_given(result.grid.columns, layout.columns) }
+
   width = layout.width
-  amount_columns: List<Column> = [Column { width: 26, is_totalled: true }]
+  amount_columns = checked_columns(layout.columns)
   least_width = max(least_text_width(layout.levels.size) + margin(amount_columns), narrowest_paper)
   if width < least_width { fail :too_narrow(least_width) }
   grid = Grid(width, amount_columns)
   levels = layout.levels.map(level => decode(level))
+  titles = layout.columns.map(column => decode(column.title))
 
   var header = wrap(decode(layout.title), width - page_number_margin)
   title = if header.is_empty() { "" } else { header.remove(0) }
-  header.append(
-    column_titles(decode(layout.description_title), [decode(layout.amount_title)], grid)
-  )
+  header.append(column_titles(decode(layout.description_title), titles, grid))
   proof ascii_is_its_size("-".repeat(width))
   header.push("-".repeat(width))
 
@@ -80,6 +91,20 @@ pub fn Format.new(layout: Layout) -> Format fails BadLayout {
   least_height = frame + room_needed(label_lines)
   if layout.height < least_height { fail :too_short(least_height) }
   Format { grid, height: layout.height, levels, title, header, room: layout.height - frame }
+}
+
+pub spec fn are_as_given(checked: [Column], given: [AmountColumn]) -> Bool {
+  checked.size == given.size and every index, column in checked {
+    column.width == given[index].width and column.is_totalled == given[index].is_totalled
+  }
+}
+
+fn checked_columns(given: [AmountColumn]) -> List<Column> fails BadLayout {
+  if not given.any(column => column.is_totalled) { fail :bad_columns }
+  given.map(column => {
+    width = ColumnWidth.of(column.width) else fail BadLayout.bad_columns
+    Column { width, is_totalled: column.is_totalled }
+  })
 }
 
 fn decode(bytes: [u8]) -> Text fails BadLayout { bytes.utf8() else fail :not_utf8 }

@@ -1,12 +1,26 @@
-pub fn plain_layout(width: u16, height: u16, levels: [[u8]]) -> Layout {
-  Layout {
-    title: "Exposure",
-    width,
-    height,
-    levels,
-    description_title: "Deal",
-    amount_title: "EUR",
-  }
+pub fn summed(title: [u8], width: Int) -> AmountColumn {
+  AmountColumn { title, width, is_totalled: true }
+}
+
+pub fn unsummed(title: [u8], width: Int) -> AmountColumn {
+  AmountColumn { title, width, is_totalled: false }
+}
+
+const one_column: [AmountColumn] = [summed("EUR", 26)]
+
+pub const three_columns: [AmountColumn] = [
+  unsummed("Cover %", 6),
+  summed("Drawn", 12),
+  summed("Overdue 90 days", 9),
+]
+
+pub fn plain_layout(
+  width: u16,
+  height: u16,
+  levels: [[u8]],
+  given: [AmountColumn] = one_column,
+) -> Layout {
+  Layout { title: "Exposure", width, height, levels, description_title: "Deal", columns: given }
 }
 
 test "the header has the titles and a rule" {
@@ -18,7 +32,7 @@ test "the header has the titles and a rule" {
 
 test "long titles are wrapped, and leave less room" {
   long = "Exposure by country, sector and buyer"
-  format = Format(Layout { ..plain_layout(50, 20, []), title: long, amount_title: long })
+  format = Format(Layout { ..plain_layout(50, 20, []), title: long, columns: [summed(long, 26)] })
   expect format.title == "Exposure by country,"
   expect format.header[..3] == [
     "sector and buyer",
@@ -40,6 +54,7 @@ test "text that isn't UTF-8 is refused" {
   bad: List<u8> = [0xe9]
   expect Format(plain_layout(80, 60, [bad])) fails :not_utf8
   expect Format(Layout { ..plain_layout(80, 60, []), title: bad }) fails :not_utf8
+  expect Format(plain_layout(80, 60, [], [summed("A", 6), summed(bad, 6)])) fails :not_utf8
 }
 
 test "a group's labels are indented, and its subtotal's stays clear of the amounts" {
@@ -65,7 +80,7 @@ test "the header has every word of each title, in order" (title: Count, left: Co
     ..plain_layout(50, 99, []),
     title: numbered_words("t", title),
     description_title: numbered_words("l", left),
-    amount_title: numbered_words("r", right),
+    columns: [summed(numbered_words("r", right), 26)],
   })
 
   words = "{format.title} {format.header.join(" ")}".words().map(word => "{word}")
@@ -92,7 +107,7 @@ test "the size in a refusal is the least that would do, whatever the titles" (
 ) {
   plain = plain_layout(0, 0, [])
   names = levels.map(level => level.bytes)
-  layout = Layout { ..plain, title, amount_title: column, levels: names }
+  layout = Layout { ..plain, title, columns: [summed(column, 26)], levels: names }
   width = u16(50 + 2 * levels.size)
   expect Format(Layout { ..layout, width: width - 1 }) fails :too_narrow(least) and least == width
 
@@ -109,4 +124,34 @@ test "the size in a refusal is the least that would do, whatever the titles" (
   }
 
   panic("paper with no lines is refused")
+}
+
+test "the least paper goes by the columns, and is never under 50 wide" {
+  expect Format(plain_layout(56, 14, ["Country"], three_columns)) fails :too_narrow(57)
+  expect Format(plain_layout(57, 11, ["Country"], three_columns)) fails :too_short(12)
+  expect Format(plain_layout(57, 12, ["Country"], three_columns)) succeeds
+  expect Format(plain_layout(49, 14, [], [summed("EUR", 4)])) fails :too_narrow(50)
+  expect Format(plain_layout(50, 14, ["Country"], [summed("EUR", 4)])) succeeds
+}
+
+test "every column's width has to be in range, and one column has to be totalled" {
+  expect Format(plain_layout(80, 66, [], [])) fails :bad_columns
+  expect Format(plain_layout(80, 66, [], [unsummed("Rate", 6)])) fails :bad_columns
+  width = each(3, 27, Int.min_value(), Int.max_value())
+  expect Format(plain_layout(80, 66, [], [summed("EUR", width)])) fails :bad_columns
+  expect Format(
+    plain_layout(80, 66, [], [summed("EUR", 6), unsummed("Rate", width)])
+  ) fails :bad_columns
+}
+
+test "the report's title wraps the same whatever the columns, and the description's in what they leave" {
+  long = "Exposure by country, sector and buyer"
+  format = Format(Layout {
+    ..plain_layout(50, 20, [], [summed("Overdue", 4)]),
+    title: long,
+    description_title: long,
+  })
+
+  expect format.title == "Exposure by country,"
+  expect format.header[..3] == ["sector and buyer", "{long}         Over", "due".pad_start(50)]
 }

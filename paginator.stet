@@ -3,7 +3,7 @@
 
 import ./amounts { Money, adds_amounts, are_zero, total_at }
 import ./groups { Grouper }
-import ./layout { BadLayout, Format, Layout }
+import ./layout { BadLayout, Format, Layout, are_as_given }
 import ./listing { adds_row, is_report }
 import ./page { Page, is_page_of, print }
 import ./pager { Draft, Pager }
@@ -54,6 +54,7 @@ export fn Report.new(layout: Layout) -> Report fails BadLayout {
     are_zero(result.pager.carried) and are_zero(result.grouper.totals)
   }
 
+  claim if succeeds { are_as_given(result.format.grid.columns, layout.columns) }
   claim if succeeds { result.drafts.size == 0 and result.grouper.entries.size == 0 }
   claim if succeeds {
     result.format.grid.width == layout.width and result.format.levels.size == layout.levels.size

@@ -1,5 +1,5 @@
 import unicode
-import ./layout { plain_layout }
+import ./layout { AmountColumn, plain_layout, summed, three_columns, unsummed }
 
 fn row(groups: [[u8]], description: Str, amounts: [Money?]) -> Row {
   Row { groups, description, amounts }
@@ -147,4 +147,110 @@ test "a line with nothing to see can't leave a heading at the end of a page" {
   padded = Row { ..row(["Peru"], "{blanks}Pumps", [1]), footnotes: [blanks] }
   layout = plain_layout(52, 11, ["Country"])
   expect pages_of(layout, [padded]) == pages_of(layout, [row(["Peru"], "Pumps", [1])])
+}
+
+test "several columns are printed side by side, and each totalled one is carried forward" {
+  crushers = "Two ore crushers with spare parts"
+  pages = pages_of(plain_layout(60, 14, ["Country"], three_columns), [
+    row(["Chile"], "Pumps", [95, 1250.50, none]),
+    Row { ..row(["Chile"], crushers, [90, 40_000, 500]), footnotes: ["Under review."] },
+    row(["Peru"], "Cranes", [100, -250, 0]),
+    row(["Peru"], "", [none, none, none]),
+  ])
+
+  expect pages.map(page => page.brought_forward) == [[0, 0, 0], [0, 41_250.50, 500]]
+  expect pages.map(page => page.carried_forward) == [[0, 41_250.50, 500], [0, 41_000.50, 500]]
+  expect pages[0].text == """
+    Exposure                                              Page 1
+    Deal                          Cover         Drawn    Overdue
+                                      %                  90 days
+    ------------------------------------------------------------
+
+    Country: Chile
+      Pumps                       95.00      1,250.50          -
+      Two ore crushers with
+        spare parts [1]           90.00     40,000.00     500.00
+    Country total: Chile .................. 41,250.50     500.00
+
+    Carried forward ....................... 41,250.50     500.00
+    --------
+    [1] Under review.
+
+    """
+  expect pages[1].text == """
+    Exposure                                              Page 2
+    Deal                          Cover         Drawn    Overdue
+                                      %                  90 days
+    ------------------------------------------------------------
+    Brought forward ....................... 41,250.50     500.00
+    Country: Peru
+      Cranes                     100.00       -250.00       0.00
+                                      -             -          -
+    Country total: Peru ..................... -250.00       0.00
+
+    Report total .......................... 41,000.50     500.00
+
+
+
+
+    """
+}
+
+test "a report with no rows has 0.00 in each totalled column" {
+  [page] =
+    pages_of(plain_layout(60, 14, ["Country"], three_columns), []) else panic("it has one page")
+  expect page.text.lines()[5] == "Report total {".".repeat(31)} 0.00       0.00"
+}
+
+test "a line of totals ends at its last figure, and a column that isn't totalled can't overflow" {
+  rows = [row([], "Pumps", [1, 999.99]), row([], "Pipes", [2, 999.99])]
+  pages = pages_of(plain_layout(50, 8, [], [summed("EUR", 6), unsummed("Rate", 6)]), rows)
+  expect pages[0].text.lines()[6] == "Report total {".".repeat(24)} 3.00"
+
+  huge = row([], "Pumps", [1, Money.units(Int.max_value())])
+  widest = pages_of(plain_layout(60, 8, [], [summed("EUR", 6), unsummed("Rate", 26)]), [huge, huge])
+  expect widest[0].carried_forward == [2, 0]
+}
+
+const two_narrow: [AmountColumn] = [summed("A", 6), summed("B", 6)]
+
+test "a row that's refused for its amounts changes nothing, in any column" {
+  var report = Report(plain_layout(50, 20, ["Country"], two_narrow))
+  _ = report.push(row(["Chile"], "x", [1, 999.99]))
+  late = Row { ..row(["Peru"], "x", [1, 0.01]), footnotes: ["Late."] }
+  expect report.push(late) fails :total_too_large(1)
+  expect report.push(row(["Peru"], "x", [1, -100])) fails :amount_too_wide(1)
+  expect report.push(row(["Chile"], "x", [1])) fails :wrong_amount_count
+  expect report.push(row(["Chile"], "x", [1, none, none])) fails :wrong_amount_count
+  _ = report.push(Row { ..row(["Chile"], "x", [1, -99.99]), footnotes: ["Paid."] })
+
+  [page] = report.finish() else panic("it has one page")
+  expect page.text.lines()[3..].filter(line => not line.is_empty()) == [
+    "Country: Chile",
+    "  x                                   1.00  999.99",
+    "  x [1]                               1.00  -99.99",
+    "Country total: Chile ................ 2.00  900.00",
+    "Report total ........................ 2.00  900.00",
+    "--------",
+    "[1] Paid.",
+  ]
+}
+
+test "a row is refused if only its group's total would be too wide" {
+  var report = Report(plain_layout(50, 20, ["Country"], two_narrow))
+  _ = report.push(row(["Chile"], "x", [500, 0]))
+  _ = report.push(row(["Peru"], "x", [-60, 0]))
+  expect report.push(row(["Peru"], "x", [-40, 0])) fails :total_too_large(0)
+  expect report.finish().map(page => page.carried_forward) == [[440, 0]]
+}
+
+test "a refusal names the leftmost column at fault, whichever total it's in" {
+  var report = Report(plain_layout(50, 20, ["Country"], two_narrow))
+  _ = report.push(row(["Chile"], "x", [500, 999.99]))
+  _ = report.push(row(["Peru"], "x", [-60, none]))
+  expect report.push(row(["Peru"], "x", [1000, 1000])) fails :amount_too_wide(0)
+  expect report.push(row(["Peru"], "x", [-40, 0.01])) fails :total_too_large(0)
+
+  // A total is only at fault if all of the row's amounts fit.
+  expect report.push(row(["Peru"], "x", [-40, 1000])) fails :amount_too_wide(1)
 }

@@ -126,7 +126,7 @@ int main(int argc, char **argv) {
     .height = (uint16_t)height,
     .levels = {levels, sizeof levels / sizeof *levels},
     .description_title = bytes("Transaction"),
-    .amount_title = bytes("Exposure (EUR)"),
+    .columns = {&(paginator_AmountColumn){bytes("Exposure (EUR)"), 26, true}, 1},
   };
   paginator_ReportOrBadLayout report = paginator_Report_new(&layout);
   if (report.kind == paginator_ReportOrBadLayout_failed) {

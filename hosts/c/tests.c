@@ -46,7 +46,8 @@ static paginator_Bytes bytes(const char *text) {
 
 static paginator_Report new_report(void) {
   paginator_Bytes levels[] = {bytes("Country"), bytes("Buyer")};
-  paginator_Layout layout = {.width = 80, .height = 60, .levels = {levels, 2}};
+  paginator_AmountColumn column = {.width = 26, .is_totalled = true};
+  paginator_Layout layout = {.width = 80, .height = 60, .levels = {levels, 2}, .columns = {&column, 1}};
   paginator_ReportOrBadLayout made = paginator_Report_new(&layout);
   EXPECT(made.kind == paginator_ReportOrBadLayout_ok);
   return made.ok;
