@@ -155,3 +155,21 @@ test "the report's title wraps the same whatever the columns, and the descriptio
   expect format.title == "Exposure by country,"
   expect format.header[..3] == ["sector and buyer", "{long}         Over", "due".pad_start(50)]
 }
+
+test "each column's title is whole in its own column, aligned right and from the top" (
+  first: ColumnWidth,
+  second: ColumnWidth,
+  counts: [Count; 2],
+) {
+  titles = [numbered_words("a", counts[0]), numbered_words("b", counts[1])]
+  format = Format(plain_layout(80, 99, [], [summed(titles[0], first), unsummed(titles[1], second)]))
+  for index, (width, edge) in [(Int(first), 78 - second), (Int(second), 80)] {
+    wanted = wrap(titles[index], width)
+    for at, line in format.header[..format.header.size - 1] {
+      expect line.pad_end(80)[edge - width - 2..edge]
+        == (wanted.get(at) else "").pad_start(width + 2)
+    }
+
+    expect wanted.size < format.header.size
+  }
+}

@@ -7,13 +7,14 @@ import unicode
 import ./layout { plain_layout }
 import ./page { Page }
 import ./paginator { Report }
-import ./reading { Deal, Depth, Extra, level_names, next_deal, paper, push }
+import ./reading {
+  Deal, Depth, Extra, amount_fault, level_names, next_deal, paper, push, some_columns, taken_by,
+}
+import ./row { BadRow }
 
-// `room` is the lines that a page has for its body and footnotes.
-data Paper { width: Int, room: Int }
-
-// The columns to the left of the amounts.
-fn Paper.left(self) -> Int { @width - 28 }
+// `room` is the lines that a page has for its body and footnotes, and `left` is the width to the
+// left of the amounts.
+data Paper { width: Int, room: Int, left: Int }
 
 // Returns the width of each line. No word of a random report is too long for one.
 fn widths(text: Str, width: Int) -> List<Int> {
@@ -43,7 +44,7 @@ fn Paper.headings(self, deal: Deal, from: Int, to: Int, suffix: Str = "") -> Int
 fn Paper.subtotals(self, deal: Deal, from: Int) -> Int {
   var lines = 0
   for depth in from..deal.groups.size {
-    lines += widths("{level_names[depth]} total: {deal.groups[depth]}", @left() - 2 * depth).size
+    lines += widths("{level_names[depth]} total: {deal.groups[depth]}", @left - 2 * depth).size
   }
 
   if lines == 0 { 0 } else { lines + 1 }  // A blank line follows them.
@@ -58,12 +59,12 @@ fn Paper.spare(self, deal: Deal) -> Int {
 // Returns, for each of a deal's lines, the heights of the footnotes that it mentions.
 fn Paper.notes_by_line(self, deal: Deal, earlier_notes: Int) -> List<List<Int>> {
   indent = 2 * deal.groups.size
-  description = widths(deal.description, @left() - indent - 2)
+  description = widths(deal.description, @left - indent - 2)
   var lines = List.filled(max(description.size, 1), List<Int>())
   var used = indent + (description.last() else 0) + (if description.size > 1 { 2 } else { 0 })
   for at, footnote in deal.footnotes {
     mark = " [{earlier_notes + at + 1}]".size
-    if used + mark > @left() or lines[lines.size - 1].sum() > min(10, @spare(deal)) {
+    if used + mark > @left or lines[lines.size - 1].sum() > min(10, @spare(deal)) {
       lines.push([])
       used = indent
     }
@@ -171,14 +172,19 @@ test "each page ends at its cheapest break, and only a row that can't fit is ref
   wider: Extra,
   taller: Extra,
 ) {
-  (width, height) = paper(depth, wider, taller)
-  model = Paper { width, room: height - 5 }
-  var report = Report(plain_layout(width, height, level_names[..depth].map(name => name.bytes)))
-  var rng = random.new(seed), deals = List<Deal>(), pages = List<Page>()
+  var rng = random.new(seed)
+  columns = some_columns(edit rng)
+  (width, height) = paper(depth, columns, wider, taller)
+  model = Paper { width, room: height - 5, left: width - taken_by(columns) }
+  var report =
+    Report(plain_layout(width, height, level_names[..depth].map(name => name.bytes), columns))
+  var deals = List<Deal>(), pages = List<Page>()
   for _ in 0..rng.below(80) {
-    deal = next_deal(edit rng, deals.last()?.groups else List.filled(depth, "A"))
+    deal = next_deal(edit rng, deals.last()?.groups else List.filled(depth, "A"), columns)
     if model.spare(deal) < 0 {
       expect push(edit report, deal) fails :names_too_long
+    } else if amount_fault(deals, deal, columns) is some(fault) {
+      expect push(edit report, deal) fails BadRow(reason) and reason == fault
     } else {
       pages.append(push(edit report, deal))
       deals.push(deal)

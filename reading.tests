@@ -4,22 +4,70 @@
 import random
 import unicode
 import ./amounts { Money }
-import ./layout { BadLayout, Layout, plain_layout }
+import ./layout { AmountColumn, BadLayout, Layout, plain_layout, summed }
 import ./page { Page }
 import ./paginator { Report }
 import ./row { BadRow, Row }
 
 pub const level_names: List<Text> = ["Country", "Sector", "Buyer"]
 
-pub data Deal { groups: List<Text>, description: Text, cents: Int, footnotes: List<Text> }
+pub data Deal { groups: List<Text>, description: Text, cents: List<Int?>, footnotes: List<Text> }
 
-type Role = heading | description | mark | amount(Int) | subtotal
+type Role = heading | description | mark | amount(Entry) | subtotal
+
+data Entry { index: Int, cents: Int }
 
 // `above` has the headings that a page has to repeat if it begins with this word.
 data Word { text: Text, role: Role, above: Text }
 
 fn written(cents: Int) -> Text {
   "{if cents < 0 { "-" } else { "" }}{(cents.abs() / 100).with_commas()}.{(cents.abs() % 100).zero_pad(2)}"
+}
+
+// The width that these columns take, with two spaces before each.
+pub fn taken_by(columns: [AmountColumn]) -> Int { columns.sum(column => 2 + column.width) }
+
+// A figure is read with the place where it ends, as in 1,250.50@49.
+fn in_column(figure: Str, layout: Layout, index: Int) -> Text {
+  "{figure}@{layout.width - taken_by(layout.columns[index + 1..])}"
+}
+
+fn total_words(label: Str, cents: [Int], layout: Layout) -> List<Text> {
+  var words = words_of([label])
+  for index, column in layout.columns {
+    if column.is_totalled { words.push(in_column(written(cents[index]), layout, index)) }
+  }
+
+  words
+}
+
+fn column_total(deals: [Deal], index: Int) -> Int { deals.sum(deal => deal.cents[index] else 0) }
+
+// The deals that are in the last one's first `count` groups with it.
+fn last_group(deals: [Deal], count: Int) -> [Deal] {
+  path = deals[deals.size - 1].groups[..count]
+  deals[(deals.find_last_where(other => other.groups[..count] != path) else -1) + 1..]
+}
+
+// What's wrong with the amounts of `deal`, after `earlier`. This adds up every total again.
+pub fn amount_fault(earlier: [Deal], deal: Deal, columns: [AmountColumn]) -> BadRow? {
+  for index, column in columns {
+    if deal.cents[index] is some(cents) and written(cents).size > column.width {
+      return :amount_too_wide(index)
+    }
+  }
+
+  deals = earlier + [deal]
+  for index, column in columns {
+    for count in 0..=deal.groups.size {
+      total = column_total(last_group(deals, count), index)
+      if column.is_totalled and written(total).size > column.width {
+        return :total_too_large(index)
+      }
+    }
+  }
+
+  none
 }
 
 fn continued(groups: [Text]) -> Text {
@@ -31,7 +79,7 @@ fn add_words(edit words: List<Word>, text: Str, role: Role, above: Str) {
 }
 
 // Returns the words of the report's body, and those of its footnotes.
-fn model(deals: [Deal]) -> (List<Word>, List<Text>) {
+fn model(deals: [Deal], layout: Layout) -> (List<Word>, List<Text>) {
   var body = List<Word>(), notes = List<Text>(), number = 0
   for at, deal in deals {
     for depth, name in deal.groups {
@@ -52,13 +100,18 @@ fn model(deals: [Deal]) -> (List<Word>, List<Text>) {
       notes.append(words_of(["[{number}] {footnote}"]))
     }
 
-    add_words(edit body, written(deal.cents), :amount(deal.cents), above)
+    for index, entry in deal.cents {
+      figure = in_column(entry.map(cents => written(cents)) else "-", layout, index)
+      add_words(edit body, figure, :amount(Entry { index, cents: entry else 0 }), above)
+    }
+
     for depth, name in reverse deal.groups {
       path = deal.groups[..depth + 1]
       if deals.get(at + 1) is some(next) and next.groups[..depth + 1] == path { continue }
-      first = (deals[..at].find_last_where(other => other.groups[..depth + 1] != path) else -1) + 1
-      cents = deals[first..at + 1].sum(member => member.cents)
-      add_words(edit body, "{level_names[depth]} total: {name} {written(cents)}", :subtotal, above)
+      members = last_group(deals[..at + 1], depth + 1)
+      cents = List.filled_by(deal.cents.size, index => column_total(members, index))
+      subtotal = total_words("{level_names[depth]} total: {name}", cents, layout)
+      add_words(edit body, subtotal.join(" "), :subtotal, above)
     }
   }
 
@@ -69,8 +122,11 @@ fn model(deals: [Deal]) -> (List<Word>, List<Text>) {
 fn words_of(lines: [Str]) -> List<Text> {
   var words = List<Text>()
   for line in lines {
-    for word in line.words() {
-      if not word.starts_with(".") { words.push(word) }
+    var end = -1
+    for word in line.split(' ') {
+      end += 1 + unicode.display_width(word)
+      if word.is_empty() or word.starts_with(".") { continue }
+      words.push(if is_figure(word) { "{word}@{end}" } else { word })
     }
   }
 
@@ -78,31 +134,32 @@ fn words_of(lines: [Str]) -> List<Text> {
 }
 
 // No other word of a random report has a decimal point.
-fn ends_with_amount(line: Str) -> Bool { line.get(line.size - 3) == '.' }
+fn is_figure(word: Str) -> Bool { word == "-" or word.get(word.size - 3) == '.' }
 
-// What hasn't been read yet, and the total of what has.
-type Reader { body: List<Word>, notes: List<Text>, cents: Int = 0, has_seen_total: Bool = false }
+// What hasn't been read yet, and the totals of what has.
+type Reader { body: List<Word>, notes: List<Text>, cents: List<Int>, has_seen_total: Bool = false }
 
 fn Reader.read_page(edit self, page: Page, layout: Layout) {
   lines = page.text.lines()
   expect lines.size == layout.height
   expect lines.all(line => unicode.display_width(line) <= layout.width)
-  expect lines.filter(ends_with_amount).all(line => unicode.display_width(line) == layout.width)
-  expect words_of(lines[..2]) == words_of(["Exposure Page {page.number} Deal EUR"])
+  expect not lines.any(line => line.ends_with(" "))
+  expect words_of(lines[..2])
+    == words_of(["Exposure Page {page.number} Deal{" EUR".repeat(layout.columns.size)}"])
 
-  expect page.brought_forward == [Money.units(@cents)]
-  brought = if page.number == 1 or @has_seen_total {
-    ""
+  expect page.brought_forward.map(total => total.units) == @cents
+  brought: List<Text> = if page.number == 1 or @has_seen_total {
+    []
   } else {
-    "Brought forward {written(@cents)}"
+    total_words("Brought forward", @cents, layout)
   }
 
-  expect words_of(lines[3..4]) == words_of([brought])
+  expect words_of(lines[3..4]) == brought
 
   rule =
     lines.find_where(line => line == "--------" or line.starts_with("-------- ")) else lines.size
-  marks = @read_body(words_of(lines[4..rule]))
-  expect page.carried_forward == [Money.units(@cents)]
+  marks = @read_body(words_of(lines[4..rule]), layout)
+  expect page.carried_forward.map(total => total.units) == @cents
 
   notes = words_of(lines[min(rule + 1, lines.size)..])
   expect notes == @notes.first_items(notes.size)
@@ -117,13 +174,14 @@ fn Reader.read_page(edit self, page: Page, layout: Layout) {
 }
 
 // Returns the marks that are in the body.
-fn Reader.read_body(edit self, words: [Text]) -> List<Text> {
+fn Reader.read_body(edit self, words: [Text], layout: Layout) -> List<Text> {
   if @has_seen_total {
     expect words.is_empty()
     return []
   }
 
-  var rest = words[..words.size - 3], here = List<Word>()
+  total_size = 2 + layout.columns.count(column => column.is_totalled)
+  var rest = words[..words.size - total_size], here = List<Word>()
   if not rest.is_empty() {
     above = words_of([@body[0].above])
     expect rest.first_items(above.size) == above
@@ -135,12 +193,14 @@ fn Reader.read_body(edit self, words: [Text]) -> List<Text> {
 
   @body.remove_range(0, here.size)
   for word in here {
-    if word.role is :amount(cents) { @cents += cents }
+    if word.role is :amount(entry) and layout.columns[entry.index].is_totalled {
+      @cents[entry.index] += entry.cents
+    }
   }
 
   @has_seen_total = @body.is_empty()
   label = if @has_seen_total { "Report total" } else { "Carried forward" }
-  expect words.last_items(3) == words_of(["{label} {written(@cents)}"])
+  expect words.last_items(total_size) == total_words(label, @cents, layout)
   here.filter(word => word.role is :mark).map(word => word.text)
 }
 
@@ -152,7 +212,29 @@ fn some_words(edit rng: random.Rng, most: Int) -> Text {
     .join(" ")
 }
 
-pub fn next_deal(edit rng: random.Rng, take groups: List<Text>) -> Deal {
+// Often the one column that holds any amount, and otherwise up to five of any kind.
+pub fn some_columns(edit rng: random.Rng) -> List<AmountColumn> {
+  if rng.below(3) == 0 { return [summed("EUR", 26)] }
+  count = 1 + rng.below(5)
+  totalled = rng.below(count)
+  List.filled_by(count, index => {
+    AmountColumn {
+      title: "EUR",
+      width: 4 + rng.below(23),
+      is_totalled: index == totalled or rng.below(2) == 0,
+    }
+  })
+}
+
+// Most of these fit a column of this width, and a few don't.
+fn some_cents(edit rng: random.Rng, width: Int) -> Int? {
+  if rng.below(8) == 0 { return none }
+  var cents = (rng.below(2000) - 500) * 10.pow(rng.below(14)) + rng.below(100)
+  while written(cents).size > width and rng.below(200) > 0 { cents /= 10 }
+  cents
+}
+
+pub fn next_deal(edit rng: random.Rng, take groups: List<Text>, columns: [AmountColumn]) -> Deal {
   for edit name in groups {
     if rng.below(6) == 0 { name = some_words(edit rng, 14) }
   }
@@ -161,7 +243,7 @@ pub fn next_deal(edit rng: random.Rng, take groups: List<Text>) -> Deal {
   Deal {
     groups,
     description: if rng.below(12) == 0 { "" } else { some_words(edit rng, 120) },
-    cents: (rng.below(2000) - 500) * 10.pow(rng.below(14)) + rng.below(100),
+    cents: columns.map(column => some_cents(edit rng, column.width)),
     footnotes: List.filled_by(footnote_count, _ => some_words(edit rng, 300)),
   }
 }
@@ -172,7 +254,7 @@ pub fn push(edit report: Report, deal: Deal) -> List<Page> {
   report.push(Row {
     groups,
     description: deal.description,
-    amounts: [Money.units(deal.cents)],
+    amounts: deal.cents.map(entry => entry.map(cents => Money.units(cents))),
     footnotes,
   })
 }
@@ -180,9 +262,12 @@ pub fn push(edit report: Report, deal: Deal) -> List<Page> {
 pub type Depth = Int where 0 <= it <= 3
 pub type Extra = Int where 0 <= it <= 40
 
-// Paper that's so much larger than the smallest for this many levels.
-pub fn paper(depth: Depth, wider: Extra, taller: Extra) -> (u16, u16) {
-  (u16(50 + 2 * depth + wider), u16(8 + 2 * depth + min(depth, 1) + taller))
+// Paper that's so much larger than the smallest for these levels and columns.
+pub fn paper(depth: Depth, columns: [AmountColumn], wider: Extra, taller: Extra) -> (u16, u16) {
+  (
+    u16(max(22 + 2 * depth + taken_by(columns), 50) + wider),
+    u16(8 + 2 * depth + min(depth, 1) + taller),
+  )
 }
 
 test "any report reads as one column, and keeps every rule" (
@@ -192,12 +277,16 @@ test "any report reads as one column, and keeps every rule" (
   taller: Extra,
 ) {
   levels = level_names[..depth].map(name => name.bytes)
-  (width, height) = paper(depth, wider, taller)
-  layout = plain_layout(width, height, levels)
-  var rng = random.new(seed), report = Report(layout), deals = List<Deal>(), pages = List<Page>()
+  var rng = random.new(seed)
+  columns = some_columns(edit rng)
+  (width, height) = paper(depth, columns, wider, taller)
+  layout = plain_layout(width, height, levels, columns)
+  var report = Report(layout), deals = List<Deal>(), pages = List<Page>()
   for _ in 0..rng.below(60) {
-    deal = next_deal(edit rng, deals.last()?.groups else List.filled(depth, "A"))
+    deal = next_deal(edit rng, deals.last()?.groups else List.filled(depth, "A"), columns)
     finished = push(edit report, deal) catch e {
+      if e == amount_fault(deals, deal, columns) { continue }
+
       // No name takes more than 8 lines for its heading and 8 for its subtotal.
       expect e is :names_too_long and deal.groups.any(name => name.size > 7) and taller < 14 * depth
       continue
@@ -208,8 +297,8 @@ test "any report reads as one column, and keeps every rule" (
   }
 
   pages.append(report.finish())
-  (body, notes) = model(deals)
-  var reader = Reader { body, notes }
+  (body, notes) = model(deals, layout)
+  var reader = Reader { body, notes, cents: List.filled(columns.size, 0) }
   for at, page in pages {
     expect page.number == at + 1
     unread = reader.body.size + reader.notes.size
