@@ -14,6 +14,10 @@ done
 "$out/listing" 72 24 < hosts/c/sample.tsv > "$out/pages"
 diff hosts/c/sample.txt "$out/pages"
 
+"$out/listing" 80 20 --totalled 12 Limit --totalled 12 Drawn --totalled 10 Overdue --not-totalled 6 "Cover %" \
+  < hosts/c/columns.tsv > "$out/pages"
+diff hosts/c/columns.txt "$out/pages"
+
 # Takes the exit status, the message, a printf format for the input, and the listing's arguments.
 expect_refusal() {
   wanted=$1 message=$2 input=$3
@@ -31,6 +35,24 @@ expect_refusal 2 "at least 15 lines" "" 80 14
 expect_refusal 1 "row 2: it has fewer than five fields" 'a\tb\tc\td\t1\na\tb\n' 80 60
 expect_refusal 1 "row 1: its amount isn't a whole number" 'a\tb\tc\td\t1.50\n' 80 60
 expect_refusal 1 "row 1: its text isn't UTF-8" 'C\364te\tb\tc\td\t1\n' 80 60
+expect_refusal 1 "row 1: its amount isn't a whole number" 'a\tb\tc\td\t\n' 80 60
+
+two="80 60 --totalled 6 A --totalled 6 B"
+expect_refusal 2 "usage" "" 80 60 --totalled 6
+expect_refusal 2 "usage" "" 80 60 --totalled A 6
+expect_refusal 2 "usage" "" $two --summed 6 C
+expect_refusal 2 "4 to 26 wide" "" 80 60 --totalled 65542 A
+expect_refusal 2 "one has to be totalled" "" 80 60 --not-totalled 6 A
+expect_refusal 1 "row 1: it doesn't have a field for each column" 'a\tb\tc\td\t1\n' $two
+expect_refusal 1 "64 bits (column 2, B)" 'a\tb\tc\td\t1\tLate.\n' $two
+expect_refusal 1 "row 1: its amount is too wide (column 2, B)" 'a\tb\tc\td\t\t-10000\n' $two
+expect_refusal 1 "row 2: it would make a total too large (column 1, A)" 'a\tb\tc\td\t99999\t\na\tb\tc\td\t1\t\n' $two
+
+# As many columns as the widest paper takes. Each has 0.09 in three subtotals and the report's total.
+most=10917
+yes "$(printf 'a\tb\tc\td'; yes "$(printf '\t1')" | head -n $most | tr -d '\n')" | head -n 9 \
+  | "$out/listing" 65535 30 $(yes -- "--totalled 4 A" | head -n $most) > "$out/pages"
+test "$(grep -oF ' 0.09' "$out/pages" | wc -l)" -eq $((4 * most))
 
 # A description and a footnote of a million words each, on the smallest and the largest paper.
 words() { yes "$1" | head -n 1000000 | tr '\n' ' '; }

@@ -1,9 +1,12 @@
 // Prints a listing of exposure by country, sector and buyer.
 //
-//     listing WIDTH HEIGHT < rows.tsv
+//     listing WIDTH HEIGHT [--totalled WIDTH TITLE | --not-totalled WIDTH TITLE]... < rows.tsv
 //
 // Standard input stands in for a database cursor. Each line is a row, with tabs between its country,
 // sector, buyer, description, amount in cents, and any footnotes. Pages are separated by form feeds.
+//
+// Each option sets a column of amounts, from left to right. A row then has a field for each in place of
+// its one amount, and an empty field means that it has none there.
 #define _POSIX_C_SOURCE 200809L
 #include <errno.h>
 #include <stdio.h>
@@ -11,7 +14,19 @@
 #include <string.h>
 #include "paginator.h"
 
-enum { COUNTRY, SECTOR, BUYER, DESCRIPTION, CENTS, FOOTNOTES };
+enum { COUNTRY, SECTOR, BUYER, DESCRIPTION, AMOUNTS };
+
+typedef struct {
+  paginator_AmountColumn *data;
+  size_t size;
+  bool are_set;  // Otherwise there's just the usual one, in which every row needs an amount.
+} Columns;
+
+// What's wrong with a row, or NULL if nothing is, and the column that's at fault, if one is.
+typedef struct {
+  const char *reason;
+  const paginator_AmountColumn *column;
+} Problem;
 
 static paginator_Bytes bytes(const char *text) {
   return (paginator_Bytes){(const uint8_t *)text, strlen(text)};
@@ -22,6 +37,16 @@ static bool parse_number(const char *text, long long low, long long high, long l
   errno = 0;
   *number = strtoll(text, &end, 10);
   return errno == 0 && end != text && *end == '\0' && low <= *number && *number <= high;
+}
+
+// Reads three arguments: an option, a width and a title. The library checks the width.
+static bool parse_column(char **args, paginator_AmountColumn *column) {
+  long long width;
+  bool is_totalled = strcmp(args[0], "--totalled") == 0;
+  if (!is_totalled && strcmp(args[0], "--not-totalled") != 0) return false;
+  if (!parse_number(args[1], INT64_MIN, INT64_MAX, &width)) return false;
+  *column = (paginator_AmountColumn){.title = bytes(args[2]), .width = width, .is_totalled = is_totalled};
+  return true;
 }
 
 // Writes the pages, and frees them.
@@ -38,95 +63,116 @@ static void explain_layout(paginator_BadLayout problem) {
     fprintf(stderr, "listing: a page needs at least %lld columns\n", (long long)problem.too_narrow);
   } else if (problem.kind == paginator_BadLayout_too_short) {
     fprintf(stderr, "listing: a page needs at least %lld lines\n", (long long)problem.too_short);
+  } else if (problem.kind == paginator_BadLayout_bad_columns) {
+    fprintf(stderr, "listing: each column has to be 4 to 26 wide, and at least one has to be totalled\n");
   } else {
     fprintf(stderr, "listing: a title isn't UTF-8\n");
   }
 }
 
-static const char *explain_row(paginator_BadRow problem) {
+static Problem explain_row(paginator_BadRow problem, Columns columns) {
   switch (problem.kind) {
-    case paginator_BadRow_wrong_group_count: return "it doesn't have a name for each level";
-    case paginator_BadRow_not_utf8: return "its text isn't UTF-8";
-    case paginator_BadRow_names_too_long: return "its headings leave no room for it on a page";
-    case paginator_BadRow_total_too_large: return "it would make a total too large";
-    case paginator_BadRow_wrong_amount_count: return "it doesn't have an entry for each column";
-    case paginator_BadRow_amount_too_wide: return "its amount is too wide";
+    case paginator_BadRow_wrong_group_count: return (Problem){.reason = "it doesn't have a name for each level"};
+    case paginator_BadRow_not_utf8: return (Problem){.reason = "its text isn't UTF-8"};
+    case paginator_BadRow_names_too_long: return (Problem){.reason = "its headings leave no room for it on a page"};
+    case paginator_BadRow_wrong_amount_count: return (Problem){.reason = "it doesn't have an entry for each column"};
+    case paginator_BadRow_amount_too_wide:
+      return (Problem){"its amount is too wide", &columns.data[problem.amount_too_wide]};
+    case paginator_BadRow_total_too_large:
+      return (Problem){"it would make a total too large", &columns.data[problem.total_too_large]};
   }
   abort();
 }
 
-// Pushes one line of input, and returns NULL, or else what's wrong with it.
-static const char *push_line(paginator_Report *report, char *line, size_t size) {
+// Reads a field for each column into `amounts`.
+static Problem parse_amounts(const paginator_Bytes *fields, Columns columns, paginator_Decimal2OrNone *amounts) {
+  for (size_t i = 0; i < columns.size; i++) {
+    long long cents = 0;
+    bool is_none = columns.are_set && fields[i].size == 0;
+    if (!is_none && !parse_number((const char *)fields[i].data, INT64_MIN, INT64_MAX, &cents)) {
+      return (Problem){"its amount isn't a whole number of cents that fits in 64 bits", &columns.data[i]};
+    }
+    amounts[i] = (paginator_Decimal2OrNone){.is_some = !is_none, .value = cents};
+  }
+  return (Problem){0};
+}
+
+// Pushes one line of input.
+static Problem push_line(paginator_Report *report, Columns columns, char *line, size_t size) {
   if (size > 0 && line[size - 1] == '\n') line[--size] = '\0';
   if (size > 0 && line[size - 1] == '\r') line[--size] = '\0';
-  if (strlen(line) != size) return "it has a zero byte";
+  if (strlen(line) != size) return (Problem){.reason = "it has a zero byte"};
 
-  size_t count = 1;
+  size_t count = 1, first_footnote = AMOUNTS + columns.size;
   for (size_t i = 0; i < size; i++) count += line[i] == '\t';
-  if (count < FOOTNOTES) return "it has fewer than five fields";
+  if (count <= AMOUNTS) return (Problem){.reason = "it has fewer than five fields"};
+  if (count < first_footnote) return (Problem){.reason = "it doesn't have a field for each column"};
 
   paginator_Bytes *fields = calloc(count, sizeof *fields);
-  if (!fields) return "there isn't enough memory for it";
-  for (size_t i = 0; i < count; i++) {
-    line[strcspn(line, "\t")] = '\0';
-    fields[i] = bytes(line);
-    line += fields[i].size + 1;
+  paginator_Decimal2OrNone *amounts = malloc(columns.size * sizeof *amounts);
+  Problem problem = {.reason = "there isn't enough memory for it"};
+  if (fields && amounts) {
+    for (size_t i = 0; i < count; i++) {
+      line[strcspn(line, "\t")] = '\0';
+      fields[i] = bytes(line);
+      line += fields[i].size + 1;
+    }
+    problem = parse_amounts(fields + AMOUNTS, columns, amounts);
   }
 
-  const char *problem = NULL;
-  long long cents;
-  if (parse_number((const char *)fields[CENTS].data, INT64_MIN, INT64_MAX, &cents)) {
+  if (!problem.reason) {
     paginator_Row row = {
       .groups = {fields, BUYER + 1},
       .description = fields[DESCRIPTION],
-      .amounts = {&(paginator_Decimal2OrNone){.is_some = true, .value = cents}, 1},
-      .footnotes = {fields + FOOTNOTES, count - FOOTNOTES},
+      .amounts = {amounts, columns.size},
+      .footnotes = {fields + first_footnote, count - first_footnote},
     };
     paginator_PageListOrBadRow pushed = paginator_Report_push(report, &row);
     if (pushed.kind == paginator_PageListOrBadRow_ok) write_pages(pushed.ok);
-    else problem = explain_row(pushed.failed);
-  } else {
-    problem = "its amount isn't a whole number of cents that fits in 64 bits";
+    else problem = explain_row(pushed.failed, columns);
   }
 
+  free(amounts);
   free(fields);
   return problem;
 }
 
+static void report_problem(long long number, Problem problem, Columns columns) {
+  fprintf(stderr, "listing: can't print row %lld: %s", number, problem.reason);
+  if (problem.column && columns.are_set) {
+    fprintf(stderr, " (column %td, %s)", problem.column - columns.data + 1, (const char *)problem.column->title.data);
+  }
+  fputc('\n', stderr);
+}
+
 // Stops at the first bad row, since a listing without it would have the wrong totals.
-static bool push_input(paginator_Report *report) {
+static bool push_input(paginator_Report *report, Columns columns) {
   char *line = NULL;
   size_t capacity = 0;
   ssize_t size;
   long long number = 0;
-  const char *problem = NULL;
-  while (!problem && !ferror(stdout) && (size = getline(&line, &capacity, stdin)) >= 0) {
+  Problem problem = {0};
+  while (!problem.reason && !ferror(stdout) && (size = getline(&line, &capacity, stdin)) >= 0) {
     number++;
-    problem = push_line(report, line, (size_t)size);
+    problem = push_line(report, columns, line, (size_t)size);
   }
 
-  if (problem) fprintf(stderr, "listing: can't print row %lld: %s\n", number, problem);
+  if (problem.reason) report_problem(number, problem, columns);
   else if (!ferror(stdout) && !feof(stdin)) perror("listing: can't read the rows");
   free(line);
-  return !problem && feof(stdin);
+  return !problem.reason && feof(stdin);
 }
 
-int main(int argc, char **argv) {
-  long long width, height;
-  if (argc != 3 || !parse_number(argv[1], 0, UINT16_MAX, &width)
-      || !parse_number(argv[2], 0, UINT16_MAX, &height)) {
-    fprintf(stderr, "usage: listing WIDTH HEIGHT < rows.tsv, where each size is at most 65535\n");
-    return 2;
-  }
-
+// Returns the exit status.
+static int print_listing(uint16_t width, uint16_t height, Columns columns) {
   paginator_Bytes levels[] = {bytes("Country"), bytes("Sector"), bytes("Buyer")};
   paginator_Layout layout = {
     .title = bytes("Exposure by country, sector and buyer"),
-    .width = (uint16_t)width,
-    .height = (uint16_t)height,
+    .width = width,
+    .height = height,
     .levels = {levels, sizeof levels / sizeof *levels},
     .description_title = bytes("Transaction"),
-    .columns = {&(paginator_AmountColumn){bytes("Exposure (EUR)"), 26, true}, 1},
+    .columns = {columns.data, columns.size},
   };
   paginator_ReportOrBadLayout report = paginator_Report_new(&layout);
   if (report.kind == paginator_ReportOrBadLayout_failed) {
@@ -134,7 +180,7 @@ int main(int argc, char **argv) {
     return 2;
   }
 
-  bool is_complete = push_input(&report.ok);
+  bool is_complete = push_input(&report.ok, columns);
   if (is_complete) write_pages(paginator_Report_finish((paginator_ReportTaken){&report.ok}));
   else paginator_drop_Report(&report.ok);
 
@@ -143,4 +189,37 @@ int main(int argc, char **argv) {
     return 1;
   }
   return is_complete ? 0 : 1;
+}
+
+static int usage(void) {
+  fprintf(stderr,
+          "usage: listing WIDTH HEIGHT [COLUMN]... < rows.tsv, where each size is at most 65535\n"
+          "A COLUMN is --totalled WIDTH TITLE, or --not-totalled WIDTH TITLE\n");
+  return 2;
+}
+
+int main(int argc, char **argv) {
+  long long width, height;
+  if (argc < 3 || argc % 3 != 0 || !parse_number(argv[1], 0, UINT16_MAX, &width)
+      || !parse_number(argv[2], 0, UINT16_MAX, &height)) {
+    return usage();
+  }
+
+  if (argc == 3) {
+    paginator_AmountColumn usual = {.title = bytes("Exposure (EUR)"), .width = 26, .is_totalled = true};
+    return print_listing((uint16_t)width, (uint16_t)height, (Columns){.data = &usual, .size = 1});
+  }
+
+  Columns columns = {.size = (size_t)(argc - 3) / 3, .are_set = true};
+  columns.data = calloc(columns.size, sizeof *columns.data);
+  if (!columns.data) {
+    perror("listing: can't set the columns");
+    return 1;
+  }
+
+  size_t parsed = 0;
+  while (parsed < columns.size && parse_column(argv + 3 + 3 * parsed, &columns.data[parsed])) parsed++;
+  int status = parsed == columns.size ? print_listing((uint16_t)width, (uint16_t)height, columns) : usage();
+  free(columns.data);
+  return status;
 }
