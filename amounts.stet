@@ -23,7 +23,24 @@ pub spec fn Column.holds(self, cents: Int) -> Bool {
 pub fn Column.has_room_for(self, amount: Money) -> Bool {
   claim result == @holds(amount.units)
 
-  amount_text(amount).size <= @width
+  written_size(amount) <= @width
+}
+
+// Each row has several totals to measure, and writing them all would take too long.
+fn written_size(amount: Money) -> Int {
+  claim result == written(amount.units).size
+
+  whole = (amount.units / 100).abs()
+  var digits = 1, rest = whole
+  while rest >= 10 {
+    invariant digits - 1 + decimal(rest).size == decimal(whole).size
+
+    (digits, rest) = (digits + 1, rest / 10)
+  }
+
+  proof has_a_comma_every_three(whole)
+  sign = if amount < 0 { 1 } else { 0 }
+  sign + digits + (digits - 1) / 3 + ".00".size
 }
 
 // A row has an amount or none for each column, and a report has a total for each. These are the

@@ -50,5 +50,9 @@ pub fn Grid.line(self, take left: Text, cells: [Text], leader: Ascii = ' ') -> T
 
 // The filler stops one space short of each end of the gap.
 fn add_cell(edit line: Text, filler: Ascii, gap: Int, cell: Str) {
-  line.add(" {"".pad_start(gap - 2, filler)} {cell}")
+  line.reserve(gap + cell.size)
+  line.push(' ')
+  for _ in 2..gap { line.push(filler) }
+  line.push(' ')
+  line.add(cell)
 }
