@@ -2,7 +2,7 @@
 
 import ./amounts { Column }
 import ./columns { adds_up, ascii_is_its_size, columns, fits, measure }
-import ./showing { lined_up }
+import ./showing { lined_up, right_edge }
 
 pub const gutter = 2
 
@@ -39,7 +39,14 @@ pub fn Grid.line(self, take left: Text, cells: [Text], leader: Ascii = ' ') -> T
 
   var end = measure(left), edge = Int(@text_width), filler = leader
   for at, cell in cells {
+    invariant edge == right_edge(self, at - 1) and end == columns(left) and fits(left, edge)
+    invariant left.bytes == lined_up(old left, given[..at], self, leader)
+    invariant left.size >= old left.size
+    invariant filler == if left.size == old left.size { leader } else { ' ' }
+
     edge += gutter + @columns[at].width
+    prove edge == right_edge(self, at)
+    prove given[..at + 1][..at] == given[..at] and given[at] == cell.bytes
     if cell.is_empty() { continue }
     add_cell(edit left, filler, edge - end - measure(cell), cell)
     (end, filler) = (edge, ' ')
@@ -50,9 +57,22 @@ pub fn Grid.line(self, take left: Text, cells: [Text], leader: Ascii = ' ') -> T
 
 // The filler stops one space short of each end of the gap.
 fn add_cell(edit line: Text, filler: Ascii, gap: Int, cell: Str) {
+  proved require gap >= 2
+  spec leader = repeated_byte(filler, gap - 2)
+  claim line.bytes == old line.bytes + " " + leader + " " + cell.bytes
+  claim columns(line) == columns(old line) + gap + columns(cell)
+
+  proof ascii_is_its_size(leader)
+  proof adds_up(leader, cell)
+  proof adds_up(line, leader + " " + cell.bytes)
   line.reserve(gap + cell.size)
   line.push(' ')
-  for _ in 2..gap { line.push(filler) }
+  for done in 0..gap - 2 {
+    invariant line.bytes == old line.bytes + " " + repeated_byte(filler, done)
+
+    line.push(filler)
+  }
+
   line.push(' ')
   line.add(cell)
 }

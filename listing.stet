@@ -132,8 +132,8 @@ pub spec fn fills(block: Block, place: Place) -> Bool {
   Place { row, at, groups, begun, going_on } = place
   line = row.lines.get(at) else return false
   if not (0 <= begun <= groups.size and 0 <= going_on <= groups.size) { return false }
-  amounts: List<Money?> = if at == row.lines.size - 1 { row.amounts } else { [] }
-  middle = RowLine { text: line.text, marks: line.notes.map(note => note.number), amounts }
+  bare = RowLine { text: line.text, marks: line.notes.map(note => note.number), amounts: [] }
+  middle = if at == row.lines.size - 1 { RowLine { ..bare, amounts: row.amounts } } else { bare }
   block.repeated.value == groups[..begun].flat_map(group => group.labels.continued)
     and block.lines
       == lines_around(headings_of(groups[begun..]), middle, subtotals_of(groups[going_on..]))

@@ -1,5 +1,6 @@
 // Follows the width of each line from a row's text, through its block, to its page.
 
+import ../amounts { amounts_fit, totals_fit }
 import ../block { Block, Note, in_full, notes_of }
 import ../columns { all_fit, fits }
 import ../grid { Grid }
@@ -12,8 +13,11 @@ import ../showing { block_fits, line_fits, note_fits, sheet_fits }
 
 pub proof fn block_is_narrow_enough(block: Block, place: Place, grid: Grid) {
   require fills(block, place), 0 <= place.at < place.row.lines.size
-  require place.row.lines[place.at].fits(grid)
-  require every group in place.groups { group.labels.fit(grid) }
+  require place.row.lines[place.at].fits(grid), amounts_fit(place.row.amounts, grid.columns)
+  require every group in place.groups {
+    group.labels.fit(grid) and totals_fit(group.totals, grid.columns)
+  }
+
   claim block_fits(block, grid)
 
   headings_fit(place.groups[..place.begun], grid)
@@ -43,9 +47,12 @@ proof fn headings_fit(groups: [Group], grid: Grid) {
 }
 
 proof fn subtotals_fit(groups: [Group], grid: Grid) {
-  require every group in groups { group.labels.fit(grid) }
+  require every group in groups {
+    group.labels.fit(grid) and totals_fit(group.totals, grid.columns)
+  }
+
   decreases groups.size
-  claim every line in subtotals_of(groups) { fits(line.text, grid.text_width) }
+  claim every line in subtotals_of(groups) { line_fits(:subtotal(line), grid) }
 
   if groups.size > 0 { subtotals_fit(groups[1..], grid) }
 }
