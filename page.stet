@@ -28,6 +28,8 @@ pub spec fn is_page_of(page: Page, draft: Draft, format: Format) -> Bool {
   page.number == draft.number
     and page.brought_forward == draft.sheet.brought_forward
     and page.carried_forward == draft.sheet.carried_forward
+    and draft.sheet.columns == format.grid.columns
+    and sheet_fits(draft.sheet, format.grid)
     and shows(lines_of(page.text), draft, format)
     and every line in lines_of(page.text) { fits(line, format.grid.width) }
 }

@@ -1,15 +1,22 @@
 // The rules in NOTES.md, as an analyst would check them. `Report.finish` claims `is_report` of any
 // report, which follows the way that it's built. These show that it rules out what would do harm.
 
-part proofs/report
+part proofs/figures, proofs/report
 
-import ./block { Block, Note, in_full, notes_of }
+import ./amounts { Money, total_at, totals_fit }
+import ./block { Block, Line, Note, in_full, notes_of }
+import ./columns { adds_up, ascii_is_its_size, columns, is_ascii }
+import ./grid { Grid }
 import ./groups { Group }
 import ./layout { Format }
 import ./listing { Entry, Place, are_grouped, are_totals_of, column, fill, fills, is_report }
+import ./page { Page, is_page_of }
 import ./pager { Draft, blocks_on, notes_on }
 import ./row { notes_in }
-import ./showing { shows, shows_total }
+import ./showing {
+  line_fits, lined_up, lines_of, right_edge, shows, shows_line, shows_total, written,
+  written_amounts, written_marks, written_totals,
+}
 
 // If one page's text carries totals forward, there's a next page, and its text brings the same
 // totals forward.
@@ -110,4 +117,65 @@ pub proof fn every_footnote_is_printed(drafts: [Draft], entries: [Entry], format
 
   blocks_have_notes(blocks_on(drafts), column(entries, 0))
   column_has_notes(entries, 0)
+}
+
+// On any page that's returned, each line with figures has this column's whole, at its right edge.
+pub proof fn every_figure_is_in_its_column(page: Page, draft: Draft, format: Format, index: Int) {
+  require is_page_of(page, draft, format), 0 <= index < format.grid.columns.size
+
+  spec lines = lines_of(page.text)
+  spec top = 1 + format.header.size
+  spec bottom = top + 1 + draft.sheet.body.size
+  claim every at, line in draft.sheet.body {
+    has_figure_of(lines[top + 1 + at], line, format.grid, index)
+  } by {
+    line_has_figure(lines[top + 1 + at], line, format.grid, index)
+  }
+
+  claim if draft.number != 1 and draft.stage is not :after_total {
+    has_total(lines[top], page.brought_forward, format.grid, index)
+  }
+
+  claim if draft.stage is not :after_total {
+    has_total(lines[bottom], page.carried_forward, format.grid, index)
+  }
+
+  label_leaves_room("Brought forward", page.brought_forward, format.grid, index)
+  label_leaves_room("Carried forward", page.carried_forward, format.grid, index)
+  label_leaves_room("Report total", page.carried_forward, format.grid, index)
+}
+
+// Only the last line of a row or a subtotal has figures.
+spec fn has_figure_of(text: [u8], line: Line, grid: Grid, index: Int) -> Bool {
+  match line {
+    :row(row) => {
+      entry = row.amounts.get(index) else return row.amounts.size == 0
+      ends_at(
+        text,
+        if entry is some(amount) { written(amount.units) } else { "-" },
+        right_edge(grid, index),
+      )
+    }
+    :subtotal(subtotal) =>
+      subtotal.totals.size == 0 or has_total(text, subtotal.totals, grid, index)
+    :heading(_) | :gap => true
+  }
+}
+
+spec fn has_total(text: [u8], totals: [Money], grid: Grid, index: Int) -> Bool {
+  found = grid.columns.get(index) else return false
+  not found.is_totalled or ends_at(text, written(total_at(totals, index)), right_edge(grid, index))
+}
+
+// `word` is a whole word of the line, and ends `edge` from the left of the paper.
+spec fn ends_at(text: [u8], word: [u8], edge: Int) -> Bool {
+  any end in 0..text.size + 1 {
+    columns(text[..end]) == edge and is_word_before(text, word, end)
+  }
+}
+
+spec fn is_word_before(text: [u8], word: [u8], end: Int) -> Bool {
+  word.size < end <= text.size
+    and text[end - word.size - 1..end] == " " + word
+    and (end == text.size or text[end] == ' ')
 }
