@@ -94,6 +94,28 @@ static void test_bad_rows_are_refused_and_a_report_may_be_abandoned(void) {
   paginator_drop_Report(&report);
 }
 
+static void test_a_page_has_a_total_for_each_column(void) {
+  paginator_AmountColumn columns[] = {{bytes("Rate"), 6, false}, {bytes("A"), 6, true}, {bytes("B"), 6, true}};
+  paginator_Layout layout = {.width = 50, .height = 8, .columns = {columns, 3}};
+  paginator_ReportOrBadLayout made = paginator_Report_new(&layout);
+  EXPECT(made.kind == paginator_ReportOrBadLayout_ok);
+  memset(columns, 0, sizeof columns);
+
+  // The value in an entry that has none is ignored.
+  paginator_Decimal2OrNone amounts[] = {{true, 9500}, {false, INT64_MAX}, {true, 99999}};
+  paginator_Row row = {.amounts = {amounts, 3}};
+  EXPECT(paginator_Report_push(&made.ok, &row).kind == paginator_PageListOrBadRow_ok);
+  paginator_PageListOrBadRow again = paginator_Report_push(&made.ok, &row);
+  EXPECT(again.kind == paginator_PageListOrBadRow_failed && again.failed.kind == paginator_BadRow_total_too_large);
+  EXPECT(again.failed.total_too_large == 2);
+
+  paginator_PageList pages = paginator_Report_finish((paginator_ReportTaken){&made.ok});
+  EXPECT(pages.size == 1 && pages.data[0].brought_forward.size == 3 && pages.data[0].carried_forward.size == 3);
+  const int64_t *carried = pages.data[0].carried_forward.data;
+  EXPECT(carried[0] == 0 && carried[1] == 0 && carried[2] == 99999);
+  paginator_drop_PageList(&pages);
+}
+
 typedef struct {
   int64_t number, carried_forward;
 } LastPage;
@@ -143,6 +165,7 @@ int main(void) {
 
   test_buffers_may_be_reused();
   test_bad_rows_are_refused_and_a_report_may_be_abandoned();
+  test_a_page_has_a_total_for_each_column();
   test_a_million_rows_take_little_memory();
   EXPECT(bytes_in_use == 0);
 }
