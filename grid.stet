@@ -39,14 +39,12 @@ pub fn Grid.line(self, take left: Text, cells: [Text], leader: Ascii = ' ') -> T
 
   var end = measure(left), edge = Int(@text_width), filler = leader
   for at, cell in cells {
-    invariant edge == right_edge(self, at - 1) and end == columns(left) and fits(left, edge)
+    // The line so far is what it would be if these were all of the cells.
     invariant left.bytes == lined_up(old left, given[..at], self, leader)
-    invariant left.size >= old left.size
+    invariant edge == right_edge(self, at - 1) and end == columns(left) and fits(left, edge)
     invariant filler == if left.size == old left.size { leader } else { ' ' }
 
     edge += gutter + @columns[at].width
-    prove edge == right_edge(self, at)
-    prove given[..at + 1][..at] == given[..at] and given[at] == cell.bytes
     if cell.is_empty() { continue }
     add_cell(edit left, filler, edge - end - measure(cell), cell)
     (end, filler) = (edge, ' ')

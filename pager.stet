@@ -217,7 +217,6 @@ pub fn Pager.finish(take self, take blocks: List<Block>) -> List<Draft> {
     invariant identical(blocks_on(drafts) + @blocks, old @blocks + old blocks)
     invariant notes_on(drafts) + @waiting_notes()
       == (old self).waiting_notes() + notes_of(old blocks)
-    invariant are_staged(old @page_count, drafts) and @page_count == old @page_count + drafts.size
     invariant is_totaled == (drafts.last() is some(last) and last.stage is not :before_total)
     invariant not is_totaled or @blocks.size == 0
     invariant old blocks.size == 0

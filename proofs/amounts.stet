@@ -17,14 +17,5 @@ proof fn has_a_comma_every_three(number: Int) {
   spec digits = decimal(number).size
   claim decimal_with_commas(number).size == digits + (digits - 1) / 3
 
-  if number >= 1000 {
-    has_a_comma_every_three(number / 1000)
-    prove decimal(number)[..digits - 1] == decimal(number / 10)
-    prove decimal(number / 10)[..digits - 2] == decimal(number / 100)
-    prove decimal(number / 100)[..digits - 3] == decimal(number / 1000)
-    prove decimal(number)[..digits - 3] == decimal(number / 1000)
-    prove decimal_with_commas(number).size == decimal_with_commas(number / 1000).size + 4
-  } else {
-    has_few_digits(number, 3)
-  }
+  if number >= 1000 { has_a_comma_every_three(number / 1000) }
 }

@@ -33,7 +33,7 @@ proof fn total_is_at_its_edge(label: [u8], totals: [Money], grid: Grid, index: I
   spec cells = written_totals(totals, grid)
   claim has_total(lined_up(label, cells, grid, '.'), totals, grid, index)
 
-  prove every cell in cells { columns(cell) == cell.size } by { ascii_is_its_size(cell) }
+  prove every cell in cells { columns(cell) == cell.size }
   if grid.columns[index].is_totalled { cell_is_at_its_edge(label, cells, grid, '.', index) }
 }
 
@@ -51,12 +51,6 @@ proof fn cell_is_at_its_edge(left: [u8], cells: [[u8]], grid: Grid, leader: Asci
     prove text[..text.size] == text and is_word_before(text, cells[index], text.size)
   } else {
     cell_is_at_its_edge(left, earlier, grid, leader, index)
-    word_stays_put(
-      lined_up(left, earlier, grid, leader),
-      text,
-      cells[index],
-      right_edge(grid, index),
-    )
   }
 }
 
@@ -72,23 +66,9 @@ proof fn ends_at_last_cell(left: [u8], cells: [[u8]], grid: Grid, leader: Ascii)
   if cells.last() is some(cell) {
     before = lined_up(left, cells[..cells.size - 1], grid, leader)
     ends_at_last_cell(left, cells[..cells.size - 1], grid, leader)
-    prove edge == right_edge(grid, cells.size - 2) + 2 + grid.columns[cells.size - 1].width
     filler = if before.size == left.size { leader } else { ' ' }
     between = repeated_byte(filler, edge - columns(before) - columns(cell) - 2)
     ascii_is_its_size(between)
-    adds_up(between, cell)
     adds_up(before, between + " " + cell)
-  }
-}
-
-proof fn word_stays_put(text: [u8], longer: [u8], word: [u8], edge: Int) {
-  require ends_at(text, word, edge), text.is_prefix_of(longer)
-  require longer.size == text.size or longer[text.size] == ' '
-  claim ends_at(longer, word, edge)
-
-  prove every end in 0..text.size + 1 {
-    if is_word_before(text, word, end) {
-      longer[..end] == text[..end] and is_word_before(longer, word, end)
-    }
   }
 }

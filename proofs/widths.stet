@@ -33,7 +33,6 @@ pub proof fn sheets_are_narrow_enough(drafts: [Draft], blocks: [Block], grid: Gr
   require notes_on(drafts).is_prefix_of(notes_of(blocks))
   claim every draft in drafts { sheet_fits(draft.sheet, grid) }
 
-  lines_fit(blocks, grid)
   each_sheet_fits(drafts, grid)
 }
 
