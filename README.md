@@ -2,7 +2,8 @@
 
 A library for C that breaks an endless stream of grouped rows into printed pages. Push sorted rows one
 at a time, and it returns finished pages of text, with subtotals, repeated headings, totals that are
-carried forward, and footnotes. It holds about a page of rows, however long the report is.
+carried forward, and footnotes. A row can have several amounts, side by side. The library holds
+about a page of rows, however long the report is.
 
     Exposure by country, sector and buyer                             Page 2
     Transaction                                               Exposure (EUR)
@@ -35,7 +36,37 @@ carried forward, and footnotes. It holds about a page of rows, however long the 
     out/listing 72 24 < hosts/c/sample.tsv
 
 hosts/c/listing.c is a small batch job that reads tab-separated rows where yours would run its query.
-It prints about 400,000 rows a second.
+It prints about 400,000 rows a second. Each line has a country, a sector, a buyer, a description, an
+amount in cents, and any footnotes.
+
+For several amounts, set the columns from left to right, each with its width and title. A line then has
+a field for each in place of its one amount, and an empty field means none.
+
+    out/listing 80 20 --totalled 12 Limit --totalled 12 Drawn --totalled 10 Overdue \
+      --not-totalled 6 "Cover %" < hosts/c/columns.tsv
+
+The first page is:
+
+    Exposure by country, sector and buyer                                     Page 1
+    Transaction                              Limit         Drawn     Overdue   Cover
+                                                                                   %
+    --------------------------------------------------------------------------------
+
+    Country: Brazil
+      Sector: Mining
+        Buyer: Serra Azul SA
+          Conveyor systems            2,000,000.00  1,825,000.00           -   95.00
+          Two ore crushers with
+            spare parts [1]             750,000.00    640,050.25   12,500.00   90.00
+          Less: share reinsured        -550,000.00   -493,010.05           -       -
+        Buyer total: Serra Azul SA .. 2,200,000.00  1,972,040.20   12,500.00
+      Sector total: Mining .......... 2,200,000.00  1,972,040.20   12,500.00
+    Country total: Brazil ........... 2,200,000.00  1,972,040.20   12,500.00
+
+    Carried forward ................. 2,200,000.00  1,972,040.20   12,500.00
+
+    --------
+    [1] Cover is suspended for new drawings.
 
 ## Call it from C
 out/paginator.h describes each type, and each reason for a refusal. Amounts are in cents.
@@ -56,16 +87,23 @@ static void write_pages(paginator_PageList pages) {
 
 int main(void) {
   paginator_Bytes levels[] = {bytes("Country"), bytes("Buyer")};
+  paginator_AmountColumn columns[] = {
+    {.title = bytes("Drawn"), .width = 14, .is_totalled = true},
+    {.title = bytes("Cover %"), .width = 7, .is_totalled = false},
+  };
   paginator_Layout layout = {
     .title = bytes("Exposure"), .width = 60, .height = 16, .levels = {levels, 2},
-    .description_title = bytes("Transaction"), .amount_title = bytes("EUR"),
+    .description_title = bytes("Transaction"), .columns = {columns, 2},
   };
   paginator_ReportOrBadLayout report = paginator_Report_new(&layout);
   if (report.kind == paginator_ReportOrBadLayout_failed) return 1;
 
   // Do this for each row of the query.
   paginator_Bytes groups[] = {bytes("Peru"), bytes("Acme SA")}, note = bytes("Under review.");
-  paginator_Row row = {.groups = {groups, 2}, .description = bytes("Pumps"), .amount = 125050, .footnotes = {&note, 1}};
+  paginator_Decimal2OrNone amounts[] = {{.is_some = true, .value = 125050}, {.is_some = false}};
+  paginator_Row row = {
+    .groups = {groups, 2}, .description = bytes("Pumps"), .amounts = {amounts, 2}, .footnotes = {&note, 1},
+  };
   paginator_PageListOrBadRow pushed = paginator_Report_push(&report.ok, &row);
   if (pushed.kind == paginator_PageListOrBadRow_failed) {
     paginator_drop_Report(&report.ok);
@@ -82,25 +120,43 @@ int main(void) {
 Use a report from one thread at a time. Running out of memory aborts the process, and so does a failed
 check inside the library. NOTES.md has the smaller rules, such as how a break is chosen.
 
+## What to watch for
+- **Make a totalled column wide enough for its totals.** A column is 4 to 26 wide, counting the sign
+  and commas, and 26 holds any amount. A row is refused if an amount or a running total wouldn't fit,
+  even if a later row would bring the total back. The refusal gives the leftmost column at fault,
+  counting from 0.
+- **Sort the rows.** Rows that are out of order are accepted, and a group that comes back gets a second
+  heading and a second subtotal.
+- **Names are compared byte for byte.** "Acme" and "Acme " are two groups that print alike, each with
+  part of the total, even if your database sorts them as equal.
+- **Text that looks like a mark or a heading is printed as it's given.** "see [1]" in a description
+  seems to mention a footnote, and a line feed in a name can start what looks like a heading.
+- **Memory grows with the size of a single row,** including its footnotes, and the library sets no
+  limit on that. One unbroken word can take some 60 times its size.
+
 ## What's proved
 These hold of the text that `push` and `finish` return, for any layout and any rows.
-- **Totals.** What a page prints as carried forward, the next prints as brought forward, and the
-  pages' two fields have the same amounts. A page carries what it brought plus the rows that are on
-  it. Exactly one page prints the report's total, which is that of all the rows that were accepted,
-  and it's the page with the last row. Each subtotal is the total of its group's rows.
+- **Totals,** in each totalled column by itself. What a page prints as carried forward, the next prints
+  as brought forward, and the pages' two fields have the same amounts, with 0 for any other column. A
+  page carries what it brought plus the rows that are on it. Exactly one page prints the report's
+  total, which is that of all the rows that were accepted, and it's the page with the last row. Each
+  subtotal is the total of its group's rows.
 - **Size.** A page has exactly as many lines as the layout's height, and none is wider than its width.
-  At least two columns part a row's text from its amount.
-- **Rows.** Each line of each accepted row is printed once and in order, with the row's amount on the
+- **Figures.** Each is printed whole, with at least two spaces or the dots before it, and ends at the
+  right edge of its own column. A row has "-" where it has no amount. A line of totals has a figure in
+  each totalled column and nothing in the others, has dots only before the first, and ends at the last.
+- **Rows.** Each line of each accepted row is printed once and in order, with the row's amounts on the
   last. On its own page it's under the headings of its own groups. Any line that's added after its
-  description has a mark or the amount.
+  description has a mark or the amounts.
 - **Headings and subtotals.** On its own page, every heading leads down to a line of a row, and every
   subtotal leads up to the last line of its own group's last row.
 - **Footnotes.** Those that start on a page are exactly those that it mentions, in the same order.
   They're numbered in order, and each of their lines is printed once and in order, however far they
   run on.
 - **Refusals.** A row is refused only for a reason in NOTES.md, and the reason that's given is true of
-  it. Any other row is accepted, and each of its lines fits on an empty page with its headings,
-  subtotals and the start of its footnotes. A row that's refused changes nothing.
+  it. A column that it names is the leftmost with that fault. Any other row is accepted, and each of
+  its lines fits on an empty page with its headings, subtotals and the start of its footnotes. A row
+  that's refused changes nothing, in any column.
 - **Breaks.** Of the breaks that fit among the lines that are being held, a page ends at the cheapest,
   and the latest of those. A page that has the end of a footnote may end above its first row.
 - **Memory and time.** Between calls, a report holds its newest row, and at most one more line of
@@ -117,14 +173,15 @@ has to hold, and showing.stet what it means for a page's text to show that.
   least one line, is only tested (wrap.tests, layout.tests and reading.tests).
 - **Width** is proved as the sum of a line's words and spaces. A word in ASCII takes a column for each
   byte, and any other what the `unicode` library says. That the sum is the library's width for the
-  whole line is only tested (columns.tests), and so is that amounts line up at the right edge.
+  whole line is only tested (columns.tests). A figure's place is measured in the same way.
 - **Breaks.** The cheapest break is proved of `Pager.next_sheet`, which makes every page, and isn't
   stated again of the text. That each break is priced as the right kind, that enough rows are held to
   see the best one, and which line a footnote's mark goes on, are only tested. model.tests compares
   random reports with a slow paginator that has all of the rows in hand.
-- **Layouts.** Which layouts are refused, and the size that a refusal asks for, are only tested.
+- **Layouts.** Which layouts are refused, the size that a refusal asks for, and that each column's
+  title is above it, are only tested.
 - **Calls from C.** That nothing leaks is only tested. test/hosts.sh runs the demo, a million rows in
-  under 100 KB, and one row of two million words.
+  under 100 KB, one row of two million words, and as many columns as the widest paper takes.
 
 **Checked at run time,** where a failure aborts the process: that no count of lines, pages or footnotes
 overflows 64 bits; that indexes are in range, as when a long word is cut; and that no single character
@@ -135,6 +192,7 @@ these checks.
 | File | What it does |
 |-|-|
 | paginator.stet | The three calls that C makes |
+| amounts.stet, grid.stet | Write and add up amounts, and line them up in their columns |
 | layout.stet, wrap.stet, columns.stet | Divide the paper into columns, and measure and wrap text to them |
 | row.stet, groups.stet | Turn rows into blocks, with headings, subtotals and footnotes |
 | block.stet, sheet.stet | What can't be split, and what's on one page. Their types keep the rules |
