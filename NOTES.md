@@ -1,21 +1,28 @@
 # Notes
 
 ## Open questions
-- **Should an empty amount mean none in the small caller's plain command too?** It does only when
-  columns are set. The plain command was to stay as it is, so it still stops at an empty amount, which
-  in an existing job is more likely a fault in the query than a row with no amount.
+- **Is it right to print a shared footnote again on each page that mentions it?** The ticket on sharing
+  says that its text isn't printed again, but SPEC.md says that a footnote starts on the page that
+  mentions it (rule 4). They clash when the rows that share one go over a page break, and there rule 4
+  wins: the first such row on the new page has its own copy printed. It keeps the shared mark, so a
+  reader knows that it's the same text, and so one number can be at the foot of several pages. The other
+  ways are a new number on each page, or dropping rule 4 and having the reader turn back.
 
 ## Rules that must always hold
 1. In every totalled column, the amount carried forward from a page is the amount brought forward on
    the next, to the cent, and it's that column's total of the rows that have been printed so far.
 2. No page is taller or wider than the paper.
 3. No page ends with a heading, and no subtotal is on a page without a row of its group above it.
-4. A footnote starts on the page that mentions it.
-5. Every row and footnote is printed once, in full and in order, and each subtotal is the total of
-   its group's rows in that column alone. A row that's refused changes nothing, in any column.
+4. A footnote starts on the page that mentions it. A shared one starts on each page that does.
+5. Every row and each of its footnotes is printed once, in full and in order, except for a footnote
+   whose mark is already on that page. Each subtotal is the total of its group's rows in that column
+   alone. A row that's refused changes nothing, in any column.
 6. Every row is under the headings of its own groups, on its own page.
 7. However long the report runs, the library holds only about a page of rows.
 8. Every figure is printed whole, and ends at the right edge of its own column.
+9. Every mark leads to the very text that its row gave.
+10. Sharing changes no byte of a report in which no row repeats a footnote, of its own or of the row
+    before.
 
 ## Other rules
 - Every page is padded to exactly its height, with its footnotes at the foot. The caller adds any form
@@ -45,10 +52,16 @@
   counting from 0.
 - A row's amounts are on its last line, so a row that's split counts on the page where it ends.
 - Footnotes are numbered through the whole report, and a blank one is left out. Their marks follow the
-  description. A mark gets a new line if it doesn't fit, or if the footnotes before it on that line
-  take more than 10 lines, or more than a page can spare.
-- Only a page's last footnote may run on. Its end comes before any new row or footnote gets room on the
-  next page, so a page may have nothing else.
+  description, in rising order. A mark gets a new line if it doesn't fit, or if the footnotes before it
+  on that line, shared or not, take more than 10 lines, or more than a page can spare.
+- A footnote with the same bytes as one on the last row that was accepted shares its mark, whatever
+  their groups are. The others get new numbers in the order given, and a text that a row gives twice
+  counts once.
+- A page's footnotes are in the order that it first mentions them. That's rising order, unless the page
+  begins among a row's marks and the next row shares one from the page before.
+- Only a page's last footnote may run on, and then its mark is on the page's last line of a row. Its end
+  comes before any new row or footnote gets room on the next page, so a page may have nothing else. A
+  row there that shares it starts it again, so one that's taller than a page is printed for every row.
 - A page ends at the break that costs least, and the latest of those. The cost is the lines left blank,
   plus 0 between outermost groups, 1 between other groups, 3 between rows, 6 if that would part a
   group's first or last row from the rest, and 12 inside a row or a footnote. A page that has the end
@@ -57,3 +70,4 @@
   line, lines with nothing to see are dropped, and runs of spaces and tabs become one space. A word
   that's too long is cut. A control character becomes a space if it's white space, and otherwise
   U+FFFD, and marks that change the direction of text are dropped.
+- The small caller's plain command stops at an empty amount. That means none only when columns are set.
