@@ -12,7 +12,9 @@ pub type Line = heading(Text) | row(RowLine) | subtotal(TotalLine) | gap
 pub data RowLine { text: Text, marks: List<Int>, amounts: List<Money?> }
 pub data TotalLine { text: Text, totals: List<Money> }
 
-pub data Note { number: Int, lines: List<Text> } where lines.size >= 1
+// Each row that shares a footnote holds it, since any of them may be the first on a page. Its lines
+// are frozen so that there's still only one copy of them.
+pub data Note { number: Int, lines: Frozen<List<Text>> } where lines.size >= 1
 pub data NoteLine { number: Int, is_first: Bool, text: Text }
 
 // What's left of a footnote that has started.
@@ -37,6 +39,8 @@ spec fn later_lines(number: Int, lines: [Text]) -> [NoteLine] {
 }
 
 pub spec fn in_full(notes: [Note]) -> [NoteLine] { notes.flat_map(note => note.in_full()) }
+
+pub spec fn numbers_of(notes: [Note]) -> [Int] { notes.map(note => note.number) }
 
 pub fn Tail.next_line(edit self) -> NoteLine? {
   claim (result is none) == (old @lines.size == 0)
@@ -81,6 +85,9 @@ pub spec fn pinned_lines(notes: [Note]) -> Int {
   notes[..max(notes.size - 1, 0)].sum(note => note.lines.size)
 }
 
+// Those, and the first line of the last one.
+pub spec fn starting_lines(notes: [Note]) -> Int { pinned_lines(notes) + min(notes.size, 1) }
+
 // What a page break just above a block would come between. `lone_row` is between two rows of a
 // group, where one of them is its first or its last.
 pub type Seam = outer_groups | inner_groups | rows | lone_row | inside_row
@@ -91,19 +98,15 @@ pub type Block {
   pub readonly repeated: Frozen<List<Text>>,
   pub readonly lines: List<Line>,
   pub readonly amounts: List<Money?>,
-  // The footnotes, as far as the first line of the last one. Only `tail` may go on a later page.
-  pub readonly notes: List<NoteLine>,
-  pub readonly tail: Tail,
+  // The footnotes that it mentions, whether or not its page has them already.
+  pub readonly notes: List<Note>,
 }
   claim @lines.size >= 1 and @lines[0] is :heading(_) | :row(_)
   claim strands_nothing(@lines)
-  claim mentioned(@lines) == started(@notes)
+  claim mentioned(@lines) == numbers_of(@notes)
   claim every index: Int { amount_at(@amounts, index) == cents_in(@lines, index) }
-  claim @notes.size > 0 or @tail.lines.size == 0
 
-pub spec fn notes_of(blocks: [Block]) -> [NoteLine] {
-  blocks.flat_map(block => block.notes + block.tail.rest())
-}
+pub spec fn notes_of(blocks: [Block]) -> [Note] { blocks.flat_map(block => block.notes) }
 
 // What a block is made from.
 pub data Parts {
@@ -130,8 +133,7 @@ pub fn Block.new(take parts: Parts) -> Block {
   spec marks = (old parts).notes.map(note => note.number)
   spec row = RowLine { text: (old parts).text, marks, amounts: (old parts).amounts }
   claim result.lines == lines_around(parts.headings, row, parts.subtotals)
-  claim result.notes + result.tail.rest() == in_full(parts.notes)
-  claim result.notes.size <= pinned_lines(parts.notes) + 1
+  claim result.notes == parts.notes
 
   Parts { seam, repeated, headings, text, notes, amounts, subtotals } = take parts
   var lines = List<Line>()
@@ -142,20 +144,22 @@ pub fn Block.new(take parts: Parts) -> Block {
     lines.push(:gap)
   }
 
-  (note_lines, tail) = split_at_last_start(notes)
-  Block { seam, repeated, lines, amounts, notes: note_lines, tail }
+  Block { seam, repeated, lines, amounts, notes }
 }
 
-fn split_at_last_start(notes: [Note]) -> (List<NoteLine>, Tail) {
-  claim started(result.0) == notes.map(note => note.number)
+// Returns the footnotes as far as the first line of the last one, and the rest, which may go on a
+// later page.
+pub fn split_at_last_start(notes: [Note]) -> (List<NoteLine>, Tail) {
+  claim started(result.0) == numbers_of(notes)
   claim result.0.size > 0 or result.1.lines.size == 0
   claim result.0 + result.1.rest() == in_full(notes)
-  claim result.0.size <= pinned_lines(notes) + 1
+  claim result.0.size == starting_lines(notes)
+  claim result.0.size + result.1.lines.size == notes.sum(note => note.lines.size)
 
   var lines = List<NoteLine>(), tail = Tail {}
   for at, note in notes {
     invariant lines.size + tail.lines.size == notes[..at].sum(each => each.lines.size)
-    invariant lines.size <= pinned_lines(notes[..at]) + 1
+    invariant lines.size == starting_lines(notes[..at])
     invariant lines + tail.rest() == in_full(notes[..at])
 
     while tail.next_line() is some(line) {

@@ -1,3 +1,7 @@
+pub fn footnote(number: Int, take lines: List<Text>) -> Note {
+  Note { number, lines: Frozen.of(lines) }
+}
+
 test "a block has its headings, its row, its subtotals and then a gap" {
   total = TotalLine { text: "Total", totals: [7.50, 0] }
   block =
@@ -8,11 +12,12 @@ test "a block has its headings, its row, its subtotals and then a gap" {
 }
 
 test "only the rest of the last footnote may be left for a later page" {
-  first = Note { number: 4, lines: ["a", "b"] }
-  second = Note { number: 5, lines: ["c", "d", "e"] }
+  first = footnote(4, ["a", "b"])
+  second = footnote(5, ["c", "d", "e"])
   block = Block(Parts { text: "Pumps", notes: [first, second] })
   expect block.lines == [:row(RowLine { text: "Pumps", marks: [4, 5], amounts: [] })]
-  expect block.notes.map(line => (line.number, line.is_first, line.text))
+  (start, tail) = split_at_last_start(block.notes)
+  expect start.map(line => (line.number, line.is_first, line.text))
     == [(4, true, "a"), (4, false, "b"), (5, true, "c")]
-  expect block.tail == Tail { number: 5, lines: Deque.of(["d", "e"]) }
+  expect tail == Tail { number: 5, lines: Deque.of(["d", "e"]) }
 }

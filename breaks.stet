@@ -2,7 +2,8 @@
 
 part proofs/breaks
 
-import ./block { Block, Seam }
+import ./block { Block, Seam, notes_of, starting_lines }
+import ./mentions { Mentions, foot_of, notes_added }
 import ./sheet { Fill }
 
 // A break costs the lines that it leaves blank, and these many more for what it separates. So a
@@ -30,7 +31,9 @@ pub fn choose_break(start: Fill, blocks: [Block], room: Size) -> Size {
   first = blocks.first() else return 0
   is_empty = start.height() == 0
   var fill = start, best = 0, best_cost = room - start.height() + seam_cost(first.seam)
+  var mentions = Mentions()
   for at, block in blocks {
+    invariant mentions.notes == notes_of(blocks[..at])
     invariant fill.body == body_after(start, blocks[..at])
     invariant fill.notes == notes_after(start, blocks[..at])
     invariant every earlier in 0..at { can_start(start, blocks[..earlier], blocks[earlier], room) }
@@ -41,7 +44,8 @@ pub fn choose_break(start: Fill, blocks: [Block], room: Size) -> Size {
       if is_not_empty(start, other) { is_as_good(start, blocks, room, best, other) }
     }
 
-    if fill.with_start_of(block).height() > room {
+    added = mentions.add(block.notes)
+    if fill.with_start_of(block, added).height() > room {
       prove every other in at + 1..blocks.size + 1 {
         not can_start(start, blocks[..other - 1], blocks[other - 1], room)
       } by {
@@ -51,7 +55,7 @@ pub fn choose_break(start: Fill, blocks: [Block], room: Size) -> Size {
       break
     }
 
-    fill = fill.with_all_of(block)
+    fill = fill.with_all_of(block, added)
     blank_lines = room - fill.height()
     cost = if blank_lines < 0 {
       split_cost  // The block's last footnote would run on to the next page.
@@ -74,14 +78,14 @@ pub spec fn body_after(start: Fill, placed: [Block]) -> Int {
 
 // The lines that its footnotes would then take, if none of them were cut.
 pub spec fn notes_after(start: Fill, placed: [Block]) -> Int {
-  start.notes + placed.sum(block => block.notes.size + block.tail.lines.size)
+  start.notes + foot_of(placed).sum(note => note.lines.size)
 }
 
 // After `placed`, there's still room for the part of `next` that has to be on one page.
 pub spec fn can_start(start: Fill, placed: [Block], next: Block, room: Int) -> Bool {
   above = body_after(start, placed)
   body = (if above == 0 { next.repeated.size } else { above }) + next.lines.size
-  notes = notes_after(start, placed) + next.notes.size
+  notes = notes_after(start, placed) + starting_lines(notes_added(placed, next))
   body + (if notes == 0 { 0 } else { notes + 1 }) <= room
 }
 

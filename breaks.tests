@@ -1,16 +1,11 @@
-import ./block { Note, Parts }
+import ./block { Parts, footnote }
 
 fn lines(count: Int, seam: Seam) -> List<Block> {
   List.filled(count, Block(Parts { seam, text: "Pumps" }))
 }
 
 fn noted(note_height: Int) -> List<Block> {
-  [
-    Block(Parts {
-      text: "Pumps",
-      notes: [Note { number: 1, lines: List.filled(note_height, "a") }],
-    }),
-  ]
+  [Block(Parts { text: "Pumps", notes: [footnote(1, List.filled(note_height, "a"))] })]
 }
 
 fn on_page_of_20(blocks: [Block]) -> Int { choose_break(Fill {}, blocks, 20) }
@@ -43,6 +38,10 @@ test "a row is split only if keeping it whole would leave a large hole" {
 test "so is a footnote" {
   expect on_page_of_20(lines(12, :rows) + noted(9)) == 12
   expect on_page_of_20(lines(11, :rows) + noted(9)) == 12
+}
+
+test "a footnote that's shared takes its room once" {
+  expect on_page_of_20(List.filled(21, noted(4)[0])) == 15
 }
 
 test "a page that has the end of a footnote takes no blocks, if that's cheaper" {

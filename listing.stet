@@ -2,11 +2,11 @@
 // before it's broken into pages. Only claims use this.
 
 import ./amounts { Column, Money, amount_at, total_at }
-import ./block { Block, RowLine, TotalLine, in_full, lines_around, notes_of }
+import ./block { Block, RowLine, TotalLine, lines_around }
 import ./groups { Group }
 import ./layout { Format }
 import ./pager {
-  Draft, blocks_on, carries_from_zero, come_to_total, notes_on, total_is_under_a_row,
+  Draft, blocks_on, carries_from_zero, come_to_total, notes_due, notes_on, total_is_under_a_row,
 }
 import ./row { Row, WrappedRow }
 
@@ -96,13 +96,13 @@ pub spec fn column(entries: [Entry], going_on: Int) -> [Place] {
 }
 
 // These are all of the pages of a report of these rows. They have each line of the column once and
-// in order, and each line of its footnotes, and they carry the totals from 0 to those of all the
-// rows.
+// in order, and each line of each page's footnotes, and they carry the totals from 0 to those of
+// all the rows.
 pub spec fn is_report(drafts: [Draft], entries: [Entry], format: Format) -> Bool {
   last = drafts.last() else return false
   are_grouped(entries, format)
     and fill(blocks_on(drafts), column(entries, 0))
-    and notes_on(drafts) == notes_of(blocks_on(drafts))
+    and notes_on(drafts) == notes_due(drafts)
     and come_to_total(0, drafts)
     and (entries.size == 0 or total_is_under_a_row(drafts))
     and carries_from_zero(drafts, last.sheet.carried_forward)
@@ -137,7 +137,7 @@ pub spec fn fills(block: Block, place: Place) -> Bool {
   block.repeated.value == groups[..begun].flat_map(group => group.labels.continued)
     and block.lines
       == lines_around(headings_of(groups[begun..]), middle, subtotals_of(groups[going_on..]))
-    and block.notes + block.tail.rest() == in_full(line.notes)
+    and block.notes == line.notes
 }
 
 pub spec fn headings_of(groups: [Group]) -> [Text] {

@@ -1,4 +1,4 @@
-import ./block { Block, Note, Parts, Tail, TotalLine }
+import ./block { Block, Parts, Tail, TotalLine, footnote }
 import ./layout { plain_layout }
 import ./sheet { Sheet }
 
@@ -10,7 +10,7 @@ test "a page has its header, its totals around its body, and its footnotes at th
   _ = sheet.place(Block(Parts {
     headings: ["Country: Peru"],
     text: "  Pumps",
-    notes: [Note { number: 9, lines: ["Under review", "since May."] }],
+    notes: [footnote(9, ["Under review", "since May."])],
     amounts: [-0.05],
     subtotals: [TotalLine { text: "Country total: Peru", totals: [-0.05] }],
   }))

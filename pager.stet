@@ -3,8 +3,9 @@
 part proofs/pager
 
 import ./amounts { Column, Money, amount_at, are_zero, overflows, total_at, totals_fit, zeros }
-import ./block { Block, NoteLine, Tail, notes_of }
+import ./block { Block, NoteLine, Tail, in_full }
 import ./breaks { body_after, can_start, choose_break, is_best_break, notes_after }
+import ./mentions { Mentions, foot_of }
 import ./sheet { Fill, Sheet }
 
 // The page with the last row has the report's total, and carries nothing forward. Any pages after
@@ -25,8 +26,9 @@ pub type Pager {
   // The end of a footnote that started on an earlier page.
   tail: Tail = Tail {},
   blocks: List<Block> = [],
-  // How full a page would be with `tail` and `blocks`.
+  // How full a page would be with `tail` and `blocks`, and the footnotes that it would mention.
   fill: Fill = Fill {},
+  mentions: Mentions = Mentions(),
 } where room >= least_room
   claim all_fit_alone(@blocks, @room) and totals_fit(@carried, @columns)
   claim every index, column in @columns {
@@ -121,14 +123,19 @@ pub spec fn total_is_under_a_row(drafts: [Draft]) -> Bool {
 pub spec fn blocks_on(drafts: [Draft]) -> [Block] { drafts.flat_map(draft => draft.sheet.blocks) }
 pub spec fn notes_on(drafts: [Draft]) -> [NoteLine] { drafts.flat_map(draft => draft.sheet.notes) }
 
-// The lines of footnotes that aren't on a page yet.
-pub spec fn Pager.waiting_notes(self) -> [NoteLine] { @tail.rest() + notes_of(@blocks) }
+// Each page's footnotes in full, wherever their ends are.
+pub spec fn notes_due(drafts: [Draft]) -> [NoteLine] {
+  drafts.flat_map(draft => in_full(foot_of(draft.sheet.blocks)))
+}
+
+// The lines of a footnote that has started, and that aren't on a page yet.
+pub spec fn Pager.waiting_notes(self) -> [NoteLine] { @tail.rest() }
 
 // The pager has been given `added`, and has returned `drafts`. Each block and each line of a
 // footnote is on one of those, or is still waiting.
 pub spec fn Pager.has_dealt(self, added: [Block], drafts: [Draft]) -> Bool {
   identical(blocks_on(drafts) + @blocks, added)
-    and notes_on(drafts) + @waiting_notes() == notes_of(added)
+    and notes_on(drafts) + @waiting_notes() == notes_due(drafts)
     and go_on(0, drafts)
     and @page_count == drafts.size
     and carries_from_zero(drafts, @carried)
@@ -153,7 +160,7 @@ pub fn Pager.add(edit self, take blocks: List<Block>) -> List<Draft> {
 
   // No block or line of a footnote is lost, repeated or moved.
   claim identical(blocks_on(result) + @blocks, old @blocks + old blocks)
-  claim notes_on(result) + @waiting_notes() == (old self).waiting_notes() + notes_of(old blocks)
+  claim notes_on(result) + @waiting_notes() == (old self).waiting_notes() + notes_due(result)
 
   var drafts = List<Draft>()
   for at, block in take blocks {
@@ -161,8 +168,7 @@ pub fn Pager.add(edit self, take blocks: List<Block>) -> List<Draft> {
     invariant carries(old @carried, drafts, @carried)
     invariant @has_gained(old self, (old blocks)[..at])
     invariant identical(blocks_on(drafts) + @blocks, old @blocks + (old blocks)[..at])
-    invariant notes_on(drafts) + @waiting_notes()
-      == (old self).waiting_notes() + notes_of((old blocks)[..at])
+    invariant notes_on(drafts) + @waiting_notes() == (old self).waiting_notes() + notes_due(drafts)
     invariant go_on(old @page_count, drafts) and @page_count == old @page_count + drafts.size
 
     while @fill.height() > @room {
@@ -170,14 +176,14 @@ pub fn Pager.add(edit self, take blocks: List<Block>) -> List<Draft> {
       invariant @has_gained(old self, (old blocks)[..at])
       invariant identical(blocks_on(drafts) + @blocks, old @blocks + (old blocks)[..at])
       invariant notes_on(drafts) + @waiting_notes()
-        == (old self).waiting_notes() + notes_of((old blocks)[..at])
+        == (old self).waiting_notes() + notes_due(drafts)
       invariant go_on(old @page_count, drafts) and @page_count == old @page_count + drafts.size
 
       sheet = @next_sheet()
       drafts.push(Draft { number: @page_count, stage: :before_total, sheet })
     }
 
-    @fill = @fill.with_all_of(block)
+    @fill = @fill.with_all_of(block, @mentions.add(block.notes))
     prove every index, column in @columns {
       never_overflows(total_at(@carried, index), @blocks + [block], index, column)
     } by {
@@ -208,15 +214,14 @@ pub fn Pager.finish(take self, take blocks: List<Block>) -> List<Draft> {
   claim come_to_total(old @page_count, result)
   claim old blocks.size == 0 or total_is_under_a_row(result)
   claim identical(blocks_on(result), old @blocks + old blocks)
-  claim notes_on(result) == (old self).waiting_notes() + notes_of(old blocks)
+  claim notes_on(result) == (old self).waiting_notes() + notes_due(result)
 
   var drafts = @add(blocks), is_totaled = false
   while not is_totaled or not @tail.lines.is_empty() {
     decreases (@blocks.size, @tail.lines.size, if is_totaled { 0 } else { 1 })
     invariant carries(old @carried, drafts, @carried)
     invariant identical(blocks_on(drafts) + @blocks, old @blocks + old blocks)
-    invariant notes_on(drafts) + @waiting_notes()
-      == (old self).waiting_notes() + notes_of(old blocks)
+    invariant notes_on(drafts) + @waiting_notes() == (old self).waiting_notes() + notes_due(drafts)
     invariant is_totaled == (drafts.last() is some(last) and last.stage is not :before_total)
     invariant not is_totaled or @blocks.size == 0
     invariant old blocks.size == 0
@@ -246,7 +251,8 @@ fn Pager.next_sheet(edit self) -> Sheet {
   claim result.columns == @columns and @columns == old @columns
   claim @has_gained(old self, [])
   claim identical(result.blocks + @blocks, old @blocks)
-  claim result.notes + @waiting_notes() == (old self).waiting_notes()
+  claim result.notes + @waiting_notes()
+    == (old self).waiting_notes() + in_full(foot_of(result.blocks))
   spec left_over = Fill { notes: min(old @tail.lines.size, old @room - 1) }
   claim is_best_break(left_over, old @blocks, @room, result.blocks.size)
 
@@ -281,7 +287,7 @@ fn Pager.next_sheet(edit self) -> Sheet {
 
     invariant @tail.lines.size == 0 or sheet.body.size + sheet.notes.size + 1 >= @room
     invariant identical(sheet.blocks, @blocks[..at])
-    invariant sheet.notes + @tail.rest() == (old @tail).rest() + notes_of(@blocks[..at])
+    invariant sheet.notes + @tail.rest() == (old @tail).rest() + in_full(foot_of(@blocks[..at]))
 
     // A footnote that's still running has filled the page, so no block can replace it.
     prove can_start(start, @blocks[..at], @blocks[at], @room)
@@ -296,7 +302,6 @@ fn Pager.next_sheet(edit self) -> Sheet {
     @tail = sheet.place(@blocks[at])
   }
 
-  prove notes_of(@blocks) == notes_of(@blocks[..count]) + notes_of(@blocks[count..])
   prove every index, column in @columns {
     never_overflows(total_at(sheet.carried_forward, index), @blocks[count..], index, column)
   } by {
@@ -306,15 +311,16 @@ fn Pager.next_sheet(edit self) -> Sheet {
   @blocks.remove_range(0, count)
   @page_count += 1
   @carried = sheet.carried_forward
-  @fill = fill_of(@tail, @blocks)
+  @mentions = Mentions()
+  @fill = fill_of(@tail, @blocks, edit @mentions)
   sheet
 }
 
-fn fill_of(tail: Tail, blocks: [Block]) -> Fill {
+fn fill_of(tail: Tail, blocks: [Block], edit mentions: Mentions) -> Fill {
   claim result.body >= blocks.size
   claim if blocks.size == 0 { result == Fill { notes: tail.lines.size } }
 
   var fill = Fill { notes: tail.lines.size }
-  for block in blocks { fill = fill.with_all_of(block) }
+  for block in blocks { fill = fill.with_all_of(block, mentions.add(block.notes)) }
   fill
 }

@@ -1,9 +1,10 @@
 import ./amounts { totalled }
-import ./block { Note, Parts }
+import ./block { Note, Parts, footnote }
 
+// Rows share a footnote if they give the same height for it.
 fn row(note_height: Int = 0) -> Block {
   lines = List.filled_by(note_height, at => "line {at}")
-  notes: List<Note> = if note_height == 0 { [] } else { [Note { number: 1, lines }] }
+  notes: List<Note> = if note_height == 0 { [] } else { [footnote(note_height, lines)] }
   Block(Parts { text: "Pumps", amounts: [1], notes })
 }
 
@@ -46,6 +47,10 @@ test "a row waits for the next page if its footnote can't start on this one" {
 
 test "a long footnote ends before the next one starts" {
   expect shapes(deal(4, [row(6), row(1)])) == [(1, 2), (0, 3), (1, 2)]
+}
+
+test "a footnote that's shared starts once on each page that mentions it" {
+  expect shapes(deal(6, List.filled(7, row(2)))) == [(3, 2), (3, 2), (1, 2)]
 }
 
 test "a footnote may run on after the report's total" {

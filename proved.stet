@@ -10,6 +10,7 @@ import ./grid { Grid }
 import ./groups { Group }
 import ./layout { Format }
 import ./listing { Entry, Place, are_grouped, are_totals_of, column, fill, fills, is_report }
+import ./mentions { foot_of }
 import ./page { Page, is_page_of }
 import ./pager { Draft, blocks_on, notes_on }
 import ./row { notes_in }
@@ -110,10 +111,12 @@ spec fn headings_read(page: [Place]) -> [Text] {
 
 spec fn names(groups: [Group]) -> [Text] { groups.map(group => group.name) }
 
-// The feet of the pages, one after another, have each row's footnotes in full and in order.
+// The pages mention each row's footnotes in order. Their feet, one after another, have them in
+// full, except for those that the same page has mentioned before.
 pub proof fn every_footnote_is_printed(drafts: [Draft], entries: [Entry], format: Format) {
   require is_report(drafts, entries, format)
-  claim notes_on(drafts) == in_full(entries.flat_map(entry => notes_in(entry.row.lines)))
+  claim notes_of(blocks_on(drafts)) == entries.flat_map(entry => notes_in(entry.row.lines))
+  claim notes_on(drafts) == drafts.flat_map(draft => in_full(foot_of(draft.sheet.blocks)))
 
   blocks_have_notes(blocks_on(drafts), column(entries, 0))
   column_has_notes(entries, 0)

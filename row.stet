@@ -83,7 +83,7 @@ spec fn numbered(footnotes: [[u8]], format: Format, earlier_notes: Int) -> [Note
       and last.utf8() is some(text)
       and format.footnote(number, text) returns _
       and format.footnote(number, text).size > 0 {
-    before + [Note { number, lines: format.footnote(number, text) }]
+    before + [Note { number, lines: Frozen.of(format.footnote(number, text)) }]
   } else {
     before
   }
@@ -170,7 +170,7 @@ fn wrap_notes(footnotes: [[u8]], format: Format, earlier_notes: Int) -> List<Not
   for text in footnotes {
     number = earlier_notes + notes.size + 1
     lines = format.footnote(number, decode(text))
-    if not lines.is_empty() { notes.push(Note { number, lines }) }
+    if not lines.is_empty() { notes.push(Note { number, lines: Frozen.of(lines) }) }
   }
 
   notes

@@ -2,7 +2,11 @@
 // so they hold however the breaks are chosen.
 
 import ./amounts { Column, Money, add_amounts, adds_amounts, overflows, total_at, totals_fit }
-import ./block { Block, Line, NoteLine, Tail, cents_in, mentioned, started, strands_nothing }
+import ./block {
+  Block, Line, Note, NoteLine, Tail, cents_in, in_full, mentioned, notes_of, split_at_last_start,
+  started, starting_lines, strands_nothing,
+}
+import ./mentions { Mentions, notes_added, without_repeats }
 
 // How many lines a page's body and footnotes take.
 pub data Fill { body: Size = 0, notes: Size = 0 }
@@ -12,15 +16,17 @@ pub fn Fill.height(self) -> Int {
   @body + if @notes == 0 { 0 } else { @notes + 1 }
 }
 
-// Adds the part of `block` that can't be left for a later page.
-pub fn Fill.with_start_of(self, block: Block) -> Fill {
+// Adds `block`, and the footnotes that it's the first on the page to mention.
+pub fn Fill.with_all_of(self, block: Block, added: [Note]) -> Fill {
   above = if @body == 0 { block.repeated.size } else { @body }
-  Fill { body: above + block.lines.size, notes: @notes + block.notes.size }
+  Fill { body: above + block.lines.size, notes: @notes + added.sum(note => note.lines.size) }
 }
 
-pub fn Fill.with_all_of(self, block: Block) -> Fill {
-  start = @with_start_of(block)
-  Fill { ..start, notes: start.notes + block.tail.lines.size }
+// The same, without the part that can be left for a later page.
+pub fn Fill.with_start_of(self, block: Block, added: [Note]) -> Fill {
+  all = @with_all_of(block, added)
+  last = added.last() else return all
+  Fill { ..all, notes: all.notes - (last.lines.size - 1) }
 }
 
 pub type Sheet {
@@ -31,6 +37,7 @@ pub type Sheet {
   pub readonly carried_forward: List<Money>,
   pub readonly body: List<Line> = [],
   pub readonly notes: List<NoteLine> = [],
+  mentions: Mentions = Mentions(),
   pub readonly blocks: ProofOnly<List<Block>> = proof_only([]),
 }
   claim @body == body_of(@blocks)
@@ -43,7 +50,8 @@ pub type Sheet {
     }
   }
   claim strands_nothing(@body)
-  claim mentioned(@body) == started(@notes)
+  claim @mentions.notes == notes_of(@blocks)
+  claim started(@notes) == without_repeats(mentioned(@body))
 
 // A page repeats the headings that its first block is under, and then has each block's lines.
 pub spec fn body_of(blocks: [Block]) -> [Line] {
@@ -76,9 +84,15 @@ pub fn Sheet.continue_note(edit self, edit tail: Tail) {
   while @body.size + @notes.size + 1 < @room { @notes.push(tail.next_line() else break) }
 }
 
+pub spec fn Sheet.has_room_for(self, block: Block) -> Bool {
+  above = if @body.size == 0 { block.repeated.size } else { @body.size }
+  notes = @notes.size + starting_lines(notes_added(@blocks, block))
+  above + block.lines.size + notes + min(notes, 1) <= @room
+}
+
 // Puts a block on the page, and returns the part of its last footnote that didn't fit.
 pub fn Sheet.place(edit self, take block: Block) -> Tail {
-  proved require @fill().with_start_of(block).height() <= @room
+  proved require @has_room_for(block)
   proved require every index in 0..@columns.size {
     not overflows(@carried_forward, block.amounts, @columns, index)
   }
@@ -87,19 +101,19 @@ pub fn Sheet.place(edit self, take block: Block) -> Tail {
   claim adds_amounts(old @carried_forward, block.amounts, @columns, @carried_forward)
   claim @body.size
     == (if old @body.size == 0 { block.repeated.size } else { old @body.size }) + block.lines.size
-  claim @notes.size + result.lines.size
-    == old @notes.size + block.notes.size + block.tail.lines.size
+  spec added = notes_added(old @blocks, old block)
+  claim @notes.size + result.lines.size == old @notes.size + added.sum(note => note.lines.size)
   claim result.lines.size == 0 or @body.size + @notes.size + 1 >= @room
   claim identical(@blocks, old @blocks + [block])
-  claim @notes + result.rest() == old @notes + block.notes + block.tail.rest()
+  claim @notes + result.rest() == old @notes + in_full(added)
 
   if @body.is_empty() { @body = block.repeated.map(heading => Line.heading(heading)) }
   @body.extend(block.lines)
-  @notes.extend(block.notes)
+  var (start, tail) = split_at_last_start(@mentions.add(block.notes))
+  @notes.append(start)
   add_amounts(edit @carried_forward, block.amounts, @columns)
   @blocks = proof_only(@blocks + [block])
 
-  var tail = copy block.tail
   @continue_note(edit tail)
   tail
 }

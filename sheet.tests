@@ -1,12 +1,8 @@
 import ./amounts { totalled }
-import ./block { Note, Parts }
+import ./block { Parts, footnote }
 
 fn row(amount: Money, take note_lines: List<Text> = []) -> Block {
-  notes: List<Note> = if note_lines.is_empty() {
-    []
-  } else {
-    [Note { number: 1, lines: note_lines }]
-  }
+  notes: List<Note> = if note_lines.is_empty() { [] } else { [footnote(1, note_lines)] }
 
   Block(Parts {
     repeated: Frozen.of(["Peru (continued)"]),
@@ -38,7 +34,7 @@ test "a footnote fills the page, and the rest goes on the next" {
 
 test "a block's height is known before it's placed" {
   block = row(1, ["a", "b", "c"])
-  expect Fill {}.with_start_of(block) == Fill { body: 2, notes: 1 }
-  expect Fill {}.with_all_of(block).height() == 6
-  expect Fill { body: 4 }.with_all_of(row(1)).height() == 5
+  expect Fill {}.with_start_of(block, block.notes) == Fill { body: 2, notes: 1 }
+  expect Fill {}.with_all_of(block, block.notes).height() == 6
+  expect Fill { body: 4 }.with_all_of(row(1), []).height() == 5
 }

@@ -2,7 +2,7 @@
 // the caller gets, and shares no code with page.stet or grid.stet, which write them.
 
 import ./amounts { Money, amounts_fit, total_at, totals_fit }
-import ./block { Block, Line, NoteLine }
+import ./block { Block, Line, NoteLine, in_full }
 import ./columns { all_fit, columns, fits }
 import ./grid { Grid }
 import ./layout { Format }
@@ -152,5 +152,5 @@ pub spec fn block_fits(block: Block, grid: Grid) -> Bool {
 
   all_fit(block.repeated, grid.width)
     and (every line in block.lines { line_fits(line, grid) })
-    and (every line in block.notes + block.tail.rest() { note_fits(line, grid.width) })
+    and (every line in in_full(block.notes) { note_fits(line, grid.width) })
 }

@@ -58,7 +58,7 @@ spec fn notes_at(place: Place) -> [Note] {
 proof fn blocks_have_notes(blocks: [Block], places: [Place]) {
   require fill(blocks, places)
   decreases blocks.size
-  claim notes_of(blocks) == in_full(places.flat_map(notes_at))
+  claim notes_of(blocks) == places.flat_map(notes_at)
 
   if blocks.size > 0 {
     blocks_have_notes(blocks[..blocks.size - 1], places[..places.size - 1])

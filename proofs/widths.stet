@@ -1,12 +1,13 @@
 // Follows the width of each line from a row's text, through its block, to its page.
 
 import ../amounts { amounts_fit, totals_fit }
-import ../block { Block, Note, in_full, notes_of }
+import ../block { Block, Note, in_full }
 import ../columns { all_fit, fits }
 import ../grid { Grid }
 import ../groups { Group }
 import ../listing { Place, fills, headings_of, subtotals_of }
-import ../pager { Draft, blocks_on, notes_on }
+import ../mentions { foot_of }
+import ../pager { Draft, blocks_on, notes_due, notes_on }
 import ../row { note_text_fits }
 import ../sheet { body_of }
 import ../showing { block_fits, line_fits, note_fits, sheet_fits }
@@ -30,7 +31,7 @@ pub proof fn sheets_are_narrow_enough(drafts: [Draft], blocks: [Block], grid: Gr
   require every block in blocks { block_fits(block, grid) }
   require blocks_on(drafts).size <= blocks.size
   require identical(blocks_on(drafts), blocks[..blocks_on(drafts).size])
-  require notes_on(drafts).is_prefix_of(notes_of(blocks))
+  require notes_on(drafts).is_prefix_of(notes_due(drafts))
   claim every draft in drafts { sheet_fits(draft.sheet, grid) }
 
   each_sheet_fits(drafts, grid)
@@ -68,7 +69,7 @@ proof fn lines_fit(blocks: [Block], grid: Grid) {
   require every block in blocks { block_fits(block, grid) }
   decreases blocks.size
   claim every line in body_of(blocks) { line_fits(line, grid) }
-  claim every line in notes_of(blocks) { note_fits(line, grid.width) }
+  claim every line in in_full(foot_of(blocks)) { note_fits(line, grid.width) }
 
   if blocks.size > 0 { lines_fit(blocks[..blocks.size - 1], grid) }
 }
