@@ -12,9 +12,9 @@ pub type Line = heading(Text) | row(RowLine) | subtotal(TotalLine) | gap
 pub data RowLine { text: Text, marks: List<Int>, amounts: List<Money?> }
 pub data TotalLine { text: Text, totals: List<Money> }
 
-// Each row that shares a footnote holds it, since any of them may be the first on a page. Its lines
-// are frozen so that there's still only one copy of them.
-pub data Note { number: Int, lines: Frozen<List<Text>> } where lines.size >= 1
+// Each row that shares a footnote holds it, since any of them may be the first on a page. Its text,
+// as it was given, and the lines that it's wrapped to are frozen so that there's still one copy.
+pub data Note { number: Int, text: Frozen<Text>, lines: Frozen<List<Text>> } where lines.size >= 1
 pub data NoteLine { number: Int, is_first: Bool, text: Text }
 
 // What's left of a footnote that has started.

@@ -1,5 +1,5 @@
 pub fn footnote(number: Int, take lines: List<Text>) -> Note {
-  Note { number, lines: Frozen.of(lines) }
+  Note { number, text: Frozen.of(lines.join("\n")), lines: Frozen.of(lines) }
 }
 
 test "a block has its headings, its row, its subtotals and then a gap" {

@@ -10,10 +10,10 @@ import ./block { Block, Parts, Seam, TotalLine, pinned_lines }
 import ./layout { Format, Labels, room_needed }
 import ./listing {
   Entry, adds_row, are_grouped, are_labeled, are_totals_of, column, fill, fills, is_labeled,
-  note_count, same_names, subtotal_of, subtotals_of,
+  last_notes, note_count, same_names, subtotal_of, subtotals_of,
 }
 import ./pager { all_fit_alone, cents_of, never_overflows, one_more_never_overflows }
-import ./row { BadRow, Row, WrappedRow, all_utf8, decode, wrap_row }
+import ./row { BadRow, Row, WrappedRow, all_printable, all_utf8, decode, wrap_row }
 import ./showing { block_fits }
 import ./proofs/widths { block_is_narrow_enough }
 
@@ -54,6 +54,7 @@ pub type Grouper {
     }
   }
   claim @note_count == note_count(@entries)
+  claim all_printable(last_notes(@entries), @format.grid)
   claim are_labeled(@groups, @format)
   claim @groups.size == if @held is none { 0 } else { @format.levels.size }
   claim @repeated.value == @groups.flat_map(group => group.labels.continued)
@@ -178,7 +179,8 @@ pub fn Grouper.push(edit self, row: Row, format: Format) -> List<Block> fails Ba
   spare_lines = format.room - room_needed(label_count)
   if spare_lines < 0 { fail :names_too_long }
 
-  wrapped = wrap_row(row, format, @note_count, spare_lines)
+  above = @held?.row.notes() else []
+  wrapped = wrap_row(row, format, above, @note_count, spare_lines)
   columns = format.grid.columns
   check_amounts(row.amounts, columns)
   check_totals(@totals, @groups[..shared], row.amounts, columns)
@@ -192,7 +194,7 @@ pub fn Grouper.push(edit self, row: Row, format: Format) -> List<Block> fails Ba
 
   for edit group in @groups { add_amounts(edit group.totals, row.amounts, columns) }
   add_amounts(edit @totals, row.amounts, columns)
-  @note_count += wrapped.note_count()
+  @note_count += wrapped.new_note_count(@note_count)
   is_second_in_group = shared == @groups.size and @held is some(before) and before.shared < shared
   spec entry = Entry { row: wrapped, groups: @groups, shared }
   prove entry.follows(old @groups, format)

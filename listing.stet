@@ -2,13 +2,13 @@
 // before it's broken into pages. Only claims use this.
 
 import ./amounts { Column, Money, amount_at, total_at }
-import ./block { Block, RowLine, TotalLine, lines_around }
+import ./block { Block, Note, RowLine, TotalLine, lines_around }
 import ./groups { Group }
 import ./layout { Format }
 import ./pager {
   Draft, blocks_on, carries_from_zero, come_to_total, notes_due, notes_on, total_is_under_a_row,
 }
-import ./row { Row, WrappedRow }
+import ./row { Row, WrappedRow, notes_in }
 
 // An accepted row and its groups, whose totals include it. It's in the first `shared` of them with
 // the row before, and begins the others.
@@ -60,11 +60,21 @@ pub spec fn adds_row(before: [Entry], row: Row, format: Format, after: [Entry]) 
   last = after.last() else return false
   after == before + [last]
     and names_of(last.groups) == row.groups
-    and last.row.is_all_of(row, format, note_count(before))
+    and last.row.is_all_of(row, format, last_notes(before), note_count(before))
 }
 
+// The footnotes that the next row may share.
+pub spec fn last_notes(entries: [Entry]) -> [Note] {
+  if entries.last() is some(last) { notes_in(last.row.lines) } else { [] }
+}
+
+// How many numbers the rows have taken.
 pub spec fn note_count(entries: [Entry]) -> Int {
-  entries.sum(entry => entry.row.lines.sum(line => line.notes.size))
+  claim result >= 0
+
+  if entries.size == 0 { return 0 }
+  earlier = note_count(entries[..entries.size - 1])
+  earlier + last_notes(entries).count(note => note.number > earlier)
 }
 
 // Line `at` of a row, in its place among the groups. The first `begun` of them began above it, and

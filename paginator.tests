@@ -254,3 +254,109 @@ test "a refusal names the leftmost column at fault, whichever total it's in" {
   // A total is only at fault if all of the row's amounts fit.
   expect report.push(row(["Peru"], "x", [-40, 1000])) fails :amount_too_wide(1)
 }
+
+fn noted(description: Str, footnotes: [[u8]], groups: [[u8]] = ["Chile"]) -> Row {
+  Row { groups, description, amounts: [1], footnotes }
+}
+
+const euros: [AmountColumn] = [summed("EUR", 6)]
+
+fn in_euros(height: u16 = 30) -> Layout { plain_layout(50, height, ["Country"], euros) }
+
+// Each page's rows without their amounts, and then its foot.
+fn marks_and_feet(pages: [Page]) -> List<Text> {
+  pages.map(page => {
+    lines = page.text.lines().filter(line => line.get(0) == ' ' or line.contains("["))
+    lines.map(line => line.trim_suffix("1.00").trim()).join("|")
+  })
+}
+
+test "neighbouring rows share a footnote, which leaves more room for rows" {
+  rows = ["Pumps", "Pipes", "Cranes"].map(description => noted(description, ["Under review."]))
+  [page] = pages_of(in_euros(13), rows) else panic("it has one page")
+  expect page.text == """
+    Exposure                                    Page 1
+    Deal                                           EUR
+    --------------------------------------------------
+
+    Country: Chile
+      Pumps [1]                                   1.00
+      Pipes [1]                                   1.00
+      Cranes [1]                                  1.00
+    Country total: Chile ........................ 3.00
+
+    Report total ................................ 3.00
+    --------
+    [1] Under review.
+
+    """
+}
+
+test "sharing goes on into another group" {
+  pages = pages_of(in_euros(), [
+    noted("Pumps", ["Under review."]),
+    noted("Pipes", ["Under review."], ["Peru"]),
+    noted("Cranes", ["Paid."], ["Peru"]),
+  ])
+
+  expect marks_and_feet(pages) == ["Pumps [1]|Pipes [1]|Cranes [2]|[1] Under review.|[2] Paid."]
+}
+
+test "after a row without it, the same text gets a new number" {
+  rows = [noted("Pumps", ["Under review."]), noted("Pipes", []), noted("Cranes", ["Under review."])]
+  expect marks_and_feet(pages_of(in_euros(), rows))
+    == ["Pumps [1]|Pipes|Cranes [2]|[1] Under review.|[2] Under review."]
+}
+
+test "shared and new marks are in rising order, and a row has a text once" {
+  pages = pages_of(in_euros(), [
+    noted("Pumps", ["Late.", "Guaranteed."]),
+    noted("Pipes", ["Paid.", "Guaranteed.", "Paid."]),
+    noted("Cranes", ["Late.", "Paid.", "Guaranteed."]),
+  ])
+
+  marks = "Pumps [1] [2]|Pipes [2] [3]|Cranes [2] [3] [4]"
+  expect marks_and_feet(pages) == ["{marks}|[1] Late.|[2] Guaranteed.|[3] Paid.|[4] Late."]
+}
+
+test "only the same bytes are shared, and a blank footnote never is" {
+  rows = [
+    noted("Pumps", ["Late.", " "]),
+    noted("Pipes", ["Late. ", " "]),
+    noted("Cranes", ["late."]),
+  ]
+  expect marks_and_feet(pages_of(in_euros(), rows))
+    == ["Pumps [1]|Pipes [2]|Cranes [3]|[1] Late.|[2] Late.|[3] late."]
+}
+
+test "a refused row doesn't count as the row before" {
+  var report = Report(in_euros())
+  _ = report.push(noted("Pumps", ["Late."]))
+  expect report.push(Row { ..noted("Pipes", ["Paid."]), amounts: [1000] }) fails :amount_too_wide(0)
+  _ = report.push(noted("Cranes", ["Paid.", "Late."]))
+  pages = report.finish()
+  expect marks_and_feet(pages) == ["Pumps [1]|Cranes [1] [2]|[1] Late.|[2] Paid."]
+  expect pages[0].carried_forward == [2]
+}
+
+test "a shared footnote starts on each page that mentions it, and keeps its mark" {
+  rows = List.filled(6, noted("Pumps", ["Late."])) + [noted("Pipes", ["Paid.", "Late."])]
+  expect marks_and_feet(pages_of(in_euros(14), rows))
+    == ["{"Pumps [1]|".repeat(5)}[1] Late.", "Pumps [1]|Pipes [1] [2]|[1] Late.|[2] Paid."]
+}
+
+test "a page that has the end of a shared footnote starts it again for its own rows" {
+  rows = List.filled(2, noted("Pumps", ["a\nb\nc\nd\ne\nf\ng"]))
+  expect marks_and_feet(pages_of(in_euros(14), rows)) == [
+    "Pumps [1]|[1] a|b|c|d|e|f",
+    "Pumps [1]|-------- [1] continued|g|[1] a|b|c",
+    "-------- [1] continued|d|e|f|g",
+  ]
+}
+
+test "a page that begins among a row's marks has the footnotes in the order that it mentions them" {
+  both: List<[u8]> = ["Late.", "Paid."]
+  rows = [noted("{"Pumps\n".repeat(19)}{"x".repeat(34)}", both), noted("Pipes", both)]
+  expect marks_and_feet(pages_of(in_euros(28), rows))[1..]
+    == ["[2]|Pipes [1] [2]|[2] Paid.|[1] Late."]
+}

@@ -18,6 +18,8 @@ pub data Row {
   // An entry for each of the layout's columns, from left to right: an amount, or none.
   amounts: [Money?],
   // The library numbers these, and puts their marks after the description. A blank one is left out.
+  // One with the same bytes as another of this row's, or as one of the row before's, shares its
+  // mark.
   footnotes: [[u8]] = [],
 }
 
@@ -46,14 +48,31 @@ pub data MarkedLine { text: Text, notes: List<Note> = [] }
 
 pub data WrappedRow { lines: List<MarkedLine>, amounts: List<Money?> } where lines.size >= 1
 
-pub fn WrappedRow.note_count(self) -> Int { @lines.sum(line => line.notes.size) }
+pub fn WrappedRow.notes(self) -> List<Note> {
+  claim result == notes_in(@lines)
+
+  @lines.flat_map(line => line.notes)
+}
+
+// How many of its footnotes it doesn't share, if the report had `earlier_notes` before it.
+pub fn WrappedRow.new_note_count(self, earlier_notes: Int) -> Int {
+  claim result == notes_in(@lines).count(note => note.number > earlier_notes)
+
+  @lines.sum(line => line.notes.count(note => note.number > earlier_notes))
+}
 
 pub spec fn notes_in(lines: [MarkedLine]) -> [Note] { lines.flat_map(line => line.notes) }
 
-// It has the row's amounts, each line of its description, and each of its footnotes, in order. Any
-// lines after the description are only there for their marks, or for the amounts if it has no
-// other.
-pub spec fn WrappedRow.is_all_of(self, row: Row, format: Format, earlier_notes: Int) -> Bool {
+// It has the row's amounts, each line of its description, and each of its footnotes: those that it
+// shares with the row `above`, and then the new ones in order. Any lines after the description are
+// only there for their marks, or for the amounts if it has no other.
+pub spec fn WrappedRow.is_all_of(
+  self,
+  row: Row,
+  format: Format,
+  above: [Note],
+  earlier_notes: Int,
+) -> Bool {
   opaque
 
   text = row.description.utf8() else return false
@@ -67,23 +86,40 @@ pub spec fn WrappedRow.is_all_of(self, row: Row, format: Format, earlier_notes: 
         is_spaces(line.text) and (line.notes.size > 0 or @lines.size == 1)
       }
     })
-    and notes_in(@lines) == numbered(row.footnotes, format, earlier_notes)
+    and notes_in(@lines) == notes_for(row.footnotes, format, above, earlier_notes)
 }
 
 spec fn is_spaces(text: Str) -> Bool {
   every byte in text.bytes { byte == ' ' }
 }
 
-// The footnotes that aren't blank, wrapped, and numbered on from `earlier_notes`.
-spec fn numbered(footnotes: [[u8]], format: Format, earlier_notes: Int) -> [Note] {
+pub spec fn notes_for(
+  footnotes: [[u8]],
+  format: Format,
+  above: [Note],
+  earlier_notes: Int,
+) -> [Note] {
+  shared = above.filter(note => footnotes.has(note.text.bytes))
+  shared + numbered(footnotes, format, shared, earlier_notes)
+}
+
+pub spec fn has_text(notes: [Note], text: [u8]) -> Bool {
+  any note in notes { note.text.bytes == text }
+}
+
+// The footnotes that aren't blank, shared or repeated, wrapped, and numbered on from
+// `earlier_notes`.
+spec fn numbered(footnotes: [[u8]], format: Format, shared: [Note], earlier_notes: Int) -> [Note] {
   last = footnotes.last() else return []
-  before = numbered(footnotes[..footnotes.size - 1], format, earlier_notes)
+  before = numbered(footnotes[..footnotes.size - 1], format, shared, earlier_notes)
   number = earlier_notes + before.size + 1
-  if Int.min_value() <= number <= Int.max_value()
+  if not has_text(shared + before, last)
+      and Int.min_value() <= number <= Int.max_value()
       and last.utf8() is some(text)
       and format.footnote(number, text) returns _
       and format.footnote(number, text).size > 0 {
-    before + [Note { number, lines: Frozen.of(format.footnote(number, text)) }]
+    before
+      + [Note { number, text: Frozen.of(text), lines: Frozen.of(format.footnote(number, text)) }]
   } else {
     before
   }
@@ -99,15 +135,25 @@ pub spec fn note_text_fits(note: Note, width: Int) -> Bool {
   all_fit(note.lines, width - written_mark(note.number).size - 1)
 }
 
+pub spec fn all_printable(notes: [Note], grid: Grid) -> Bool {
+  every note in notes { note.number > 0 and note_text_fits(note, grid.width) }
+}
+
 // When a line has several marks, all of its footnotes but the last have to be whole on its page. So
 // that this can't leave a large hole in the page before, they may only take this many lines.
 const max_pinned_lines = 10
 
-// The report has had `earlier_notes` footnotes. A page has `spare_lines` more than a line of this
-// row needs with one footnote.
-pub fn wrap_row(row: Row, format: Format, earlier_notes: Int, spare_lines: Int) -> WrappedRow
-    fails BadRow {
+// The row before has the footnotes `above`, and the report has had `earlier_notes`. A page has
+// `spare_lines` more than a line of this row needs with one footnote.
+pub fn wrap_row(
+  row: Row,
+  format: Format,
+  above: [Note],
+  earlier_notes: Int,
+  spare_lines: Int,
+) -> WrappedRow fails BadRow {
   proved require spare_lines >= 0 and earlier_notes >= 0
+  proved require all_printable(above, format.grid)
   claim if succeeds {
     every line in result.lines { line.fits(format.grid) }
   }
@@ -119,7 +165,7 @@ pub fn wrap_row(row: Row, format: Format, earlier_notes: Int, spare_lines: Int) 
   }
 
   claim if succeeds {
-    result.amounts == row.amounts and result.is_all_of(row, format, earlier_notes)
+    result.amounts == row.amounts and result.is_all_of(row, format, above, earlier_notes)
   }
 
   claim if succeeds {
@@ -130,7 +176,7 @@ pub fn wrap_row(row: Row, format: Format, earlier_notes: Int, spare_lines: Int) 
   var lines = description.map(text => MarkedLine { text })
   var last = lines.pop() else MarkedLine { text: format.row_indent() }
   spec described = lines + [last]
-  notes = wrap_notes(row.footnotes, format, earlier_notes)
+  notes = wrap_notes(row.footnotes, format, above, earlier_notes)
   for done, note in notes {
     invariant notes_in(lines) + last.notes == notes[..done]
     invariant lines.size + 1 >= described.size
@@ -157,23 +203,29 @@ pub fn wrap_row(row: Row, format: Format, earlier_notes: Int, spare_lines: Int) 
   WrappedRow { lines, amounts: row.amounts }
 }
 
-fn wrap_notes(footnotes: [[u8]], format: Format, earlier_notes: Int) -> List<Note> fails BadRow {
+// The shared footnotes come first, in the order that the row above has them, so the numbers rise.
+fn wrap_notes(footnotes: [[u8]], format: Format, above: [Note], earlier_notes: Int) -> List<Note>
+    fails BadRow {
+  proved require earlier_notes >= 0 and all_printable(above, format.grid)
   claim if all_utf8(footnotes) { succeeds } else { fails :not_utf8 }
-  claim if succeeds { result == numbered(footnotes, format, earlier_notes) }
-  claim if succeeds {
-    every note in result {
-      note.number > earlier_notes and note_text_fits(note, format.grid.width)
-    }
+  claim if succeeds { result == notes_for(footnotes, format, above, earlier_notes) }
+  claim if succeeds { all_printable(result, format.grid) }
+
+  given = Set.of(footnotes)
+  shared = above.filter(note => given.has(note.text.bytes))
+  var texts = Set<[u8]>(), added = List<Note>()
+  for note in shared { texts.add(note.text.bytes) }
+  for bytes in footnotes {
+    if texts.has(bytes) { continue }
+    text = decode(bytes)
+    number = earlier_notes + added.size + 1
+    lines = format.footnote(number, text)
+    if lines.is_empty() { continue }
+    texts.add(bytes)
+    added.push(Note { number, text: Frozen.of(text), lines: Frozen.of(lines) })
   }
 
-  var notes = List<Note>()
-  for text in footnotes {
-    number = earlier_notes + notes.size + 1
-    lines = format.footnote(number, decode(text))
-    if not lines.is_empty() { notes.push(Note { number, lines: Frozen.of(lines) }) }
-  }
-
-  notes
+  shared + added
 }
 
 fn has_room_for_mark(line: MarkedLine, number: Int, format: Format, spare_lines: Int) -> Bool {

@@ -1,9 +1,15 @@
+import ./block { footnote }
 import ./layout { plain_layout }
 
 // Returns each line's text and marks, where a description has 22 columns.
-fn marked(description: Str, footnotes: [[u8]], spare_lines: Int = 50) -> List<Text> {
+fn marked(
+  description: Str,
+  footnotes: [[u8]],
+  spare_lines: Int = 50,
+  above: [Note] = [],
+) -> List<Text> {
   row = Row { groups: [], description, amounts: [1], footnotes }
-  wrapped = wrap_row(row, Format(plain_layout(50, 60, [])), 7, spare_lines)
+  wrapped = wrap_row(row, Format(plain_layout(50, 60, [])), above, 7, spare_lines)
   wrapped.lines.map(line => "{line.text}{line.notes.map(note => note.number)}")
 }
 
@@ -24,6 +30,13 @@ test "a mark gets its own line if its footnote couldn't start on the same page a
   expect marked("Pumps", ["a\nb", "c"], 1) == ["Pumps[8]", "[9]"]
   expect marked("Pumps", ["a\n".repeat(10), "c"]) == ["Pumps[8, 9]"]
   expect marked("Pumps", ["a\n".repeat(11), "c"]) == ["Pumps[8]", "[9]"]
+}
+
+test "shared marks are placed on lines like any others" {
+  above = [footnote(3, ["a", "b"]), footnote(7, ["c"])]
+  expect marked("Pumps", ["d", "c", "a\nb"], 3, above) == ["Pumps[3, 7, 8]"]
+  expect marked("Pumps", ["d", "c", "a\nb"], 1, above) == ["Pumps[3]", "[7, 8]"]
+  expect marked("Pumps and turbines", ["d", "c"], 3, above) == ["Pumps and turbines[7]", "[8]"]
 }
 
 test "a footnote that isn't UTF-8 is refused" {
