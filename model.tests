@@ -8,7 +8,8 @@ import ./layout { plain_layout }
 import ./page { Page }
 import ./paginator { Report }
 import ./reading {
-  Deal, Depth, Extra, amount_fault, level_names, next_deal, paper, push, some_columns, taken_by,
+  Deal, Depth, Extra, Mark, amount_fault, level_names, marks_of, next_deal, paper, push,
+  some_columns, taken_by,
 }
 import ./row { BadRow }
 
@@ -56,21 +57,28 @@ fn Paper.spare(self, deal: Deal) -> Int {
   @room - @headings(deal, 0, deal.groups.size, "(continued)") - 1 - @subtotals(deal, 0) - 2
 }
 
-// Returns, for each of a deal's lines, the heights of the footnotes that it mentions.
-fn Paper.notes_by_line(self, deal: Deal, earlier_notes: Int) -> List<List<Int>> {
+data Footnote { number: Int, height: Int }
+
+fn height_of(notes: [Footnote]) -> Int { notes.sum(note => note.height) }
+
+// Returns, for each of a deal's lines, the footnotes that it mentions.
+fn Paper.notes_by_line(self, deal: Deal, marks: [Mark]) -> List<List<Footnote>> {
   indent = 2 * deal.groups.size
   description = widths(deal.description, @left - indent - 2)
-  var lines = List.filled(max(description.size, 1), List<Int>())
+  var lines = List.filled(max(description.size, 1), List<Footnote>())
   var used = indent + (description.last() else 0) + (if description.size > 1 { 2 } else { 0 })
-  for at, footnote in deal.footnotes {
-    mark = " [{earlier_notes + at + 1}]".size
-    if used + mark > @left or lines[lines.size - 1].sum() > min(10, @spare(deal)) {
+  for given in marks {
+    mark = " [{given.number}]".size
+    if used + mark > @left or height_of(lines[lines.size - 1]) > min(10, @spare(deal)) {
       lines.push([])
       used = indent
     }
 
     used += mark
-    lines[lines.size - 1].push(widths(footnote, @width - mark).size)
+    lines[lines.size - 1].push(Footnote {
+      number: given.number,
+      height: widths(given.footnote, @width - mark).size,
+    })
   }
 
   lines
@@ -94,13 +102,14 @@ fn cost_of_break_above(deals: [Deal], at: Int) -> Int {
 }
 
 // A line of a deal. `height` includes its headings and subtotals.
-data Piece { repeated: Int, height: Int, notes: List<Int>, cost_above: Int }
+data Piece { repeated: Int, height: Int, notes: List<Footnote>, cost_above: Int }
 
 fn Paper.pieces(self, deals: [Deal]) -> List<Piece> {
+  marks = marks_of(deals)
   var pieces = List<Piece>()
   for at, deal in deals {
     depth = deal.groups.size
-    lines = @notes_by_line(deal, deals[..at].sum(earlier => earlier.footnotes.size))
+    lines = @notes_by_line(deal, marks[at])
     for line, notes in lines {
       begun = if line == 0 { shared_groups(deals, at) } else { depth }
       going_on = if line == lines.size - 1 { shared_groups(deals, at + 1) } else { depth }
@@ -120,11 +129,18 @@ data Shape { body: Int, notes: Int }
 
 fn Shape.height(self) -> Int { @body + @notes + min(@notes, 1) }
 
+// A page has each footnote that it mentions, once.
+fn foot(pieces: [Piece]) -> List<Footnote> {
+  var notes = List<Footnote>()
+  for note in pieces.flat_map(piece => piece.notes) { notes.push_unique(note) }
+  notes
+}
+
 // The lines that `pieces` take after the end of an earlier footnote, if nothing is cut.
 fn whole(left_over: Int, pieces: [Piece]) -> Shape {
   Shape {
     body: (pieces.first()?.repeated else 0) + pieces.sum(piece => piece.height),
-    notes: left_over + pieces.sum(piece => piece.notes.sum()),
+    notes: left_over + height_of(foot(pieces)),
   }
 }
 
@@ -135,7 +151,8 @@ fn Paper.best_break(self, left_over: Int, pieces: [Piece]) -> Int {
   for count in 0..=min(pieces.size, @room) {
     shape = whole(left_over, pieces[..count])
     if shape.height() == 0 { continue }  // No page is empty.
-    may_run_on = (pieces[..count].last()?.notes.last() else 1) - 1
+    added_by_last = foot(pieces[..count]).split_off(foot(pieces[..max(count - 1, 0)]).size)
+    may_run_on = (added_by_last.last()?.height else 1) - 1
     if shape.height() <= @room {
       priced.push((@room - shape.height() + pieces[count].cost_above, count))
     } else if shape.height() - may_run_on <= @room {
@@ -180,7 +197,7 @@ test "each page ends at its cheapest break, and only a row that can't fit is ref
     Report(plain_layout(width, height, level_names[..depth].map(name => name.bytes), columns))
   var deals = List<Deal>(), pages = List<Page>()
   for _ in 0..rng.below(80) {
-    deal = next_deal(edit rng, deals.last()?.groups else List.filled(depth, "A"), columns)
+    deal = next_deal(edit rng, deals, depth, columns)
     if model.spare(deal) < 0 {
       expect push(edit report, deal) fails :names_too_long
     } else if amount_fault(deals, deal, columns) is some(fault) {

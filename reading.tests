@@ -13,7 +13,9 @@ pub const level_names: List<Text> = ["Country", "Sector", "Buyer"]
 
 pub data Deal { groups: List<Text>, description: Text, cents: List<Int?>, footnotes: List<Text> }
 
-type Role = heading | description | mark | amount(Entry) | subtotal
+type Role = heading | description | mark(Mark) | amount(Entry) | subtotal
+
+pub data Mark { number: Int, footnote: Text }
 
 data Entry { index: Int, cents: Int }
 
@@ -78,9 +80,32 @@ fn add_words(edit words: List<Word>, text: Str, role: Role, above: Str) {
   for word in text.words() { words.push(Word { text: word, role, above }) }
 }
 
-// Returns the words of the report's body, and those of its footnotes.
-fn model(deals: [Deal], layout: Layout) -> (List<Word>, List<Text>) {
-  var body = List<Word>(), notes = List<Text>(), number = 0
+// Returns each deal's marks. A footnote has the mark that its text had on the deal before, or else
+// the next number.
+pub fn marks_of(deals: [Deal]) -> List<List<Mark>> {
+  var all = List<List<Mark>>(), count = 0
+  for deal in deals {
+    var marks = List<Mark>()
+    for footnote in deal.footnotes {
+      if footnote.is_blank() or marks.any(mark => mark.footnote == footnote) { continue }
+      if all.last()?.first_where(mark => mark.footnote == footnote) is some(shared) {
+        marks.push(shared)
+      } else {
+        count += 1
+        marks.push(Mark { number: count, footnote })
+      }
+    }
+
+    all.push(marks.sorted_by(mark => mark.number))
+  }
+
+  all
+}
+
+// Returns the words of the report's body.
+fn model(deals: [Deal], layout: Layout) -> List<Word> {
+  marks = marks_of(deals)
+  var body = List<Word>()
   for at, deal in deals {
     for depth, name in deal.groups {
       if at > 0 and deals[at - 1].groups[..depth + 1] == deal.groups[..depth + 1] { continue }
@@ -94,11 +119,7 @@ fn model(deals: [Deal], layout: Layout) -> (List<Word>, List<Text>) {
 
     above = continued(deal.groups)
     add_words(edit body, deal.description, :description, above)
-    for footnote in deal.footnotes {
-      number += 1
-      add_words(edit body, "[{number}]", :mark, above)
-      notes.append(words_of(["[{number}] {footnote}"]))
-    }
+    for mark in marks[at] { add_words(edit body, "[{mark.number}]", :mark(mark), above) }
 
     for index, entry in deal.cents {
       figure = in_column(entry.map(cents => written(cents)) else "-", layout, index)
@@ -115,7 +136,7 @@ fn model(deals: [Deal], layout: Layout) -> (List<Word>, List<Text>) {
     }
   }
 
-  (body, notes)
+  body
 }
 
 // Leaves out the dots that lead to a total.
@@ -136,8 +157,14 @@ fn words_of(lines: [Str]) -> List<Text> {
 // No other word of a random report has a decimal point.
 fn is_figure(word: Str) -> Bool { word == "-" or word.get(word.size - 3) == '.' }
 
-// What hasn't been read yet, and the totals of what has.
-type Reader { body: List<Word>, notes: List<Text>, cents: List<Int>, has_seen_total: Bool = false }
+// What hasn't been read yet, of the body and of the footnotes that it has mentioned, and the totals
+// of what has.
+type Reader {
+  body: List<Word>,
+  notes: List<Text> = [],
+  cents: List<Int>,
+  has_seen_total: Bool = false,
+}
 
 fn Reader.read_page(edit self, page: Page, layout: Layout) {
   lines = page.text.lines()
@@ -161,20 +188,21 @@ fn Reader.read_page(edit self, page: Page, layout: Layout) {
   marks = @read_body(words_of(lines[4..rule]), layout)
   expect page.carried_forward.map(total => total.units) == @cents
 
+  for mark in marks { @notes.append(words_of(["[{mark.number}] {mark.footnote}"])) }
   notes = words_of(lines[min(rule + 1, lines.size)..])
   expect notes == @notes.first_items(notes.size)
   @notes.remove_range(0, notes.size)
 
   // Just the footnotes that the page mentions start on it, each with some of its text.
-  expect notes.filter(word => word.starts_with("[")) == marks
+  expect notes.filter(word => word.starts_with("[")) == marks.map(mark => "[{mark.number}]")
   expect not (notes.last() else "").starts_with("[")
   if notes.first() is some(first) {
     expect lines[rule].ends_with("continued") == not first.starts_with("[")
   }
 }
 
-// Returns the marks that are in the body.
-fn Reader.read_body(edit self, words: [Text], layout: Layout) -> List<Text> {
+// Returns the marks that are in the body, once each.
+fn Reader.read_body(edit self, words: [Text], layout: Layout) -> List<Mark> {
   if @has_seen_total {
     expect words.is_empty()
     return []
@@ -201,7 +229,12 @@ fn Reader.read_body(edit self, words: [Text], layout: Layout) -> List<Text> {
   @has_seen_total = @body.is_empty()
   label = if @has_seen_total { "Report total" } else { "Carried forward" }
   expect words.last_items(total_size) == total_words(label, @cents, layout)
-  here.filter(word => word.role is :mark).map(word => word.text)
+  var marks = List<Mark>()
+  for word in here {
+    if word.role is :mark(mark) { marks.push_unique(mark) }
+  }
+
+  marks
 }
 
 // Usually a few words, and sometimes up to `most`.
@@ -234,17 +267,39 @@ fn some_cents(edit rng: random.Rng, width: Int) -> Int? {
   cents
 }
 
-pub fn next_deal(edit rng: random.Rng, take groups: List<Text>, columns: [AmountColumn]) -> Deal {
+// Some new ones, most of the last deal's, and now and then an older one, a blank one or one twice.
+fn some_footnotes(edit rng: random.Rng, earlier: [Deal]) -> List<Text> {
+  count = if rng.below(4) == 0 { 1 + rng.below(4) } else { 0 }
+  var footnotes = List.filled_by(count, _ => some_words(edit rng, 300))
+  for back, deal in earlier.last_items(2).reversed() {
+    for footnote in deal.footnotes {
+      if rng.below(8) < (if back == 0 { 5 } else { 1 }) {
+        footnotes.push(if rng.below(12) == 0 { "{footnote} " } else { footnote })
+      }
+    }
+  }
+
+  if rng.below(20) == 0 { footnotes.push(" ") }
+  rng.shuffle(edit footnotes)
+  footnotes
+}
+
+pub fn next_deal(
+  edit rng: random.Rng,
+  earlier: [Deal],
+  depth: Depth,
+  columns: [AmountColumn],
+) -> Deal {
+  var groups: List<Text> = earlier.last()?.groups else List.filled(depth, "A")
   for edit name in groups {
     if rng.below(6) == 0 { name = some_words(edit rng, 14) }
   }
 
-  footnote_count = if rng.below(4) == 0 { 1 + rng.below(4) } else { 0 }
   Deal {
     groups,
     description: if rng.below(12) == 0 { "" } else { some_words(edit rng, 120) },
     cents: columns.map(column => some_cents(edit rng, column.width)),
-    footnotes: List.filled_by(footnote_count, _ => some_words(edit rng, 300)),
+    footnotes: some_footnotes(edit rng, earlier),
   }
 }
 
@@ -283,7 +338,7 @@ test "any report reads as one column, and keeps every rule" (
   layout = plain_layout(width, height, levels, columns)
   var report = Report(layout), deals = List<Deal>(), pages = List<Page>()
   for _ in 0..rng.below(60) {
-    deal = next_deal(edit rng, deals.last()?.groups else List.filled(depth, "A"), columns)
+    deal = next_deal(edit rng, deals, depth, columns)
     finished = push(edit report, deal) catch e {
       if e == amount_fault(deals, deal, columns) { continue }
 
@@ -297,13 +352,12 @@ test "any report reads as one column, and keeps every rule" (
   }
 
   pages.append(report.finish())
-  (body, notes) = model(deals, layout)
-  var reader = Reader { body, notes, cents: List.filled(columns.size, 0) }
+  var reader = Reader { body: model(deals, layout), cents: List.filled(columns.size, 0) }
   for at, page in pages {
     expect page.number == at + 1
-    unread = reader.body.size + reader.notes.size
+    unread = (reader.body.size, reader.notes.size)
     reader.read_page(page, layout)
-    expect deals.is_empty() or reader.body.size + reader.notes.size < unread
+    expect deals.is_empty() or (reader.body.size, reader.notes.size) < unread
   }
 
   expect reader.has_seen_total and reader.notes.is_empty()
