@@ -100,7 +100,7 @@ pub spec fn notes_for(
   earlier_notes: Int,
 ) -> [Note] {
   shared = above.filter(note => footnotes.has(note.text.bytes))
-  shared + numbered(footnotes, format, shared, earlier_notes)
+  shared + numbered(footnotes, format, above, earlier_notes)
 }
 
 pub spec fn has_text(notes: [Note], text: [u8]) -> Bool {
@@ -109,11 +109,13 @@ pub spec fn has_text(notes: [Note], text: [u8]) -> Bool {
 
 // The footnotes that aren't blank, shared or repeated, wrapped, and numbered on from
 // `earlier_notes`.
-spec fn numbered(footnotes: [[u8]], format: Format, shared: [Note], earlier_notes: Int) -> [Note] {
+spec fn numbered(footnotes: [[u8]], format: Format, above: [Note], earlier_notes: Int) -> [Note] {
   last = footnotes.last() else return []
-  before = numbered(footnotes[..footnotes.size - 1], format, shared, earlier_notes)
+  given_before = footnotes[..footnotes.size - 1]
+  before = numbered(given_before, format, above, earlier_notes)
   number = earlier_notes + before.size + 1
-  if not has_text(shared + before, last)
+  if not has_text(above, last)
+      and not given_before.has(last)
       and Int.min_value() <= number <= Int.max_value()
       and last.utf8() is some(text)
       and format.footnote(number, text) returns _
@@ -211,21 +213,21 @@ fn wrap_notes(footnotes: [[u8]], format: Format, above: [Note], earlier_notes: I
   claim if succeeds { result == notes_for(footnotes, format, above, earlier_notes) }
   claim if succeeds { all_printable(result, format.grid) }
 
-  given = Set.of(footnotes)
-  shared = above.filter(note => given.has(note.text.bytes))
-  var texts = Set<[u8]>(), added = List<Note>()
-  for note in shared { texts.add(note.text.bytes) }
+  var unmarked = Set.of(footnotes)
+  var notes = above.filter(note => unmarked.has(note.text.bytes))
+  for note in above { unmarked.swap_remove(note.text.bytes) }
+
+  var number = earlier_notes
   for bytes in footnotes {
-    if texts.has(bytes) { continue }
+    if not unmarked.swap_remove(bytes) { continue }
     text = decode(bytes)
-    number = earlier_notes + added.size + 1
-    lines = format.footnote(number, text)
+    lines = format.footnote(number + 1, text)
     if lines.is_empty() { continue }
-    texts.add(bytes)
-    added.push(Note { number, text: Frozen.of(text), lines: Frozen.of(lines) })
+    number += 1
+    notes.push(Note { number, text: Frozen.of(text), lines: Frozen.of(lines) })
   }
 
-  shared + added
+  notes
 }
 
 fn has_room_for_mark(line: MarkedLine, number: Int, format: Format, spare_lines: Int) -> Bool {
