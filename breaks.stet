@@ -3,7 +3,7 @@
 part proofs/breaks
 
 import ./block { Block, Seam, notes_of, starting_lines }
-import ./mentions { Mentions, foot_of, notes_added }
+import ./mentions { Mentions, foot_grows, foot_of, notes_added }
 import ./sheet { Fill }
 
 // A break costs the lines that it leaves blank, and these many more for what it separates. So a
@@ -44,6 +44,7 @@ pub fn choose_break(start: Fill, blocks: [Block], room: Size) -> Size {
       if is_not_empty(start, other) { is_as_good(start, blocks, room, best, other) }
     }
 
+    proof foot_grows(blocks, at)
     added = mentions.add(block.notes)
     if fill.with_start_of(block, added).height() > room {
       prove every other in at + 1..blocks.size + 1 {
@@ -52,10 +53,14 @@ pub fn choose_break(start: Fill, blocks: [Block], room: Size) -> Size {
         stays_too_full(start, blocks, room, at, other - 1)
       }
 
+      proof all_are_too_tall(start, blocks, room, at)
       break
     }
 
     fill = fill.with_all_of(block, added)
+    prove fill.notes == notes_after(start, blocks[..at + 1])
+    prove fill.height() == height_after(start, blocks[..at + 1])
+    prove if at + 1 == blocks.size { fill.height() == height_after(start, blocks) }
     blank_lines = room - fill.height()
     cost = if blank_lines < 0 {
       split_cost  // The block's last footnote would run on to the next page.

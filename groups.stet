@@ -12,6 +12,7 @@ import ./listing {
   Entry, adds_row, are_grouped, are_labeled, are_totals_of, column, fill, fills, is_labeled,
   last_notes, note_count, same_names, subtotal_of, subtotals_of,
 }
+import ./mentions { first_mentions_pin_less }
 import ./pager { all_fit_alone, cents_of, never_overflows, one_more_never_overflows }
 import ./row { BadRow, Row, WrappedRow, all_printable, all_utf8, decode, wrap_row }
 import ./showing { block_fits }
@@ -354,6 +355,7 @@ fn Grouper.held_blocks(self, going_on: Size) -> List<Block> {
     proof labels_fit(@groups, if at == 0 { held.shared } else { @groups.size }, going_on)
     prove parts.repeated.size + parts.headings.size + parts.subtotals.size <= label_lines(@groups)
     block = Block(parts)
+    proof first_mentions_pin_less([], block.notes)
     prove fills(block, entry.place(at, going_on))
     proof block_is_narrow_enough(block, entry.place(at, going_on), @format.grid)
     prove every index, column in @format.grid.columns {

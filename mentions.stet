@@ -1,7 +1,9 @@
 // Which footnotes a page prints. Rows may share one, and it starts once on each page that mentions
 // it, so what a block adds to the foot depends on the blocks above it.
 
-import ./block { Block, Note, notes_of, numbers_of }
+part proofs/mentions
+
+import ./block { Block, Note, notes_of, numbers_of, pinned_lines }
 
 // The footnotes that one page has mentioned so far.
 pub type Mentions {
@@ -31,6 +33,8 @@ pub fn Mentions.add(edit self, notes: [Note]) -> List<Note> {
 }
 
 pub spec fn first_mentions(earlier: [Note], notes: [Note]) -> [Note] {
+  claim every note in result { notes.has(note) }
+
   last = notes.last() else return []
   before = notes[..notes.size - 1]
   firsts = first_mentions(earlier, before)
@@ -44,6 +48,8 @@ pub spec fn notes_added(placed: [Block], next: Block) -> [Note] {
 
 // The footnotes that start on a page that has these blocks.
 pub spec fn foot_of(blocks: [Block]) -> [Note] {
+  claim every note in result { notes_of(blocks).has(note) }
+
   last = blocks.last() else return []
   above = blocks[..blocks.size - 1]
   foot_of(above) + notes_added(above, last)

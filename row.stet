@@ -170,6 +170,7 @@ pub fn wrap_row(
     result.amounts == row.amounts and result.is_all_of(row, format, above, earlier_notes)
   }
 
+  claim if succeeds { all_printable(notes_in(result.lines), format.grid) }
   claim if succeeds {
     every line in result.lines { pinned_lines(line.notes) <= spare_lines }
   }
@@ -215,10 +216,31 @@ fn wrap_notes(footnotes: [[u8]], format: Format, above: [Note], earlier_notes: I
 
   var unmarked = Set.of(footnotes)
   var notes = above.filter(note => unmarked.has(note.text.bytes))
-  for note in above { unmarked.swap_remove(note.text.bytes) }
+  proof filter_same(
+    above,
+    note => unmarked.has(note.text.bytes),
+    note => footnotes.has(note.text.bytes),
+  )
+  spec shared = notes
+  for at, note in above {
+    invariant every text: [u8] {
+      unmarked.has(text) == (footnotes.has(text) and not has_text(above[..at], text))
+    }
+
+    unmarked.swap_remove(note.text.bytes)
+  }
 
   var number = earlier_notes
-  for bytes in footnotes {
+  for at, bytes in footnotes {
+    invariant every text: [u8] {
+      unmarked.has(text)
+        == (footnotes.has(text) and not has_text(above, text) and not footnotes[..at].has(text))
+    }
+
+    invariant notes == shared + numbered(footnotes[..at], format, above, earlier_notes)
+    invariant number == earlier_notes + notes.size - shared.size and notes.size >= shared.size
+    invariant all_utf8(footnotes[..at]) and all_printable(notes, format.grid)
+
     if not unmarked.swap_remove(bytes) { continue }
     text = decode(bytes)
     lines = format.footnote(number + 1, text)

@@ -3,10 +3,10 @@
 
 import ./amounts { Column, Money, add_amounts, adds_amounts, overflows, total_at, totals_fit }
 import ./block {
-  Block, Line, Note, NoteLine, Tail, cents_in, in_full, mentioned, notes_of, split_at_last_start,
-  started, starting_lines, strands_nothing,
+  Block, Line, Note, NoteLine, Tail, cents_in, in_full, mentioned, notes_of, numbers_of,
+  split_at_last_start, started, starting_lines, strands_nothing,
 }
-import ./mentions { Mentions, notes_added, without_repeats }
+import ./mentions { Mentions, adds_first_marks, notes_added, without_repeats }
 
 // How many lines a page's body and footnotes take.
 pub data Fill { body: Size = 0, notes: Size = 0 }
@@ -50,7 +50,7 @@ pub type Sheet {
     }
   }
   claim strands_nothing(@body)
-  claim @mentions.notes == notes_of(@blocks)
+  claim @mentions.notes == notes_of(@blocks) and mentioned(@body) == numbers_of(@mentions.notes)
   claim started(@notes) == without_repeats(mentioned(@body))
 
 // A page repeats the headings that its first block is under, and then has each block's lines.
@@ -107,10 +107,13 @@ pub fn Sheet.place(edit self, take block: Block) -> Tail {
   claim identical(@blocks, old @blocks + [block])
   claim @notes + result.rest() == old @notes + in_full(added)
 
+  proof adds_first_marks(@mentions.notes, block.notes)
   if @body.is_empty() { @body = block.repeated.map(heading => Line.heading(heading)) }
   @body.extend(block.lines)
   var (start, tail) = split_at_last_start(@mentions.add(block.notes))
   @notes.append(start)
+  prove mentioned(@body) == mentioned(old @body) + numbers_of(block.notes)
+  prove started(@notes) == started(old @notes) + numbers_of(added)
   add_amounts(edit @carried_forward, block.amounts, @columns)
   @blocks = proof_only(@blocks + [block])
 

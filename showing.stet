@@ -2,11 +2,12 @@
 // the caller gets, and shares no code with page.stet or grid.stet, which write them.
 
 import ./amounts { Money, amounts_fit, total_at, totals_fit }
-import ./block { Block, Line, NoteLine, in_full }
+import ./block { Block, Line, NoteLine }
 import ./columns { all_fit, columns, fits }
 import ./grid { Grid }
 import ./layout { Format }
 import ./pager { Draft }
+import ./row { note_text_fits }
 import ./sheet { Sheet }
 
 pub spec fn lines_of(text: Str) -> [[u8]] { text.bytes.parts('\n') }
@@ -152,5 +153,5 @@ pub spec fn block_fits(block: Block, grid: Grid) -> Bool {
 
   all_fit(block.repeated, grid.width)
     and (every line in block.lines { line_fits(line, grid) })
-    and (every line in in_full(block.notes) { note_fits(line, grid.width) })
+    and (every note in block.notes { note_text_fits(note, grid.width) })
 }

@@ -10,3 +10,11 @@ proof fn stays_too_full(start: Fill, blocks: [Block], room: Int, at: Int, later:
 
   if later > at { stays_too_full(start, blocks, room, at, later - 1) }
 }
+
+// Nor do all of the blocks fit.
+proof fn all_are_too_tall(start: Fill, blocks: [Block], room: Int, at: Int) {
+  require 0 <= at < blocks.size, not can_start(start, blocks[..at], blocks[at], room)
+  claim height_after(start, blocks) > room
+
+  stays_too_full(start, blocks, room, at, blocks.size - 1)
+}

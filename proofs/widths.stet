@@ -1,7 +1,7 @@
 // Follows the width of each line from a row's text, through its block, to its page.
 
 import ../amounts { amounts_fit, totals_fit }
-import ../block { Block, Note, in_full }
+import ../block { Block, Note, in_full, notes_of }
 import ../columns { all_fit, fits }
 import ../grid { Grid }
 import ../groups { Group }
@@ -24,7 +24,6 @@ pub proof fn block_is_narrow_enough(block: Block, place: Place, grid: Grid) {
   headings_fit(place.groups[..place.begun], grid)
   headings_fit(place.groups[place.begun..], grid)
   subtotals_fit(place.groups[place.going_on..], grid)
-  footnotes_fit(place.row.lines[place.at].notes, grid.width)
 }
 
 pub proof fn sheets_are_narrow_enough(drafts: [Draft], blocks: [Block], grid: Grid) {
@@ -34,6 +33,7 @@ pub proof fn sheets_are_narrow_enough(drafts: [Draft], blocks: [Block], grid: Gr
   require notes_on(drafts).is_prefix_of(notes_due(drafts))
   claim every draft in drafts { sheet_fits(draft.sheet, grid) }
 
+  feet_fit(drafts, grid)
   each_sheet_fits(drafts, grid)
 }
 
@@ -69,9 +69,21 @@ proof fn lines_fit(blocks: [Block], grid: Grid) {
   require every block in blocks { block_fits(block, grid) }
   decreases blocks.size
   claim every line in body_of(blocks) { line_fits(line, grid) }
-  claim every line in in_full(foot_of(blocks)) { note_fits(line, grid.width) }
+  claim every note in notes_of(blocks) { note_text_fits(note, grid.width) }
 
   if blocks.size > 0 { lines_fit(blocks[..blocks.size - 1], grid) }
+}
+
+proof fn feet_fit(drafts: [Draft], grid: Grid) {
+  require every block in blocks_on(drafts) { block_fits(block, grid) }
+  decreases drafts.size
+  claim every line in notes_due(drafts) { note_fits(line, grid.width) }
+
+  if drafts.last() is some(last) {
+    feet_fit(drafts[..drafts.size - 1], grid)
+    lines_fit(last.sheet.blocks, grid)
+    footnotes_fit(foot_of(last.sheet.blocks), grid.width)
+  }
 }
 
 proof fn each_sheet_fits(drafts: [Draft], grid: Grid) {
