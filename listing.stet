@@ -8,7 +8,7 @@ import ./layout { Format }
 import ./pager {
   Draft, blocks_on, carries_from_zero, come_to_total, notes_due, notes_on, total_is_under_a_row,
 }
-import ./row { Row, WrappedRow, notes_in }
+import ./row { Row, WrappedRow, are_rising, is_wrapped, notes_in }
 
 // An accepted row and its groups, whose totals include it. It's in the first `shared` of them with
 // the row before, and begins the others.
@@ -77,6 +77,25 @@ pub spec fn note_count(entries: [Entry]) -> Int {
   earlier + last_notes(entries).count(note => note.number > earlier)
 }
 
+pub spec fn all_notes(entries: [Entry]) -> [Note] {
+  entries.flat_map(entry => notes_in(entry.row.lines))
+}
+
+// Each row's marks rise. Each is for a footnote of the row before, or else has a new number.
+pub spec fn are_numbered(entries: [Entry], format: Format) -> Bool {
+  opaque
+
+  if entries.size == 0 { return true }
+  before = entries[..entries.size - 1]
+  are_numbered(before, format)
+    and are_rising(last_notes(entries))
+    and every note in last_notes(entries) {
+      is_wrapped(note, format)
+        and note.number <= note_count(entries)
+        and (last_notes(before).has(note) or note.number > note_count(before))
+    }
+}
+
 // Line `at` of a row, in its place among the groups. The first `begun` of them began above it, and
 // the first `going_on` go on below it.
 pub spec data Place { row: WrappedRow, at: Int, groups: List<Group>, begun: Int, going_on: Int }
@@ -111,6 +130,7 @@ pub spec fn column(entries: [Entry], going_on: Int) -> [Place] {
 pub spec fn is_report(drafts: [Draft], entries: [Entry], format: Format) -> Bool {
   last = drafts.last() else return false
   are_grouped(entries, format)
+    and are_numbered(entries, format)
     and fill(blocks_on(drafts), column(entries, 0))
     and notes_on(drafts) == notes_due(drafts)
     and come_to_total(0, drafts)

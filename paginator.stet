@@ -4,11 +4,12 @@
 import ./amounts { Money, adds_amounts, are_zero, total_at }
 import ./groups { Grouper }
 import ./layout { BadLayout, Format, Layout, are_as_given }
-import ./listing { adds_row, is_report }
+import ./listing { adds_row, are_numbered, is_report }
 import ./page { Page, is_page_of, print }
 import ./pager { Draft, Pager }
 import ./row { BadRow, Row }
 import ./showing { sheet_fits }
+import ./proofs/marks { next_row_is_numbered }
 import ./proofs/widths { sheets_are_narrow_enough }
 
 // A report that's being printed. It holds about a page of rows.
@@ -28,6 +29,7 @@ pub unique type Report {
     }
   }
   claim @pager.has_dealt(@grouper.blocks, @drafts)
+  claim are_numbered(@grouper.entries, @format)
 
 // The pages take the totals from `first` to `last`, and each brings forward what the one before
 // carried.
@@ -93,6 +95,7 @@ export fn Report.push(edit self, row: Row) -> List<Page> fails BadRow {
   }
 
   blocks = @grouper.push(row, @format)
+  proof next_row_is_numbered(old @grouper.entries, row, @format, @grouper.entries)
   drafts = @pager.add(blocks)
   @drafts = proof_only(@drafts + drafts)
   proof sheets_are_narrow_enough(@drafts, @grouper.blocks, @format.grid)

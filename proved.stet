@@ -4,19 +4,25 @@
 part proofs/figures, proofs/report
 
 import ./amounts { Money, total_at, totals_fit }
-import ./block { Block, Line, Note, in_full, notes_of }
+import ./block { Block, Line, Note, in_full, mentioned, notes_of, started }
 import ./columns { adds_up, ascii_is_its_size, columns, is_ascii }
 import ./grid { Grid }
 import ./groups { Group }
 import ./layout { Format }
-import ./listing { Entry, Place, are_grouped, are_totals_of, column, fill, fills, is_report }
+import ./listing {
+  Entry, Place, adds_row, all_notes, last_notes, note_count, are_grouped, are_totals_of, column,
+  fill, fills, is_report,
+}
 import ./mentions { foot_of }
 import ./page { Page, is_page_of }
 import ./pager { Draft, blocks_on, notes_on }
-import ./row { notes_in }
+import ./row { Row, has_text, is_visible, is_wrapped, notes_in, texts_are_as_given }
 import ./showing {
   line_fits, lined_up, lines_of, right_edge, shows, shows_line, shows_total, written,
   written_amounts, written_marks, written_totals,
+}
+import ./proofs/marks {
+  each_is_there_once, foot_has_every_number, numbers_are_unique, one_note_per_number,
 }
 
 // If one page's text carries totals forward, there's a next page, and its text brings the same
@@ -115,11 +121,59 @@ spec fn names(groups: [Group]) -> [Text] { groups.map(group => group.name) }
 // full, except for those that the same page has mentioned before.
 pub proof fn every_footnote_is_printed(drafts: [Draft], entries: [Entry], format: Format) {
   require is_report(drafts, entries, format)
-  claim notes_of(blocks_on(drafts)) == entries.flat_map(entry => notes_in(entry.row.lines))
+  claim notes_of(blocks_on(drafts)) == all_notes(entries)
   claim notes_on(drafts) == drafts.flat_map(draft => in_full(foot_of(draft.sheet.blocks)))
 
   blocks_have_notes(blocks_on(drafts), column(entries, 0))
   column_has_notes(entries, 0)
+}
+
+// However rows share footnotes, one starts exactly once on a page that has its mark, and on no
+// other.
+pub proof fn a_footnote_starts_where_it_is_mentioned(draft: Draft, number: Int) {
+  spec starts = started(draft.sheet.notes).count(each => each == number)
+  claim starts == if mentioned(draft.sheet.body).has(number) { 1 } else { 0 }
+
+  each_is_there_once(mentioned(draft.sheet.body), number)
+}
+
+// A row that's accepted has a footnote for each text that it gave and that isn't blank, and no
+// other.
+pub proof fn a_row_has_the_texts_that_it_gave(
+  before: [Entry],
+  row: Row,
+  format: Format,
+  after: [Entry],
+) {
+  require adds_row(before, row, format, after)
+  require note_count(before) + row.footnotes.size <= Int.max_value()
+  claim every note in last_notes(after) { row.footnotes.has(note.text.bytes) }
+  claim every text in row.footnotes {
+    if is_visible(text, format) { has_text(last_notes(after), text) }
+  }
+
+  texts_are_as_given(row.footnotes, format, last_notes(before), note_count(before))
+}
+
+// A footnote that a page mentions is at that page's foot, with the lines of its own text. Nowhere
+// in the report does its number stand for another.
+pub proof fn a_mark_leads_to_its_own_text(
+  drafts: [Draft],
+  entries: [Entry],
+  format: Format,
+  page: Int,
+  note: Note,
+) {
+  require is_report(drafts, entries, format)
+  require 0 <= page < drafts.size, notes_of(drafts[page].sheet.blocks).has(note)
+  claim foot_of(drafts[page].sheet.blocks).has(note) and is_wrapped(note, format)
+  claim every other in all_notes(entries) { other.number != note.number or other == note }
+
+  every_footnote_is_printed(drafts, entries, format)
+  numbers_are_unique(entries, format)
+  page_is_a_slice(drafts, page)
+  prove every other in notes_of(drafts[page].sheet.blocks) { all_notes(entries).has(other) }
+  foot_has_every_number(drafts[page].sheet.blocks)
 }
 
 // On any page that's returned, each line with figures has this column's whole, at its right edge.

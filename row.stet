@@ -127,6 +127,26 @@ spec fn numbered(footnotes: [[u8]], format: Format, above: [Note], earlier_notes
   }
 }
 
+pub spec fn are_rising(notes: [Note]) -> Bool {
+  every later, note in notes {
+    every at in 0..later { notes[at].number < note.number }
+  }
+}
+
+// Its lines are those of its own text.
+pub spec fn is_wrapped(note: Note, format: Format) -> Bool {
+  format.footnote(note.number, note.text) returns _
+    and note.lines.value == format.footnote(note.number, note.text)
+}
+
+// A footnote that isn't blank has a line, whatever its number is.
+pub spec fn is_visible(bytes: [u8], format: Format) -> Bool {
+  text = bytes.utf8() else return false
+  every number in 1..=Int.max_value() {
+    format.footnote(number, text) returns _ and format.footnote(number, text).size > 0
+  }
+}
+
 // The text and its marks stay clear of the amounts, and each footnote fits beside its mark.
 pub spec fn MarkedLine.fits(self, grid: Grid) -> Bool {
   fits(@text.bytes + written_marks(@notes.map(note => note.number)), grid.text_width)

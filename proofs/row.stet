@@ -34,3 +34,59 @@ proof fn mark_fits(line: MarkedLine, note: Note, grid: Grid) {
 
   marks_add_up(line.text, line.notes + [note])
 }
+
+proof fn new_marks_rise(footnotes: [[u8]], format: Format, above: [Note], earlier_notes: Int) {
+  decreases footnotes.size
+  claim every at, note in numbered(footnotes, format, above, earlier_notes) {
+    note.number == earlier_notes + at + 1 and is_wrapped(note, format)
+  }
+
+  if footnotes.size > 0 {
+    new_marks_rise(footnotes[..footnotes.size - 1], format, above, earlier_notes)
+  }
+}
+
+proof fn shared_marks_rise(footnotes: [[u8]], above: [Note]) {
+  require are_rising(above)
+  decreases above.size
+  claim are_rising(above.filter(note => footnotes.has(note.text.bytes)))
+
+  if above.size > 0 { shared_marks_rise(footnotes, above[..above.size - 1]) }
+}
+
+pub proof fn marks_rise(footnotes: [[u8]], format: Format, above: [Note], earlier_notes: Int) {
+  require are_rising(above), every note in above { note.number <= earlier_notes }
+
+  spec notes = notes_for(footnotes, format, above, earlier_notes)
+  spec highest = earlier_notes + notes.count(note => note.number > earlier_notes)
+  claim are_rising(notes)
+  claim every note in notes {
+    above.has(note) or (earlier_notes < note.number <= highest and is_wrapped(note, format))
+  }
+
+  shared_marks_rise(footnotes, above)
+  new_marks_rise(footnotes, format, above, earlier_notes)
+  added = numbered(footnotes, format, above, earlier_notes)
+  prove added.count(note => note.number > earlier_notes) == added.size
+}
+
+pub proof fn texts_are_as_given(
+  footnotes: [[u8]],
+  format: Format,
+  above: [Note],
+  earlier_notes: Int,
+) {
+  require 0 <= earlier_notes <= Int.max_value() - footnotes.size
+  decreases footnotes.size
+
+  spec added = numbered(footnotes, format, above, earlier_notes)
+  claim added.size <= footnotes.size
+  claim every note in added { footnotes.has(note.text.bytes) }
+  claim every text in footnotes {
+    if is_visible(text, format) { has_text(above, text) or has_text(added, text) }
+  }
+
+  if footnotes.size > 0 {
+    texts_are_as_given(footnotes[..footnotes.size - 1], format, above, earlier_notes)
+  }
+}
