@@ -64,3 +64,29 @@ for size in "56 16" "65535 65535"; do
   pages=$(($(tr -cd '\f' < "$out/pages" | wc -c) + 1))
   test "$(wc -l < "$out/pages")" -eq $((pages * ${size#* }))
 done
+
+# No row here repeats a footnote of the row before, though many repeat an older one. The checksum is of
+# what was printed before footnotes could be shared.
+awk 'BEGIN {
+  for (row = 0; row < 5000; row++) {
+    printf "%d\t%d\t%d\tPumps and valves %d\t%d", row / 400, row / 50, row / 6, row, row
+    for (note = 0; note < row * row % 7; note++) {
+      printf "\tNote %d %d", row % 2, note
+      for (word = 0; word < (row + note) % 23 * (row % 9); word++) printf " late"
+    }
+    print ""
+  }
+}' > "$out/unshared.tsv"
+test "$("$out/listing" 60 24 < "$out/unshared.tsv" | cksum)" = "2729517132 5223471"
+
+# A million rows share a footnote, and every page has it once.
+yes "$(printf 'a\tb\tc\td\t1\tLate.')" | head -n 1000000 | "$out/listing" 80 60 > "$out/pages"
+test "$(grep -cF ' d [1] ' "$out/pages")" -eq 1000000
+test "$(grep -cxF '[1] Late.' "$out/pages")" -eq "$(grep -c 'Page [0-9]*$' "$out/pages")"
+
+# Two rows share 200,000 footnotes, which they give in opposite orders.
+for order in "1 200000" "200000 -1 1"; do
+  printf 'a\tb\tc\td\t1\t'
+  seq $order | paste -s -
+done | "$out/listing" 80 65535 > "$out/pages"
+test "$(awk '$0 == "[" $2 "] " $2' "$out/pages" | wc -l)" -eq 400000

@@ -44,10 +44,10 @@ static paginator_Bytes bytes(const char *text) {
   return (paginator_Bytes){(const uint8_t *)text, strlen(text)};
 }
 
-static paginator_Report new_report(void) {
+static paginator_Report new_report(uint16_t height) {
   paginator_Bytes levels[] = {bytes("Country"), bytes("Buyer")};
   paginator_AmountColumn column = {.width = 26, .is_totalled = true};
-  paginator_Layout layout = {.width = 80, .height = 60, .levels = {levels, 2}, .columns = {&column, 1}};
+  paginator_Layout layout = {.width = 80, .height = height, .levels = {levels, 2}, .columns = {&column, 1}};
   paginator_ReportOrBadLayout made = paginator_Report_new(&layout);
   EXPECT(made.kind == paginator_ReportOrBadLayout_ok);
   return made.ok;
@@ -69,7 +69,7 @@ static bool contains(paginator_Text text, const char *part) {
 }
 
 static void test_buffers_may_be_reused(void) {
-  paginator_Report report = new_report();
+  paginator_Report report = new_report(60);
   char buffer[] = "Peru";
   EXPECT(push(&report, buffer, buffer, buffer, 150, buffer).kind == paginator_PageListOrBadRow_ok);
   strcpy(buffer, "????");
@@ -81,7 +81,7 @@ static void test_buffers_may_be_reused(void) {
 }
 
 static void test_bad_rows_are_refused_and_a_report_may_be_abandoned(void) {
-  paginator_Report report = new_report();
+  paginator_Report report = new_report(60);
   EXPECT(push(&report, "Peru", "Acme", "Pumps", INT64_MAX, "").kind == paginator_PageListOrBadRow_ok);
 
   paginator_PageListOrBadRow latin1 = push(&report, "C\xf4te", "Acme", "Pumps", 0, "");
@@ -136,7 +136,7 @@ static void check_pages(paginator_PageList pages, LastPage *last) {
 // Half of the rows are one buyer's, so that holding a whole group would show.
 static void test_a_million_rows_take_little_memory(void) {
   enum { ROWS = 1000000 };
-  paginator_Report report = new_report();
+  paginator_Report report = new_report(60);
   LastPage last = {0};
   int64_t total = 0;
   for (int64_t i = 0; i < ROWS; i++) {
@@ -159,6 +159,24 @@ static void test_a_million_rows_take_little_memory(void) {
   EXPECT(0 < most_bytes_in_use && most_bytes_in_use < 100000);
 }
 
+// Half of a tall page is one footnote, so that a copy of it for each row would show.
+static void test_rows_that_share_a_footnote_hold_it_once(void) {
+  enum { HEIGHT = 2000 };
+  char note[HEIGHT + 1] = "";
+  for (int line = 0; line < HEIGHT / 2; line++) strcat(note, "a\n");
+  paginator_Report report = new_report(HEIGHT);
+  most_bytes_in_use = 0;
+  for (int i = 0; i < HEIGHT / 4; i++) {
+    paginator_PageListOrBadRow pushed = push(&report, "Peru", "Acme", "Pumps", 1, note);
+    EXPECT(pushed.kind == paginator_PageListOrBadRow_ok && pushed.ok.size == 0);
+  }
+
+  paginator_PageList pages = paginator_Report_finish((paginator_ReportTaken){&report});
+  EXPECT(pages.size == 1 && contains(pages.data[0].text, "[1] a") && !contains(pages.data[0].text, "[2]"));
+  paginator_drop_PageList(&pages);
+  EXPECT(most_bytes_in_use < 1000000);
+}
+
 int main(void) {
   static const paginator_Allocator counting = {allocate, allocate_zeros, resize, release};
   paginator_use_allocator(&counting);
@@ -167,5 +185,6 @@ int main(void) {
   test_bad_rows_are_refused_and_a_report_may_be_abandoned();
   test_a_page_has_a_total_for_each_column();
   test_a_million_rows_take_little_memory();
+  test_rows_that_share_a_footnote_hold_it_once();
   EXPECT(bytes_in_use == 0);
 }
