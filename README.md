@@ -120,6 +120,22 @@ int main(void) {
 Use a report from one thread at a time. Running out of memory aborts the process, and so does a failed
 check inside the library. NOTES.md has the smaller rules, such as how a break is chosen.
 
+## Shared footnotes
+When a row has a footnote with the same text as one on the row before, it gets that footnote's mark, and
+the page has the text once. That lasts for as long as each next row has the text, even into another
+group. There's nothing to switch on.
+
+      Pumps [1]                                   1.00
+      Pipes [1]                                   1.00
+      Cranes [1] [2]                              1.00
+    ...
+    --------
+    [1] Under review.
+    [2] Paid.
+
+If the rows go on to another page, that page has the footnote too, under the same number. So a footnote
+still starts on every page that mentions it.
+
 ## What to watch for
 - **Make a totalled column wide enough for its totals.** A column is 4 to 26 wide, counting the sign
   and commas, and 26 holds any amount. A row is refused if an amount or a running total wouldn't fit,
@@ -128,7 +144,8 @@ check inside the library. NOTES.md has the smaller rules, such as how a break is
 - **Sort the rows.** Rows that are out of order are accepted, and a group that comes back gets a second
   heading and a second subtotal.
 - **Names are compared byte for byte.** "Acme" and "Acme " are two groups that print alike, each with
-  part of the total, even if your database sorts them as equal.
+  part of the total, even if your database sorts them as equal. So are footnotes: "Late." and "Late. "
+  aren't shared.
 - **Text that looks like a mark or a heading is printed as it's given.** "see [1]" in a description
   seems to mention a footnote, and a line feed in a name can start what looks like a heading.
 - **Memory grows with the size of a single row,** including its footnotes, and the library sets no
@@ -150,9 +167,11 @@ These hold of the text that `push` and `finish` return, for any layout and any r
   description has a mark or the amounts.
 - **Headings and subtotals.** On its own page, every heading leads down to a line of a row, and every
   subtotal leads up to the last line of its own group's last row.
-- **Footnotes.** Those that start on a page are exactly those that it mentions, in the same order.
-  They're numbered in order, and each of their lines is printed once and in order, however far they
-  run on.
+- **Footnotes.** Those that start on a page are exactly those that it mentions, once each, in the order
+  that it first mentions them. Each is then printed in full and in order, however far it runs on.
+- **Marks.** A row has one mark for each different text that it gave, unless that's blank, and no other.
+  It's the mark of the last accepted row's footnote with the same bytes, or else the next number. A
+  row's marks rise, and a number stands for the same text throughout the report.
 - **Refusals.** A row is refused only for a reason in NOTES.md, and the reason that's given is true of
   it. A column that it names is the leftmost with that fault. Any other row is accepted, and each of
   its lines fits on an empty page with its headings, subtotals and the start of its footnotes. A row
@@ -178,10 +197,13 @@ has to hold, and showing.stet what it means for a page's text to show that.
   stated again of the text. That each break is priced as the right kind, that enough rows are held to
   see the best one, and which line a footnote's mark goes on, are only tested. model.tests compares
   random reports with a slow paginator that has all of the rows in hand.
+- **Reports that share nothing.** That they print the same bytes as before footnotes could be shared is
+  only tested, on the samples and on 5,000 rows (test/hosts.sh).
 - **Layouts.** Which layouts are refused, the size that a refusal asks for, and that each column's
   title is above it, are only tested.
 - **Calls from C.** That nothing leaks is only tested. test/hosts.sh runs the demo, a million rows in
-  under 100 KB, one row of two million words, and as many columns as the widest paper takes.
+  under 100 KB, one row of two million words, two that share 200,000 footnotes, and as many columns as
+  the widest paper takes.
 
 **Checked at run time,** where a failure aborts the process: that no count of lines, pages or footnotes
 overflows 64 bits; that indexes are in range, as when a long word is cut; and that no single character
@@ -196,6 +218,7 @@ these checks.
 | layout.stet, wrap.stet, columns.stet | Divide the paper into columns, and measure and wrap text to them |
 | row.stet, groups.stet | Turn rows into blocks, with headings, subtotals and footnotes |
 | block.stet, sheet.stet | What can't be split, and what's on one page. Their types keep the rules |
+| mentions.stet | Picks out the footnotes that a page doesn't have yet |
 | breaks.stet, pager.stet | Choose where each page ends, and hold blocks until then |
 | page.stet | Writes a page as text |
 | listing.stet, showing.stet, proved.stet | Say what a report has to be. Only proofs use them |
