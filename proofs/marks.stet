@@ -33,8 +33,6 @@ pub proof fn numbers_are_unique(entries: [Entry], format: Format) {
     before = entries[..entries.size - 1]
     numbers_are_unique(before, format)
     prove all_notes(entries) == all_notes(before) + last_notes(entries)
-    prove every note in last_notes(before) { all_notes(before).has(note) }
-    prove one_note_per_number(last_notes(entries))
   }
 }
 

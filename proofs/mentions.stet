@@ -11,7 +11,6 @@ pub proof fn adds_first_marks(earlier: [Note], notes: [Note]) {
     before = notes[..notes.size - 1]
     adds_first_marks(earlier, before)
     prove numbers_of(earlier) + numbers_of(notes) == numbers_of(earlier + before) + [last.number]
-    prove numbers_of(earlier) + numbers_of(before) == numbers_of(earlier + before)
   }
 }
 

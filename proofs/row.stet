@@ -46,14 +46,6 @@ proof fn new_marks_rise(footnotes: [[u8]], format: Format, above: [Note], earlie
   }
 }
 
-proof fn shared_marks_rise(footnotes: [[u8]], above: [Note]) {
-  require are_rising(above)
-  decreases above.size
-  claim are_rising(above.filter(note => footnotes.has(note.text.bytes)))
-
-  if above.size > 0 { shared_marks_rise(footnotes, above[..above.size - 1]) }
-}
-
 pub proof fn marks_rise(footnotes: [[u8]], format: Format, above: [Note], earlier_notes: Int) {
   require are_rising(above), every note in above { note.number <= earlier_notes }
 
@@ -64,7 +56,6 @@ pub proof fn marks_rise(footnotes: [[u8]], format: Format, above: [Note], earlie
     above.has(note) or (earlier_notes < note.number <= highest and is_wrapped(note, format))
   }
 
-  shared_marks_rise(footnotes, above)
   new_marks_rise(footnotes, format, above, earlier_notes)
   added = numbered(footnotes, format, above, earlier_notes)
   prove added.count(note => note.number > earlier_notes) == added.size
