@@ -183,7 +183,6 @@ pub fn Pager.add(edit self, take blocks: List<Block>) -> List<Draft> {
       drafts.push(Draft { number: @page_count, stage: :before_total, sheet })
     }
 
-    @fill = @fill.with_all_of(block, @mentions.add(block.notes))
     prove every index, column in @columns {
       never_overflows(total_at(@carried, index), @blocks + [block], index, column)
     } by {
@@ -192,6 +191,7 @@ pub fn Pager.add(edit self, take blocks: List<Block>) -> List<Draft> {
       one_more_never_overflows(total_at(@carried, index), @blocks, block, index, column)
     }
 
+    @fill = @fill.with_all_of(block, @mentions.add(block.notes))
     @blocks.push(block)
   }
 
