@@ -134,7 +134,8 @@ group. There's nothing to switch on.
     [2] Paid.
 
 If the rows go on to another page, that page has the footnote too, under the same number. So a footnote
-still starts on every page that mentions it.
+still starts on every page that mentions it. One that's too long to fit on a page with the headings and
+a row is printed again for every row.
 
 ## What to watch for
 - **Make a totalled column wide enough for its totals.** A column is 4 to 26 wide, counting the sign
@@ -152,51 +153,56 @@ still starts on every page that mentions it.
   limit on that. One unbroken word can take some 60 times its size.
 
 ## What's proved
-These hold of the text that `push` and `finish` return, for any layout and any rows.
+These hold for any layout and any rows. All but the last three are about the text that `push` and
+`finish` return.
 - **Totals,** in each totalled column by itself. What a page prints as carried forward, the next prints
-  as brought forward, and the pages' two fields have the same amounts, with 0 for any other column. A
-  page carries what it brought plus the rows that are on it. Exactly one page prints the report's
-  total, which is that of all the rows that were accepted, and it's the page with the last row. Each
-  subtotal is the total of its group's rows.
+  as brought forward, and it's what the page brought plus the amounts of its rows. A page's
+  `brought_forward` and `carried_forward` fields have the same totals, and 0 for any other column. The
+  report's total is that of all the accepted rows, and is printed once, on the page with the last row.
+  Each subtotal is the total of its group, which is a run of rows with the same names.
 - **Size.** A page has exactly as many lines as the layout's height, and none is wider than its width.
 - **Figures.** Each is printed whole, with at least two spaces or the dots before it, and ends at the
   right edge of its own column. A row has "-" where it has no amount. A line of totals has a figure in
   each totalled column and nothing in the others, has dots only before the first, and ends at the last.
-- **Rows.** Each line of each accepted row is printed once and in order, with the row's amounts on the
-  last. On its own page it's under the headings of its own groups. Any line that's added after its
-  description has a mark or the amounts.
-- **Headings and subtotals.** On its own page, every heading leads down to a line of a row, and every
-  subtotal leads up to the last line of its own group's last row.
-- **Footnotes.** Those that start on a page are exactly those that it mentions, once each, in the order
-  that it first mentions them. Each is then printed in full and in order, however far it runs on.
-- **Marks.** A row has one mark for each different text that it gave, unless that's blank, and no other.
-  It's the mark of the last accepted row's footnote with the same bytes, or else the next number. A
-  row's marks rise, and a number stands for the same text throughout the report.
-- **Refusals.** A row is refused only for a reason in NOTES.md, and the reason that's given is true of
-  it. A column that it names is the leftmost with that fault. Any other row is accepted, and each of
-  its lines fits on an empty page with its headings, subtotals and the start of its footnotes. A row
-  that's refused changes nothing, in any column.
-- **Breaks.** Of the breaks that fit among the lines that are being held, a page ends at the cheapest,
-  and the latest of those. A page that has the end of a footnote may end above its first row.
-- **Memory and time.** Between calls, a report holds its newest row, and at most one more line of
-  earlier rows than a page has room for. That doesn't limit how long those rows' footnotes are. `push`
-  and `finish` always come to an end.
+- **Rows.** Each line of each accepted row is printed once and in order, under the headings of its own
+  groups on that page. The amounts are on the row's last line, which may have only marks beside them,
+  and may be on a later page than the description.
+- **Headings and subtotals.** No page ends with a heading: a line of a row always follows. A subtotal is
+  on the same page as the last line of its group's last row.
+- **Footnotes.** A footnote starts once on each page that has its mark, and on no other. They start in
+  the order that the page first mentions them, and each is printed in full, however far it runs on. So
+  a page may have the end of a shared footnote from the page before, and then start it again.
+- **Marks.** A row has one mark for each different footnote that it gave, apart from blank ones. If the
+  last accepted row had a footnote with the same bytes, the mark is that one's, and otherwise it's the
+  next number. A row's marks rise, and a number stands for the same text throughout the report.
+- **Refusals.** A row is refused if one of the reasons in NOTES.md is true of it, and only then. The
+  reason that's given is true, and a column that it names is the leftmost with that fault. A refused
+  row changes nothing. Each line of an accepted row fits on an empty page with its headings, subtotals
+  and the start of its footnotes.
+- **Breaks.** Among the lines that are being held, a page ends at the cheapest break that fits, by the
+  costs in NOTES.md, and at the latest if there's a tie. Once a footnote runs on, no later break counts
+  as fitting, even if the next rows share that footnote. A page that has the end of a footnote may have
+  no rows.
+- **Memory and time.** Between calls, a report holds its newest row, and at most a page and one line of
+  earlier rows. Their footnotes are held too, and there's no limit on those. `push` and `finish` never
+  loop forever, but how long they take isn't proved.
 
 proved.stet states the main rules as a reader would check them. listing.stet says what a whole report
 has to hold, and showing.stet what it means for a page's text to show that.
 
 **Where the proofs stop,** and what's only tested:
-- **Wrapping.** The proofs take the lines that a title, a group's name, a description or a footnote is
-  wrapped to, and show only that they fit. That those lines have every word in order, that none is
-  blank or has a control character, and that a heading or a subtotal has the right wording and at
-  least one line, is only tested (wrap.tests, layout.tests and reading.tests).
+- **Wrapping.** The rules above are about titles, names, descriptions and footnotes once they've been
+  wrapped into lines. It's proved that those lines fit, and the rest is only tested (wrap.tests,
+  layout.tests and reading.tests): that they have every word in order, that none is blank or has a
+  control character, and that each heading and subtotal has the right wording and at least one line.
+  Wrapping also decides which footnotes are left out as blank, and which names are too long for a page.
 - **Width** is proved as the sum of a line's words and spaces. A word in ASCII takes a column for each
   byte, and any other what the `unicode` library says. That the sum is the library's width for the
   whole line is only tested (columns.tests). A figure's place is measured in the same way.
-- **Breaks.** The cheapest break is proved of `Pager.next_sheet`, which makes every page, and isn't
-  stated again of the text. That each break is priced as the right kind, that enough rows are held to
-  see the best one, and which line a footnote's mark goes on, are only tested. model.tests compares
-  random reports with a slow paginator that has all of the rows in hand.
+- **Breaks.** The rule is proved of `Pager.next_sheet`, which makes every page. Three things are only
+  tested: what kind of break each one is (between groups, between rows and so on), that enough rows are
+  held to see the best one, and which line a footnote's mark goes on. model.tests compares random
+  reports with a slow paginator that has all of the rows in hand.
 - **Reports that share nothing.** That they print the same bytes as before footnotes could be shared is
   only tested, on the samples and on 5,000 rows (test/hosts.sh).
 - **Layouts.** Which layouts are refused, the size that a refusal asks for, and that each column's
@@ -206,9 +212,9 @@ has to hold, and showing.stet what it means for a page's text to show that.
   the widest paper takes.
 
 **Checked at run time,** where a failure aborts the process: that no count of lines, pages or footnotes
-overflows 64 bits; that indexes are in range, as when a long word is cut; and that no single character
-is wider than a line, which a test tries for every character. The proofs are about calls that pass
-these checks.
+overflows 64 bits; that indexes and widths are in range, as when a long word is cut; and that no single
+character is wider than a line, which a test tries for every character. The proofs are about calls that
+pass these checks.
 
 ## Where things are
 | File | What it does |
