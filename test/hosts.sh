@@ -48,6 +48,19 @@ expect_refusal 1 "64 bits (column 2, B)" 'a\tb\tc\td\t1\tLate.\n' $two
 expect_refusal 1 "row 1: its amount is too wide (column 2, B)" 'a\tb\tc\td\t\t-10000\n' $two
 expect_refusal 1 "row 2: it would make a total too large (column 1, A)" 'a\tb\tc\td\t99999\t\na\tb\tc\td\t1\t\n' $two
 
+# Takes the report's total, and a printf format for the input.
+expect_total() {
+  printf "$2" | "$out/listing" 72 24 > "$out/pages"
+  grep -qx "Report total \.* $1" "$out/pages"
+}
+
+pumps='Chile\tPower\tAcme\tPumps\t100'
+pipes='Chile\tPower\tAcme\tPipes\t250'
+
+expect_refusal 1 "row 2: it has no line feed" "$pumps\n${pipes%0}" 72 24
+expect_total 3.50 "$pumps\n$pipes\n"
+expect_total 0.00 ""
+
 # As many columns as the widest paper takes. Each has 0.09 in three subtotals and the report's total.
 most=10917
 yes "$(printf 'a\tb\tc\td'; yes "$(printf '\t1')" | head -n $most | tr -d '\n')" | head -n 9 \
