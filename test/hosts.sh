@@ -10,12 +10,17 @@ for name in listing tests; do
   cc -O2 -Wall -Wextra -I"$out" "hosts/c/$name.c" "$out/libpaginator.a" -pthread -o "$out/$name"
 done
 
+# Each of the two samples has its own command.
+list_sample() { "$out/listing" 72 24; }
+list_columns() {
+  "$out/listing" 80 20 --totalled 12 Limit --totalled 12 Drawn --totalled 10 Overdue --not-totalled 6 "Cover %"
+}
+
 "$out/tests"
-"$out/listing" 72 24 < hosts/c/sample.tsv > "$out/pages"
+list_sample < hosts/c/sample.tsv > "$out/pages"
 diff hosts/c/sample.txt "$out/pages"
 
-"$out/listing" 80 20 --totalled 12 Limit --totalled 12 Drawn --totalled 10 Overdue --not-totalled 6 "Cover %" \
-  < hosts/c/columns.tsv > "$out/pages"
+list_columns < hosts/c/columns.tsv > "$out/pages"
 diff hosts/c/columns.txt "$out/pages"
 
 # Takes the exit status, the message, a printf format for the input, and the listing's arguments.
@@ -60,6 +65,32 @@ pipes='Chile\tPower\tAcme\tPipes\t250'
 expect_refusal 1 "row 2: it has no line feed" "$pumps\n${pipes%0}" 72 24
 expect_total 3.50 "$pumps\n$pipes\n"
 expect_total 0.00 ""
+
+# Runs a sample's command on $out/input. Takes the sample's name, and the message that it has to stop with.
+expect_no_total() {
+  status=0
+  "list_$1" < "$out/input" > "$out/pages" 2> "$out/errors" || status=$?
+  test "$status" -eq 1
+  grep -qF "$2" "$out/errors"
+  test "$(grep -c "Report total" "$out/pages")" -eq 0
+}
+
+# Wherever a file is cut, it either has only whole rows and gets their total, or is refused.
+for name in sample columns; do
+  row=1 size=0
+  for byte in $(od -An -v -tx1 "hosts/c/$name.tsv"); do
+    size=$((size + 1))
+    head -c $size "hosts/c/$name.tsv" > "$out/input"
+    if [ "$byte" = 0a ]; then
+      "list_$name" < "$out/input" > "$out/pages"
+      cents=$(awk '/^Report total/ { gsub(/[,.]/, "", $4); print $4 }' "$out/pages")
+      test "$cents" -eq $(($(cut -f 5 "$out/input" | paste -s -d + -)))
+      row=$((row + 1))
+    else
+      expect_no_total $name "row $row: it has no line feed"
+    fi
+  done
+done
 
 # As many columns as the widest paper takes. Each has 0.09 in three subtotals and the report's total.
 most=10917
