@@ -97,9 +97,10 @@ static Problem parse_amounts(const paginator_Bytes *fields, Columns columns, pag
   return (Problem){0};
 }
 
-// Pushes one line of input.
+// Pushes one line of input, which has at least a byte.
 static Problem push_line(paginator_Report *report, Columns columns, char *line, size_t size) {
-  if (size > 0 && line[size - 1] == '\n') line[--size] = '\0';
+  if (line[size - 1] != '\n') return (Problem){.reason = "it has no line feed, so the input may be cut short"};
+  line[--size] = '\0';
   if (size > 0 && line[size - 1] == '\r') line[--size] = '\0';
   if (strlen(line) != size) return (Problem){.reason = "it has a zero byte"};
 
