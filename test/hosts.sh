@@ -66,6 +66,10 @@ expect_refusal 1 "row 2: it has no line feed" "$pumps\n${pipes%0}" 72 24
 expect_total 3.50 "$pumps\n$pipes\n"
 expect_total 0.00 ""
 
+expect_refusal 1 "row 1: it has a carriage return" "$pumps\t\r$pipes\t\r\n" 72 24
+expect_refusal 1 "row 1: it has a carriage return" "$pumps\t\r$pipes\t\r" 72 24
+expect_total 3.50 "$pumps\t\r\n$pipes\t\r\n"
+
 # Runs a sample's command on $out/input. Takes the sample's name, and the message that it has to stop with.
 expect_no_total() {
   status=0
