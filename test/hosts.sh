@@ -96,6 +96,29 @@ for name in sample columns; do
   done
 done
 
+# A carriage return changes nothing just before a line feed. Anywhere else its row is refused for it,
+# even if the input also ends there. Both commands can read this file.
+rows=hosts/c/columns.tsv
+for name in sample columns; do
+  "list_$name" < $rows > "$out/expected"
+  row=1 size=0
+  for byte in $(od -An -v -tx1 $rows) end; do
+    { head -c $size $rows; printf '\r'; } > "$out/input"
+    expect_no_total $name "row $row: it has a carriage return"
+    size=$((size + 1))
+    tail -c +$size $rows >> "$out/input"
+    if [ "$byte" = 0a ]; then
+      "list_$name" < "$out/input" > "$out/pages"
+      cmp "$out/expected" "$out/pages"
+      row=$((row + 1))
+    else
+      expect_no_total $name "row $row: it has a carriage return"
+    fi
+  done
+done
+
+expect_refusal 1 "row 1: it has a carriage return" "$pumps\t\r\r\n" 72 24
+
 # As many columns as the widest paper takes. Each has 0.09 in three subtotals and the report's total.
 most=10917
 yes "$(printf 'a\tb\tc\td'; yes "$(printf '\t1')" | head -n $most | tr -d '\n')" | head -n 9 \
