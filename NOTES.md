@@ -23,6 +23,8 @@
 9. Every mark leads to the very text that its row gave.
 10. Sharing changes no byte of a report in which no row repeats a footnote, of its own or of the row
     before.
+11. The small caller never prints a report total for input with a carriage return inside a line, or with
+    an unfinished last line.
 
 ## Other rules
 - Every page is padded to exactly its height, with its footnotes at the foot. The caller adds any form
@@ -71,3 +73,5 @@
   that's too long is cut. A control character becomes a space if it's white space, and otherwise
   U+FFFD, and marks that change the direction of text are dropped.
 - The small caller's plain command stops at an empty amount. That means none only when columns are set.
+- If a line has several faults, the small caller names a stray carriage return first, and then a missing
+  line feed. So input that's cut between a carriage return and its line feed is refused for the former.

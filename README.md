@@ -39,8 +39,9 @@ hosts/c/listing.c is a small batch job that reads tab-separated rows where yours
 It prints about 400,000 rows a second. Each line has a country, a sector, a buyer, a description, an
 amount in cents, and any footnotes.
 
-Every line, including the last, must end with a line feed. At a row that it can't print, the job names
-the row on standard error, prints no report total, and exits with 1. Empty input is a report with no rows.
+Every line, including the last, must end with a line feed, or with a carriage return and a line feed. It
+can't have a carriage return anywhere else. At a row that it can't print, the job names the row on
+standard error, prints no report total, and exits with 1. Empty input is a report with no rows.
 
 Two kinds of damage can't be seen in the input, and may give a wrong total with an exit status of 0:
 - **A file that's cut exactly at a line's end** passes as whole.

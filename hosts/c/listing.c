@@ -99,9 +99,13 @@ static Problem parse_amounts(const paginator_Bytes *fields, Columns columns, pag
 
 // Pushes one line of input, which has at least a byte.
 static Problem push_line(paginator_Report *report, Columns columns, char *line, size_t size) {
-  if (line[size - 1] != '\n') return (Problem){.reason = "it has no line feed, so the input may be cut short"};
-  line[--size] = '\0';
-  if (size > 0 && line[size - 1] == '\r') line[--size] = '\0';
+  bool is_finished = line[size - 1] == '\n';
+  if (is_finished) {
+    line[--size] = '\0';
+    if (size > 0 && line[size - 1] == '\r') line[--size] = '\0';
+  }
+  if (memchr(line, '\r', size)) return (Problem){.reason = "it has a carriage return that isn't part of a CR LF"};
+  if (!is_finished) return (Problem){.reason = "it has no line feed, so the input may be cut short"};
   if (strlen(line) != size) return (Problem){.reason = "it has a zero byte"};
 
   size_t count = 1, first_footnote = AMOUNTS + columns.size;
