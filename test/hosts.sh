@@ -70,6 +70,14 @@ expect_refusal 1 "row 1: it has a carriage return" "$pumps\t\r$pipes\t\r\n" 72 2
 expect_refusal 1 "row 1: it has a carriage return" "$pumps\t\r$pipes\t\r" 72 24
 expect_total 3.50 "$pumps\t\r\n$pipes\t\r\n"
 
+# Takes a printf format for the input, and prints its countries' totals.
+country_totals() { printf "$1" | list_sample | awk '/^Country total/ { print $NF }' | paste -s -d ' ' -; }
+
+bom='\357\273\277'
+test "$(country_totals "$bom$pumps\n$pipes\n")" = "3.50"
+test "$(country_totals "$pumps\n$bom$pipes\n")" = "1.00 2.50"
+expect_total 0.00 "$bom"
+
 # Runs a sample's command on $out/input. Takes the sample's name, and the message that it has to stop with.
 expect_no_total() {
   status=0
