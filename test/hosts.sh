@@ -127,6 +127,30 @@ done
 
 expect_refusal 1 "row 1: it has a carriage return" "$pumps\t\r\r\n" 72 24
 
+# Prints all that comes of $out/input: the pages, any error, and the exit status.
+outcome() { "list_$1" < "$out/input" 2>&1 || echo "exit $?"; }
+
+# A byte order mark at the start changes nothing, whatever lines follow it, good or bad.
+for name in sample columns; do
+  for first in "" "$pumps" "$pumps\t1\t1\t1" '\tb\tc\td\t1\t1\t1\t1' '\377' '\0'; do
+    for ending in "" '\n' '\r\n' '\r'; do
+      for rest in /dev/null "hosts/c/$name.tsv"; do
+        { printf "$first$ending"; cat $rest; } > "$out/unmarked"
+        cp "$out/unmarked" "$out/input"
+        outcome $name > "$out/expected"
+        { printf $bom; cat "$out/unmarked"; } > "$out/input"
+        outcome $name | cmp "$out/expected" -
+      done
+    done
+  done
+done
+
+# A second mark is text, and so is a letter that begins with two of its bytes.
+test "$(country_totals "$bom$bom$pumps\n$bom$pipes\n")" = "3.50"
+test "$(country_totals "\357\273\274$pumps\n\357\273\274$pipes\n")" = "3.50"
+expect_refusal 1 "row 2: it has no line feed" "$bom$pumps\n$bom" 72 24
+expect_refusal 1 "row 1: it has no line feed" '\357\273' 72 24
+
 # As many columns as the widest paper takes. Each has 0.09 in three subtotals and the report's total.
 most=10917
 yes "$(printf 'a\tb\tc\td'; yes "$(printf '\t1')" | head -n $most | tr -d '\n')" | head -n 9 \
