@@ -41,7 +41,8 @@ amount in cents, and any footnotes.
 
 Every line, including the last, must end with a line feed, or with a carriage return and a line feed. It
 can't have a carriage return anywhere else. At a row that it can't print, the job names the row on
-standard error, prints no report total, and exits with 1. Empty input is a report with no rows.
+standard error, prints no report total, and exits with 1. Empty input is a report with no rows. One
+byte order mark is skipped at the very start of the input, and anywhere else it's text.
 
 Two kinds of damage can't be seen in the input, and may give a wrong total with an exit status of 0:
 - **A file that's cut exactly at a line's end** passes as whole.

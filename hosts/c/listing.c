@@ -150,6 +150,9 @@ static void report_problem(long long number, Problem problem, Columns columns) {
   fputc('\n', stderr);
 }
 
+// Returns the size of the byte order mark that `text` begins with, or 0 if it has none.
+static ssize_t byte_order_mark_size(const char *text) { return strncmp(text, "\xef\xbb\xbf", 3) == 0 ? 3 : 0; }
+
 // Stops at the first bad row, since a listing without it would have the wrong totals.
 static bool push_input(paginator_Report *report, Columns columns) {
   char *line = NULL;
@@ -159,7 +162,8 @@ static bool push_input(paginator_Report *report, Columns columns) {
   Problem problem = {0};
   while (!problem.reason && !ferror(stdout) && (size = getline(&line, &capacity, stdin)) >= 0) {
     number++;
-    problem = push_line(report, columns, line, (size_t)size);
+    ssize_t skipped = number == 1 ? byte_order_mark_size(line) : 0;
+    if (size > skipped) problem = push_line(report, columns, line + skipped, (size_t)(size - skipped));
   }
 
   if (problem.reason) report_problem(number, problem, columns);
