@@ -360,3 +360,28 @@ test "a page that begins among a row's marks has the footnotes in the order that
   expect marks_and_feet(pages_of(in_euros(28), rows))[1..]
     == ["[2]|Pipes [1] [2]|[2] Paid.|[1] Late."]
 }
+
+// The small caller's plain layout, at 72 by 24.
+fn listing_layout() -> Layout { plain_layout(72, 24, ["Country", "Sector", "Buyer"]) }
+
+fn deal(description: Str, footnotes: [[u8]] = []) -> Row {
+  noted(description, footnotes, ["Chile", "Power", "Acme"])
+}
+
+test "a figure in Chinese text isn't cut in two" {
+  pages = pages_of(listing_layout(), [deal("风力发电机组及其备件的担保金额为1,250,000.00欧元")])
+  expect pages[0].text.lines()[7..9] == [
+    "      风力发电机组及其备件的担保金额为",
+    "        1,250,000.00欧元                                            1.00",
+  ]
+}
+
+test "a figure keeps its sign, and one that's too wide for a line is cut like any word" {
+  rows = [deal("{"x".repeat(35)}-12.50"), deal("Ref{"1234567890".repeat(4)}")]
+  expect pages_of(listing_layout(), rows)[0].text.lines()[7..11] == [
+    "      xxxxxxxxxxxxxxxxxxxxxxxxxxxxxxxxxxx",
+    "        -12.50                                                      1.00",
+    "      Ref123456789012345678901234567890123",
+    "        4567890                                                     1.00",
+  ]
+}
