@@ -385,3 +385,19 @@ test "a figure keeps its sign, and one that's too wide for a line is cut like an
     "        4567890                                                     1.00",
   ]
 }
+
+test "a figure stays whole in every kind of text, wherever it is in its word" {
+  for before in 0..90 {
+    word = "{"x".repeat(before)}-1,234.56{"y".repeat(80)}"
+    layout = Layout {
+      ..plain_layout(60, 80, [word], [summed(word, 12)]),
+      title: word,
+      description_title: word,
+    }
+
+    [page] = pages_of(layout, [noted(word, [word], [word])]) else panic("it has one page")
+
+    // Three titles, a level and a name in the heading and the subtotal, the row and its footnote.
+    expect page.text.count("-1,234.56") == 9
+  }
+}
