@@ -19,12 +19,13 @@
    alone. A row that's refused changes nothing, in any column.
 6. Every row is under the headings of its own groups, on its own page.
 7. However long the report runs, the library holds only about a page of rows.
-8. Every figure is printed whole, and ends at the right edge of its own column.
+8. Every amount and total is printed whole, and ends at the right edge of its own column.
 9. Every mark leads to the very text that its row gave.
 10. Sharing changes no byte of a report in which no row repeats a footnote, of its own or of the row
     before.
 11. The small caller never prints a report total for input with a carriage return inside a line, or with
     an unfinished last line.
+12. A figure in text that would fit on a line by itself is never divided between lines.
 
 ## Other rules
 - Every page is padded to exactly its height, with its footnotes at the foot. The caller adds any form
@@ -72,6 +73,10 @@
   line, lines with nothing to see are dropped, and runs of spaces and tabs become one space. A word
   that's too long is cut. A control character becomes a space if it's white space, and otherwise
   U+FFFD, and marks that change the direction of text are dropped.
+- A figure in text is a longest run of the digits 0 to 9, with any single commas or points between
+  digits, and one "-" if that comes just before it. If cutting a word would divide one, it starts the
+  next line instead. One that's wider than its text wraps to is cut like any word. A description wraps
+  to the width of its later lines, which are indented 2 more than its first.
 - The small caller's plain command stops at an empty amount. That means none only when columns are set.
 - If a line has several faults, the small caller names a stray carriage return first, and then a missing
   line feed. So input that's cut between a carriage return and its line feed is refused for the former.

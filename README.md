@@ -171,9 +171,10 @@ These hold for any layout and any rows. All but the last three are about the tex
   report's total is that of all the accepted rows, and is printed once, on the page with the last row.
   Each subtotal is the total of its group, which is a run of rows with the same names.
 - **Size.** A page has exactly as many lines as the layout's height, and none is wider than its width.
-- **Figures.** Each is printed whole, with at least two spaces or the dots before it, and ends at the
-  right edge of its own column. A row has "-" where it has no amount. A line of totals has a figure in
-  each totalled column and nothing in the others, has dots only before the first, and ends at the last.
+- **Figures in the columns.** Each is printed whole, with at least two spaces or the dots before it, and
+  ends at the right edge of its own column. A row has "-" where it has no amount. A line of totals has a
+  figure in each totalled column and nothing in the others, has dots only before the first, and ends at
+  the last.
 - **Rows.** Each line of each accepted row is printed once and in order, under the headings of its own
   groups on that page. The amounts are on the row's last line, which may have only marks beside them,
   and may be on a later page than the description.
@@ -204,7 +205,8 @@ has to hold, and showing.stet what it means for a page's text to show that.
 - **Wrapping.** The rules above are about titles, names, descriptions and footnotes once they've been
   wrapped into lines. It's proved that those lines fit, and the rest is only tested (wrap.tests,
   layout.tests and reading.tests): that they have every word in order, that none is blank or has a
-  control character, and that each heading and subtotal has the right wording and at least one line.
+  control character, that a figure in text is never divided if it would fit on a line by itself, and that
+  each heading and subtotal has the right wording and at least one line.
   Wrapping also decides which footnotes are left out as blank, and which names are too long for a page.
 - **Width** is proved as the sum of a line's words and spaces. A word in ASCII takes a column for each
   byte, and any other what the `unicode` library says. That the sum is the library's width for the

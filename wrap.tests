@@ -127,6 +127,11 @@ test "characters that join up still fit" {
   }
 }
 
+test "a figure stays with its accents, unless only the figure fits" {
+  expect wrap("x123\u{903}", 4) == ["x", "123\u{903}"]
+  expect wrap("x1234\u{903}", 4) == ["x", "1234", "\u{903}"]
+}
+
 fn is_figure(chars: [Char]) -> Bool {
   unsigned = if chars.first() == '-' { chars[1..] } else { chars }
   unsigned
