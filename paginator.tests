@@ -401,3 +401,31 @@ test "a figure stays whole in every kind of text, wherever it is in its word" {
     expect page.text.count("-1,234.56") == 9
   }
 }
+
+// It wraps to 15 lines.
+const long_footnote: Text = "guaranteed ".repeat(90)
+
+// For each page, the total that it gets to, and how many rows, subtotals and lines of the long
+// footnote it has.
+fn outline(pages: [Page]) -> List<(Money, Int, Int, Int)> {
+  pages.map(page => {
+    lines = page.text.lines()
+    rows = lines.count(line => line.ends_with("  1.00"))
+    subtotals = lines.count(line => line.contains(" total: "))
+    (page.carried_forward[0], rows, subtotals, lines.count(line => line.contains("guaranteed")))
+  })
+}
+
+test "rows that share a long footnote fill the page above its first line" {
+  pages = pages_of(listing_layout(), List.filled(21, deal("Deal", [long_footnote])))
+  expect outline(pages) == [(14, 14, 0, 1), (14, 0, 0, 14), (21, 7, 3, 4), (21, 0, 0, 11)]
+  expect pages.map(page => page.text.count("[1] guaranteed")) == [1, 0, 1, 0]
+  expect pages.map(page => page.text.count("Report total")) == [0, 0, 1, 0]
+}
+
+test "so do wrapped rows, but not one that doesn't share it" {
+  wrapped = deal("Two ore crushers with spare parts and training", [long_footnote])
+  pages = pages_of(listing_layout(), List.filled(3, wrapped) + [deal("Pumps")])
+  expect outline(pages) == [(3, 3, 0, 9), (4, 1, 3, 6)]
+  expect pages[1].text.contains("Pumps") and pages[1].text.contains("Report total")
+}
