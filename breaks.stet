@@ -2,7 +2,7 @@
 
 part proofs/breaks
 
-import ./block { Block, Seam, notes_of, starting_lines }
+import ./block { Block, Seam, notes_of, numbers_of, starting_lines }
 import ./mentions { Mentions, foot_grows, foot_of, notes_added }
 import ./sheet { Fill }
 
@@ -99,26 +99,32 @@ pub spec fn height_after(start: Fill, placed: [Block]) -> Int {
   body_after(start, placed) + (if notes == 0 { 0 } else { notes + 1 })
 }
 
-// A page takes all of the blocks if they fit. Otherwise no break that fits beats the one after
-// `count` of them.
+// A page takes all of the blocks if they fit. Otherwise it can end after `count` of them, or takes
+// none, and no other place where it can end is better.
 pub spec fn is_best_break(start: Fill, blocks: [Block], room: Int, count: Int) -> Bool {
   opaque
 
   if height_after(start, blocks) <= room { return count == blocks.size }
-  every other in 0..blocks.size + 1 {
-    if can_end(start, blocks, room, other) { is_as_good(start, blocks, room, count, other) }
-  }
+  if not (0 <= count <= blocks.size) { return false }
+  (count == 0 or can_end(start, blocks, room, count))
+    and every other in 0..blocks.size + 1 {
+      if can_end(start, blocks, room, other) { is_as_good(start, blocks, room, count, other) }
+    }
 }
 
-// A page can end after any number of blocks that it has room for, as long as it isn't empty.
+// A page can end wherever it has room for all that can't run on, as long as it isn't empty.
 spec fn can_end(start: Fill, blocks: [Block], room: Int, count: Int) -> Bool {
   require 0 <= count <= blocks.size
 
-  if count == 0 {
-    return is_not_empty(start, count) and height_after(start, []) <= room
-  }
+  placed = blocks[..count]
+  is_not_empty(start, count) and height_after(start, placed) - lines_that_may_run_on(placed) <= room
+}
 
-  can_start(start, blocks[..count - 1], blocks[count - 1], room)
+// A page's last footnote may run on after its first line, if the page's last block has its mark.
+spec fn lines_that_may_run_on(placed: [Block]) -> Int {
+  note = foot_of(placed).last() else return 0
+  block = placed.last() else return 0
+  if numbers_of(block.notes).has(note.number) { note.lines.size - 1 } else { 0 }
 }
 
 spec fn is_not_empty(start: Fill, count: Int) -> Bool { start.body + start.notes + count > 0 }

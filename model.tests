@@ -4,7 +4,7 @@
 
 import random
 import unicode
-import ./layout { plain_layout }
+import ./layout { plain_layout, summed }
 import ./page { Page }
 import ./paginator { Report }
 import ./reading {
@@ -151,8 +151,11 @@ fn Paper.best_break(self, left_over: Int, pieces: [Piece]) -> Int {
   for count in 0..=min(pieces.size, @room) {
     shape = whole(left_over, pieces[..count])
     if shape.height() == 0 { continue }  // No page is empty.
-    added_by_last = foot(pieces[..count]).split_off(foot(pieces[..max(count - 1, 0)]).size)
-    may_run_on = (added_by_last.last()?.height else 1) - 1
+    var may_run_on = 0
+    if foot(pieces[..count]).last() is some(last) and pieces[count - 1].notes.has(last) {
+      may_run_on = last.height - 1
+    }
+
     if shape.height() <= @room {
       priced.push((@room - shape.height() + pieces[count].cost_above, count))
     } else if shape.height() - may_run_on <= @room {
@@ -206,6 +209,38 @@ test "each page ends at its cheapest break, and only a row that can't fit is ref
       pages.append(push(edit report, deal))
       deals.push(deal)
     }
+  }
+
+  expect (pages + report.finish()).map(shape_of) == model.shapes(deals)
+}
+
+// Few of the reports above have a run of short rows under a footnote of about a page.
+test "so does each page of rows that share long footnotes" (
+  seed: Int,
+  depth: Depth,
+  taller: Extra,
+) {
+  var rng = random.new(seed)
+  columns = [summed("EUR", 26)]
+  (width, height) = paper(depth, columns, 0, taller)
+  model = Paper { width, room: height - 5, left: width - taken_by(columns) }
+  var report =
+    Report(plain_layout(width, height, level_names[..depth].map(name => name.bytes), columns))
+  var deal = Deal { groups: List.filled(depth, "A"), description: "", cents: [1], footnotes: [] }
+  var deals = List<Deal>(), pages = List<Page>()
+  for at in 0..rng.below(60) {
+    for edit name in deal.groups {
+      if rng.below(12) == 0 { name = "{rng.below(10)}" }
+    }
+
+    deal.description = "Pumps ".repeat(1 + rng.below(6))
+    deal.footnotes.retain(_ => rng.below(10) > 0)
+    if rng.below(if deal.footnotes.is_empty() { 2 } else { 10 }) == 0 {
+      deal.footnotes.push("{at} {"guaranteed ".repeat(rng.below(6 * model.room))}")
+    }
+
+    pages.append(push(edit report, deal))
+    deals.push(deal)
   }
 
   expect (pages + report.finish()).map(shape_of) == model.shapes(deals)
