@@ -1,19 +1,15 @@
 # Notes
 
 ## Open questions
-- **Is it right to print a shared footnote again on each page that mentions it?** The ticket on sharing
-  says that its text isn't printed again, but SPEC.md says that a footnote starts on the page that
-  mentions it (rule 4). They clash when the rows that share one go over a page break, and there rule 4
-  wins: the first such row on the new page has its own copy printed. It keeps the shared mark, so a
-  reader knows that it's the same text, and so one number can be at the foot of several pages. The other
-  ways are a new number on each page, or dropping rule 4 and having the reader turn back.
+None.
 
 ## Rules that must always hold
 1. In every totalled column, the amount carried forward from a page is the amount brought forward on
    the next, to the cent, and it's that column's total of the rows that have been printed so far.
 2. No page is taller or wider than the paper.
 3. No page ends with a heading, and no subtotal is on a page without a row of its group above it.
-4. A footnote starts on the page that mentions it. A shared one starts on each page that does.
+4. A footnote starts on the page that mentions it. A shared one starts again on each page that does,
+   under the same number, even below its own end from the page before.
 5. Every row and each of its footnotes is printed once, in full and in order, except for a footnote
    whose mark is already on that page. Each subtotal is the total of its group's rows in that column
    alone. A row that's refused changes nothing, in any column.
@@ -62,9 +58,10 @@
   counts once.
 - A page's footnotes are in the order that it first mentions them. That's rising order, unless the page
   begins among a row's marks and the next row shares one from the page before.
-- Only a page's last footnote may run on, and then its mark is on the page's last line of a row. Its end
-  comes before any new row or footnote gets room on the next page, so a page may have nothing else. A
-  row there that shares it starts it again, so one that's taller than a page is printed for every row.
+- Only a page's last footnote may run on, and its first line has to fit. The page then ends with any
+  line that has its mark, and the subtotals that belong under that line. Its end comes before any new
+  row or footnote gets room on the next page, so a page may have nothing else.
+- A page whose footnote runs on is held until no later row could go on it, even if none shares it.
 - A page ends at the break that costs least, and the latest of those. The cost is the lines left blank,
   plus 0 between outermost groups, 1 between other groups, 3 between rows, 6 if that would part a
   group's first or last row from the rest, and 12 inside a row or a footnote. A page that has the end

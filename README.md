@@ -144,8 +144,11 @@ group. There's nothing to switch on.
     [2] Paid.
 
 If the rows go on to another page, that page has the footnote too, under the same number. So a footnote
-still starts on every page that mentions it. One that's too long to fit on a page with the headings and
-a row is printed again for every row.
+still starts on every page that mentions it, even below its own end from the page before.
+
+Rows that share a long footnote can fill the page above its first line, and the rest of it runs on to
+the next. But that costs more than an ordinary break between rows, so **a footnote that just fits under
+one row can still be printed for each row.**
 
 ## What to watch for
 - **Make a totalled column wide enough for its totals.** A column is 4 to 26 wide, counting the sign
@@ -191,9 +194,9 @@ These hold for any layout and any rows. All but the last three are about the tex
   row changes nothing. Each line of an accepted row fits on an empty page with its headings, subtotals
   and the start of its footnotes.
 - **Breaks.** Among the lines that are being held, a page ends at the cheapest break that fits, by the
-  costs in NOTES.md, and at the latest if there's a tie. Once a footnote runs on, no later break counts
-  as fitting, even if the next rows share that footnote. A page that has the end of a footnote may have
-  no rows.
+  costs in NOTES.md, and at the latest if there's a tie. A break fits if the page's footnotes are whole,
+  or if just the last runs on, its first line fits, and the last line of a row there has its mark. A page
+  that has the end of a footnote may have no rows.
 - **Memory and time.** Between calls, a report holds its newest row, and at most a page and one line of
   earlier rows. Their footnotes are held too, and there's no limit on those. `push` and `finish` never
   loop forever, but how long they take isn't proved.

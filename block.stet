@@ -147,23 +147,24 @@ pub fn Block.new(take parts: Parts) -> Block {
   Block { seam, repeated, lines, amounts, notes }
 }
 
-// Returns the footnotes as far as the first line of the last one, and the rest, which may go on a
-// later page.
-pub fn split_at_last_start(notes: [Note]) -> (List<NoteLine>, Tail) {
-  claim started(result.0) == numbers_of(notes)
-  claim result.0.size > 0 or result.1.lines.size == 0
-  claim result.0 + result.1.rest() == in_full(notes)
-  claim result.0.size == starting_lines(notes)
-  claim result.0.size + result.1.lines.size == notes.sum(note => note.lines.size)
+// Starts each footnote, after the rest of the one before it. `tail` has the rest of the last one
+// to have started, which may go on a later page.
+pub fn start_notes(notes: [Note], edit tail: Tail) -> List<NoteLine> {
+  claim started(result) == numbers_of(notes)
+  claim result + tail.rest() == (old tail).rest() + in_full(notes)
+  claim result.size == if notes.size == 0 { 0 } else { old tail.lines.size + starting_lines(notes) }
+  claim result.size + tail.lines.size == old tail.lines.size + notes.sum(note => note.lines.size)
 
-  var lines = List<NoteLine>(), tail = Tail {}
+  var lines = List<NoteLine>()
   for at, note in notes {
-    invariant lines.size + tail.lines.size == notes[..at].sum(each => each.lines.size)
-    invariant lines.size == starting_lines(notes[..at])
-    invariant lines + tail.rest() == in_full(notes[..at])
+    invariant lines.size + tail.lines.size
+      == old tail.lines.size + notes[..at].sum(each => each.lines.size)
+    invariant lines.size
+      == if at == 0 { 0 } else { old tail.lines.size + starting_lines(notes[..at]) }
+    invariant lines + tail.rest() == (old tail).rest() + in_full(notes[..at])
 
     while tail.next_line() is some(line) {
-      invariant lines + tail.rest() == in_full(notes[..at])
+      invariant lines + tail.rest() == (old tail).rest() + in_full(notes[..at])
 
       lines.push(line)
     }
@@ -172,5 +173,5 @@ pub fn split_at_last_start(notes: [Note]) -> (List<NoteLine>, Tail) {
     tail = Tail { number: note.number, lines: Deque.of(note.lines[1..]) }
   }
 
-  (lines, tail)
+  lines
 }

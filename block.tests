@@ -16,7 +16,8 @@ test "only the rest of the last footnote may be left for a later page" {
   second = footnote(5, ["c", "d", "e"])
   block = Block(Parts { text: "Pumps", notes: [first, second] })
   expect block.lines == [:row(RowLine { text: "Pumps", marks: [4, 5], amounts: [] })]
-  (start, tail) = split_at_last_start(block.notes)
+  var tail = Tail {}
+  start = start_notes(block.notes, edit tail)
   expect start.map(line => (line.number, line.is_first, line.text))
     == [(4, true, "a"), (4, false, "b"), (5, true, "c")]
   expect tail == Tail { number: 5, lines: Deque.of(["d", "e"]) }

@@ -2,7 +2,7 @@
 
 part proofs/breaks
 
-import ./block { Block, Seam, notes_of, numbers_of, starting_lines }
+import ./block { Block, Note, Seam, notes_of, numbers_of, starting_lines }
 import ./mentions { Mentions, foot_grows, foot_of, notes_added }
 import ./sheet { Fill }
 
@@ -21,6 +21,7 @@ const split_cost = 12
 // Returns how many of `blocks` go on a page that has `start` on it already. That's all of them if
 // they fit, and otherwise the cheapest break, or the latest of the cheapest.
 pub fn choose_break(start: Fill, blocks: [Block], room: Size) -> Size {
+  proved require start.may_run_on == 0
   claim result <= blocks.size
   claim every at in 0..result { can_start(start, blocks[..at], blocks[at], room) }
   claim if blocks.size > 0 and can_start(start, [], blocks[0], room) { is_not_empty(start, result) }
@@ -31,22 +32,29 @@ pub fn choose_break(start: Fill, blocks: [Block], room: Size) -> Size {
   first = blocks.first() else return 0
   is_empty = start.height() == 0
   var fill = start, best = 0, best_cost = room - start.height() + seam_cost(first.seam)
-  var mentions = Mentions()
+  var mentions = Mentions(), last_note: Int? = none
   for at, block in blocks {
     invariant mentions.notes == notes_of(blocks[..at])
     invariant fill.body == body_after(start, blocks[..at])
-    invariant fill.notes == notes_after(start, blocks[..at])
+    invariant fill.notes + fill.may_run_on == notes_after(start, blocks[..at])
+    invariant fill.notes == start.notes + starting_lines(foot_of(blocks[..at]))
+    invariant last_note == foot_of(blocks[..at]).last()?.number
     invariant every earlier in 0..at { can_start(start, blocks[..earlier], blocks[earlier], room) }
     invariant best <= at and (at == 0 or is_not_empty(start, best))
+    invariant best == 0 or can_end(start, blocks, room, best)
     invariant if at > 0 { at < blocks.size or height_after(start, blocks) > room }
     invariant if start.height() <= room { best_cost == cost_of_break(start, blocks, room, best) }
     invariant every other in 0..at + 1 {
-      if is_not_empty(start, other) { is_as_good(start, blocks, room, best, other) }
+      if can_end(start, blocks, room, other) { is_as_good(start, blocks, room, best, other) }
     }
 
     proof foot_grows(blocks, at)
     added = mentions.add(block.notes)
-    if fill.with_start_of(block, added).height() > room {
+    proof more_notes_pin_more(foot_of(blocks[..at]), added)
+    fill = fill.with_block(block, added)
+    prove (fill.least_height() <= room) == can_start(start, blocks[..at], block, room)
+    if added.last() is some(note) { last_note = note.number }
+    if fill.least_height() > room {
       prove every other in at + 1..blocks.size + 1 {
         not can_start(start, blocks[..other - 1], blocks[other - 1], room)
       } by {
@@ -57,13 +65,14 @@ pub fn choose_break(start: Fill, blocks: [Block], room: Size) -> Size {
       break
     }
 
-    fill = fill.with_all_of(block, added)
-    prove fill.notes == notes_after(start, blocks[..at + 1])
+    prove fill.notes + fill.may_run_on == notes_after(start, blocks[..at + 1])
     prove fill.height() == height_after(start, blocks[..at + 1])
     prove if at + 1 == blocks.size { fill.height() == height_after(start, blocks) }
     blank_lines = room - fill.height()
     cost = if blank_lines < 0 {
-      split_cost  // The block's last footnote would run on to the next page.
+      // The page's last footnote would run on, which it may only do from a line that has its mark.
+      if not block.notes.any(note => note.number == last_note) { continue }
+      split_cost
     } else {
       next = blocks.get(at + 1) else return blocks.size
       blank_lines + seam_cost(next.seam)
@@ -86,11 +95,11 @@ pub spec fn notes_after(start: Fill, placed: [Block]) -> Int {
   start.notes + foot_of(placed).sum(note => note.lines.size)
 }
 
-// After `placed`, there's still room for the part of `next` that has to be on one page.
+// After `placed`, there's still room for `next`, if the page's last footnote runs on.
 pub spec fn can_start(start: Fill, placed: [Block], next: Block, room: Int) -> Bool {
   above = body_after(start, placed)
   body = (if above == 0 { next.repeated.size } else { above }) + next.lines.size
-  notes = notes_after(start, placed) + starting_lines(notes_added(placed, next))
+  notes = start.notes + starting_lines(foot_of(placed) + notes_added(placed, next))
   body + (if notes == 0 { 0 } else { notes + 1 }) <= room
 }
 
@@ -106,10 +115,9 @@ pub spec fn is_best_break(start: Fill, blocks: [Block], room: Int, count: Int) -
 
   if height_after(start, blocks) <= room { return count == blocks.size }
   if not (0 <= count <= blocks.size) { return false }
-  (count == 0 or can_end(start, blocks, room, count))
-    and every other in 0..blocks.size + 1 {
-      if can_end(start, blocks, room, other) { is_as_good(start, blocks, room, count, other) }
-    }
+  (count == 0 or can_end(start, blocks, room, count)) and every other in 0..blocks.size + 1 {
+    if can_end(start, blocks, room, other) { is_as_good(start, blocks, room, count, other) }
+  }
 }
 
 // A page can end wherever it has room for all that can't run on, as long as it isn't empty.

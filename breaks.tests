@@ -44,6 +44,20 @@ test "a footnote that's shared takes its room once" {
   expect on_page_of_20(List.filled(21, noted(4)[0])) == 15
 }
 
+test "a footnote runs on from the latest line that has its mark and leaves room for its start" {
+  expect on_page_of_20(List.filled(21, noted(30)[0])) == 18
+  expect on_page_of_20(noted(30) + lines(3, :rows) + noted(30) + lines(20, :rows)) == 5
+}
+
+test "but not if a later footnote needs it to be whole" {
+  both = Block(Parts { text: "Pumps", notes: noted(30)[0].notes + [footnote(2, ["b"])] })
+  expect on_page_of_20(noted(30) + noted(30) + [both] + noted(30)) == 2
+}
+
+test "a shared footnote that just fits under one row is kept whole, since that's cheaper" {
+  expect on_page_of_20(List.filled(21, noted(18)[0])) == 1
+}
+
 test "a page that has the end of a footnote takes no blocks, if that's cheaper" {
   long_row = lines(1, :rows) + lines(29, :inside_row)
   expect choose_break(Fill { notes: 11 }, long_row, 20) == 0

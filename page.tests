@@ -7,14 +7,16 @@ test "a page has its header, its totals around its body, and its footnotes at th
   var sheet = Sheet(format.room, format.grid.columns, [1000])
   var tail = Tail { number: 8, lines: Deque.of(["in March."]) }
   sheet.continue_note(edit tail)
-  _ = sheet.place(Block(Parts {
+  block = Block(Parts {
     headings: ["Country: Peru"],
     text: "  Pumps",
     notes: [footnote(9, ["Under review", "since May."])],
     amounts: [-0.05],
     subtotals: [TotalLine { text: "Country total: Peru", totals: [-0.05] }],
-  }))
+  })
 
+  sheet.place(block, edit tail)
+  sheet.continue_note(edit tail)
   expect print(Draft { number: 2, stage: :before_total, sheet }, format).text == """
     Exposure                                    Page 2
     Deal                                           EUR

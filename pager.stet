@@ -1,9 +1,9 @@
-// Holds blocks until they overflow a page, and then deals them onto sheets.
+// Holds blocks until no more could go on a page, and then deals them onto sheets.
 
 part proofs/pager
 
 import ./amounts { Column, Money, amount_at, are_zero, overflows, total_at, totals_fit, zeros }
-import ./block { Block, NoteLine, Tail, in_full }
+import ./block { Block, NoteLine, Tail, in_full, starting_lines }
 import ./breaks { body_after, can_start, choose_break, is_best_break, notes_after }
 import ./mentions { Mentions, foot_of }
 import ./sheet { Fill, Sheet }
@@ -171,7 +171,8 @@ pub fn Pager.add(edit self, take blocks: List<Block>) -> List<Draft> {
     invariant notes_on(drafts) + @waiting_notes() == (old self).waiting_notes() + notes_due(drafts)
     invariant go_on(old @page_count, drafts) and @page_count == old @page_count + drafts.size
 
-    while @fill.height() > @room {
+    // A footnote that runs on doesn't settle the page, since a later block may share it.
+    while @fill.least_height() > @room {
       decreases (@blocks.size, @tail.lines.size)
       invariant @has_gained(old self, (old blocks)[..at])
       invariant identical(blocks_on(drafts) + @blocks, old @blocks + (old blocks)[..at])
@@ -191,7 +192,7 @@ pub fn Pager.add(edit self, take blocks: List<Block>) -> List<Draft> {
       one_more_never_overflows(total_at(@carried, index), @blocks, block, index, column)
     }
 
-    @fill = @fill.with_all_of(block, @mentions.add(block.notes))
+    @fill = @fill.with_block(block, @mentions.add(block.notes))
     @blocks.push(block)
   }
 
@@ -256,6 +257,9 @@ fn Pager.next_sheet(edit self) -> Sheet {
   spec left_over = Fill { notes: min(old @tail.lines.size, old @room - 1) }
   claim is_best_break(left_over, old @blocks, @room, result.blocks.size)
 
+  // A footnote only runs on from a page that's full.
+  claim @tail.lines.size == 0 or result.body.size + result.notes.size + 1 >= @room
+
   // Each page takes a block or a line of a footnote, unless there's none to take.
   claim @blocks.size <= old @blocks.size
   claim if @blocks.size == old @blocks.size {
@@ -279,19 +283,16 @@ fn Pager.next_sheet(edit self) -> Sheet {
     }
 
     invariant sheet.body.size == body_after(start, @blocks[..at])
-    invariant if at == 0 {
-      sheet.notes.size == start.notes and @tail.lines.size + start.notes == old @tail.lines.size
-    } else {
-      sheet.notes.size + @tail.lines.size == notes_after(start, @blocks[..at])
-    }
-
-    invariant @tail.lines.size == 0 or sheet.body.size + sheet.notes.size + 1 >= @room
+    invariant sheet.notes.size == start.notes + starting_lines(foot_of(@blocks[..at]))
+    invariant sheet.notes.size + @tail.lines.size
+      == old @tail.lines.size + foot_of(@blocks[..at]).sum(note => note.lines.size)
+    invariant at == 0 or start.notes == old @tail.lines.size
     invariant identical(sheet.blocks, @blocks[..at])
     invariant sheet.notes + @tail.rest() == (old @tail).rest() + in_full(foot_of(@blocks[..at]))
 
-    // A footnote that's still running has filled the page, so no block can replace it.
+    // An earlier page's footnote that's still running has filled this one, and left it no blocks.
     prove can_start(start, @blocks[..at], @blocks[at], @room)
-    prove @tail.lines.size == 0
+    prove start.notes == old @tail.lines.size
     prove every index, column in @columns {
       not overflows(sheet.carried_forward, @blocks[at].amounts, @columns, index)
     } by {
@@ -299,9 +300,10 @@ fn Pager.next_sheet(edit self) -> Sheet {
         or column.holds(total_at(@carried, index) + cents_of(@blocks[..at + 1], index))
     }
 
-    @tail = sheet.place(@blocks[at])
+    sheet.place(@blocks[at], edit @tail)
   }
 
+  sheet.continue_note(edit @tail)
   prove every index, column in @columns {
     never_overflows(total_at(sheet.carried_forward, index), @blocks[count..], index, column)
   } by {
@@ -321,6 +323,6 @@ fn fill_of(tail: Tail, blocks: [Block], edit mentions: Mentions) -> Fill {
   claim if blocks.size == 0 { result == Fill { notes: tail.lines.size } }
 
   var fill = Fill { notes: tail.lines.size }
-  for block in blocks { fill = fill.with_all_of(block, mentions.add(block.notes)) }
+  for block in blocks { fill = fill.with_block(block, mentions.add(block.notes)) }
   fill
 }

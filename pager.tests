@@ -41,6 +41,12 @@ test "a page comes out as soon as it has overflowed" {
   expect pager.add([row()]).size == 1
 }
 
+test "a page whose footnote runs on comes out as soon as no more rows could share it" {
+  var pager = Pager(5, [totalled(26)])
+  for _ in 0..4 { expect pager.add([row(6)]).is_empty() }
+  expect shapes(pager.add([row(6)])) == [(3, 1), (0, 4)]
+}
+
 test "a row waits for the next page if its footnote can't start on this one" {
   expect shapes(deal(4, [row(), row(), row(1)])) == [(2, 0), (1, 1)]
 }

@@ -346,11 +346,11 @@ test "a shared footnote starts on each page that mentions it, and keeps its mark
 }
 
 test "a page that has the end of a shared footnote starts it again for its own rows" {
-  rows = List.filled(2, noted("Pumps", ["a\nb\nc\nd\ne\nf\ng"]))
+  rows = ["Two\npumps", "Six\nsteel\npipes"].map(text => noted(text, ["a\nb\nc\nd\ne\nf"]))
   expect marks_and_feet(pages_of(in_euros(14), rows)) == [
-    "Pumps [1]|[1] a|b|c|d|e|f",
-    "Pumps [1]|-------- [1] continued|g|[1] a|b|c",
-    "-------- [1] continued|d|e|f|g",
+    "Two|pumps [1]|[1] a|b|c|d|e",
+    "Six|steel|pipes [1]|-------- [1] continued|f|[1] a",
+    "-------- [1] continued|b|c|d|e|f",
   ]
 }
 

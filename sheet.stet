@@ -4,29 +4,29 @@
 import ./amounts { Column, Money, add_amounts, adds_amounts, overflows, total_at, totals_fit }
 import ./block {
   Block, Line, Note, NoteLine, Tail, cents_in, in_full, mentioned, notes_of, numbers_of,
-  split_at_last_start, started, starting_lines, strands_nothing,
+  start_notes, started, starting_lines, strands_nothing,
 }
 import ./mentions { Mentions, adds_first_marks, notes_added, without_repeats }
 
-// How many lines a page's body and footnotes take.
-pub data Fill { body: Size = 0, notes: Size = 0 }
+// How many lines a page's body and footnotes take. Of the last footnote to start on it, only the
+// first line is counted in `notes`, and the rest in `may_run_on`.
+pub data Fill { body: Size = 0, notes: Size = 0, may_run_on: Size = 0 }
 
 // There's a rule above the footnotes, if there are any.
-pub fn Fill.height(self) -> Int {
+pub fn Fill.least_height(self) -> Int {
   @body + if @notes == 0 { 0 } else { @notes + 1 }
 }
 
-// Adds `block`, and the footnotes that it's the first on the page to mention.
-pub fn Fill.with_all_of(self, block: Block, added: [Note]) -> Fill {
-  above = if @body == 0 { block.repeated.size } else { @body }
-  Fill { body: above + block.lines.size, notes: @notes + added.sum(note => note.lines.size) }
-}
+pub fn Fill.height(self) -> Int { @least_height() + @may_run_on }
 
-// The same, without the part that can be left for a later page.
-pub fn Fill.with_start_of(self, block: Block, added: [Note]) -> Fill {
-  all = @with_all_of(block, added)
-  last = added.last() else return all
-  Fill { ..all, notes: all.notes - (last.lines.size - 1) }
+// Adds `block`, and the footnotes that it's the first on the page to mention.
+pub fn Fill.with_block(self, block: Block, added: [Note]) -> Fill {
+  above = if @body == 0 { block.repeated.size } else { @body }
+  body = above + block.lines.size
+  last = added.last() else return Fill { ..self, body }
+  all_notes = @notes + @may_run_on + added.sum(note => note.lines.size)
+  may_run_on = last.lines.size - 1
+  Fill { body, notes: all_notes - may_run_on, may_run_on }
 }
 
 pub type Sheet {
@@ -84,15 +84,18 @@ pub fn Sheet.continue_note(edit self, edit tail: Tail) {
   while @body.size + @notes.size + 1 < @room { @notes.push(tail.next_line() else break) }
 }
 
-pub spec fn Sheet.has_room_for(self, block: Block) -> Bool {
+// If the block adds a footnote, the one that `tail` is the rest of has to be whole.
+pub spec fn Sheet.has_room_for(self, block: Block, tail: Tail) -> Bool {
   above = if @body.size == 0 { block.repeated.size } else { @body.size }
-  notes = @notes.size + starting_lines(notes_added(@blocks, block))
+  added = notes_added(@blocks, block)
+  notes = @notes.size + if added.size == 0 { 0 } else { tail.lines.size + starting_lines(added) }
   above + block.lines.size + notes + min(notes, 1) <= @room
 }
 
-// Puts a block on the page, and returns the part of its last footnote that didn't fit.
-pub fn Sheet.place(edit self, take block: Block) -> Tail {
-  proved require @has_room_for(block)
+// Puts a block on the page. The page's last footnote is only started, and `tail` keeps the rest of
+// it, since later blocks may take its room.
+pub fn Sheet.place(edit self, take block: Block, edit tail: Tail) {
+  proved require @has_room_for(block, tail)
   proved require every index in 0..@columns.size {
     not overflows(@carried_forward, block.amounts, @columns, index)
   }
@@ -102,21 +105,19 @@ pub fn Sheet.place(edit self, take block: Block) -> Tail {
   claim @body.size
     == (if old @body.size == 0 { block.repeated.size } else { old @body.size }) + block.lines.size
   spec added = notes_added(old @blocks, old block)
-  claim @notes.size + result.lines.size == old @notes.size + added.sum(note => note.lines.size)
-  claim result.lines.size == 0 or @body.size + @notes.size + 1 >= @room
+  claim @notes.size + tail.lines.size
+    == old @notes.size + old tail.lines.size + added.sum(note => note.lines.size)
+  claim tail.lines.size
+    == if added.last() is some(last) { last.lines.size - 1 } else { old tail.lines.size }
   claim identical(@blocks, old @blocks + [block])
-  claim @notes + result.rest() == old @notes + in_full(added)
+  claim @notes + tail.rest() == old @notes + (old tail).rest() + in_full(added)
 
   proof adds_first_marks(@mentions.notes, block.notes)
   if @body.is_empty() { @body = block.repeated.map(heading => Line.heading(heading)) }
   @body.extend(block.lines)
-  var (start, tail) = split_at_last_start(@mentions.add(block.notes))
-  @notes.append(start)
+  @notes.append(start_notes(@mentions.add(block.notes), edit tail))
   prove mentioned(@body) == mentioned(old @body) + numbers_of(block.notes)
   prove started(@notes) == started(old @notes) + numbers_of(added)
   add_amounts(edit @carried_forward, block.amounts, @columns)
   @blocks = proof_only(@blocks + [block])
-
-  @continue_note(edit tail)
-  tail
 }
