@@ -225,6 +225,8 @@ has to hold, and showing.stet what it means for a page's text to show that.
 - **Calls from C.** That nothing leaks is only tested. test/hosts.sh runs the demo, a million rows in
   under 100 KB, one row of two million words, two that share 200,000 footnotes, and as many columns as
   the widest paper takes.
+- **The small caller** is in C, so it's only tested. test/hosts.sh cuts its samples at every byte, puts a
+  carriage return at every byte of one, and tries a byte order mark before good lines and bad.
 
 **Checked at run time,** where a failure aborts the process: that no count of lines, pages or footnotes
 overflows 64 bits; that indexes and widths are in range, as when a long word is cut; and that no single

@@ -168,6 +168,13 @@ for size in "56 16" "65535 65535"; do
   test "$(wc -l < "$out/pages")" -eq $((pages * ${size#* }))
 done
 
+# One word has 100,000 figures, and none is divided.
+{ printf 'a\tb\tc\t'; yes '金额为-1,250.00' | head -n 100000 | tr -d '\n'; printf '\t1\n'; } > "$out/input"
+for size in "56 16" "65535 65535"; do
+  "$out/listing" $size < "$out/input" > "$out/pages"
+  test "$(grep -oF -e '-1,250.00' "$out/pages" | wc -l)" -eq 100000
+done
+
 # No row here repeats a footnote of the row before, though many repeat an older one. The checksum is of
 # what was printed before footnotes could be shared.
 awk 'BEGIN {

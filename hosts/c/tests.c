@@ -177,6 +177,26 @@ static void test_rows_that_share_a_footnote_hold_it_once(void) {
   EXPECT(most_bytes_in_use < 1000000);
 }
 
+// Any later row could end a page whose footnote runs on, so waiting for the last of them would show.
+static void test_rows_under_a_footnote_that_runs_on_take_little_memory(void) {
+  enum { ROWS = 100000, LINES = 70 };
+  char note[2 * LINES + 1] = "";
+  for (int line = 0; line < LINES; line++) strcat(note, "a\n");
+  paginator_Report report = new_report(60);
+  LastPage last = {0};
+  most_bytes_in_use = 0;
+  for (int i = 0; i < ROWS; i++) {
+    paginator_PageListOrBadRow pushed = push(&report, "Peru", "Acme", "Pumps", 1, note);
+    EXPECT(pushed.kind == paginator_PageListOrBadRow_ok);
+    check_pages(pushed.ok, &last);
+    EXPECT(i - last.carried_forward < 60);
+  }
+
+  check_pages(paginator_Report_finish((paginator_ReportTaken){&report}), &last);
+  EXPECT(last.carried_forward == ROWS && last.number < ROWS / 10);
+  EXPECT(most_bytes_in_use < 100000);
+}
+
 int main(void) {
   static const paginator_Allocator counting = {allocate, allocate_zeros, resize, release};
   paginator_use_allocator(&counting);
@@ -186,5 +206,6 @@ int main(void) {
   test_a_page_has_a_total_for_each_column();
   test_a_million_rows_take_little_memory();
   test_rows_that_share_a_footnote_hold_it_once();
+  test_rows_under_a_footnote_that_runs_on_take_little_memory();
   EXPECT(bytes_in_use == 0);
 }
