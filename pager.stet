@@ -4,8 +4,8 @@ part proofs/pager
 
 import ./amounts { Column, Money, amount_at, are_zero, overflows, total_at, totals_fit, zeros }
 import ./block { Block, NoteLine, Tail, in_full, starting_lines }
-import ./breaks { body_after, can_start, choose_break, is_best_break, notes_after }
-import ./mentions { Mentions, foot_of }
+import ./breaks { body_after, can_start, choose_break, is_best_break, more_notes_pin_more }
+import ./mentions { Mentions, foot_of, notes_added }
 import ./sheet { Fill, Sheet }
 
 // The page with the last row has the report's total, and carries nothing forward. Any pages after
@@ -272,9 +272,6 @@ fn Pager.next_sheet(edit self) -> Sheet {
   prove start == left_over
   count = choose_break(start, @blocks, @room)
   for at in 0..count {
-    invariant sheet.room == @room
-      and sheet.columns == @columns
-      and sheet.brought_forward == @carried
     invariant every index, column in @columns {
       if column.is_totalled {
         total_at(sheet.carried_forward, index)
@@ -286,13 +283,13 @@ fn Pager.next_sheet(edit self) -> Sheet {
     invariant sheet.notes.size == start.notes + starting_lines(foot_of(@blocks[..at]))
     invariant sheet.notes.size + @tail.lines.size
       == old @tail.lines.size + foot_of(@blocks[..at]).sum(note => note.lines.size)
-    invariant at == 0 or start.notes == old @tail.lines.size
     invariant identical(sheet.blocks, @blocks[..at])
     invariant sheet.notes + @tail.rest() == (old @tail).rest() + in_full(foot_of(@blocks[..at]))
 
     // An earlier page's footnote that's still running has filled this one, and left it no blocks.
     prove can_start(start, @blocks[..at], @blocks[at], @room)
     prove start.notes == old @tail.lines.size
+    proof more_notes_pin_more(foot_of(@blocks[..at]), notes_added(@blocks[..at], @blocks[at]))
     prove every index, column in @columns {
       not overflows(sheet.carried_forward, @blocks[at].amounts, @columns, index)
     } by {

@@ -3,7 +3,7 @@
 part of breaks
 
 // Footnotes that are added pin all of those before them.
-proof fn more_notes_pin_more(foot: [Note], added: [Note]) {
+pub proof fn more_notes_pin_more(foot: [Note], added: [Note]) {
   claim starting_lines(foot + added) >= starting_lines(foot)
   claim if added.last() is some(last) {
     starting_lines(foot + added)
