@@ -218,8 +218,8 @@ has to hold, and showing.stet what it means for a page's text to show that.
   tested: what kind of break each one is (between groups, between rows and so on), that enough rows are
   held to see the best one, and which line a footnote's mark goes on. model.tests compares random
   reports with a slow paginator that has all of the rows in hand.
-- **Reports that share nothing.** That they print the same bytes as before footnotes could be shared is
-  only tested, on the samples and on 5,000 rows (test/hosts.sh).
+- **Reports that share nothing.** That sharing changes none of their bytes is only tested, on the
+  samples and on 5,000 rows (test/hosts.sh).
 - **Layouts.** Which layouts are refused, the size that a refusal asks for, and that each column's
   title is above it, are only tested.
 - **Calls from C.** That nothing leaks is only tested. test/hosts.sh runs the demo, a million rows in
