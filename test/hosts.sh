@@ -34,12 +34,19 @@ count_lines() { grep -c "$@" "$out/pages" || true; }
 count_words() { grep -oF -e "$1" "$out/pages" | wc -l; }
 count_bytes() { tr -cd "$1" < "$out/pages" | wc -c; }
 figures_after() { awk -v label="$1" 'index($0, label) == 1 { print $NF }' "$out/pages" | paste -s -d ' ' -; }
+rows_by_page() { awk -v RS='\f' '{ print gsub(/  1\.00\n/, "") }' "$out/pages" | paste -s -d ' ' -; }
 outcome() { cat "$out/pages" "$out/errors"; echo "exit $status"; }
 
 # Takes what's being compared, what it is, and what it should be.
 expect() { [ "$2" = "$3" ] || fail "$1: expected '$3', but got '$2'"; }
 expect_success() { [ "$status" -eq 0 ] || fail "it exited with $status: $(cat "$out/errors")"; }
 expect_pages() { expect_success; diff "$1" "$out/pages"; }
+
+# Takes a page's number and a range of its lines, as sed does. Standard input has what they should be.
+expect_lines() {
+  awk -v RS='\f' -v page="$1" 'NR == page { printf "%s", $0 }' "$out/pages" | sed -n "$2p" > "$out/lines"
+  diff - "$out/lines"
+}
 
 expect_total() {
   expect_success
@@ -63,6 +70,9 @@ expect_refusal() {
   expect_stop "$@"
   [ ! -s "$out/pages" ] || fail "it printed a page"
 }
+
+# Takes a count and some text.
+repeat() { for _ in $(seq "$1"); do printf '%s' "$2"; done; }
 
 pumps='Chile\tPower\tAcme\tPumps\t100'
 pipes='Chile\tPower\tAcme\tPipes\t250'
@@ -89,6 +99,62 @@ done
 check "empty input is a report with no rows"
 run_on "" list_sample
 expect_total 0.00
+
+check "a name may wrap only where it's continued"
+buyer="Empresa Nacional de Ferrocarriles del Estado y Puertos"
+run_on "$(repeat 16 "Chile\tPower\t$buyer\tPumps\t100\n")" list_sample
+expect_total 16.00
+expect "rows on each page" "$(rows_by_page)" "14 2"
+expect_lines 1 7,8 <<END
+    Buyer: $buyer
+      Pumps                                                         1.00
+END
+expect_lines 2 4,12 <<END
+Brought forward .................................................. 14.00
+Country: Chile (continued)
+  Sector: Power (continued)
+    Buyer: Empresa Nacional de Ferrocarriles del Estado y Puertos
+    (continued)
+      Pumps                                                         1.00
+      Pumps                                                         1.00
+    Buyer total: Empresa Nacional de
+    Ferrocarriles del Estado y Puertos ........................... 16.00
+END
+
+check "a mark of two digits leaves its footnote less width"
+{
+  for number in $(seq 8); do printf "$pumps\tNote $number.\n"; done
+  printf "Chile\tPower\tAcme\tPipes\t100\t$(repeat 62 a) paid.\t$(repeat 62 b) paid.\n"
+} > "$out/input"
+run list_sample
+expect_total 9.00
+expect "rows on each page" "$(rows_by_page)" "7 2"
+expect_lines 2 9 <<END
+      Pipes [9] [10]                                                1.00
+END
+expect_lines 2 '20,$' <<END
+--------
+[8] Note 8.
+[9] $(repeat 62 a) paid.
+[10] $(repeat 62 b)
+     paid.
+END
+
+check "a figure stays whole where a footnote runs on"
+run_on "$pumps\t$(repeat 676 x)-1,250.00\n" list_sample
+expect_success
+expect "rows on each page" "$(rows_by_page)" "1 0"
+expect_lines 1 '13,$' <<END
+Report total ...................................................... 1.00
+--------
+[1] $(repeat 68 x)
+$(yes "    $(repeat 68 x)" | head -n 8)
+    $(repeat 64 x)
+END
+expect_lines 2 '4,$' <<END
+$(yes "" | head -n 19; echo "-------- [1] continued")
+    -1,250.00
+END
 
 # Many of these rows repeat an older footnote, but none repeats one of the row before. The checksum is of
 # what was printed before footnotes could be shared.
@@ -126,6 +192,8 @@ run_on "" listing 80 60 --totalled 65542 A
 expect_refusal 2 "4 to 26 wide"
 run_on "" listing 80 60 --not-totalled 6 A
 expect_refusal 2 "one has to be totalled"
+run_on "" listing 72 24 --totalled 12 "$(printf 'C\364te')"
+expect_refusal 2 "a title isn't UTF-8"
 
 check "a bad row is refused with its number and its reason"
 run_on 'a\tb\tc\td\t1\na\tb\n' listing 80 60
@@ -136,6 +204,12 @@ run_on 'a\tb\tc\td\t\n' listing 80 60
 expect_refusal 1 "row 1: its amount isn't a whole number"
 run_on 'C\364te\tb\tc\td\t1\n' listing 80 60
 expect_refusal 1 "row 1: its text isn't UTF-8"
+run_on "$pumps\n\n" list_sample
+expect_refusal 1 "row 2: it has fewer than five fields"
+run_on 'Chile\tPower\tAcme\tPu\0mps\t100\n' list_sample
+expect_refusal 1 "row 1: it has a zero byte"
+run_on "Chile\tPower\t$(repeat 100 "Acme ")\tPumps\t100\n" list_sample
+expect_refusal 1 "row 1: its headings leave no room"
 
 check "when columns are set, a refusal names any that's at fault"
 run_on 'a\tb\tc\td\t1\n' listing $two_columns
@@ -146,6 +220,23 @@ run_on 'a\tb\tc\td\t\t-10000\n' listing $two_columns
 expect_refusal 1 "row 1: its amount is too wide (column 2, B)"
 run_on 'a\tb\tc\td\t99999\t\na\tb\tc\td\t1\t\n' listing $two_columns
 expect_refusal 1 "row 2: it would make a total too large (column 1, A)"
+
+check "a page that was finished before a bad row is still printed"
+run_on "$(repeat 20 "$pumps\n")Chile\tPower\tAcme\tPumps\t2.50\n" list_sample
+expect_stop 1 "row 21: its amount isn't a whole number"
+expect "lines" "$(count_bytes '\n')" 24
+expect "rows on each page" "$(rows_by_page)" 16
+expect "what's carried forward" "$(figures_after "Carried forward")" 16.00
+
+check "output that can't be written is an error"
+list_to_full_device() { list_sample > /dev/full; }
+run_on "$pumps\n" list_to_full_device
+expect_stop 1 "can't write the pages"
+
+check "input that can't be read is an error"
+list_from_folder() { list_sample < "$out"; }
+run list_from_folder
+expect_refusal 1 "can't read the rows"
 
 # ---- The ends of lines ----
 
