@@ -4,7 +4,7 @@ fn lines(count: Int, seam: Seam) -> List<Block> {
   List.filled(count, Block(Parts { seam, text: "Pumps" }))
 }
 
-fn noted(note_height: Int) -> List<Block> {
+fn line_with_note(note_height: Int) -> List<Block> {
   [Block(Parts { text: "Pumps", notes: [footnote(1, List.filled(note_height, "a"))] })]
 }
 
@@ -36,26 +36,27 @@ test "a row is split only if keeping it whole would leave a large hole" {
 }
 
 test "so is a footnote" {
-  expect on_page_of_20(lines(12, :rows) + noted(9)) == 12
-  expect on_page_of_20(lines(11, :rows) + noted(9)) == 12
+  expect on_page_of_20(lines(12, :rows) + line_with_note(9)) == 12
+  expect on_page_of_20(lines(11, :rows) + line_with_note(9)) == 12
 }
 
 test "a footnote that's shared takes its room once" {
-  expect on_page_of_20(List.filled(21, noted(4)[0])) == 15
+  expect on_page_of_20(List.filled(21, line_with_note(4)[0])) == 15
 }
 
 test "a footnote runs on from the latest line that has its mark and leaves room for its start" {
-  expect on_page_of_20(List.filled(21, noted(30)[0])) == 18
-  expect on_page_of_20(noted(30) + lines(3, :rows) + noted(30) + lines(20, :rows)) == 5
+  expect on_page_of_20(List.filled(21, line_with_note(30)[0])) == 18
+  expect on_page_of_20(line_with_note(30) + lines(3, :rows) + line_with_note(30) + lines(20, :rows))
+    == 5
 }
 
 test "but not if a later footnote needs it to be whole" {
-  both = Block(Parts { text: "Pumps", notes: noted(30)[0].notes + [footnote(2, ["b"])] })
-  expect on_page_of_20(noted(30) + noted(30) + [both] + noted(30)) == 2
+  both = Block(Parts { text: "Pumps", notes: line_with_note(30)[0].notes + [footnote(2, ["b"])] })
+  expect on_page_of_20(line_with_note(30) + line_with_note(30) + [both] + line_with_note(30)) == 2
 }
 
 test "a shared footnote that just fits under one row is kept whole, since that's cheaper" {
-  expect on_page_of_20(List.filled(21, noted(18)[0])) == 1
+  expect on_page_of_20(List.filled(21, line_with_note(18)[0])) == 1
 }
 
 test "a page that has the end of a footnote takes no blocks, if that's cheaper" {

@@ -1,11 +1,8 @@
 import ./block { Line, RowLine }
 import ./layout { plain_layout }
+import ./row { row }
 
 fn two_levels() -> Format { Format(plain_layout(60, 14, ["Country", "Buyer"])) }
-
-fn row(groups: [[u8]], amounts: [Money?], description: Str = "Deal") -> Row {
-  Row { groups, description, amounts }
-}
 
 fn brief(line: Line) -> Text {
   match line {
@@ -25,10 +22,10 @@ fn blocks_of(rows: [Row]) -> List<Block> {
 
 test "a group ends when its name changes, or the name of a group around it" {
   blocks = blocks_of([
-    row(["Chile", "Acme"], [1]),
-    row(["Chile", "Acme"], [2]),
-    row(["Chile", "Zeta"], [4]),
-    row(["Peru", "Zeta"], [-8]),
+    row(["Chile", "Acme"], "Deal", [1]),
+    row(["Chile", "Acme"], "Deal", [2]),
+    row(["Chile", "Zeta"], "Deal", [4]),
+    row(["Peru", "Zeta"], "Deal", [-8]),
   ])
 
   expect blocks.map(block => block.lines.map(brief).join("|")) == [
@@ -47,44 +44,41 @@ test "a group ends when its name changes, or the name of a group around it" {
 }
 
 test "a row of several lines has its amount on the last" {
-  blocks = blocks_of([row(["Peru", "Zeta"], [5], "Pumps\nValves")])
+  blocks = blocks_of([row(["Peru", "Zeta"], "Pumps\nValves", [5])])
   expect blocks[0].lines.map(brief) == ["Country: Peru", "  Buyer: Zeta", "    Pumps"]
   expect brief(blocks[1].lines[0]) == "      Valves = 5.00"
   expect blocks[1].repeated.size == 2
 }
 
 test "a row with no description still has a line" {
-  expect brief(blocks_of([row(["Peru", "Zeta"], [5], " ")])[0].lines[2]) == "     = 5.00"
+  expect brief(blocks_of([row(["Peru", "Zeta"], " ", [5])])[0].lines[2]) == "     = 5.00"
 }
 
 test "a row that can't be printed is refused" {
   var grouper = Grouper(two_levels())
   bad: List<u8> = [0xe9]
-  expect grouper.push(row(["Peru"], [1]), two_levels()) fails :wrong_group_count
-  expect grouper.push(row(["Peru", bad], [1]), two_levels()) fails :not_utf8
-  expect grouper.push(
-    Row { ..row(["Peru", "Zeta"], [1]), description: bad },
-    two_levels(),
-  ) fails :not_utf8
-  expect grouper.push(row(["Peru", "a\nb"], [1]), two_levels()) fails :names_too_long
+  expect grouper.push(row(["Peru"], "Deal"), two_levels()) fails :wrong_group_count
+  expect grouper.push(row(["Peru", bad], "Deal"), two_levels()) fails :not_utf8
+  expect grouper.push(row(["Peru", "Zeta"], bad), two_levels()) fails :not_utf8
+  expect grouper.push(row(["Peru", "a\nb"], "Deal"), two_levels()) fails :names_too_long
   expect grouper.finish().is_empty()
 }
 
 test "a row is refused if any of its totals would overflow" {
   most = Money.units(Int.max_value())
   var grouper = Grouper(two_levels())
-  _ = grouper.push(row(["Chile", "Acme"], [most]), two_levels())
-  expect grouper.push(row(["Peru", "Zeta"], [0.01]), two_levels()) fails :total_too_large(0)
+  _ = grouper.push(row(["Chile", "Acme"], "Deal", [most]), two_levels())
+  zeta: List<[u8]> = ["Peru", "Zeta"]
+  expect grouper.push(row(zeta, "Deal", [0.01]), two_levels()) fails :total_too_large(0)
 
-  _ = grouper.push(row(["Peru", "Zeta"], [-most]), two_levels())
-  expect grouper.push(row(["Peru", "Zeta"], [-0.02]), two_levels()) fails :total_too_large(0)
-  expect grouper.push(row(["Peru", "Zeta"], [-0.01]), two_levels()) succeeds
+  _ = grouper.push(row(zeta, "Deal", [-most]), two_levels())
+  expect grouper.push(row(zeta, "Deal", [-0.02]), two_levels()) fails :total_too_large(0)
+  expect grouper.push(row(zeta, "Deal", [-0.01]), two_levels()) succeeds
 }
 
 test "each block knows what a break above it would separate" {
-  acme =
-    List.filled(3, row(["Chile", "Acme"], [1])) + [row(["Chile", "Acme"], [1], "Pumps\nValves")]
-  blocks = blocks_of(acme + [row(["Chile", "Zeta"], [1]), row(["Peru", "Zeta"], [1])])
+  acme = List.filled(3, row(["Chile", "Acme"], "Deal")) + [row(["Chile", "Acme"], "Pumps\nValves")]
+  blocks = blocks_of(acme + [row(["Chile", "Zeta"], "Deal"), row(["Peru", "Zeta"], "Deal")])
   expect blocks.map(block => block.seam)
     == [:outer_groups, :lone_row, :rows, :lone_row, :inside_row, :inner_groups, :outer_groups]
 }

@@ -1,14 +1,14 @@
 import ./amounts { totalled }
 import ./block { Note, Parts, footnote }
 
-// Rows share a footnote if they give the same height for it.
-fn row(note_height: Int = 0) -> Block {
+// The block for a row of one line. Rows share a footnote if they give the same height for it.
+fn line(note_height: Int = 0) -> Block {
   lines = List.filled_by(note_height, at => "line {at}")
   notes: List<Note> = if note_height == 0 { [] } else { [footnote(note_height, lines)] }
   Block(Parts { text: "Pumps", amounts: [1], notes })
 }
 
-fn deal(room: Size, blocks: [Block]) -> List<Draft> {
+fn drafts_of(room: Size, blocks: [Block]) -> List<Draft> {
   proved require all_fit_alone(blocks, room) and never_overflows(0, blocks, 0, totalled(26))
 
   Pager(room, [totalled(26)]).finish(blocks)
@@ -20,7 +20,7 @@ fn shapes(drafts: [Draft]) -> List<(Int, Int)> {
 }
 
 test "pages are numbered, and each brings forward what the last one carried" {
-  drafts = deal(3, List.filled(7, row()))
+  drafts = drafts_of(3, List.filled(7, line()))
   expect drafts.map(draft => draft.number) == [1, 2, 3]
   expect drafts.map(draft => draft.sheet.brought_forward) == [[0], [3], [6]]
   expect drafts.map(draft => draft.sheet.carried_forward) == [[3], [6], [7]]
@@ -28,39 +28,39 @@ test "pages are numbered, and each brings forward what the last one carried" {
 }
 
 test "rows that just fill the last page don't start another" {
-  expect shapes(deal(3, List.filled(6, row()))) == [(3, 0), (3, 0)]
+  expect shapes(drafts_of(3, List.filled(6, line()))) == [(3, 0), (3, 0)]
 }
 
 test "a report with no rows has one page" {
-  expect deal(3, []).map(draft => draft.stage) == [:with_total]
+  expect drafts_of(3, []).map(draft => draft.stage) == [:with_total]
 }
 
 test "a page comes out as soon as it has overflowed" {
   var pager = Pager(3, [totalled(26)])
-  for _ in 0..4 { expect pager.add([row()]).is_empty() }
-  expect pager.add([row()]).size == 1
+  for _ in 0..4 { expect pager.add([line()]).is_empty() }
+  expect pager.add([line()]).size == 1
 }
 
 test "a page whose footnote runs on comes out as soon as no more rows could share it" {
   var pager = Pager(5, [totalled(26)])
-  for _ in 0..4 { expect pager.add([row(6)]).is_empty() }
-  expect shapes(pager.add([row(6)])) == [(3, 1), (0, 4)]
+  for _ in 0..4 { expect pager.add([line(6)]).is_empty() }
+  expect shapes(pager.add([line(6)])) == [(3, 1), (0, 4)]
 }
 
 test "a row waits for the next page if its footnote can't start on this one" {
-  expect shapes(deal(4, [row(), row(), row(1)])) == [(2, 0), (1, 1)]
+  expect shapes(drafts_of(4, [line(), line(), line(1)])) == [(2, 0), (1, 1)]
 }
 
 test "a long footnote ends before the next one starts" {
-  expect shapes(deal(4, [row(6), row(1)])) == [(1, 2), (0, 3), (1, 2)]
+  expect shapes(drafts_of(4, [line(6), line(1)])) == [(1, 2), (0, 3), (1, 2)]
 }
 
 test "a footnote that's shared starts once on each page that mentions it" {
-  expect shapes(deal(6, List.filled(7, row(2)))) == [(3, 2), (3, 2), (1, 2)]
+  expect shapes(drafts_of(6, List.filled(7, line(2)))) == [(3, 2), (3, 2), (1, 2)]
 }
 
 test "a footnote may run on after the report's total" {
-  drafts = deal(4, [row(6)])
+  drafts = drafts_of(4, [line(6)])
   expect shapes(drafts) == [(1, 2), (0, 3), (0, 1)]
   expect drafts.map(draft => draft.stage) == [:with_total, :after_total, :after_total]
 }

@@ -1,9 +1,6 @@
 import unicode
 import ./layout { AmountColumn, plain_layout, summed, three_columns, unsummed }
-
-fn row(groups: [[u8]], description: Str, amounts: [Money?]) -> Row {
-  Row { groups, description, amounts }
-}
+import ./row { row }
 
 fn pages_of(layout: Layout, rows: [Row]) -> List<Page> {
   var report = Report(layout), pages = List<Page>()
@@ -52,8 +49,11 @@ test "a report goes on as if a refused row had never been pushed" {
 }
 
 test "a footnote starts under its row, and runs on to the next page" {
-  noted = Row { ..row([], "Pumps", [1]), footnotes: ["One.", "Two,\nthree,\nfour."] }
-  pages = pages_of(plain_layout(50, 10, []), [noted, Row { ..noted, footnotes: ["Five."] }])
+  pages = pages_of(plain_layout(50, 10, []), [
+    row([], "Pumps", footnotes: ["One.", "Two,\nthree,\nfour."]),
+    row([], "Pumps", footnotes: ["Five."]),
+  ])
+
   expect pages.map(page => page.text.lines()[4..].join("\n")) == [
     """
       Pumps [1] [2]                                 1.00
@@ -85,13 +85,9 @@ test "no text or amount makes a page outgrow the paper" (
 ) {
   var report = Report(plain_layout(width, height, ["Country", "Buyer"])), pages = List<Page>()
   for given in rows {
+    groups: List<[u8]> = [given.country, given.buyer]
     footnotes = given.footnotes.map(footnote => footnote.bytes)
-    finished = report.push(Row {
-      groups: [given.country, given.buyer],
-      description: given.description,
-      amounts: [given.amount],
-      footnotes,
-    }) catch e {
+    finished = report.push(row(groups, given.description, [given.amount], footnotes)) catch e {
       expect e is :names_too_long | :total_too_large(_)
       continue
     }
@@ -115,8 +111,8 @@ test "the widest amount fits beside the widest description" {
 
 test "a character that's wider than the paper doesn't make a line too wide" {
   wide = "1\u{fe0f}{"\u{903}".repeat(99)}"
-  noted = Row { ..row([wide], wide, [1]), footnotes: [wide] }
-  for page in pages_of(plain_layout(52, 40, ["Country"]), [noted]) {
+  rows = [row([wide], wide, footnotes: [wide])]
+  for page in pages_of(plain_layout(52, 40, ["Country"]), rows) {
     expect page.text.lines().all(line => unicode.display_width(line) <= 52)
   }
 }
@@ -133,9 +129,9 @@ test "a total that swings between its limits is carried over every break" {
 
 // Under the footnote's end there's room for three lines, which is a cheaper hole than a split row.
 test "a page ends with just the end of a footnote, if that keeps the next row whole" {
-  noted = Row { ..row(["Chile"], "Pumps", [1]), footnotes: ["Late.\n".repeat(11)] }
+  late = row(["Chile"], "Pumps", footnotes: ["Late.\n".repeat(11)])
   tall = row(["Peru"], "Pumps\nValves\nPipes\nSpares", [2])
-  pages = pages_of(plain_layout(52, 15, ["Country"]), [noted, tall])
+  pages = pages_of(plain_layout(52, 15, ["Country"]), [late, tall])
   expect pages.map(page => page.text.count("Late.")) == [5, 6, 0]
   expect not pages[1].text.contains("Peru")
   expect pages[2].text.lines()[4..8] == ["Country: Peru", "  Pumps", "    Valves", "    Pipes"]
@@ -144,7 +140,7 @@ test "a page ends with just the end of a footnote, if that keeps the next row wh
 // Neither U+2800, the braille blank, nor U+FFF9, which starts an annotation, puts ink on paper.
 test "a line with nothing to see can't leave a heading at the end of a page" {
   blanks = "{each("\u{2800}", "\u{fff9}")}\n".repeat(5)
-  padded = Row { ..row(["Peru"], "{blanks}Pumps", [1]), footnotes: [blanks] }
+  padded = row(["Peru"], "{blanks}Pumps", footnotes: [blanks])
   layout = plain_layout(52, 11, ["Country"])
   expect pages_of(layout, [padded]) == pages_of(layout, [row(["Peru"], "Pumps", [1])])
 }
@@ -153,7 +149,7 @@ test "several columns are printed side by side, and each totalled one is carried
   crushers = "Two ore crushers with spare parts"
   pages = pages_of(plain_layout(60, 14, ["Country"], three_columns), [
     row(["Chile"], "Pumps", [95, 1250.50, none]),
-    Row { ..row(["Chile"], crushers, [90, 40_000, 500]), footnotes: ["Under review."] },
+    row(["Chile"], crushers, [90, 40_000, 500], footnotes: ["Under review."]),
     row(["Peru"], "Cranes", [100, -250, 0]),
     row(["Peru"], "", [none, none, none]),
   ])
@@ -217,12 +213,12 @@ const two_narrow: [AmountColumn] = [summed("A", 6), summed("B", 6)]
 test "a row that's refused for its amounts changes nothing, in any column" {
   var report = Report(plain_layout(50, 20, ["Country"], two_narrow))
   _ = report.push(row(["Chile"], "x", [1, 999.99]))
-  late = Row { ..row(["Peru"], "x", [1, 0.01]), footnotes: ["Late."] }
+  late = row(["Peru"], "x", [1, 0.01], footnotes: ["Late."])
   expect report.push(late) fails :total_too_large(1)
   expect report.push(row(["Peru"], "x", [1, -100])) fails :amount_too_wide(1)
   expect report.push(row(["Chile"], "x", [1])) fails :wrong_amount_count
   expect report.push(row(["Chile"], "x", [1, none, none])) fails :wrong_amount_count
-  _ = report.push(Row { ..row(["Chile"], "x", [1, -99.99]), footnotes: ["Paid."] })
+  _ = report.push(row(["Chile"], "x", [1, -99.99], footnotes: ["Paid."]))
 
   [page] = report.finish() else panic("it has one page")
   expect page.text.lines()[3..].filter(line => not line.is_empty()) == [
@@ -255,10 +251,6 @@ test "a refusal names the leftmost column at fault, whichever total it's in" {
   expect report.push(row(["Peru"], "x", [-40, 1000])) fails :amount_too_wide(1)
 }
 
-fn noted(description: Str, footnotes: [[u8]], groups: [[u8]] = ["Chile"]) -> Row {
-  Row { groups, description, amounts: [1], footnotes }
-}
-
 const euros: [AmountColumn] = [summed("EUR", 6)]
 
 fn in_euros(height: u16 = 30) -> Layout { plain_layout(50, height, ["Country"], euros) }
@@ -272,7 +264,8 @@ fn marks_and_feet(pages: [Page]) -> List<Text> {
 }
 
 test "neighbouring rows share a footnote, which leaves more room for rows" {
-  rows = ["Pumps", "Pipes", "Cranes"].map(description => noted(description, ["Under review."]))
+  notes: List<[u8]> = ["Under review."]
+  rows = ["Pumps", "Pipes", "Cranes"].map(text => row(["Chile"], text, footnotes: notes))
   [page] = pages_of(in_euros(13), rows) else panic("it has one page")
   expect page.text == """
     Exposure                                    Page 1
@@ -294,25 +287,29 @@ test "neighbouring rows share a footnote, which leaves more room for rows" {
 
 test "sharing goes on into another group" {
   pages = pages_of(in_euros(), [
-    noted("Pumps", ["Under review."]),
-    noted("Pipes", ["Under review."], ["Peru"]),
-    noted("Cranes", ["Paid."], ["Peru"]),
+    row(["Chile"], "Pumps", footnotes: ["Under review."]),
+    row(["Peru"], "Pipes", footnotes: ["Under review."]),
+    row(["Peru"], "Cranes", footnotes: ["Paid."]),
   ])
 
   expect marks_and_feet(pages) == ["Pumps [1]|Pipes [1]|Cranes [2]|[1] Under review.|[2] Paid."]
 }
 
 test "after a row without it, the same text gets a new number" {
-  rows = [noted("Pumps", ["Under review."]), noted("Pipes", []), noted("Cranes", ["Under review."])]
+  rows = [
+    row(["Chile"], "Pumps", footnotes: ["Under review."]),
+    row(["Chile"], "Pipes"),
+    row(["Chile"], "Cranes", footnotes: ["Under review."]),
+  ]
   expect marks_and_feet(pages_of(in_euros(), rows))
     == ["Pumps [1]|Pipes|Cranes [2]|[1] Under review.|[2] Under review."]
 }
 
 test "shared and new marks are in rising order, and a row has a text once" {
   pages = pages_of(in_euros(), [
-    noted("Pumps", ["Late.", "Guaranteed."]),
-    noted("Pipes", ["Paid.", "Guaranteed.", "Paid."]),
-    noted("Cranes", ["Late.", "Paid.", "Guaranteed."]),
+    row(["Chile"], "Pumps", footnotes: ["Late.", "Guaranteed."]),
+    row(["Chile"], "Pipes", footnotes: ["Paid.", "Guaranteed.", "Paid."]),
+    row(["Chile"], "Cranes", footnotes: ["Late.", "Paid.", "Guaranteed."]),
   ])
 
   marks = "Pumps [1] [2]|Pipes [2] [3]|Cranes [2] [3] [4]"
@@ -321,9 +318,9 @@ test "shared and new marks are in rising order, and a row has a text once" {
 
 test "only the same bytes are shared, and a blank footnote never is" {
   rows = [
-    noted("Pumps", ["Late.", " "]),
-    noted("Pipes", ["Late. ", " "]),
-    noted("Cranes", ["late."]),
+    row(["Chile"], "Pumps", footnotes: ["Late.", " "]),
+    row(["Chile"], "Pipes", footnotes: ["Late. ", " "]),
+    row(["Chile"], "Cranes", footnotes: ["late."]),
   ]
   expect marks_and_feet(pages_of(in_euros(), rows))
     == ["Pumps [1]|Pipes [2]|Cranes [3]|[1] Late.|[2] Late.|[3] late."]
@@ -331,22 +328,24 @@ test "only the same bytes are shared, and a blank footnote never is" {
 
 test "a refused row doesn't count as the row before" {
   var report = Report(in_euros())
-  _ = report.push(noted("Pumps", ["Late."]))
-  expect report.push(Row { ..noted("Pipes", ["Paid."]), amounts: [1000] }) fails :amount_too_wide(0)
-  _ = report.push(noted("Cranes", ["Paid.", "Late."]))
+  _ = report.push(row(["Chile"], "Pumps", footnotes: ["Late."]))
+  expect report.push(row(["Chile"], "Pipes", [1000], ["Paid."])) fails :amount_too_wide(0)
+  _ = report.push(row(["Chile"], "Cranes", footnotes: ["Paid.", "Late."]))
   pages = report.finish()
   expect marks_and_feet(pages) == ["Pumps [1]|Cranes [1] [2]|[1] Late.|[2] Paid."]
   expect pages[0].carried_forward == [2]
 }
 
 test "a shared footnote starts on each page that mentions it, and keeps its mark" {
-  rows = List.filled(6, noted("Pumps", ["Late."])) + [noted("Pipes", ["Paid.", "Late."])]
+  rows = List.filled(6, row(["Chile"], "Pumps", footnotes: ["Late."]))
+    + [row(["Chile"], "Pipes", footnotes: ["Paid.", "Late."])]
   expect marks_and_feet(pages_of(in_euros(14), rows))
     == ["{"Pumps [1]|".repeat(5)}[1] Late.", "Pumps [1]|Pipes [1] [2]|[1] Late.|[2] Paid."]
 }
 
 test "a page that has the end of a shared footnote starts it again for its own rows" {
-  rows = ["Two\npumps", "Six\nsteel\npipes"].map(text => noted(text, ["a\nb\nc\nd\ne\nf"]))
+  notes: List<[u8]> = ["a\nb\nc\nd\ne\nf"]
+  rows = ["Two\npumps", "Six\nsteel\npipes"].map(text => row(["Chile"], text, footnotes: notes))
   expect marks_and_feet(pages_of(in_euros(14), rows)) == [
     "Two|pumps [1]|[1] a|b|c|d|e",
     "Six|steel|pipes [1]|-------- [1] continued|f|[1] a",
@@ -356,7 +355,8 @@ test "a page that has the end of a shared footnote starts it again for its own r
 
 test "a page that begins among a row's marks has the footnotes in the order that it mentions them" {
   both: List<[u8]> = ["Late.", "Paid."]
-  rows = [noted("{"Pumps\n".repeat(19)}{"x".repeat(34)}", both), noted("Pipes", both)]
+  tall = "{"Pumps\n".repeat(19)}{"x".repeat(34)}"
+  rows = [row(["Chile"], tall, footnotes: both), row(["Chile"], "Pipes", footnotes: both)]
   expect marks_and_feet(pages_of(in_euros(28), rows))[1..]
     == ["[2]|Pipes [1] [2]|[2] Paid.|[1] Late."]
 }
@@ -364,12 +364,11 @@ test "a page that begins among a row's marks has the footnotes in the order that
 // The small caller's plain layout, at 72 by 24.
 fn listing_layout() -> Layout { plain_layout(72, 24, ["Country", "Sector", "Buyer"]) }
 
-fn deal(description: Str, footnotes: [[u8]] = []) -> Row {
-  noted(description, footnotes, ["Chile", "Power", "Acme"])
-}
+const acme: [[u8]] = ["Chile", "Power", "Acme"]
 
 test "a figure in Chinese text isn't cut in two" {
-  pages = pages_of(listing_layout(), [deal("风力发电机组及其备件的担保金额为1,250,000.00欧元")])
+  pages =
+    pages_of(listing_layout(), [row(acme, "风力发电机组及其备件的担保金额为1,250,000.00欧元")])
   expect pages[0].text.lines()[7..9] == [
     "      风力发电机组及其备件的担保金额为",
     "        1,250,000.00欧元                                            1.00",
@@ -377,7 +376,7 @@ test "a figure in Chinese text isn't cut in two" {
 }
 
 test "a figure keeps its sign, and one that's too wide for a line is cut like any word" {
-  rows = [deal("{"x".repeat(35)}-12.50"), deal("Ref{"1234567890".repeat(4)}")]
+  rows = [row(acme, "{"x".repeat(35)}-12.50"), row(acme, "Ref{"1234567890".repeat(4)}")]
   expect pages_of(listing_layout(), rows)[0].text.lines()[7..11] == [
     "      xxxxxxxxxxxxxxxxxxxxxxxxxxxxxxxxxxx",
     "        -12.50                                                      1.00",
@@ -395,7 +394,7 @@ test "a figure stays whole in every kind of text, wherever it is in its word" {
       description_title: word,
     }
 
-    [page] = pages_of(layout, [noted(word, [word], [word])]) else panic("it has one page")
+    [page] = pages_of(layout, [row([word], word, footnotes: [word])]) else panic("it has one page")
 
     // Three titles, a level and a name in the heading and the subtotal, the row and its footnote.
     expect page.text.count("-1,234.56") == 9
@@ -417,15 +416,15 @@ fn outline(pages: [Page]) -> List<(Money, Int, Int, Int)> {
 }
 
 test "rows that share a long footnote fill the page above its first line" {
-  pages = pages_of(listing_layout(), List.filled(21, deal("Deal", [long_footnote])))
+  pages = pages_of(listing_layout(), List.filled(21, row(acme, "Deal", footnotes: [long_footnote])))
   expect outline(pages) == [(14, 14, 0, 1), (14, 0, 0, 14), (21, 7, 3, 4), (21, 0, 0, 11)]
   expect pages.map(page => page.text.count("[1] guaranteed")) == [1, 0, 1, 0]
   expect pages.map(page => page.text.count("Report total")) == [0, 0, 1, 0]
 }
 
 test "so do wrapped rows, but not one that doesn't share it" {
-  wrapped = deal("Two ore crushers with spare parts and training", [long_footnote])
-  pages = pages_of(listing_layout(), List.filled(3, wrapped) + [deal("Pumps")])
+  wrapped = row(acme, "Two ore crushers with spare parts and training", footnotes: [long_footnote])
+  pages = pages_of(listing_layout(), List.filled(3, wrapped) + [row(acme, "Pumps")])
   expect outline(pages) == [(3, 3, 0, 9), (4, 1, 3, 6)]
   expect pages[1].text.contains("Pumps") and pages[1].text.contains("Report total")
 }

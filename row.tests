@@ -1,6 +1,16 @@
 import ./block { footnote }
 import ./layout { plain_layout }
 
+// Unless a test says otherwise, a row has one amount, of 1.00.
+pub fn row(
+  groups: [[u8]],
+  description: [u8],
+  amounts: [Money?] = [1],
+  footnotes: [[u8]] = [],
+) -> Row {
+  Row { groups, description, amounts, footnotes }
+}
+
 // Returns each line's text and marks, where a description has 22 columns.
 fn marked(
   description: Str,
@@ -8,8 +18,8 @@ fn marked(
   spare_lines: Int = 50,
   above: [Note] = [],
 ) -> List<Text> {
-  row = Row { groups: [], description, amounts: [1], footnotes }
-  wrapped = wrap_row(row, Format(plain_layout(50, 60, [])), above, 7, spare_lines)
+  given = row([], description, [1], footnotes)
+  wrapped = wrap_row(given, Format(plain_layout(50, 60, [])), above, 7, spare_lines)
   wrapped.lines.map(line => "{line.text}{line.notes.map(note => note.number)}")
 }
 

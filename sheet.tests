@@ -1,7 +1,7 @@
 import ./amounts { totalled }
 import ./block { Parts, footnote }
 
-fn row(amount: Money, take note_lines: List<Text> = []) -> Block {
+fn line(amount: Money, take note_lines: List<Text> = []) -> Block {
   notes: List<Note> = if note_lines.is_empty() { [] } else { [footnote(1, note_lines)] }
 
   Block(Parts {
@@ -14,15 +14,15 @@ fn row(amount: Money, take note_lines: List<Text> = []) -> Block {
 
 test "the headings are repeated above the first block alone" {
   var sheet = Sheet(10, [totalled(26)], [100]), tail = Tail {}
-  sheet.place(row(2.50), edit tail)
-  sheet.place(row(-0.01), edit tail)
+  sheet.place(line(2.50), edit tail)
+  sheet.place(line(-0.01), edit tail)
   expect sheet.body is [:heading("Peru (continued)"), :row(_), :row(_)]
   expect sheet.brought_forward == [100] and sheet.carried_forward == [102.49]
 }
 
 test "a footnote fills the page, and the rest goes on the next" {
   var first = Sheet(5, [totalled(26)], [0]), tail = Tail {}
-  first.place(row(1, ["a", "b", "c"]), edit tail)
+  first.place(line(1, ["a", "b", "c"]), edit tail)
   first.continue_note(edit tail)
   expect first.notes.map(line => line.text) == ["a", "b"]
   expect first.fill().height() == 5
@@ -34,8 +34,8 @@ test "a footnote fills the page, and the rest goes on the next" {
 }
 
 test "a block's height is known before it's placed" {
-  block = row(1, ["a", "b", "c"])
+  block = line(1, ["a", "b", "c"])
   expect Fill {}.with_block(block, block.notes) == Fill { body: 2, notes: 1, may_run_on: 2 }
   expect Fill {}.with_block(block, block.notes).height() == 6
-  expect Fill { body: 4 }.with_block(row(1), []).height() == 5
+  expect Fill { body: 4 }.with_block(line(1), []).height() == 5
 }
