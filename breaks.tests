@@ -35,7 +35,7 @@ test "a row is split only if keeping it whole would leave a large hole" {
   expect on_page_of_20(lines(12, :rows) + lines(9, :inside_row)) == 20
 }
 
-test "so is a footnote" {
+test "a footnote is split only if keeping it whole would leave a large hole" {
   expect on_page_of_20(lines(12, :rows) + line_with_note(9)) == 12
   expect on_page_of_20(lines(11, :rows) + line_with_note(9)) == 12
 }
@@ -50,7 +50,7 @@ test "a footnote runs on from the latest line that has its mark and leaves room 
     == 5
 }
 
-test "but not if a later footnote needs it to be whole" {
+test "a shared footnote doesn't run on from a line whose later footnote needs it to be whole" {
   both = Block(Parts { text: "Pumps", notes: line_with_note(30)[0].notes + [footnote(2, ["b"])] })
   expect on_page_of_20(line_with_note(30) + line_with_note(30) + [both] + line_with_note(30)) == 2
 }
@@ -65,7 +65,7 @@ test "a page that has the end of a footnote takes no blocks, if that's cheaper" 
   expect choose_break(Fill { notes: 10 }, long_row, 20) == 9
 }
 
-test "but an empty page always takes one" {
+test "an empty page takes blocks, even if ending above them would be cheaper" {
   expect choose_break(Fill {}, lines(1, :outer_groups) + lines(9, :inside_row), 3) == 3
 }
 

@@ -25,7 +25,7 @@ test "a line is as wide as its words and spaces, even where characters join up" 
   }
 }
 
-test "so is any line that's safe to print" (words: List<Text>) {
+test "any line that's safe to print is as wide as its words and spaces" (words: List<Text>) {
   line = words.filter(word => not word.chars.any(c => c.is_unsafe_to_print())).join(" ")
   expect measure(line) == unicode.display_width(line)
 }

@@ -215,7 +215,7 @@ test "each page ends at its cheapest break, and only a row that can't fit is ref
 }
 
 // Few of the reports above have a run of short rows under a footnote of about a page.
-test "so does each page of rows that share long footnotes" (
+test "each page of rows that share long footnotes ends at its cheapest break" (
   seed: Int,
   depth: Depth,
   taller: Extra,

@@ -8,6 +8,17 @@ fn pages_of(layout: Layout, rows: [Row]) -> List<Page> {
   pages + report.finish()
 }
 
+const euros: [AmountColumn] = [summed("EUR", 6)]
+
+fn in_euros(height: u16 = 30) -> Layout { plain_layout(50, height, ["Country"], euros) }
+
+// The small caller's plain layout, at 72 by 24.
+fn listing_layout() -> Layout { plain_layout(72, 24, ["Country", "Sector", "Buyer"]) }
+
+const acme: [[u8]] = ["Chile", "Power", "Acme"]
+
+// ---- Headings and totals ----
+
 test "a group that goes on has its heading again, under what's brought forward" {
   rows = List.filled(9, row(["Peru"], "Pumps", [1000.01]))
   pages = pages_of(plain_layout(52, 12, ["Country"]), rows)
@@ -35,88 +46,6 @@ test "a report with no rows is one page with a total of nothing" {
   expect page.text.lines()[4] == "Report total {".".repeat(34)} 0.00"
 }
 
-test "a report goes on as if a refused row had never been pushed" {
-  layout = plain_layout(52, 12, ["Country"])
-  var report = Report(layout)
-  _ = report.push(row(["Peru"], "Pumps", [1]))
-  expect report.push(row(["Chile"], "Pumps", [
-    Money.units(Int.max_value()),
-  ])) fails :total_too_large(0)
-  expect report.push(row(["Chile ".repeat(50)], "Pumps", [1])) fails :names_too_long
-  _ = report.push(row(["Peru"], "Valves", [2]))
-  expect report.finish()
-    == pages_of(layout, [row(["Peru"], "Pumps", [1]), row(["Peru"], "Valves", [2])])
-}
-
-test "a footnote starts under its row, and runs on to the next page" {
-  pages = pages_of(plain_layout(50, 10, []), [
-    row([], "Pumps", footnotes: ["One.", "Two,\nthree,\nfour."]),
-    row([], "Pumps", footnotes: ["Five."]),
-  ])
-
-  expect pages.map(page => page.text.lines()[4..].join("\n")) == [
-    """
-      Pumps [1] [2]                                 1.00
-      Carried forward ............................. 1.00
-      --------
-      [1] One.
-      [2] Two,
-          three,
-      """,
-    """
-      Pumps [3]                                     1.00
-      Report total ................................ 2.00
-
-      -------- [2] continued
-          four.
-      [3] Five.
-      """,
-  ]
-}
-
-data AnyRow { country: Text, buyer: Text, description: Text, amount: Money, footnotes: List<Text> }
-type Width = u16 where 54 <= it <= 70
-type Height = u16 where 13 <= it <= 30
-
-test "no text or amount makes a page outgrow the paper" (
-  rows: List<AnyRow>,
-  width: Width,
-  height: Height,
-) {
-  var report = Report(plain_layout(width, height, ["Country", "Buyer"])), pages = List<Page>()
-  for given in rows {
-    groups: List<[u8]> = [given.country, given.buyer]
-    footnotes = given.footnotes.map(footnote => footnote.bytes)
-    finished = report.push(row(groups, given.description, [given.amount], footnotes)) catch e {
-      expect e is :names_too_long | :total_too_large(_)
-      continue
-    }
-
-    pages.append(finished)
-  }
-
-  for page in pages + report.finish() {
-    expect page.text.lines().size == height
-    expect page.text.lines().all(line => unicode.display_width(line) <= width)
-    expect not page.text.chars.any(c => c.is_unsafe_to_print() and c != '\n')
-  }
-}
-
-test "the widest amount fits beside the widest description" {
-  widest = row([], "x".repeat(20), [Money.units(Int.min_value())])
-  lines = pages_of(plain_layout(50, 8, []), [widest])[0].text.lines()
-  expect lines[4] == "{"x".repeat(20)}    -92,233,720,368,547,758.08"
-  expect lines[5] == "Report total .......... -92,233,720,368,547,758.08"
-}
-
-test "a character that's wider than the paper doesn't make a line too wide" {
-  wide = "1\u{fe0f}{"\u{903}".repeat(99)}"
-  rows = [row([wide], wide, footnotes: [wide])]
-  for page in pages_of(plain_layout(52, 40, ["Country"]), rows) {
-    expect page.text.lines().all(line => unicode.display_width(line) <= 52)
-  }
-}
-
 test "a total that swings between its limits is carried over every break" {
   most = Money.units(Int.max_value())
   swing: List<Money> = [most, -most, -most, -0.01, 0.01, most]
@@ -127,16 +56,6 @@ test "a total that swings between its limits is carried over every break" {
   expect pages.flat_map(page => page.carried_forward) == carried + carried
 }
 
-// Under the footnote's end there's room for three lines, which is a cheaper hole than a split row.
-test "a page ends with just the end of a footnote, if that keeps the next row whole" {
-  late = row(["Chile"], "Pumps", footnotes: ["Late.\n".repeat(11)])
-  tall = row(["Peru"], "Pumps\nValves\nPipes\nSpares", [2])
-  pages = pages_of(plain_layout(52, 15, ["Country"]), [late, tall])
-  expect pages.map(page => page.text.count("Late.")) == [5, 6, 0]
-  expect not pages[1].text.contains("Peru")
-  expect pages[2].text.lines()[4..8] == ["Country: Peru", "  Pumps", "    Valves", "    Pipes"]
-}
-
 // Neither U+2800, the braille blank, nor U+FFF9, which starts an annotation, puts ink on paper.
 test "a line with nothing to see can't leave a heading at the end of a page" {
   blanks = "{each("\u{2800}", "\u{fff9}")}\n".repeat(5)
@@ -144,6 +63,8 @@ test "a line with nothing to see can't leave a heading at the end of a page" {
   layout = plain_layout(52, 11, ["Country"])
   expect pages_of(layout, [padded]) == pages_of(layout, [row(["Peru"], "Pumps", [1])])
 }
+
+// ---- Several columns ----
 
 test "several columns are printed side by side, and each totalled one is carried forward" {
   crushers = "Two ore crushers with spare parts"
@@ -208,7 +129,67 @@ test "a line of totals ends at its last figure, and a column that isn't totalled
   expect widest[0].carried_forward == [2, 0]
 }
 
+// ---- The paper's size ----
+
+data AnyRow { country: Text, buyer: Text, description: Text, amount: Money, footnotes: List<Text> }
+type Width = u16 where 54 <= it <= 70
+type Height = u16 where 13 <= it <= 30
+
+test "no text or amount makes a page outgrow the paper" (
+  rows: List<AnyRow>,
+  width: Width,
+  height: Height,
+) {
+  var report = Report(plain_layout(width, height, ["Country", "Buyer"])), pages = List<Page>()
+  for given in rows {
+    groups: List<[u8]> = [given.country, given.buyer]
+    footnotes = given.footnotes.map(footnote => footnote.bytes)
+    finished = report.push(row(groups, given.description, [given.amount], footnotes)) catch e {
+      expect e is :names_too_long | :total_too_large(_)
+      continue
+    }
+
+    pages.append(finished)
+  }
+
+  for page in pages + report.finish() {
+    expect page.text.lines().size == height
+    expect page.text.lines().all(line => unicode.display_width(line) <= width)
+    expect not page.text.chars.any(c => c.is_unsafe_to_print() and c != '\n')
+  }
+}
+
+test "the widest amount fits beside the widest description" {
+  widest = row([], "x".repeat(20), [Money.units(Int.min_value())])
+  lines = pages_of(plain_layout(50, 8, []), [widest])[0].text.lines()
+  expect lines[4] == "{"x".repeat(20)}    -92,233,720,368,547,758.08"
+  expect lines[5] == "Report total .......... -92,233,720,368,547,758.08"
+}
+
+test "a character that's wider than the paper doesn't make a line too wide" {
+  wide = "1\u{fe0f}{"\u{903}".repeat(99)}"
+  rows = [row([wide], wide, footnotes: [wide])]
+  for page in pages_of(plain_layout(52, 40, ["Country"]), rows) {
+    expect page.text.lines().all(line => unicode.display_width(line) <= 52)
+  }
+}
+
+// ---- Refusals ----
+
 const two_narrow: [AmountColumn] = [summed("A", 6), summed("B", 6)]
+
+test "a report goes on as if a refused row had never been pushed" {
+  layout = plain_layout(52, 12, ["Country"])
+  var report = Report(layout)
+  _ = report.push(row(["Peru"], "Pumps", [1]))
+  expect report.push(row(["Chile"], "Pumps", [
+    Money.units(Int.max_value()),
+  ])) fails :total_too_large(0)
+  expect report.push(row(["Chile ".repeat(50)], "Pumps", [1])) fails :names_too_long
+  _ = report.push(row(["Peru"], "Valves", [2]))
+  expect report.finish()
+    == pages_of(layout, [row(["Peru"], "Pumps", [1]), row(["Peru"], "Valves", [2])])
+}
 
 test "a row that's refused for its amounts changes nothing, in any column" {
   var report = Report(plain_layout(50, 20, ["Country"], two_narrow))
@@ -251,9 +232,45 @@ test "a refusal names the leftmost column at fault, whichever total it's in" {
   expect report.push(row(["Peru"], "x", [-40, 1000])) fails :amount_too_wide(1)
 }
 
-const euros: [AmountColumn] = [summed("EUR", 6)]
+// ---- Footnotes that run on ----
 
-fn in_euros(height: u16 = 30) -> Layout { plain_layout(50, height, ["Country"], euros) }
+test "a footnote starts under its row, and runs on to the next page" {
+  pages = pages_of(plain_layout(50, 10, []), [
+    row([], "Pumps", footnotes: ["One.", "Two,\nthree,\nfour."]),
+    row([], "Pumps", footnotes: ["Five."]),
+  ])
+
+  expect pages.map(page => page.text.lines()[4..].join("\n")) == [
+    """
+      Pumps [1] [2]                                 1.00
+      Carried forward ............................. 1.00
+      --------
+      [1] One.
+      [2] Two,
+          three,
+      """,
+    """
+      Pumps [3]                                     1.00
+      Report total ................................ 2.00
+
+      -------- [2] continued
+          four.
+      [3] Five.
+      """,
+  ]
+}
+
+// Under the footnote's end there's room for three lines, which is a cheaper hole than a split row.
+test "a page ends with just the end of a footnote, if that keeps the next row whole" {
+  late = row(["Chile"], "Pumps", footnotes: ["Late.\n".repeat(11)])
+  tall = row(["Peru"], "Pumps\nValves\nPipes\nSpares", [2])
+  pages = pages_of(plain_layout(52, 15, ["Country"]), [late, tall])
+  expect pages.map(page => page.text.count("Late.")) == [5, 6, 0]
+  expect not pages[1].text.contains("Peru")
+  expect pages[2].text.lines()[4..8] == ["Country: Peru", "  Pumps", "    Valves", "    Pipes"]
+}
+
+// ---- Shared footnotes ----
 
 // Each page's rows without their amounts, and then its foot.
 fn marks_and_feet(pages: [Page]) -> List<Text> {
@@ -361,10 +378,35 @@ test "a page that begins among a row's marks has the footnotes in the order that
     == ["[2]|Pipes [1] [2]|[2] Paid.|[1] Late."]
 }
 
-// The small caller's plain layout, at 72 by 24.
-fn listing_layout() -> Layout { plain_layout(72, 24, ["Country", "Sector", "Buyer"]) }
+// It wraps to 15 lines.
+const long_footnote: Text = "guaranteed ".repeat(90)
 
-const acme: [[u8]] = ["Chile", "Power", "Acme"]
+// For each page, the total that it gets to, and how many rows, subtotals and lines of the long
+// footnote it has.
+fn outline(pages: [Page]) -> List<(Money, Int, Int, Int)> {
+  pages.map(page => {
+    lines = page.text.lines()
+    rows = lines.count(line => line.ends_with("  1.00"))
+    subtotals = lines.count(line => line.contains(" total: "))
+    (page.carried_forward[0], rows, subtotals, lines.count(line => line.contains("guaranteed")))
+  })
+}
+
+test "rows that share a long footnote fill the page above its first line" {
+  pages = pages_of(listing_layout(), List.filled(21, row(acme, "Deal", footnotes: [long_footnote])))
+  expect outline(pages) == [(14, 14, 0, 1), (14, 0, 0, 14), (21, 7, 3, 4), (21, 0, 0, 11)]
+  expect pages.map(page => page.text.count("[1] guaranteed")) == [1, 0, 1, 0]
+  expect pages.map(page => page.text.count("Report total")) == [0, 0, 1, 0]
+}
+
+test "wrapped rows that share a long footnote share its page, but a row without it doesn't" {
+  wrapped = row(acme, "Two ore crushers with spare parts and training", footnotes: [long_footnote])
+  pages = pages_of(listing_layout(), List.filled(3, wrapped) + [row(acme, "Pumps")])
+  expect outline(pages) == [(3, 3, 0, 9), (4, 1, 3, 6)]
+  expect pages[1].text.contains("Pumps") and pages[1].text.contains("Report total")
+}
+
+// ---- Figures in text ----
 
 test "a figure in Chinese text isn't cut in two" {
   pages =
@@ -399,32 +441,4 @@ test "a figure stays whole in every kind of text, wherever it is in its word" {
     // Three titles, a level and a name in the heading and the subtotal, the row and its footnote.
     expect page.text.count("-1,234.56") == 9
   }
-}
-
-// It wraps to 15 lines.
-const long_footnote: Text = "guaranteed ".repeat(90)
-
-// For each page, the total that it gets to, and how many rows, subtotals and lines of the long
-// footnote it has.
-fn outline(pages: [Page]) -> List<(Money, Int, Int, Int)> {
-  pages.map(page => {
-    lines = page.text.lines()
-    rows = lines.count(line => line.ends_with("  1.00"))
-    subtotals = lines.count(line => line.contains(" total: "))
-    (page.carried_forward[0], rows, subtotals, lines.count(line => line.contains("guaranteed")))
-  })
-}
-
-test "rows that share a long footnote fill the page above its first line" {
-  pages = pages_of(listing_layout(), List.filled(21, row(acme, "Deal", footnotes: [long_footnote])))
-  expect outline(pages) == [(14, 14, 0, 1), (14, 0, 0, 14), (21, 7, 3, 4), (21, 0, 0, 11)]
-  expect pages.map(page => page.text.count("[1] guaranteed")) == [1, 0, 1, 0]
-  expect pages.map(page => page.text.count("Report total")) == [0, 0, 1, 0]
-}
-
-test "so do wrapped rows, but not one that doesn't share it" {
-  wrapped = row(acme, "Two ore crushers with spare parts and training", footnotes: [long_footnote])
-  pages = pages_of(listing_layout(), List.filled(3, wrapped) + [row(acme, "Pumps")])
-  expect outline(pages) == [(3, 3, 0, 9), (4, 1, 3, 6)]
-  expect pages[1].text.contains("Pumps") and pages[1].text.contains("Report total")
 }

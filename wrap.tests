@@ -198,7 +198,7 @@ test "no figure that fits on a line is divided, in any word" (seed: Int, width: 
   expect_whole_figures(some_word(seed, joiners + ["x", "中", "\u{903}\u{903}\u{903}"]), width)
 }
 
-test "nor is one whose first or last digit joins up with something wide" {
+test "a figure isn't divided if its first or last digit joins up with something wide" {
   for before in ["", "x", "xxx", "\u{600}", "\u{600}".repeat(7)] {
     for figure in ["12", "-1", "1.5", "-1,234"] {
       for joiner in joiners {
