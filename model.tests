@@ -1,16 +1,17 @@
-// Compares random reports with a slow paginator that's written from NOTES.md. It has the whole
-// report in hand and prices every break, so it says exactly where each page ends, and exactly which
-// rows are refused. It only counts lines, since reading.tests checks what they say.
+// Compares random reports with a slow paginator that's written from the rules in NOTES.md and
+// README.md. It has the whole report in hand and prices every break, so it says exactly where each
+// page ends, and exactly which rows are refused. It only counts lines, since reading.tests checks
+// what they say.
 
 import random
 import unicode
-import ./layout { plain_layout, summed }
-import ./page { Page }
-import ./paginator { Report }
-import ./reading {
-  Deal, Depth, Extra, Mark, amount_fault, level_names, marks_of, next_deal, paper, push,
+import ./deals {
+  Deal, Depth, Extra, Mark, amount_fault, layout_for, level_names, marks_of, next_deal, push,
   some_columns, taken_by,
 }
+import ./layout { Layout, summed }
+import ./page { Page }
+import ./paginator { Report }
 import ./row { BadRow }
 
 // `room` is the lines that a page has for its body and footnotes, and `left` is the width to the
@@ -186,6 +187,25 @@ fn shape_of(page: Page) -> Shape {
   Shape { body: total else 0, notes: lines.size - 1 - (rule else (lines.size - 1)) }
 }
 
+// A report and its model, with the deals that it has accepted and the pages that it has returned.
+type Trial { model: Paper, report: Report, deals: List<Deal> = [], pages: List<Page> = [] }
+
+fn Trial.new(layout: Layout) -> Trial {
+  left = layout.width - taken_by(layout.columns)
+  model = Paper { width: layout.width, room: layout.height - 5, left }
+  Trial { model, report: Report(layout) }
+}
+
+fn Trial.expect_accepted(edit self, deal: Deal) {
+  @pages.append(push(edit @report, deal))
+  @deals.push(deal)
+}
+
+fn Trial.expect_same_breaks(take self) {
+  Trial { model, report, deals, pages } = take self
+  expect (pages + report.finish()).map(shape_of) == model.shapes(deals)
+}
+
 test "each page ends at its cheapest break, and only a row that can't fit is refused" (
   seed: Int,
   depth: Depth,
@@ -194,24 +214,19 @@ test "each page ends at its cheapest break, and only a row that can't fit is ref
 ) {
   var rng = random.new(seed)
   columns = some_columns(edit rng)
-  (width, height) = paper(depth, columns, wider, taller)
-  model = Paper { width, room: height - 5, left: width - taken_by(columns) }
-  var report =
-    Report(plain_layout(width, height, level_names[..depth].map(name => name.bytes), columns))
-  var deals = List<Deal>(), pages = List<Page>()
+  var trial = Trial(layout_for(depth, columns, wider, taller))
   for _ in 0..rng.below(80) {
-    deal = next_deal(edit rng, deals, depth, columns)
-    if model.spare(deal) < 0 {
-      expect push(edit report, deal) fails :names_too_long
-    } else if amount_fault(deals, deal, columns) is some(fault) {
-      expect push(edit report, deal) fails BadRow(reason) and reason == fault
+    deal = next_deal(edit rng, trial.deals, depth, columns)
+    if trial.model.spare(deal) < 0 {
+      expect push(edit trial.report, deal) fails :names_too_long
+    } else if amount_fault(trial.deals, deal, columns) is some(fault) {
+      expect push(edit trial.report, deal) fails BadRow(reason) and reason == fault
     } else {
-      pages.append(push(edit report, deal))
-      deals.push(deal)
+      trial.expect_accepted(deal)
     }
   }
 
-  expect (pages + report.finish()).map(shape_of) == model.shapes(deals)
+  trial.expect_same_breaks()
 }
 
 // Few of the reports above have a run of short rows under a footnote of about a page.
@@ -221,13 +236,8 @@ test "each page of rows that share long footnotes ends at its cheapest break" (
   taller: Extra,
 ) {
   var rng = random.new(seed)
-  columns = [summed("EUR", 26)]
-  (width, height) = paper(depth, columns, 0, taller)
-  model = Paper { width, room: height - 5, left: width - taken_by(columns) }
-  var report =
-    Report(plain_layout(width, height, level_names[..depth].map(name => name.bytes), columns))
+  var trial = Trial(layout_for(depth, [summed("EUR", 26)], 0, taller))
   var deal = Deal { groups: List.filled(depth, "A"), description: "", cents: [1], footnotes: [] }
-  var deals = List<Deal>(), pages = List<Page>()
   for at in 0..rng.below(60) {
     for edit name in deal.groups {
       if rng.below(12) == 0 { name = "{rng.below(10)}" }
@@ -236,12 +246,11 @@ test "each page of rows that share long footnotes ends at its cheapest break" (
     deal.description = "Pumps ".repeat(1 + rng.below(6))
     deal.footnotes.retain(_ => rng.below(10) > 0)
     if rng.below(if deal.footnotes.is_empty() { 2 } else { 10 }) == 0 {
-      deal.footnotes.push("{at} {"guaranteed ".repeat(rng.below(6 * model.room))}")
+      deal.footnotes.push("{at} {"guaranteed ".repeat(rng.below(6 * trial.model.room))}")
     }
 
-    pages.append(push(edit report, deal))
-    deals.push(deal)
+    trial.expect_accepted(deal)
   }
 
-  expect (pages + report.finish()).map(shape_of) == model.shapes(deals)
+  trial.expect_same_breaks()
 }
