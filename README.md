@@ -213,7 +213,7 @@ has to hold, and showing.stet what it means for a page's text to show that.
   Wrapping also decides which footnotes are left out as blank, and which names are too long for a page.
 - **Width** is proved as the sum of a line's words and spaces. A word in ASCII takes a column for each
   byte, and any other what the `unicode` library says. That the sum is the library's width for the
-  whole line is only tested (columns.tests). A figure's place is measured in the same way.
+  whole line is only tested (measure.tests). A figure's place is measured in the same way.
 - **Breaks.** The rule is proved of `Pager.next_sheet`, which makes every page. Three things are only
   tested: what kind of break each one is (between groups, between rows and so on), that enough rows are
   held to see the best one, and which line a footnote's mark goes on. model.tests compares random
@@ -238,7 +238,7 @@ pass these checks.
 |-|-|
 | paginator.stet | The three calls that C makes |
 | amounts.stet, grid.stet | Write and add up amounts, and line them up in their columns |
-| layout.stet, wrap.stet, columns.stet | Divide the paper into columns, and measure and wrap text to them |
+| layout.stet, wrap.stet, measure.stet | Divide the paper into columns, and measure and wrap text to them |
 | row.stet, groups.stet | Turn rows into blocks, with headings, subtotals and footnotes |
 | block.stet, sheet.stet | What can't be split, and what's on one page. Their types keep the rules |
 | mentions.stet | Picks out the footnotes that a page doesn't have yet |

@@ -2,7 +2,7 @@
 
 part proofs/amounts
 
-import ./columns { ascii_is_its_size, fits }
+import ./measure { ascii_is_its_size, fits }
 import ./showing { written }
 
 pub type Money = Decimal(2)

@@ -1,7 +1,7 @@
 // Lines up titles and figures in the columns of amounts.
 
 import ./amounts { Column }
-import ./columns { adds_up, ascii_is_its_size, columns, fits, measure }
+import ./measure { adds_up, ascii_is_its_size, width_of, fits, measure }
 import ./showing { lined_up, right_edge }
 
 pub const gutter = 2
@@ -15,14 +15,12 @@ pub type Grid {
   claim @text_width + @columns.sum(column => 2 + column.width) == @width
 
 // How much of a line these take.
-pub fn margin(amount_columns: [Column]) -> Int {
-  amount_columns.sum(column => gutter + column.width)
-}
+pub fn margin(columns: [Column]) -> Int { columns.sum(column => gutter + column.width) }
 
-pub fn Grid.new(width: u16, take amount_columns: List<Column>) -> Grid {
-  require margin(amount_columns) <= width
+pub fn Grid.new(width: u16, take columns: List<Column>) -> Grid {
+  require margin(columns) <= width
 
-  Grid { width, text_width: width - margin(amount_columns), columns: amount_columns }
+  Grid { width, text_width: width - margin(columns), columns }
 }
 
 // There's a column for each cell, and it's wide enough.
@@ -41,7 +39,7 @@ pub fn Grid.line(self, take left: Text, cells: [Text], leader: Ascii = ' ') -> T
   for at, cell in cells {
     // The line so far is what it would be if these were all of the cells.
     invariant left.bytes == lined_up(old left, given[..at], self, leader)
-    invariant edge == right_edge(self, at - 1) and end == columns(left) and fits(left, edge)
+    invariant edge == right_edge(self, at - 1) and end == width_of(left) and fits(left, edge)
     invariant filler == if left.size == old left.size { leader } else { ' ' }
 
     edge += gutter + @columns[at].width
@@ -58,7 +56,7 @@ fn add_cell(edit line: Text, filler: Ascii, gap: Int, cell: Str) {
   proved require gap >= 2
   spec leader = repeated_byte(filler, gap - 2)
   claim line.bytes == old line.bytes + " " + leader + " " + cell.bytes
-  claim columns(line) == columns(old line) + gap + columns(cell)
+  claim width_of(line) == width_of(old line) + gap + width_of(cell)
 
   proof ascii_is_its_size(leader)
   proof adds_up(leader, cell)

@@ -14,7 +14,7 @@ test "a line ends at its last cell, and only the first has dots before it" {
   expect three_columns().line("Sum", ["", "", ""], '.') == "Sum"
 }
 
-test "a line is measured in columns, and not in bytes" {
+test "a line is measured by its width, and not in bytes" {
   expect Grid(14, [totalled(4)]).line("Côte 中", ["1.00"]) == "Côte 中   1.00"
   expect Grid(16, [totalled(4)]).line("Côte 中", ["1.00"], '.') == "Côte 中 ... 1.00"
   expect three_columns().line("é", ["中", "€", "x"]) == "é        中         €      x"

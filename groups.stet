@@ -9,7 +9,7 @@ import ./amounts {
 import ./block { Block, Parts, Seam, TotalLine, pinned_lines }
 import ./layout { Format, Labels, room_needed }
 import ./listing {
-  Entry, adds_row, are_grouped, are_labeled, are_totals_of, column, fill, fills, is_labeled,
+  Entry, adds_row, are_grouped, are_labeled, are_totals_of, places_of, fill, fills, is_labeled,
   last_notes, note_count, same_names, subtotal_of, subtotals_of,
 }
 import ./mentions { first_mentions_pin_less }
@@ -45,7 +45,7 @@ pub type Grouper {
     some(last) => {
       @held is some(held)
         and last == Entry { row: held.row, groups: @groups, shared: held.shared }
-        and fill(@blocks, column(@entries[..@entries.size - 1], last.shared))
+        and fill(@blocks, places_of(@entries[..@entries.size - 1], last.shared))
     }
   }
   claim are_totals_of(@totals, @entries, @format.grid.columns)
@@ -199,7 +199,7 @@ pub fn Grouper.push(edit self, row: Row, format: Format) -> List<Block> fails Ba
   is_second_in_group = shared == @groups.size and @held is some(before) and before.shared < shared
   spec entry = Entry { row: wrapped, groups: @groups, shared }
   prove entry.follows(old @groups, format)
-  prove fill(@blocks + blocks, column(@entries, shared))
+  prove fill(@blocks + blocks, places_of(@entries, shared))
   @entries = proof_only(@entries + [entry])
   @blocks = proof_only(@blocks + blocks)
   @held = HeldRow { row: wrapped, shared, is_second_in_group }
@@ -210,7 +210,7 @@ pub fn Grouper.push(edit self, row: Row, format: Format) -> List<Block> fails Ba
 pub fn Grouper.finish(take self) -> List<Block> {
   claim (old self).hands_on(result)
   claim all_fit_alone(result, old @format.room)
-  claim fill(old @blocks + result, column(old @entries, 0))
+  claim fill(old @blocks + result, places_of(old @entries, 0))
   claim old @entries.size == 0 or result.size > 0
   claim every block in old @blocks + result { block_fits(block, old @format.grid) }
 

@@ -1,8 +1,8 @@
 // Divides the paper into columns, and words the lines that don't come from a row.
 
 import ./amounts { Column, ColumnWidth }
-import ./columns {
-  adds_up, all_fit, ascii_is_its_size, columns, fits, indent_adds_up, is_ascii, measure,
+import ./measure {
+  adds_up, all_fit, ascii_is_its_size, width_of, fits, indent_adds_up, is_ascii, measure,
 }
 import ./grid { Grid, gutter, margin }
 import ./pager
@@ -21,7 +21,7 @@ pub data AmountColumn {
 pub data Layout {
   // Printed at the top of each page, beside its number.
   title: [u8],
-  // The paper's columns and lines. Every page has exactly `height` lines.
+  // The paper's size. No line is wider than `width`, and every page has exactly `height` lines.
   width: u16,
   height: u16,
   // What rows are grouped by, outermost first, such as Country, Sector and Buyer. It may be empty.
@@ -72,10 +72,10 @@ pub fn Format.new(layout: Layout) -> Format fails BadLayout {
   claim if succeeds { are_as_given(result.grid.columns, layout.columns) }
 
   width = layout.width
-  amount_columns = checked_columns(layout.columns)
-  least_width = max(least_text_width(layout.levels.size) + margin(amount_columns), narrowest_paper)
+  columns = checked_columns(layout.columns)
+  least_width = max(least_text_width(layout.levels.size) + margin(columns), narrowest_paper)
   if width < least_width { fail :too_narrow(least_width) }
-  grid = Grid(width, amount_columns)
+  grid = Grid(width, columns)
   levels = layout.levels.map(level => decode(level))
   titles = layout.columns.map(column => decode(column.title))
 
@@ -124,7 +124,7 @@ fn column_titles(description: Str, titles: [Text], grid: Grid) -> List<Text> {
 }
 
 spec fn fit_side_by_side(left: Str, right: Str, width: Int) -> Bool {
-  fits(right, width) and fits(left, width - gutter - columns(right))
+  fits(right, width) and fits(left, width - gutter - width_of(right))
 }
 
 // Puts `left` and `right` at the two ends of a line.
@@ -134,7 +134,7 @@ pub fn spread(left: Str, right: Str, width: u16) -> Text {
   claim right.size == 0 or spans(result, left, right)
 
   if right.is_empty() { return left }
-  spec spaces = width - columns(left) - columns(right)
+  spec spaces = width - width_of(left) - width_of(right)
   proof indent_adds_up(spaces - 1, right)
   proof adds_up(left, repeated_byte(' ', spaces - 1) + right.bytes)
   "{left}{" ".repeat(space_between(left, right, width))}{right}"
@@ -206,7 +206,7 @@ pub fn Format.description(self, text: Str) -> List<Text> {
 pub fn mark(number: Int) -> Text {
   claim result.bytes == written_mark(number) and result.size <= mark_width
   claim number < 0 or result.size < mark_width
-  claim fits(result, result.size) and columns(result) == result.size
+  claim fits(result, result.size) and width_of(result) == result.size
 
   proof ascii_is_its_size(written_mark(number))
   "[{number}]"

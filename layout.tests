@@ -67,7 +67,7 @@ test "a title may be empty, and one column's may be taller than the other's" {
   expect Format(layout).title == "" and Format(layout).header[1] == "and terms"
 }
 
-test "a line is measured in columns, and not in bytes" {
+test "the title line is measured by its width, and not in bytes" {
   expect spread("Côte 中", "1.00", 14) == "Côte 中   1.00"
 }
 

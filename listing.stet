@@ -1,4 +1,4 @@
-// What a report has to say, given the rows that were accepted: the report as one endless column,
+// What a report has to say, given the rows that were accepted: every line in order,
 // before it's broken into pages. Only claims use this.
 
 import ./amounts { Column, Money, amount_at, total_at }
@@ -119,19 +119,19 @@ pub spec fn Entry.places(self, going_on: Int) -> [Place] {
 }
 
 // Every line of every row, where `going_on` groups go on after the last.
-pub spec fn column(entries: [Entry], going_on: Int) -> [Place] {
+pub spec fn places_of(entries: [Entry], going_on: Int) -> [Place] {
   last = entries.last() else return []
-  column(entries[..entries.size - 1], last.shared) + last.places(going_on)
+  places_of(entries[..entries.size - 1], last.shared) + last.places(going_on)
 }
 
-// These are all of the pages of a report of these rows. They have each line of the column once and
+// These are all of the pages of a report of these rows. They have each line of each row once and
 // in order, and each line of each page's footnotes, and they carry the totals from 0 to those of
 // all the rows.
 pub spec fn is_report(drafts: [Draft], entries: [Entry], format: Format) -> Bool {
   last = drafts.last() else return false
   are_grouped(entries, format)
     and are_numbered(entries, format)
-    and fill(blocks_on(drafts), column(entries, 0))
+    and fill(blocks_on(drafts), places_of(entries, 0))
     and notes_on(drafts) == notes_due(drafts)
     and come_to_total(0, drafts)
     and (entries.size == 0 or total_is_under_a_row(drafts))

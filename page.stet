@@ -4,7 +4,7 @@ part proofs/page
 
 import ./amounts { Money, amount_text, totals_fit }
 import ./block { Line, NoteLine }
-import ./columns { adds_up, all_fit, ascii_is_its_size, fits }
+import ./measure { adds_up, all_fit, ascii_is_its_size, fits }
 import ./grid { Grid }
 import ./layout { Format, mark, spread }
 import ./pager { Draft }

@@ -5,12 +5,12 @@ part proofs/figures, proofs/report
 
 import ./amounts { Money, total_at, totals_fit }
 import ./block { Block, Line, Note, in_full, mentioned, notes_of, started }
-import ./columns { adds_up, ascii_is_its_size, columns, is_ascii }
+import ./measure { adds_up, ascii_is_its_size, width_of, is_ascii }
 import ./grid { Grid }
 import ./groups { Group }
 import ./layout { Format }
 import ./listing {
-  Entry, Place, adds_row, all_notes, last_notes, note_count, are_grouped, are_totals_of, column,
+  Entry, Place, adds_row, all_notes, last_notes, note_count, are_grouped, are_totals_of, places_of,
   fill, fills, is_report,
 }
 import ./mentions { foot_of }
@@ -93,14 +93,14 @@ pub proof fn a_row_is_under_its_own_headings(
   require is_report(drafts, entries, format)
   require 0 <= page < drafts.size, 0 <= at < drafts[page].sheet.blocks.size
 
-  spec places = column(entries, 0)
+  spec places = places_of(entries, 0)
   spec top = blocks_on(drafts[..page]).size
   claim top + at < places.size
     and fills(drafts[page].sheet.blocks[at], places[top + at])
     and headings_read(places[top..top + at + 1]) == names(places[top + at].groups)
 
   page_is_a_slice(drafts, page)
-  column_is_joined_up(entries, format, 0)
+  places_are_joined_up(entries, format, 0)
   reads_own_names(places[top..top + at + 1])
 }
 
@@ -124,8 +124,8 @@ pub proof fn every_footnote_is_printed(drafts: [Draft], entries: [Entry], format
   claim notes_of(blocks_on(drafts)) == all_notes(entries)
   claim notes_on(drafts) == drafts.flat_map(draft => in_full(foot_of(draft.sheet.blocks)))
 
-  blocks_have_notes(blocks_on(drafts), column(entries, 0))
-  column_has_notes(entries, 0)
+  blocks_have_notes(blocks_on(drafts), places_of(entries, 0))
+  places_have_notes(entries, 0)
 }
 
 // However rows share footnotes, one starts exactly once on a page that has its mark, and on no
@@ -227,7 +227,7 @@ spec fn has_total(text: [u8], totals: [Money], grid: Grid, index: Int) -> Bool {
 // `word` is a whole word of the line, and ends `edge` from the left of the paper.
 spec fn ends_at(text: [u8], word: [u8], edge: Int) -> Bool {
   any end in 0..text.size + 1 {
-    columns(text[..end]) == edge and is_word_before(text, word, end)
+    width_of(text[..end]) == edge and is_word_before(text, word, end)
   }
 }
 

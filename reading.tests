@@ -1,5 +1,5 @@
 // Reads random reports as an analyst would, from their text alone. The model is the report's words
-// in one endless column, which each page has to take up where the last one left off.
+// in one unbroken run, which each page has to take up where the last one left off.
 
 import random
 import unicode
@@ -175,7 +175,7 @@ fn Reader.read_body(edit self, words: [Text], layout: Layout) -> List<Mark> {
   marks
 }
 
-test "any report reads as one column, and keeps every rule" (
+test "any report reads on from page to page, and keeps every rule" (
   seed: Int,
   depth: Depth,
   wider: Extra,

@@ -4,7 +4,7 @@ part proofs/row
 
 import ./amounts { Money }
 import ./block { Note, pinned_lines }
-import ./columns { adds_up, all_fit, ascii_is_its_size, columns, fits, measure }
+import ./measure { adds_up, all_fit, ascii_is_its_size, width_of, fits, measure }
 import ./grid { Grid }
 import ./layout { Format, mark }
 import ./showing { written_mark, written_marks }
@@ -217,7 +217,7 @@ pub fn wrap_row(
       lines.push(replace(edit last, MarkedLine { text: format.row_indent() }))
     }
 
-    prove has_columns_for(last, note.number, format.grid)
+    prove has_width_for(last, note.number, format.grid)
     proof mark_fits(last, note, format.grid)
     last.notes.push(note)
   }
@@ -273,10 +273,10 @@ fn wrap_notes(footnotes: [[u8]], format: Format, above: [Note], earlier_notes: I
 }
 
 fn has_room_for_mark(line: MarkedLine, number: Int, format: Format, spare_lines: Int) -> Bool {
-  claim if result { has_columns_for(line, number, format.grid) }
+  claim if result { has_width_for(line, number, format.grid) }
   claim if result { line.notes.sum(note => note.lines.size) <= spare_lines }
   claim if line.notes.size == 0 and spare_lines >= 0 {
-    result == has_columns_for(line, number, format.grid)
+    result == has_width_for(line, number, format.grid)
   }
 
   marks = line.notes.sum(note => 1 + mark(note.number).size) + 1 + mark(number).size

@@ -11,7 +11,7 @@ pub fn row(
   Row { groups, description, amounts, footnotes }
 }
 
-// Returns each line's text and marks, where a description has 22 columns.
+// Returns each line's text and marks, where a description may be 22 wide.
 fn marked(
   description: Str,
   footnotes: [[u8]],

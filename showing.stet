@@ -3,7 +3,7 @@
 
 import ./amounts { Money, amounts_fit, total_at, totals_fit }
 import ./block { Block, Line, NoteLine }
-import ./columns { all_fit, columns, fits }
+import ./measure { all_fit, width_of, fits }
 import ./grid { Grid }
 import ./layout { Format }
 import ./pager { Draft }
@@ -99,7 +99,7 @@ pub spec fn lined_up(left: [u8], cells: [[u8]], grid: Grid, leader: u8) -> [u8] 
   cell = cells.last() else return left
   before = lined_up(left, cells[..cells.size - 1], grid, leader)
   if cell.size == 0 { return before }
-  gap = right_edge(grid, cells.size - 1) - columns(before) - columns(cell)
+  gap = right_edge(grid, cells.size - 1) - width_of(before) - width_of(cell)
   filler = if before.size == left.size { leader } else { ' ' }
   before + " " + repeated_byte(filler, gap - 2) + " " + cell
 }

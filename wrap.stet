@@ -1,13 +1,13 @@
-// Turns text from a database into lines that are safe to print, and that fit a column.
+// Turns text from a database into lines that are safe to print, and that fit a given width.
 
 import unicode
-import ./columns { adds_up, all_fit, ascii_is_its_size, columns, fits, measure }
+import ./measure { adds_up, all_fit, ascii_is_its_size, width_of, fits, measure }
 
-// Returns the words of `text`, in lines of at most `width` columns. A line feed starts a new line.
+// Returns the words of `text`, in lines no wider than `width`. A line feed starts a new line.
 // No line is blank, since a blank line of a row could leave a heading as the last thing to be seen
 // on its page.
 pub fn wrap(text: Str, width: Int) -> List<Text> {
-  require width >= 2, "a wide character takes two columns"
+  require width >= 2, "a wide character has a width of 2"
   claim all_fit(result, width)
 
   var lines = List<Text>()
@@ -51,7 +51,7 @@ fn fill_lines(edit lines: List<Text>, paragraph: Str, width: Int) {
   proof ascii_is_its_size("")
   var line = "", room = width
   for word in paragraph.words() {
-    invariant all_fit(lines, width) and fits(line, width) and room == width - columns(line)
+    invariant all_fit(lines, width) and fits(line, width) and room == width - width_of(line)
 
     proof adds_up(line, word)
     word_width = measure(word)
@@ -72,7 +72,7 @@ fn fill_lines(edit lines: List<Text>, paragraph: Str, width: Int) {
     }
 
     for at, part in cut(word, width) {
-      invariant all_fit(lines, width) and fits(line, width) and room == width - columns(line)
+      invariant all_fit(lines, width) and fits(line, width) and room == width - width_of(line)
       invariant at > 0 or line == ""
 
       if at > 0 { lines.push(replace(edit line, "")) }

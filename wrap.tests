@@ -23,7 +23,7 @@ test "a character that's wider than a line is taken apart" {
   expect wrap("\u{1100}\u{1100}\u{1100}", 4) == ["\u{1100}\u{1100}", "\u{1100}"]
 }
 
-// U+FE0F has no width of its own, but it makes the 1 before it an emoji, which takes two columns.
+// U+FE0F has no width of its own, but it makes the 1 before it an emoji, which has a width of 2.
 test "what's been taken apart still fits if it joins up again" {
   word = "1\u{fe0f}{"\u{903}".repeat(5)}"
   lines = wrap(word, 4)

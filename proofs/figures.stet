@@ -8,7 +8,7 @@ proof fn line_has_figure(text: [u8], line: Line, grid: Grid, index: Int) {
 
   if line is :row(row) and row.amounts.size > 0 {
     cells = written_amounts(row.amounts)
-    prove every cell in cells { columns(cell) == cell.size } by { ascii_is_its_size(cell) }
+    prove every cell in cells { width_of(cell) == cell.size } by { ascii_is_its_size(cell) }
     cell_is_at_its_edge(row.text.bytes + written_marks(row.marks), cells, grid, ' ', index)
   }
 
@@ -27,18 +27,18 @@ proof fn label_leaves_room(label: [u8], totals: [Money], grid: Grid, index: Int)
 }
 
 proof fn total_is_at_its_edge(label: [u8], totals: [Money], grid: Grid, index: Int) {
-  require columns(label) <= grid.text_width
+  require width_of(label) <= grid.text_width
   require totals_fit(totals, grid.columns), 0 <= index < grid.columns.size
 
   spec cells = written_totals(totals, grid)
   claim has_total(lined_up(label, cells, grid, '.'), totals, grid, index)
 
-  prove every cell in cells { columns(cell) == cell.size }
+  prove every cell in cells { width_of(cell) == cell.size }
   if grid.columns[index].is_totalled { cell_is_at_its_edge(label, cells, grid, '.', index) }
 }
 
 proof fn cell_is_at_its_edge(left: [u8], cells: [[u8]], grid: Grid, leader: Ascii, index: Int) {
-  require columns(left) <= grid.text_width, grid.holds(cells)
+  require width_of(left) <= grid.text_width, grid.holds(cells)
   require 0 <= index < cells.size, cells[index].size > 0
   decreases cells.size
 
@@ -55,10 +55,10 @@ proof fn cell_is_at_its_edge(left: [u8], cells: [[u8]], grid: Grid, leader: Asci
 }
 
 proof fn ends_at_last_cell(left: [u8], cells: [[u8]], grid: Grid, leader: Ascii) {
-  require columns(left) <= grid.text_width, grid.holds(cells)
+  require width_of(left) <= grid.text_width, grid.holds(cells)
   decreases cells.size
 
-  spec width = columns(lined_up(left, cells, grid, leader))
+  spec width = width_of(lined_up(left, cells, grid, leader))
   spec edge = right_edge(grid, cells.size - 1)
   claim width <= edge
   claim if cells.last() is some(cell) and cell.size > 0 { width == edge }
@@ -67,7 +67,7 @@ proof fn ends_at_last_cell(left: [u8], cells: [[u8]], grid: Grid, leader: Ascii)
     before = lined_up(left, cells[..cells.size - 1], grid, leader)
     ends_at_last_cell(left, cells[..cells.size - 1], grid, leader)
     filler = if before.size == left.size { leader } else { ' ' }
-    between = repeated_byte(filler, edge - columns(before) - columns(cell) - 2)
+    between = repeated_byte(filler, edge - width_of(before) - width_of(cell) - 2)
     ascii_is_its_size(between)
     adds_up(before, between + " " + cell)
   }

@@ -28,18 +28,18 @@ spec fn leads_to(above: Place, below: Place) -> Bool {
     and every depth in 0..below.begun { above.groups[depth].name == below.groups[depth].name }
 }
 
-proof fn column_is_joined_up(entries: [Entry], format: Format, going_on: Int) {
+proof fn places_are_joined_up(entries: [Entry], format: Format, going_on: Int) {
   require are_grouped(entries, format)
   decreases entries.size
 
-  spec places = column(entries, going_on)
+  spec places = places_of(entries, going_on)
   claim is_joined_up(places)
   claim if entries.last() is some(entry) {
     places.last() is some(last) and last.groups == entry.groups and last.going_on == going_on
   }
 
   if entries.last() is some(entry) {
-    column_is_joined_up(entries[..entries.size - 1], format, entry.shared)
+    places_are_joined_up(entries[..entries.size - 1], format, entry.shared)
   }
 }
 
@@ -65,13 +65,13 @@ proof fn blocks_have_notes(blocks: [Block], places: [Place]) {
   }
 }
 
-proof fn column_has_notes(entries: [Entry], going_on: Int) {
+proof fn places_have_notes(entries: [Entry], going_on: Int) {
   decreases entries.size
-  claim column(entries, going_on).flat_map(notes_at)
+  claim places_of(entries, going_on).flat_map(notes_at)
     == entries.flat_map(entry => notes_in(entry.row.lines))
 
   if entries.last() is some(entry) {
-    column_has_notes(entries[..entries.size - 1], entry.shared)
+    places_have_notes(entries[..entries.size - 1], entry.shared)
     flat_map_same(entry.places(going_on), notes_at, entry.row.lines, line => line.notes)
   }
 }

@@ -6,8 +6,8 @@ proof fn marks_add_up(text: [u8], notes: [Note]) {
   decreases notes.size
 
   spec marks = written_marks(notes.map(note => note.number))
-  claim columns(text + marks)
-    == columns(text) + notes.sum(note => 1 + written_mark(note.number).size)
+  claim width_of(text + marks)
+    == width_of(text) + notes.sum(note => 1 + written_mark(note.number).size)
   claim not marks.has('\n')
 
   if notes.last() is some(last) {
@@ -18,15 +18,13 @@ proof fn marks_add_up(text: [u8], notes: [Note]) {
   }
 }
 
-spec fn has_columns_for(line: MarkedLine, number: Int, grid: Grid) -> Bool {
+spec fn has_width_for(line: MarkedLine, number: Int, grid: Grid) -> Bool {
   marks = line.notes.sum(note => 1 + written_mark(note.number).size) + 1 + written_mark(number).size
-  columns(line.text) + marks <= grid.text_width
+  width_of(line.text) + marks <= grid.text_width
 }
 
 proof fn mark_fits(line: MarkedLine, note: Note, grid: Grid) {
-  require line.fits(grid),
-    note_text_fits(note, grid.width),
-    has_columns_for(line, note.number, grid)
+  require line.fits(grid), note_text_fits(note, grid.width), has_width_for(line, note.number, grid)
   claim fits(
     line.text.bytes + written_marks((line.notes + [note]).map(each => each.number)),
     grid.text_width,

@@ -2,7 +2,7 @@
 
 import ../amounts { amounts_fit, totals_fit }
 import ../block { Block, Note, in_full, notes_of }
-import ../columns { all_fit, fits }
+import ../measure { all_fit, fits }
 import ../grid { Grid }
 import ../groups { Group }
 import ../listing { Place, fills, headings_of, subtotals_of }

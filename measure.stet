@@ -1,18 +1,18 @@
-// Measures text in a terminal's columns. It goes a word at a time, so that a line is exactly as
-// wide as its parts. That's what lets a proof add up a line from its indent, text, marks and
-// amount.
+// Measures how wide text is on a terminal, where a letter has a width of 1 and a Chinese character
+// 2. It goes a word at a time, so that a line is exactly as wide as its parts. That's what lets a
+// proof add up a line from its indent, text, marks and amount.
 
 import unicode
 
-pub spec fn columns(text: [u8]) -> Int {
+pub spec fn width_of(text: [u8]) -> Int {
   opaque
 
   claim result >= 0
 
-  text.parts(' ').sum(word => word_columns(word) + 1) - 1
+  text.parts(' ').sum(word => width_of_word(word) + 1) - 1
 }
 
-spec fn word_columns(word: [u8]) -> Int {
+spec fn width_of_word(word: [u8]) -> Int {
   opaque
 
   claim result >= 0
@@ -31,16 +31,16 @@ pub spec fn is_ascii(text: [u8]) -> Bool {
   every byte in text { byte < 128 }
 }
 
-// The text is one line, of at most `width` columns.
-pub spec fn fits(text: [u8], width: Int) -> Bool { not text.has('\n') and columns(text) <= width }
+// The text is one line, no wider than `width`.
+pub spec fn fits(text: [u8], width: Int) -> Bool { not text.has('\n') and width_of(text) <= width }
 
 pub spec fn all_fit(lines: [Text], width: Int) -> Bool {
   every line in lines { fits(line, width) }
 }
 
-// The text has to be safe to print, since an ASCII control character would count as a column.
+// The text has to be safe to print, since an ASCII control character would add to its width.
 pub fn measure(text: Str) -> Int {
-  claim result == columns(text)
+  claim result == width_of(text)
 
   if text.bytes.is_ascii() {
     proof ascii_is_its_size(text)
@@ -49,7 +49,7 @@ pub fn measure(text: Str) -> Int {
 
   var width = -1
   for word in text.split(' ') {
-    invariant width + _rest.remaining().sum(each => word_columns(each) + 1) == columns(text)
+    invariant width + _rest.remaining().sum(each => width_of_word(each) + 1) == width_of(text)
 
     width += 1 + if word.bytes.is_ascii() { word.size } else { unicode.display_width(word) }
   }
@@ -58,7 +58,7 @@ pub fn measure(text: Str) -> Int {
 }
 
 pub proof fn adds_up(left: [u8], right: [u8]) {
-  claim columns(left + " " + right) == columns(left) + 1 + columns(right)
+  claim width_of(left + " " + right) == width_of(left) + 1 + width_of(right)
 
   // The words of the whole are those of its two sides.
   parts_join(left, ' ', right)
@@ -67,7 +67,7 @@ pub proof fn adds_up(left: [u8], right: [u8]) {
 pub proof fn ascii_is_its_size(text: [u8]) {
   require is_ascii(text)
   decreases text.size
-  claim columns(text) == text.size
+  claim width_of(text) == text.size
 
   // Split it at a space, until it's a single word.
   if text.find(' ') is some(at) {
@@ -82,7 +82,7 @@ pub proof fn ascii_is_its_size(text: [u8]) {
 
 pub proof fn indent_adds_up(spaces: Int, text: [u8]) {
   require spaces >= 0
-  claim columns(repeated_byte(' ', spaces) + text) == spaces + columns(text)
+  claim width_of(repeated_byte(' ', spaces) + text) == spaces + width_of(text)
 
   // The indent's last space joins the rest of it to the text.
   if spaces > 0 {
