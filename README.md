@@ -201,7 +201,7 @@ These hold for any layout and any rows. All but the last three are about the tex
   earlier rows. Their footnotes are held too, and there's no limit on those. `push` and `finish` never
   loop forever, but how long they take isn't proved.
 
-proved.stet states the main rules as a reader would check them. listing.stet says what a whole report
+proved.stet states the main rules as a reader would check them. contents.stet says what a whole report
 has to hold, and showing.stet what it means for a page's text to show that.
 
 **Where the proofs stop,** and what's only tested:
@@ -244,5 +244,5 @@ pass these checks.
 | mentions.stet | Picks out the footnotes that a page doesn't have yet |
 | breaks.stet, pager.stet | Choose where each page ends, and hold blocks until then |
 | page.stet | Writes a page as text |
-| listing.stet, showing.stet, proved.stet | Say what a report has to be. Only proofs use them |
+| contents.stet, showing.stet, proved.stet | Say what a report has to be. Only proofs use them |
 | proofs/ | Lemmas, and the proofs that took a long search |

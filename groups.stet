@@ -8,9 +8,9 @@ import ./amounts {
 }
 import ./block { Block, Parts, Seam, TotalLine, pinned_lines }
 import ./layout { Format, Labels, room_needed }
-import ./listing {
-  Entry, adds_row, are_grouped, are_labeled, are_totals_of, places_of, fill, fills, is_labeled,
-  last_notes, note_count, same_names, subtotal_of, subtotals_of,
+import ./contents {
+  Entry, adds_row, are_grouped, are_labeled, are_totals_of, places_of, are_blocks_for, is_block_for,
+  is_labeled, last_notes, note_count, same_names, subtotal_of, subtotals_of,
 }
 import ./mentions { first_mentions_pin_less }
 import ./pager { all_fit_alone, cents_of, never_overflows, one_more_never_overflows }
@@ -21,8 +21,8 @@ import ./proofs/widths { block_is_narrow_enough }
 pub data Group { name: Text, labels: Labels, totals: List<Money> }
 
 // A row waits for the next one, which shows whether subtotals go below it. It's in the first
-// `shared` of its groups with the row before, and begins the others.
-type HeldRow { row: WrappedRow, shared: Size, is_second_in_group: Bool }
+// `kept` of its groups with the row before, and begins the others.
+type HeldRow { row: WrappedRow, kept: Size, is_second_in_group: Bool }
 
 pub type Grouper {
   pub readonly format: ProofOnly<Format>,
@@ -44,8 +44,8 @@ pub type Grouper {
     none => @held is none and @blocks.size == 0
     some(last) => {
       @held is some(held)
-        and last == Entry { row: held.row, groups: @groups, shared: held.shared }
-        and fill(@blocks, places_of(@entries[..@entries.size - 1], last.shared))
+        and last == Entry { row: held.row, groups: @groups, kept: held.kept }
+        and are_blocks_for(@blocks, places_of(@entries[..@entries.size - 1], last.kept))
     }
   }
   claim are_totals_of(@totals, @entries, @format.grid.columns)
@@ -61,7 +61,7 @@ pub type Grouper {
   claim @repeated.value == @groups.flat_map(group => group.labels.continued)
   // What has been accepted fits the paper's height, and its width.
   claim if @held is some(held) {
-    held.shared <= @groups.size and fits_page(held.row, @groups, @format.room)
+    held.kept <= @groups.size and fits_page(held.row, @groups, @format.room)
   }
   claim every group in @groups { group.labels.fit(@format.grid) }
   claim if @held is some(held) {
@@ -172,11 +172,11 @@ pub fn Grouper.push(edit self, row: Row, format: Format) -> List<Block> fails Ba
   claim if succeeds { identical(@blocks, old @blocks + result) }
 
   if row.groups.size != format.levels.size { fail :wrong_group_count }
-  shared = shared_depth(@groups, row.groups)
-  opened = open_groups(row.groups, shared, format)
-  label_count = @groups[..shared].sum(label_height) + opened.sum(label_height)
-  prove label_count == label_lines(@groups[..shared] + opened)
-  proof labels_are_of_names(@groups[..shared] + opened, row.groups, format)
+  kept = kept_count(@groups, row.groups)
+  opened = open_groups(row.groups, kept, format)
+  label_count = @groups[..kept].sum(label_height) + opened.sum(label_height)
+  prove label_count == label_lines(@groups[..kept] + opened)
+  proof labels_are_of_names(@groups[..kept] + opened, row.groups, format)
   spare_lines = format.room - room_needed(label_count)
   if spare_lines < 0 { fail :names_too_long }
 
@@ -184,11 +184,11 @@ pub fn Grouper.push(edit self, row: Row, format: Format) -> List<Block> fails Ba
   wrapped = wrap_row(row, format, above, @note_count, spare_lines)
   columns = format.grid.columns
   check_amounts(row.amounts, columns)
-  check_totals(@totals, @groups[..shared], row.amounts, columns)
+  check_totals(@totals, @groups[..kept], row.amounts, columns)
 
-  blocks = @held_blocks(shared)
+  blocks = @held_blocks(kept)
   if not opened.is_empty() {
-    @groups.truncate(shared)
+    @groups.truncate(kept)
     @groups.append(opened)
     @repeated = continued_headings(@groups)
   }
@@ -196,13 +196,13 @@ pub fn Grouper.push(edit self, row: Row, format: Format) -> List<Block> fails Ba
   for edit group in @groups { add_amounts(edit group.totals, row.amounts, columns) }
   add_amounts(edit @totals, row.amounts, columns)
   @note_count += wrapped.new_note_count(@note_count)
-  is_second_in_group = shared == @groups.size and @held is some(before) and before.shared < shared
-  spec entry = Entry { row: wrapped, groups: @groups, shared }
+  is_second_in_group = kept == @groups.size and @held is some(before) and before.kept < kept
+  spec entry = Entry { row: wrapped, groups: @groups, kept }
   prove entry.follows(old @groups, format)
-  prove fill(@blocks + blocks, places_of(@entries, shared))
+  prove are_blocks_for(@blocks + blocks, places_of(@entries, kept))
   @entries = proof_only(@entries + [entry])
   @blocks = proof_only(@blocks + blocks)
-  @held = HeldRow { row: wrapped, shared, is_second_in_group }
+  @held = HeldRow { row: wrapped, kept, is_second_in_group }
   blocks
 }
 
@@ -210,7 +210,7 @@ pub fn Grouper.push(edit self, row: Row, format: Format) -> List<Block> fails Ba
 pub fn Grouper.finish(take self) -> List<Block> {
   claim (old self).hands_on(result)
   claim all_fit_alone(result, old @format.room)
-  claim fill(old @blocks + result, places_of(old @entries, 0))
+  claim are_blocks_for(old @blocks + result, places_of(old @entries, 0))
   claim old @entries.size == 0 or result.size > 0
   claim every block in old @blocks + result { block_fits(block, old @format.grid) }
 
@@ -271,7 +271,7 @@ spec fn any_overflows(
 }
 
 // Returns how many of `groups` go on in a row that has these names.
-fn shared_depth(groups: [Group], names: [[u8]]) -> Size {
+fn kept_count(groups: [Group], names: [[u8]]) -> Size {
   claim same_names(groups, names, result) and not same_names(groups, names, result + 1)
 
   var depth = 0
@@ -282,22 +282,22 @@ fn shared_depth(groups: [Group], names: [[u8]]) -> Size {
   depth
 }
 
-fn open_groups(names: [[u8]], shared: Size, format: Format) -> List<Group> fails BadRow {
+fn open_groups(names: [[u8]], kept: Size, format: Format) -> List<Group> fails BadRow {
   require names.size == format.levels.size
-  proved require shared <= names.size
-  claim if all_utf8(names[shared..]) { succeeds } else { fails :not_utf8 }
+  proved require kept <= names.size
+  claim if all_utf8(names[kept..]) { succeeds } else { fails :not_utf8 }
   claim if succeeds {
-    result.size == names.size - shared and every at, group in result {
-      group.name.bytes == names[shared + at]
+    result.size == names.size - kept and every at, group in result {
+      group.name.bytes == names[kept + at]
         and are_zero(group.totals)
         and totals_fit(group.totals, format.grid.columns)
-        and is_labeled(group, shared + at, format)
+        and is_labeled(group, kept + at, format)
         and group.labels.fit(format.grid)
     }
   }
 
   var opened = List<Group>()
-  for depth in shared..names.size {
+  for depth in kept..names.size {
     name = decode(names[depth])
     opened.push(Group {
       name,
@@ -322,7 +322,10 @@ fn Grouper.held_blocks(self, going_on: Size) -> List<Block> {
   claim @hands_on(result)
   claim all_fit_alone(result, @format.room)
   claim every block in result { block_fits(block, @format.grid) }
-  claim fill(result, if @entries.last() is some(last) { last.places(going_on) } else { [] })
+  claim are_blocks_for(
+    result,
+    if @entries.last() is some(last) { last.places(going_on) } else { [] },
+  )
 
   held = @held else return []
   spec entry = @entries[@entries.size - 1]
@@ -338,13 +341,13 @@ fn Grouper.held_blocks(self, going_on: Size) -> List<Block> {
 
     invariant all_fit_alone(blocks, @format.room)
     invariant every block in blocks { block_fits(block, @format.grid) }
-    invariant fill(blocks, entry.places(going_on)[..at])
+    invariant are_blocks_for(blocks, entry.places(going_on)[..at])
 
     seam: Seam = if at == 0 { held.seam_above(@groups.size, going_on) } else { :inside_row }
     var parts = Parts { seam, repeated: @repeated, text: line.text, notes: line.notes }
-    if at == 0 and held.shared < @groups.size {
-      parts.repeated = continued_headings(@groups[..held.shared])
-      parts.headings = @groups[held.shared..].flat_map(group => group.labels.heading)
+    if at == 0 and held.kept < @groups.size {
+      parts.repeated = continued_headings(@groups[..held.kept])
+      parts.headings = @groups[held.kept..].flat_map(group => group.labels.heading)
     }
 
     if at == held.row.lines.size - 1 {
@@ -352,11 +355,11 @@ fn Grouper.held_blocks(self, going_on: Size) -> List<Block> {
       parts.subtotals = subtotals(@groups[going_on..])
     }
 
-    proof labels_fit(@groups, if at == 0 { held.shared } else { @groups.size }, going_on)
+    proof labels_fit(@groups, if at == 0 { held.kept } else { @groups.size }, going_on)
     prove parts.repeated.size + parts.headings.size + parts.subtotals.size <= label_lines(@groups)
     block = Block(parts)
     proof first_mentions_pin_less([], block.notes)
-    prove fills(block, entry.place(at, going_on))
+    prove is_block_for(block, entry.place(at, going_on))
     proof block_is_narrow_enough(block, entry.place(at, going_on), @format.grid)
     prove every index, column in @format.grid.columns {
       never_overflows(
@@ -382,8 +385,8 @@ fn Grouper.held_blocks(self, going_on: Size) -> List<Block> {
 }
 
 fn HeldRow.seam_above(self, depth: Size, going_on: Size) -> Seam {
-  if @shared < depth {
-    return if @shared == 0 { :outer_groups } else { :inner_groups }
+  if @kept < depth {
+    return if @kept == 0 { :outer_groups } else { :inner_groups }
   }
 
   if @is_second_in_group or going_on < depth { :lone_row } else { :rows }

@@ -86,7 +86,7 @@ fn Paper.notes_by_line(self, deal: Deal, marks: [Mark]) -> List<List<Footnote>> 
 }
 
 // How many groups the deal at `at` is in with the one before. That's none at the report's ends.
-fn shared_groups(deals: [Deal], at: Int) -> Int {
+fn kept_groups(deals: [Deal], at: Int) -> Int {
   if at <= 0 or at >= deals.size { return 0 }
   var depth = deals[at].groups.size
   while deals[at - 1].groups[..depth] != deals[at].groups[..depth] { depth -= 1 }
@@ -95,11 +95,11 @@ fn shared_groups(deals: [Deal], at: Int) -> Int {
 
 fn cost_of_break_above(deals: [Deal], at: Int) -> Int {
   depth = deals[at].groups.size
-  if shared_groups(deals, at) < depth {
-    return if shared_groups(deals, at) == 0 { 0 } else { 1 }
+  if kept_groups(deals, at) < depth {
+    return if kept_groups(deals, at) == 0 { 0 } else { 1 }
   }
 
-  if shared_groups(deals, at - 1) < depth or shared_groups(deals, at + 1) < depth { 6 } else { 3 }
+  if kept_groups(deals, at - 1) < depth or kept_groups(deals, at + 1) < depth { 6 } else { 3 }
 }
 
 // A line of a deal. `height` includes its headings and subtotals.
@@ -112,8 +112,8 @@ fn Paper.pieces(self, deals: [Deal]) -> List<Piece> {
     depth = deal.groups.size
     lines = @notes_by_line(deal, marks[at])
     for line, notes in lines {
-      begun = if line == 0 { shared_groups(deals, at) } else { depth }
-      going_on = if line == lines.size - 1 { shared_groups(deals, at + 1) } else { depth }
+      begun = if line == 0 { kept_groups(deals, at) } else { depth }
+      going_on = if line == lines.size - 1 { kept_groups(deals, at + 1) } else { depth }
       pieces.push(Piece {
         repeated: @headings(deal, 0, begun, "(continued)"),
         height: @headings(deal, begun, depth) + 1 + @subtotals(deal, going_on),

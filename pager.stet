@@ -217,19 +217,19 @@ pub fn Pager.finish(take self, take blocks: List<Block>) -> List<Draft> {
   claim identical(blocks_on(result), old @blocks + old blocks)
   claim notes_on(result) == (old self).waiting_notes() + notes_due(result)
 
-  var drafts = @add(blocks), is_totaled = false
-  while not is_totaled or not @tail.lines.is_empty() {
-    decreases (@blocks.size, @tail.lines.size, if is_totaled { 0 } else { 1 })
+  var drafts = @add(blocks), has_printed_total = false
+  while not has_printed_total or not @tail.lines.is_empty() {
+    decreases (@blocks.size, @tail.lines.size, if has_printed_total { 0 } else { 1 })
     invariant carries(old @carried, drafts, @carried)
     invariant identical(blocks_on(drafts) + @blocks, old @blocks + old blocks)
     invariant notes_on(drafts) + @waiting_notes() == (old self).waiting_notes() + notes_due(drafts)
-    invariant is_totaled == (drafts.last() is some(last) and last.stage is not :before_total)
-    invariant not is_totaled or @blocks.size == 0
+    invariant has_printed_total == (drafts.last() is some(last) and last.stage is not :before_total)
+    invariant not has_printed_total or @blocks.size == 0
     invariant old blocks.size == 0
-      or (total_is_under_a_row(drafts) and (is_totaled or @blocks.size > 0))
+      or (total_is_under_a_row(drafts) and (has_printed_total or @blocks.size > 0))
 
     sheet = @next_sheet()
-    stage: Stage = if is_totaled {
+    stage: Stage = if has_printed_total {
       :after_total
     } else if @blocks.is_empty() {
       :with_total
@@ -238,7 +238,7 @@ pub fn Pager.finish(take self, take blocks: List<Block>) -> List<Draft> {
     }
 
     drafts.push(Draft { number: @page_count, stage, sheet })
-    is_totaled = @blocks.is_empty()
+    has_printed_total = @blocks.is_empty()
   }
 
   drafts

@@ -4,7 +4,7 @@
 import ./amounts { Money, adds_amounts, are_zero, total_at }
 import ./groups { Grouper }
 import ./layout { BadLayout, Format, Layout, are_as_given }
-import ./listing { adds_row, are_numbered, is_report }
+import ./contents { adds_row, are_numbered, is_report }
 import ./page { Page, is_page_of, print }
 import ./pager { Draft, Pager }
 import ./row { BadRow, Row }

@@ -9,9 +9,9 @@ import ./measure { adds_up, ascii_is_its_size, width_of, is_ascii }
 import ./grid { Grid }
 import ./groups { Group }
 import ./layout { Format }
-import ./listing {
+import ./contents {
   Entry, Place, adds_row, all_notes, last_notes, note_count, are_grouped, are_totals_of, places_of,
-  fill, fills, is_report,
+  are_blocks_for, is_block_for, is_report,
 }
 import ./mentions { foot_of }
 import ./page { Page, is_page_of }
@@ -71,7 +71,7 @@ pub proof fn a_subtotal_adds_up(
     format.grid.columns,
   )
 
-  shares_its_groups(entries, format, last, depth)
+  keeps_its_groups(entries, format, last, depth)
   if last > first { a_subtotal_adds_up(entries, format, depth, first, last - 1) }
 }
 
@@ -81,8 +81,8 @@ spec fn are_in_one_group(a: Entry, b: Entry, depth: Int) -> Bool {
 }
 
 // Someone who reads any page from its top finds each line of a row under the headings of that row's
-// own groups. `fills` puts only those groups' subtotals below it, so each is on a page with a row
-// of its group.
+// own groups. `is_block_for` puts only those groups' subtotals below it, so each is on a page with
+// a row of its group.
 pub proof fn a_row_is_under_its_own_headings(
   drafts: [Draft],
   entries: [Entry],
@@ -96,7 +96,7 @@ pub proof fn a_row_is_under_its_own_headings(
   spec places = places_of(entries, 0)
   spec top = blocks_on(drafts[..page]).size
   claim top + at < places.size
-    and fills(drafts[page].sheet.blocks[at], places[top + at])
+    and is_block_for(drafts[page].sheet.blocks[at], places[top + at])
     and headings_read(places[top..top + at + 1]) == names(places[top + at].groups)
 
   page_is_a_slice(drafts, page)

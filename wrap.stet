@@ -11,7 +11,7 @@ pub fn wrap(text: Str, width: Int) -> List<Text> {
   claim all_fit(result, width)
 
   var lines = List<Text>()
-  for paragraph in text.split('\n') { fill_lines(edit lines, printable(paragraph), width) }
+  for paragraph in text.split('\n') { wrap_paragraph(edit lines, printable(paragraph), width) }
 
   lines.retain(line => line.chars.any(is_visible))
   lines
@@ -44,7 +44,7 @@ fn printable(text: Str) -> Text {
   safe
 }
 
-fn fill_lines(edit lines: List<Text>, paragraph: Str, width: Int) {
+fn wrap_paragraph(edit lines: List<Text>, paragraph: Str, width: Int) {
   proved require width >= 0 and all_fit(lines, width)
   claim all_fit(lines, width)
 

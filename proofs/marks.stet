@@ -2,7 +2,7 @@
 
 import ../block { Block, Note, notes_of, numbers_of }
 import ../layout { Format }
-import ../listing { Entry, adds_row, all_notes, are_numbered, last_notes, note_count }
+import ../contents { Entry, adds_row, all_notes, are_numbered, last_notes, note_count }
 import ../mentions { first_mentions, foot_of, without_repeats }
 import ../row { Row, are_rising, is_wrapped, marks_rise }
 

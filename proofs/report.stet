@@ -2,9 +2,9 @@
 
 part of proved
 
-proof fn shares_its_groups(entries: [Entry], format: Format, at: Int, depth: Int) {
+proof fn keeps_its_groups(entries: [Entry], format: Format, at: Int, depth: Int) {
   require are_grouped(entries, format), 0 <= at < entries.size, 0 <= depth < format.levels.size
-  claim (depth < entries[at].shared)
+  claim (depth < entries[at].kept)
     == (at > 0 and are_in_one_group(entries[at - 1], entries[at], depth))
 }
 
@@ -39,7 +39,7 @@ proof fn places_are_joined_up(entries: [Entry], format: Format, going_on: Int) {
   }
 
   if entries.last() is some(entry) {
-    places_are_joined_up(entries[..entries.size - 1], format, entry.shared)
+    places_are_joined_up(entries[..entries.size - 1], format, entry.kept)
   }
 }
 
@@ -56,7 +56,7 @@ spec fn notes_at(place: Place) -> [Note] {
 }
 
 proof fn blocks_have_notes(blocks: [Block], places: [Place]) {
-  require fill(blocks, places)
+  require are_blocks_for(blocks, places)
   decreases blocks.size
   claim notes_of(blocks) == places.flat_map(notes_at)
 
@@ -71,7 +71,7 @@ proof fn places_have_notes(entries: [Entry], going_on: Int) {
     == entries.flat_map(entry => notes_in(entry.row.lines))
 
   if entries.last() is some(entry) {
-    places_have_notes(entries[..entries.size - 1], entry.shared)
+    places_have_notes(entries[..entries.size - 1], entry.kept)
     flat_map_same(entry.places(going_on), notes_at, entry.row.lines, line => line.notes)
   }
 }

@@ -5,7 +5,7 @@ import ../block { Block, Note, in_full, notes_of }
 import ../measure { all_fit, fits }
 import ../grid { Grid }
 import ../groups { Group }
-import ../listing { Place, fills, headings_of, subtotals_of }
+import ../contents { Place, is_block_for, headings_of, subtotals_of }
 import ../mentions { foot_of }
 import ../pager { Draft, blocks_on, notes_due, notes_on }
 import ../row { note_text_fits }
@@ -13,7 +13,7 @@ import ../sheet { body_of }
 import ../showing { block_fits, line_fits, note_fits, sheet_fits }
 
 pub proof fn block_is_narrow_enough(block: Block, place: Place, grid: Grid) {
-  require fills(block, place), 0 <= place.at < place.row.lines.size
+  require is_block_for(block, place), 0 <= place.at < place.row.lines.size
   require place.row.lines[place.at].fits(grid), amounts_fit(place.row.amounts, grid.columns)
   require every group in place.groups {
     group.labels.fit(grid) and totals_fit(group.totals, grid.columns)

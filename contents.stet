@@ -10,9 +10,9 @@ import ./pager {
 }
 import ./row { Row, WrappedRow, are_rising, is_wrapped, notes_in }
 
-// An accepted row and its groups, whose totals include it. It's in the first `shared` of them with
+// An accepted row and its groups, whose totals include it. It's in the first `kept` of them with
 // the row before, and begins the others.
-pub spec data Entry { row: WrappedRow, groups: List<Group>, shared: Int }
+pub spec data Entry { row: WrappedRow, groups: List<Group>, kept: Int }
 
 // The first `count` groups have these names.
 pub spec fn same_names(groups: [Group], names: [[u8]], count: Int) -> Bool {
@@ -37,12 +37,12 @@ pub spec fn is_labeled(group: Group, depth: Int, format: Format) -> Bool {
 pub spec fn Entry.follows(self, before: [Group], format: Format) -> Bool {
   @groups.size == format.levels.size
     and are_labeled(@groups, format)
-    and 0 <= @shared
-    and same_names(before, names_of(@groups), @shared)
-    and not same_names(before, names_of(@groups), @shared + 1)
+    and 0 <= @kept
+    and same_names(before, names_of(@groups), @kept)
+    and not same_names(before, names_of(@groups), @kept + 1)
     and every depth, group in @groups {
       every index, column in format.grid.columns {
-        earlier = if depth < @shared { total_at(before[depth].totals, index) } else { 0 }
+        earlier = if depth < @kept { total_at(before[depth].totals, index) } else { 0 }
         not column.is_totalled
           or total_at(group.totals, index) == earlier + amount_at(@row.amounts, index)
       }
@@ -106,7 +106,7 @@ pub spec fn Entry.place(self, at: Int, going_on: Int) -> Place {
     row: @row,
     at,
     groups: @groups,
-    begun: if at == 0 { @shared } else { @groups.size },
+    begun: if at == 0 { @kept } else { @groups.size },
     going_on: if at == @row.lines.size - 1 { going_on } else { @groups.size },
   }
 }
@@ -121,7 +121,7 @@ pub spec fn Entry.places(self, going_on: Int) -> [Place] {
 // Every line of every row, where `going_on` groups go on after the last.
 pub spec fn places_of(entries: [Entry], going_on: Int) -> [Place] {
   last = entries.last() else return []
-  places_of(entries[..entries.size - 1], last.shared) + last.places(going_on)
+  places_of(entries[..entries.size - 1], last.kept) + last.places(going_on)
 }
 
 // These are all of the pages of a report of these rows. They have each line of each row once and
@@ -131,7 +131,7 @@ pub spec fn is_report(drafts: [Draft], entries: [Entry], format: Format) -> Bool
   last = drafts.last() else return false
   are_grouped(entries, format)
     and are_numbered(entries, format)
-    and fill(blocks_on(drafts), places_of(entries, 0))
+    and are_blocks_for(blocks_on(drafts), places_of(entries, 0))
     and notes_on(drafts) == notes_due(drafts)
     and come_to_total(0, drafts)
     and (entries.size == 0 or total_is_under_a_row(drafts))
@@ -150,13 +150,13 @@ pub spec fn cents_of_rows(entries: [Entry], index: Int) -> Int {
   entries.sum(entry => amount_at(entry.row.amounts, index))
 }
 
-pub spec fn fill(blocks: [Block], places: [Place]) -> Bool {
-  blocks.size == places.size and every at, block in blocks { fills(block, places[at]) }
+pub spec fn are_blocks_for(blocks: [Block], places: [Place]) -> Bool {
+  blocks.size == places.size and every at, block in blocks { is_block_for(block, places[at]) }
 }
 
 // The block has the headings of the groups that begin there, the line itself, the subtotals of the
 // groups that end there, and its footnotes. On a new page, it repeats the other groups' headings.
-pub spec fn fills(block: Block, place: Place) -> Bool {
+pub spec fn is_block_for(block: Block, place: Place) -> Bool {
   opaque
 
   Place { row, at, groups, begun, going_on } = place
