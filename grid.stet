@@ -1,10 +1,10 @@
 // Lines up titles and figures in the columns of amounts.
 
 import ./amounts { Column }
-import ./measure { adds_up, ascii_is_its_size, width_of, fits, measure }
+import ./measure { adds_up, ascii_is_its_size, fits, measure, width_of }
 import ./showing { lined_up, right_edge }
 
-pub const gutter = 2
+const gutter = 2
 
 // How a line is divided: text on the left, and then each column with a gutter before it.
 pub type Grid {

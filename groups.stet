@@ -7,11 +7,11 @@ import ./amounts {
   totals_fit, zeros,
 }
 import ./block { Block, Parts, Seam, TotalLine, pinned_lines }
-import ./layout { Format, Labels, room_needed }
 import ./contents {
-  Entry, adds_row, are_grouped, are_labeled, are_totals_of, places_of, are_blocks_for, is_block_for,
-  is_labeled, last_notes, note_count, same_names, subtotal_of, subtotals_of,
+  Entry, adds_row, are_blocks_for, are_grouped, are_labeled, are_totals_of, is_block_for,
+  is_labeled, last_notes, note_count, places_of, same_names, subtotal_of, subtotals_of,
 }
+import ./layout { Format, Labels, room_needed }
 import ./mentions { first_mentions_pin_less }
 import ./pager { all_fit_alone, cents_of, never_overflows, one_more_never_overflows }
 import ./row { BadRow, Row, WrappedRow, all_printable, all_utf8, decode, wrap_row }

@@ -1,10 +1,8 @@
 // Divides the paper into columns, and words the lines that don't come from a row.
 
 import ./amounts { Column, ColumnWidth }
-import ./measure {
-  adds_up, all_fit, ascii_is_its_size, width_of, fits, indent_adds_up, is_ascii, measure,
-}
-import ./grid { Grid, gutter, margin }
+import ./grid { Grid, margin }
+import ./measure { adds_up, all_fit, ascii_is_its_size, fits, indent_adds_up, measure, width_of }
 import ./pager
 import ./showing { spans, written_mark }
 import ./wrap { wrap }
@@ -123,25 +121,17 @@ fn column_titles(description: Str, titles: [Text], grid: Grid) -> List<Text> {
   })
 }
 
-spec fn fit_side_by_side(left: Str, right: Str, width: Int) -> Bool {
-  fits(right, width) and fits(left, width - gutter - width_of(right))
-}
+// A page's first line has the title at its left end, and the page's number at its right.
+pub fn Format.title_line(self, page_number: Int) -> Text {
+  claim fits(result, @grid.width)
+  claim spans(result, @title, "Page " + signed_decimal(page_number))
 
-// Puts `left` and `right` at the two ends of a line.
-pub fn spread(left: Str, right: Str, width: u16) -> Text {
-  proved require fit_side_by_side(left, right, width)
-  claim fits(result, width)
-  claim right.size == 0 or spans(result, left, right)
-
-  if right.is_empty() { return left }
-  spec spaces = width - width_of(left) - width_of(right)
-  proof indent_adds_up(spaces - 1, right)
-  proof adds_up(left, repeated_byte(' ', spaces - 1) + right.bytes)
-  "{left}{" ".repeat(space_between(left, right, width))}{right}"
-}
-
-fn space_between(left: Str, right: Str, width: u16) -> Int {
-  width - measure(left) - measure(right)
+  label = "Page {page_number}"
+  spaces = @grid.width - measure(@title) - label.size
+  proof ascii_is_its_size(label)
+  proof indent_adds_up(spaces - 1, label)
+  proof adds_up(@title, repeated_byte(' ', spaces - 1) + label.bytes)
+  "{@title}{" ".repeat(spaces)}{label}"
 }
 
 // The lines that name a group: where it begins, at the top of a later page, and where it ends.

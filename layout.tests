@@ -68,7 +68,8 @@ test "a title may be empty, and one column's may be taller than the other's" {
 }
 
 test "the title line is measured by its width, and not in bytes" {
-  expect spread("Côte 中", "1.00", 14) == "Côte 中   1.00"
+  format = Format(Layout { ..plain_layout(50, 20, []), title: "Côte 中" })
+  expect format.title_line(12) == "Côte 中{" ".repeat(36)}Page 12"
 }
 
 test "the header has every word of each title, in order" (title: Count, left: Count, right: Count) {

@@ -4,13 +4,13 @@ part proofs/page
 
 import ./amounts { Money, amount_text, totals_fit }
 import ./block { Line, NoteLine }
-import ./measure { adds_up, all_fit, ascii_is_its_size, fits }
 import ./grid { Grid }
-import ./layout { Format, mark, spread }
+import ./layout { Format, mark }
+import ./measure { adds_up, all_fit, ascii_is_its_size, fits }
 import ./pager { Draft }
 import ./showing {
   line_fits, lines_of, note_fits, sheet_fits, shows, shows_brought, shows_carried, shows_line,
-  shows_note, shows_rule, shows_total, written_mark, written_marks,
+  shows_note, shows_rule, shows_total, written_marks,
 }
 
 pub data Page {
@@ -43,8 +43,7 @@ pub fn print(draft: Draft, format: Format) -> Page {
   sheet = draft.sheet
   grid = format.grid
   proof ascii_is_its_size("")
-  proof ascii_is_its_size("Page " + signed_decimal(draft.number))
-  var lines: List<Text> = [spread(format.title, "Page {draft.number}", grid.width)]
+  var lines: List<Text> = [format.title_line(draft.number)]
   lines.extend(format.header)
   lines.push(top_line(draft, grid))
   lines.append(sheet.body.map(line => body_line(line, grid)))

@@ -2,9 +2,9 @@
 // that are carried forward, and footnotes.
 
 import ./amounts { Money, adds_amounts, are_zero, total_at }
+import ./contents { adds_row, are_numbered, is_report }
 import ./groups { Grouper }
 import ./layout { BadLayout, Format, Layout, are_as_given }
-import ./contents { adds_row, are_numbered, is_report }
 import ./page { Page, is_page_of, print }
 import ./pager { Draft, Pager }
 import ./row { BadRow, Row }

@@ -5,14 +5,14 @@ part proofs/figures, proofs/report
 
 import ./amounts { Money, total_at, totals_fit }
 import ./block { Block, Line, Note, in_full, mentioned, notes_of, started }
-import ./measure { adds_up, ascii_is_its_size, width_of, is_ascii }
+import ./contents {
+  Entry, Place, adds_row, all_notes, are_blocks_for, are_grouped, are_totals_of, is_block_for,
+  is_report, last_notes, note_count, places_of,
+}
 import ./grid { Grid }
 import ./groups { Group }
 import ./layout { Format }
-import ./contents {
-  Entry, Place, adds_row, all_notes, last_notes, note_count, are_grouped, are_totals_of, places_of,
-  are_blocks_for, is_block_for, is_report,
-}
+import ./measure { adds_up, ascii_is_its_size, is_ascii, width_of }
 import ./mentions { foot_of }
 import ./page { Page, is_page_of }
 import ./pager { Draft, blocks_on, notes_on }
@@ -21,9 +21,7 @@ import ./showing {
   line_fits, lined_up, lines_of, right_edge, shows, shows_line, shows_total, written,
   written_amounts, written_marks, written_totals,
 }
-import ./proofs/marks {
-  each_is_there_once, foot_has_every_number, numbers_are_unique, one_note_per_number,
-}
+import ./proofs/marks { each_is_there_once, foot_has_every_number, numbers_are_unique }
 
 // If one page's text carries totals forward, there's a next page, and its text brings the same
 // totals forward.

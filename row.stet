@@ -4,9 +4,9 @@ part proofs/row
 
 import ./amounts { Money }
 import ./block { Note, pinned_lines }
-import ./measure { adds_up, all_fit, ascii_is_its_size, width_of, fits, measure }
 import ./grid { Grid }
 import ./layout { Format, mark }
+import ./measure { adds_up, all_fit, ascii_is_its_size, fits, measure, width_of }
 import ./showing { written_mark, written_marks }
 
 // Text is UTF-8. The library copies what it keeps, so the caller may reuse its buffers.

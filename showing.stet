@@ -3,9 +3,9 @@
 
 import ./amounts { Money, amounts_fit, total_at, totals_fit }
 import ./block { Block, Line, NoteLine }
-import ./measure { all_fit, width_of, fits }
 import ./grid { Grid }
 import ./layout { Format }
+import ./measure { all_fit, fits, width_of }
 import ./pager { Draft }
 import ./row { note_text_fits }
 import ./sheet { Sheet }

@@ -1,7 +1,7 @@
 // Turns text from a database into lines that are safe to print, and that fit a given width.
 
 import unicode
-import ./measure { adds_up, all_fit, ascii_is_its_size, width_of, fits, measure }
+import ./measure { adds_up, all_fit, ascii_is_its_size, fits, measure, width_of }
 
 // Returns the words of `text`, in lines no wider than `width`. A line feed starts a new line.
 // No line is blank, since a blank line of a row could leave a heading as the last thing to be seen

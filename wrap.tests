@@ -45,18 +45,13 @@ test "control characters never reach the printer" {
 
 type Width = Int where 2 <= it <= 12
 
-fn letters(text: Str) -> List<Char> {
-  text.char_list().filter(c => unicode.is_letter(c) and is_visible(c))
-}
-
-test "any text fits, and keeps all of its letters" (text: Text, width: Width) {
+test "any text fits, and is safe to print" (text: Text, width: Width) {
   lines = wrap(text, width)
   expect lines.all(line => display_width(line) <= width)
   expect lines.all(line => not line.chars.any(c => c.is_unsafe_to_print()))
-  expect letters(lines.join("")) == letters(text)
 }
 
-// Wrapping is what the proofs take on trust, so this one looks at digits and punctuation too.
+// Wrapping is what the proofs take on trust, so this looks at all that takes ink.
 test "any text keeps all that can be seen of it, in order, and no line is blank" (
   text: Text,
   width: Width,

@@ -1,10 +1,10 @@
 // Follows each footnote's number from the row that took it to the feet of the pages.
 
 import ../block { Block, Note, notes_of, numbers_of }
-import ../layout { Format }
 import ../contents { Entry, adds_row, all_notes, are_numbered, last_notes, note_count }
+import ../layout { Format }
 import ../mentions { first_mentions, foot_of, without_repeats }
-import ../row { Row, are_rising, is_wrapped, marks_rise }
+import ../row { Row, is_wrapped, marks_rise }
 
 pub proof fn next_row_is_numbered(before: [Entry], row: Row, format: Format, after: [Entry]) {
   require are_numbered(before, format), adds_row(before, row, format, after)

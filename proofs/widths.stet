@@ -2,10 +2,10 @@
 
 import ../amounts { amounts_fit, totals_fit }
 import ../block { Block, Note, in_full, notes_of }
-import ../measure { all_fit, fits }
+import ../contents { Place, headings_of, is_block_for, subtotals_of }
 import ../grid { Grid }
 import ../groups { Group }
-import ../contents { Place, is_block_for, headings_of, subtotals_of }
+import ../measure { all_fit }
 import ../mentions { foot_of }
 import ../pager { Draft, blocks_on, notes_due, notes_on }
 import ../row { note_text_fits }
