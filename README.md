@@ -242,7 +242,7 @@ pass these checks.
 | row.stet, groups.stet | Turn rows into blocks, with headings, subtotals and footnotes |
 | block.stet, sheet.stet | What can't be split, and what's on one page. Their types keep the rules |
 | mentions.stet | Picks out the footnotes that a page doesn't have yet |
-| breaks.stet, pager.stet | Choose where each page ends, and hold blocks until then |
+| fill.stet, breaks.stet, pager.stet | Choose where each page ends, and hold blocks until then |
 | page.stet | Writes a page as text |
 | contents.stet, showing.stet, proved.stet | Say what a report has to be. Only proofs use them |
 | proofs/ | Lemmas, and the proofs that took a long search |

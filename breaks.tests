@@ -8,7 +8,7 @@ fn line_with_note(note_height: Int) -> List<Block> {
   [Block(Parts { text: "Pumps", notes: [footnote(1, List.filled(note_height, "a"))] })]
 }
 
-fn on_page_of_20(blocks: [Block]) -> Int { choose_break(Fill {}, blocks, 20) }
+fn on_page_of_20(blocks: [Block]) -> Int { choose_break(0, blocks, 20) }
 
 test "a page is filled if one break is as good as another" {
   expect on_page_of_20(lines(21, :rows)) == 20
@@ -61,14 +61,14 @@ test "a shared footnote that just fits under one row is kept whole, since that's
 
 test "a page that has the end of a footnote takes no blocks, if that's cheaper" {
   long_row = lines(1, :rows) + lines(29, :inside_row)
-  expect choose_break(Fill { notes: 11 }, long_row, 20) == 0
-  expect choose_break(Fill { notes: 10 }, long_row, 20) == 9
+  expect choose_break(11, long_row, 20) == 0
+  expect choose_break(10, long_row, 20) == 9
 }
 
 test "an empty page takes blocks, even if ending above them would be cheaper" {
-  expect choose_break(Fill {}, lines(1, :outer_groups) + lines(9, :inside_row), 3) == 3
+  expect choose_break(0, lines(1, :outer_groups) + lines(9, :inside_row), 3) == 3
 }
 
 test "a page that's full of an earlier footnote takes no blocks" {
-  expect choose_break(Fill { notes: 19 }, lines(1, :rows), 20) == 0
+  expect choose_break(19, lines(1, :rows), 20) == 0
 }

@@ -62,6 +62,7 @@ fn LongWord.piece_ends(self) -> List<Int> {
 fn LongWord.push_fitting(self, edit parts: List<Text>, start: Int, end: Int) {
   proved require not @text.has('\n') and all_fit(parts, @width)
   decreases end - start
+  claim terminates
   claim all_fit(parts, @width)
 
   part = @text[start..end]

@@ -48,7 +48,7 @@ pub fn print(draft: Draft, format: Format) -> Page {
   lines.push(top_line(draft, grid))
   lines.append(sheet.body.map(line => body_line(line, grid)))
   lines.push(bottom_line(draft, grid))
-  lines.grow_by(sheet.room - sheet.fill().height(), "")
+  lines.grow_by(sheet.blank_lines(), "")
   if sheet.notes.first() is some(first) { lines.push(note_rule(first)) }
   lines.append(sheet.notes.map(note_line))
 

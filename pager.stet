@@ -4,9 +4,10 @@ part proofs/pager
 
 import ./amounts { Column, Money, amount_at, are_zero, overflows, total_at, totals_fit, zeros }
 import ./block { Block, NoteLine, Tail, in_full, starting_lines }
-import ./breaks { body_after, can_start, choose_break, is_best_break, more_notes_pin_more }
-import ./mentions { Mentions, foot_of, notes_added }
-import ./sheet { Fill, Sheet }
+import ./breaks { can_start, choose_break, is_best_break }
+import ./fill { Fill, body_after, more_notes_pin_more }
+import ./mentions { foot_of, notes_added }
+import ./sheet { Sheet }
 
 // The page with the last row has the report's total, and carries nothing forward. Any pages after
 // that one have just the end of a footnote.
@@ -26,9 +27,8 @@ pub type Pager {
   // The end of a footnote that started on an earlier page.
   tail: Tail = Tail {},
   blocks: List<Block> = [],
-  // How full a page would be with `tail` and `blocks`, and the footnotes that it would mention.
-  fill: Fill = Fill {},
-  mentions: Mentions = Mentions(),
+  // How full a page would be with `tail` and `blocks`.
+  fill: Fill = Fill(0),
 } where room >= least_room
   claim all_fit_alone(@blocks, @room) and totals_fit(@carried, @columns)
   claim every index, column in @columns {
@@ -36,12 +36,11 @@ pub type Pager {
   }
   // However long the report, no more than a page of blocks is held, and the one that overflows it.
   claim @blocks.size <= @room + 1
-  claim @blocks.size <= @fill.body
-  claim if @blocks.size == 0 and @tail.lines.size == 0 { @fill.height() == 0 }
+  claim @fill.left_over == @tail.lines.size and identical(@fill.blocks, @blocks)
 
 // A block that no page had room for would hold up the report forever.
 pub spec fn all_fit_alone(blocks: [Block], room: Int) -> Bool {
-  every block in blocks { can_start(Fill {}, [], block, room) }
+  every block in blocks { can_start(0, [], block, room) }
 }
 
 // The total of the blocks, in the column at `index`.
@@ -192,7 +191,7 @@ pub fn Pager.add(edit self, take blocks: List<Block>) -> List<Draft> {
       one_more_never_overflows(total_at(@carried, index), @blocks, block, index, column)
     }
 
-    @fill = @fill.with_block(block, @mentions.add(block.notes))
+    @fill.add(block)
     @blocks.push(block)
   }
 
@@ -244,8 +243,7 @@ pub fn Pager.finish(take self, take blocks: List<Block>) -> List<Draft> {
   drafts
 }
 
-// The end of an earlier footnote is placed first, so that footnotes stay in order and can't pile
-// up.
+// Makes the next page from what's held, and keeps what doesn't go on it.
 fn Pager.next_sheet(edit self) -> Sheet {
   claim result.brought_forward == old @carried and result.carried_forward == @carried
   claim result.room == @room and @room == old @room and @page_count == old @page_count + 1
@@ -254,7 +252,7 @@ fn Pager.next_sheet(edit self) -> Sheet {
   claim identical(result.blocks + @blocks, old @blocks)
   claim result.notes + @waiting_notes()
     == (old self).waiting_notes() + in_full(foot_of(result.blocks))
-  spec left_over = Fill { notes: min(old @tail.lines.size, old @room - 1) }
+  spec left_over = min(old @tail.lines.size, old @room - 1)
   claim is_best_break(left_over, old @blocks, @room, result.blocks.size)
 
   // A footnote only runs on from a page that's full.
@@ -266,11 +264,12 @@ fn Pager.next_sheet(edit self) -> Sheet {
     @tail.lines.size < old @tail.lines.size or (@blocks.size == 0 and @tail.lines.size == 0)
   }
 
+  // The end of an earlier footnote is placed first, so that footnotes stay in order and can't pile
+  // up. If some of it is still left, it has filled the page, which then takes no blocks.
   var sheet = Sheet(@room, @columns, @carried)
   sheet.continue_note(edit @tail)
-  start = sheet.fill()
-  prove start == left_over
-  count = choose_break(start, @blocks, @room)
+  prove sheet.notes.size == left_over
+  count = choose_break(sheet.notes.size, @blocks, @room)
   for at in 0..count {
     invariant every index, column in @columns {
       if column.is_totalled {
@@ -279,16 +278,15 @@ fn Pager.next_sheet(edit self) -> Sheet {
       }
     }
 
-    invariant sheet.body.size == body_after(start, @blocks[..at])
-    invariant sheet.notes.size == start.notes + starting_lines(foot_of(@blocks[..at]))
+    invariant sheet.body.size == body_after(@blocks[..at])
+    invariant sheet.notes.size == left_over + starting_lines(foot_of(@blocks[..at]))
     invariant sheet.notes.size + @tail.lines.size
       == old @tail.lines.size + foot_of(@blocks[..at]).sum(note => note.lines.size)
     invariant identical(sheet.blocks, @blocks[..at])
     invariant sheet.notes + @tail.rest() == (old @tail).rest() + in_full(foot_of(@blocks[..at]))
 
-    // An earlier page's footnote that's still running has filled this one, and left it no blocks.
-    prove can_start(start, @blocks[..at], @blocks[at], @room)
-    prove start.notes == old @tail.lines.size
+    prove can_start(left_over, @blocks[..at], @blocks[at], @room)
+    prove left_over == old @tail.lines.size
     proof more_notes_pin_more(foot_of(@blocks[..at]), notes_added(@blocks[..at], @blocks[at]))
     prove every index, column in @columns {
       not overflows(sheet.carried_forward, @blocks[at].amounts, @columns, index)
@@ -300,6 +298,7 @@ fn Pager.next_sheet(edit self) -> Sheet {
     sheet.place(@blocks[at], edit @tail)
   }
 
+  // The page's own last footnote has only been started. It gets the room that the blocks have left.
   sheet.continue_note(edit @tail)
   prove every index, column in @columns {
     never_overflows(total_at(sheet.carried_forward, index), @blocks[count..], index, column)
@@ -310,16 +309,6 @@ fn Pager.next_sheet(edit self) -> Sheet {
   @blocks.remove_range(0, count)
   @page_count += 1
   @carried = sheet.carried_forward
-  @mentions = Mentions()
-  @fill = fill_of(@tail, @blocks, edit @mentions)
+  @fill = Fill.of(@tail.lines.size, @blocks)
   sheet
-}
-
-fn fill_of(tail: Tail, blocks: [Block], edit mentions: Mentions) -> Fill {
-  claim result.body >= blocks.size
-  claim if blocks.size == 0 { result == Fill { notes: tail.lines.size } }
-
-  var fill = Fill { notes: tail.lines.size }
-  for block in blocks { fill = fill.with_block(block, mentions.add(block.notes)) }
-  fill
 }

@@ -3,31 +3,10 @@
 
 import ./amounts { Column, Money, add_amounts, adds_amounts, overflows, total_at, totals_fit }
 import ./block {
-  Block, Line, Note, NoteLine, Tail, cents_in, in_full, mentioned, notes_of, numbers_of,
-  start_notes, started, starting_lines, strands_nothing,
+  Block, Line, NoteLine, Tail, cents_in, in_full, mentioned, notes_of, numbers_of, start_notes,
+  started, starting_lines, strands_nothing,
 }
 import ./mentions { Mentions, adds_first_marks, notes_added, without_repeats }
-
-// How many lines a page's body and footnotes take. Of the last footnote to start on it, only the
-// first line is counted in `notes`, and the rest in `may_run_on`.
-pub data Fill { body: Size = 0, notes: Size = 0, may_run_on: Size = 0 }
-
-// There's a rule above the footnotes, if there are any.
-pub fn Fill.least_height(self) -> Int {
-  @body + if @notes == 0 { 0 } else { @notes + 1 }
-}
-
-pub fn Fill.height(self) -> Int { @least_height() + @may_run_on }
-
-// Adds `block`, and the footnotes that it's the first on the page to mention.
-pub fn Fill.with_block(self, block: Block, added: [Note]) -> Fill {
-  above = if @body == 0 { block.repeated.size } else { @body }
-  body = above + block.lines.size
-  last = added.last() else return Fill { ..self, body }
-  all_notes = @notes + @may_run_on + added.sum(note => note.lines.size)
-  may_run_on = last.lines.size - 1
-  Fill { body, notes: all_notes - may_run_on, may_run_on }
-}
 
 pub type Sheet {
   // The lines that the body and the footnotes share.
@@ -67,7 +46,10 @@ pub fn Sheet.new(room: Size, columns: [Column], brought_forward: [Money]) -> She
   Sheet { room, columns, brought_forward, carried_forward: brought_forward }
 }
 
-pub fn Sheet.fill(self) -> Fill { Fill { body: @body.size, notes: @notes.size } }
+// The room that's left. There's a rule above the footnotes, if there are any.
+pub fn Sheet.blank_lines(self) -> Int {
+  @room - @body.size - if @notes.is_empty() { 0 } else { @notes.size + 1 }
+}
 
 // Moves as much of `tail` to the foot of the page as there's room for.
 pub fn Sheet.continue_note(edit self, edit tail: Tail) {

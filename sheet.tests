@@ -1,5 +1,5 @@
 import ./amounts { totalled }
-import ./block { Parts, footnote }
+import ./block { Note, Parts, footnote }
 
 fn line(amount: Money, take note_lines: List<Text> = []) -> Block {
   notes: List<Note> = if note_lines.is_empty() { [] } else { [footnote(1, note_lines)] }
@@ -25,17 +25,10 @@ test "a footnote fills the page, and the rest goes on the next" {
   first.place(line(1, ["a", "b", "c"]), edit tail)
   first.continue_note(edit tail)
   expect first.notes.map(line => line.text) == ["a", "b"]
-  expect first.fill().height() == 5
+  expect first.blank_lines() == 0
 
   var second = Sheet(5, [totalled(26)], [1])
   second.continue_note(edit tail)
   expect second.notes == [NoteLine { number: 1, is_first: false, text: "c" }]
   expect tail.lines.is_empty()
-}
-
-test "a block's height is known before it's placed" {
-  block = line(1, ["a", "b", "c"])
-  expect Fill {}.with_block(block, block.notes) == Fill { body: 2, notes: 1, may_run_on: 2 }
-  expect Fill {}.with_block(block, block.notes).height() == 6
-  expect Fill { body: 4 }.with_block(line(1), []).height() == 5
 }

@@ -2,36 +2,28 @@
 
 part of breaks
 
-// Footnotes that are added pin all of those before them.
-pub proof fn more_notes_pin_more(foot: [Note], added: [Note]) {
-  claim starting_lines(foot + added) >= starting_lines(foot)
-  claim if added.last() is some(last) {
-    starting_lines(foot + added)
-      == foot.sum(note => note.lines.size)
-        + added.sum(note => note.lines.size)
-        - (last.lines.size - 1)
-  } else {
-    starting_lines(foot + added) == starting_lines(foot)
-  }
-}
-
 // Once a block can't start on a page, no later one can.
-proof fn stays_too_full(start: Fill, blocks: [Block], room: Int, at: Int, later: Int) {
-  require 0 <= at <= later < blocks.size, not can_start(start, blocks[..at], blocks[at], room)
+proof fn stays_too_full(left_over: Int, blocks: [Block], room: Int, at: Int, later: Int) {
+  require 0 <= at <= later < blocks.size, not can_start(left_over, blocks[..at], blocks[at], room)
   decreases later
-  claim not can_start(start, blocks[..later], blocks[later], room)
+  claim not can_start(left_over, blocks[..later], blocks[later], room)
 
   if later > at {
-    stays_too_full(start, blocks, room, at, later - 1)
+    stays_too_full(left_over, blocks, room, at, later - 1)
     foot_grows(blocks, later - 1)
     more_notes_pin_more(foot_of(blocks[..later]), notes_added(blocks[..later], blocks[later]))
   }
 }
 
-// Nor do all of the blocks fit.
-proof fn all_are_too_tall(start: Fill, blocks: [Block], room: Int, at: Int) {
-  require 0 <= at < blocks.size, not can_start(start, blocks[..at], blocks[at], room)
-  claim height_after(start, blocks) > room
+// Nor can the page end below it, or take all of the blocks.
+proof fn no_later_end(left_over: Int, blocks: [Block], room: Int, at: Int) {
+  require 0 <= at < blocks.size, not can_start(left_over, blocks[..at], blocks[at], room)
+  claim every count in at + 1..blocks.size + 1 { not can_end(left_over, blocks, room, count) } by {
+    stays_too_full(left_over, blocks, room, at, count - 1)
+    foot_grows(blocks, count - 1)
+  }
 
-  stays_too_full(start, blocks, room, at, blocks.size - 1)
+  claim height_after(left_over, blocks) > room
+
+  stays_too_full(left_over, blocks, room, at, blocks.size - 1)
 }
