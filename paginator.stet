@@ -3,7 +3,7 @@
 
 import ./amounts { Money, adds_amounts, are_zero, total_at }
 import ./contents { adds_row, are_numbered, is_report }
-import ./groups { Grouper }
+import ./grouper { Grouper }
 import ./layout { BadLayout, Format, Layout, are_as_given }
 import ./page { Page, is_page_of, print }
 import ./pager { Draft, Pager }

@@ -1,6 +1,6 @@
-// The lemmas behind groups.stet.
+// The lemmas behind grouper.stet.
 
-part of groups
+part of grouper
 
 // Wherever groups begin and end, a line has no more labels than `label_lines` allows for.
 proof fn labels_fit(groups: [Group], begun: Int, going_on: Int) {

@@ -1,0 +1,360 @@
+// Takes rows one at a time, and turns those that it accepts into blocks.
+
+part proofs/grouper
+
+import ./amounts {
+  Column, Money, add_amounts, adds_amounts, amount_at, amounts_fit, overflows, total_at, totals_fit,
+  zeros,
+}
+import ./block { Block, Parts, Seam, TotalLine, pinned_lines }
+import ./contents {
+  Entry, adds_row, are_blocks_for, are_grouped, are_labeled, are_totals_of, is_block_for,
+  last_notes, note_count, places_of, same_names, subtotal_of, subtotals_of,
+}
+import ./groups { Group, Groups, continued_headings, new_groups }
+import ./layout { Format, room_needed }
+import ./mentions { first_mentions_pin_less }
+import ./pager { all_fit_alone, cents_of, never_overflows, one_more_never_overflows }
+import ./row { BadRow, Row, WrappedRow, all_printable, all_utf8, wrap_row }
+import ./showing { block_fits }
+import ./proofs/widths { block_is_narrow_enough }
+
+// A row waits for the next one, which shows whether subtotals go below it. It's in the first
+// `kept` of its groups with the row before, and begins the others.
+type HeldRow { row: WrappedRow, kept: Size, is_second_in_group: Bool }
+
+pub type Grouper {
+  pub readonly format: ProofOnly<Format>,
+  // The held row's groups.
+  groups: Groups = Groups(),
+  held: HeldRow? = none,
+  // The totals of the rows so far, including the held one.
+  pub readonly totals: List<Money>,
+  note_count: Int = 0,
+  // The rows that have been accepted, and the blocks that have been returned for them.
+  pub readonly entries: ProofOnly<List<Entry>> = proof_only([]),
+  pub readonly blocks: ProofOnly<List<Block>> = proof_only([]),
+}
+  // The held row is the last entry, and `blocks` has every line of the others.
+  claim are_grouped(@entries, @format)
+  claim match @entries.last() {
+    none => @held is none and @blocks.size == 0
+    some(last) => {
+      @held is some(held)
+        and last == Entry { row: held.row, groups: @groups.open, kept: held.kept }
+        and are_blocks_for(@blocks, places_of(@entries[..@entries.size - 1], last.kept))
+    }
+  }
+  claim are_totals_of(@totals, @entries, @format.grid.columns)
+  claim every index, column in @format.grid.columns {
+    if column.is_totalled and @held is some(held) {
+      column.holds(total_at(@totals, index) - amount_at(held.row.amounts, index))
+    }
+  }
+  claim @note_count == note_count(@entries)
+  claim all_printable(last_notes(@entries), @format.grid)
+  claim are_labeled(@groups.open, @format)
+  claim @groups.open.size == if @held is none { 0 } else { @format.levels.size }
+  // What has been accepted fits the paper's height, and its width.
+  claim if @held is some(held) {
+    held.kept <= @groups.open.size and fits_page(held.row, @groups.open, @format.room)
+  }
+  claim every group in @groups.open { group.labels.fit(@format.grid) }
+  claim if @held is some(held) {
+    every line in held.row.lines { line.fits(@format.grid) }
+  }
+  claim totals_fit(@totals, @format.grid.columns)
+  claim every group in @groups.open { totals_fit(group.totals, @format.grid.columns) }
+  claim if @held is some(held) { amounts_fit(held.row.amounts, @format.grid.columns) }
+  claim every block in @blocks { block_fits(block, @format.grid) }
+
+pub fn Grouper.new(format: Format) -> Grouper {
+  Grouper { format: proof_only(format), totals: zeros(format.grid.columns) }
+}
+
+pub spec fn Grouper.held_cents(self, index: Int) -> Int {
+  if @held is some(held) { amount_at(held.row.amounts, index) } else { 0 }
+}
+
+// The blocks have the held row's amounts, and the totals fit their columns after each of them.
+pub spec fn Grouper.hands_on(self, blocks: [Block]) -> Bool {
+  every index, column in @format.grid.columns {
+    cents_of(blocks, index) == @held_cents(index)
+      and never_overflows(total_at(@totals, index) - @held_cents(index), blocks, index, column)
+  }
+}
+
+// Each line of the row fits on one page with all of its groups' labels and the gap after them, a
+// rule, the footnotes that it pins, and the first line of its last one.
+spec fn fits_page(row: WrappedRow, groups: [Group], room: Int) -> Bool {
+  labels = label_lines(groups)
+  every line in row.lines {
+    labels + min(labels, 1) + 3 + pinned_lines(line.notes) <= room
+  }
+}
+
+spec fn label_lines(groups: [Group]) -> Int {
+  groups.sum(group => {
+    max(group.labels.heading.size, group.labels.continued.size) + group.labels.subtotal.size
+  })
+}
+
+// Whether `fault` is true of `row`, as the next row of the report.
+pub spec fn Grouper.has_fault(self, row: Row, fault: BadRow) -> Bool {
+  match fault {
+    :wrong_group_count => row.groups.size != @format.levels.size
+    :not_utf8 => not (all_utf8(row.groups) and is_utf8(row.description) and all_utf8(row.footnotes))
+    :names_too_long => {
+      labels = range_list(0, row.groups.size).sum(depth => name_lines(@format, row.groups, depth))
+      labels + min(labels, 1) + 3 > @format.room
+    }
+    :wrong_amount_count => row.amounts.size != @format.grid.columns.size
+    :amount_too_wide(index) => is_first_too_wide(row.amounts, @format.grid.columns, index)
+    :total_too_large(index) => {
+      amounts_fit(row.amounts, @format.grid.columns)
+        and @would_overflow(row, index)
+        and every left in 0..index { not @would_overflow(row, left) }
+    }
+  }
+}
+
+spec fn is_first_too_wide(amounts: [Money?], columns: [Column], index: Int) -> Bool {
+  0 <= index < columns.size
+    and not columns[index].holds(amount_at(amounts, index))
+    and every left in 0..index { columns[left].holds(amount_at(amounts, left)) }
+}
+
+// In this column, the row would overflow the report's total, or that of a group that goes on.
+spec fn Grouper.would_overflow(self, row: Row, index: Int) -> Bool {
+  overflows(@totals, row.amounts, @format.grid.columns, index)
+    or any depth in 0..min(@groups.open.size, row.groups.size) {
+      same_names(@groups.open, row.groups, depth + 1)
+        and overflows(@groups.open[depth].totals, row.amounts, @format.grid.columns, index)
+    }
+}
+
+spec fn name_lines(format: Format, names: [[u8]], depth: Int) -> Int {
+  if 0 <= depth < min(names.size, format.levels.size)
+      and names[depth].utf8() is some(name)
+      and format.labels(depth, name) returns _ {
+    labels = format.labels(depth, name)
+    max(labels.heading.size, labels.continued.size) + labels.subtotal.size
+  } else {
+    0
+  }
+}
+
+// Holds `row`, and returns the blocks of the row before it.
+pub fn Grouper.push(edit self, row: Row, format: Format) -> List<Block> fails BadRow {
+  proved require identical(format, @format)
+  claim identical(@format, old @format)
+  claim if succeeds { all_fit_alone(result, format.room) }
+  claim if fails BadRow(fault) { (old self).has_fault(row, fault) }
+  claim if succeeds {
+    every fault: BadRow { not (old self).has_fault(row, fault) }
+  }
+
+  claim if fails { identical(self, old self) }
+  claim if succeeds {
+    adds_amounts(old @totals, row.amounts, format.grid.columns, @totals)
+  }
+
+  claim if succeeds {
+    every index: Int { @held_cents(index) == amount_at(row.amounts, index) }
+  }
+
+  claim if succeeds { (old self).hands_on(result) }
+  claim if succeeds { adds_row(old @entries, row, format, @entries) }
+  claim if succeeds { identical(@blocks, old @blocks + result) }
+
+  if row.groups.size != format.levels.size { fail :wrong_group_count }
+  kept = @groups.kept_by(row.groups)
+  opened = new_groups(row.groups, kept, format)
+  label_count = @groups.open[..kept].sum(label_height) + opened.sum(label_height)
+  prove label_count == label_lines(@groups.open[..kept] + opened)
+  proof labels_are_of_names(@groups.open[..kept] + opened, row.groups, format)
+  spare_lines = format.room - room_needed(label_count)
+  if spare_lines < 0 { fail :names_too_long }
+
+  above = @held?.row.notes() else []
+  wrapped = wrap_row(row, format, above, @note_count, spare_lines)
+  columns = format.grid.columns
+  check_amounts(row.amounts, columns)
+  check_totals(@totals, @groups.open[..kept], row.amounts, columns)
+
+  blocks = @held_blocks(kept)
+  @groups.move_on(kept, opened)
+  @groups.add(row.amounts, columns)
+  add_amounts(edit @totals, row.amounts, columns)
+  @note_count += wrapped.new_note_count(@note_count)
+  is_second_in_group = kept == @groups.open.size and @held is some(before) and before.kept < kept
+  spec entry = Entry { row: wrapped, groups: @groups.open, kept }
+  prove entry.follows(old @groups.open, format)
+  prove are_blocks_for(@blocks + blocks, places_of(@entries, kept))
+  @entries = proof_only(@entries + [entry])
+  @blocks = proof_only(@blocks + blocks)
+  @held = HeldRow { row: wrapped, kept, is_second_in_group }
+  blocks
+}
+
+// Ends every group, and returns the blocks of the last row.
+pub fn Grouper.finish(take self) -> List<Block> {
+  claim (old self).hands_on(result)
+  claim all_fit_alone(result, old @format.room)
+  claim are_blocks_for(old @blocks + result, places_of(old @entries, 0))
+  claim old @entries.size == 0 or result.size > 0
+  claim every block in old @blocks + result { block_fits(block, old @format.grid) }
+
+  @held_blocks(0)
+}
+
+fn check_amounts(amounts: [Money?], columns: [Column]) fails BadRow {
+  claim succeeds == amounts_fit(amounts, columns)
+  claim if fails BadRow(fault) {
+    if amounts.size == columns.size {
+      fault is :amount_too_wide(index) and is_first_too_wide(amounts, columns, index)
+    } else {
+      fault is :wrong_amount_count
+    }
+  }
+
+  if amounts.size != columns.size { fail :wrong_amount_count }
+  for index, column in columns {
+    if amounts[index] is some(amount) and not column.has_room_for(amount) {
+      fail :amount_too_wide(index)
+    }
+  }
+}
+
+// A group that the row begins needs no check, since its totals will be the row's own amounts.
+fn check_totals(totals: [Money], going_on: [Group], amounts: [Money?], columns: [Column])
+    fails BadRow {
+  proved require totals_fit(totals, columns) and amounts.size == columns.size
+  proved require every group in going_on { totals_fit(group.totals, columns) }
+  claim if succeeds {
+    every index in 0..columns.size { not any_overflows(totals, going_on, amounts, columns, index) }
+  }
+
+  claim if fails BadRow(fault) {
+    fault is :total_too_large(index)
+      and any_overflows(totals, going_on, amounts, columns, index)
+      and every left in 0..index { not any_overflows(totals, going_on, amounts, columns, left) }
+  }
+
+  for index, column in columns {
+    if not column.is_totalled { continue }
+    amount = amounts[index] else continue
+    has_room = column.has_room_for_sum(totals[index], amount)
+      and going_on.all(group => column.has_room_for_sum(group.totals[index], amount))
+    if not has_room { fail :total_too_large(index) }
+  }
+}
+
+spec fn any_overflows(
+  totals: [Money],
+  groups: [Group],
+  amounts: [Money?],
+  columns: [Column],
+  index: Int,
+) -> Bool {
+  overflows(totals, amounts, columns, index)
+    or any group in groups { overflows(group.totals, amounts, columns, index) }
+}
+
+fn label_height(group: Group) -> Int { group.labels.height() }
+
+// Returns a block for each line of the held row, after which only the first `going_on` groups go
+// on.
+fn Grouper.held_blocks(self, going_on: Size) -> List<Block> {
+  require going_on <= @groups.open.size
+  claim @hands_on(result)
+  claim all_fit_alone(result, @format.room)
+  claim every block in result { block_fits(block, @format.grid) }
+  claim are_blocks_for(
+    result,
+    if @entries.last() is some(last) { last.places(going_on) } else { [] },
+  )
+
+  held = @held else return []
+  spec entry = @entries[@entries.size - 1]
+  var blocks = List<Block>()
+  for at, line in held.row.lines {
+    invariant every index in 0..@format.grid.columns.size {
+      cents_of(blocks, index) == if at == held.row.lines.size { @held_cents(index) } else { 0 }
+    }
+
+    invariant every index, column in @format.grid.columns {
+      never_overflows(total_at(@totals, index) - @held_cents(index), blocks, index, column)
+    }
+
+    invariant all_fit_alone(blocks, @format.room)
+    invariant every block in blocks { block_fits(block, @format.grid) }
+    invariant are_blocks_for(blocks, entry.places(going_on)[..at])
+
+    seam: Seam = if at == 0 { held.seam_above(@groups.open.size, going_on) } else { :inside_row }
+    var parts = Parts { seam, repeated: @groups.repeated, text: line.text, notes: line.notes }
+    if at == 0 and held.kept < @groups.open.size {
+      parts.repeated = continued_headings(@groups.open[..held.kept])
+      parts.headings = @groups.open[held.kept..].flat_map(group => group.labels.heading)
+    }
+
+    if at == held.row.lines.size - 1 {
+      parts.amounts = held.row.amounts
+      parts.subtotals = subtotals(@groups.open[going_on..])
+    }
+
+    proof labels_fit(@groups.open, if at == 0 { held.kept } else { @groups.open.size }, going_on)
+    prove parts.repeated.size + parts.headings.size + parts.subtotals.size
+      <= label_lines(@groups.open)
+    block = Block(parts)
+    proof first_mentions_pin_less([], block.notes)
+    prove is_block_for(block, entry.place(at, going_on))
+    proof block_is_narrow_enough(block, entry.place(at, going_on), @format.grid)
+    prove every index, column in @format.grid.columns {
+      never_overflows(
+        total_at(@totals, index) - @held_cents(index),
+        blocks + [block],
+        index,
+        column,
+      )
+    } by {
+      one_more_never_overflows(
+        total_at(@totals, index) - @held_cents(index),
+        blocks,
+        block,
+        index,
+        column,
+      )
+    }
+
+    blocks.push(block)
+  }
+
+  blocks
+}
+
+fn HeldRow.seam_above(self, depth: Size, going_on: Size) -> Seam {
+  if @kept < depth {
+    return if @kept == 0 { :outer_groups } else { :inner_groups }
+  }
+
+  if @is_second_in_group or going_on < depth { :lone_row } else { :rows }
+}
+
+fn subtotals(ended: [Group]) -> List<TotalLine> {
+  claim result == subtotals_of(ended)
+  claim result.size == ended.sum(group => group.labels.subtotal.size)
+
+  var lines = List<TotalLine>()
+  for group in reverse ended {
+    spec inner = lines
+    for at, text in group.labels.subtotal {
+      invariant lines == inner + subtotal_of(group)[..at]
+
+      is_last = at == group.labels.subtotal.size - 1
+      lines.push(TotalLine { text, totals: if is_last { group.totals } else { [] } })
+    }
+  }
+
+  lines
+}
