@@ -3,19 +3,19 @@
 part proofs/grouper
 
 import ./amounts {
-  Column, Money, add_amounts, adds_amounts, amount_at, amounts_fit, overflows, total_at, totals_fit,
-  zeros,
+  Money, add_amounts, adds_amounts, amount_at, amounts_fit, total_at, totals_fit, zeros,
 }
-import ./block { Block, Parts, Seam, TotalLine, pinned_lines }
+import ./block { Block, Parts, Seam, TotalLine }
 import ./contents {
   Entry, adds_row, are_blocks_for, are_grouped, are_labeled, are_totals_of, is_block_for,
-  last_notes, note_count, places_of, same_names, subtotal_of, subtotals_of,
+  last_notes, note_count, places_of, subtotal_of, subtotals_of,
 }
-import ./groups { Group, Groups, continued_headings, new_groups }
-import ./layout { Format, room_needed }
+import ./groups { Group, Groups, continued_headings }
+import ./layout { Format }
 import ./mentions { first_mentions_pin_less }
 import ./pager { all_fit_alone, cents_of, never_overflows, one_more_never_overflows }
-import ./row { BadRow, Row, WrappedRow, all_printable, all_utf8, wrap_row }
+import ./refusals { AcceptedRow, accept, fits_page, has_fault, lines_for_groups }
+import ./row { BadRow, Row, WrappedRow, all_printable }
 import ./showing { block_fits }
 import ./proofs/widths { block_is_narrow_enough }
 
@@ -84,64 +84,9 @@ pub spec fn Grouper.hands_on(self, blocks: [Block]) -> Bool {
   }
 }
 
-// Each line of the row fits on one page with all of its groups' labels and the gap after them, a
-// rule, the footnotes that it pins, and the first line of its last one.
-spec fn fits_page(row: WrappedRow, groups: [Group], room: Int) -> Bool {
-  labels = label_lines(groups)
-  every line in row.lines {
-    labels + min(labels, 1) + 3 + pinned_lines(line.notes) <= room
-  }
-}
-
-spec fn label_lines(groups: [Group]) -> Int {
-  groups.sum(group => {
-    max(group.labels.heading.size, group.labels.continued.size) + group.labels.subtotal.size
-  })
-}
-
 // Whether `fault` is true of `row`, as the next row of the report.
 pub spec fn Grouper.has_fault(self, row: Row, fault: BadRow) -> Bool {
-  match fault {
-    :wrong_group_count => row.groups.size != @format.levels.size
-    :not_utf8 => not (all_utf8(row.groups) and is_utf8(row.description) and all_utf8(row.footnotes))
-    :names_too_long => {
-      labels = range_list(0, row.groups.size).sum(depth => name_lines(@format, row.groups, depth))
-      labels + min(labels, 1) + 3 > @format.room
-    }
-    :wrong_amount_count => row.amounts.size != @format.grid.columns.size
-    :amount_too_wide(index) => is_first_too_wide(row.amounts, @format.grid.columns, index)
-    :total_too_large(index) => {
-      amounts_fit(row.amounts, @format.grid.columns)
-        and @would_overflow(row, index)
-        and every left in 0..index { not @would_overflow(row, left) }
-    }
-  }
-}
-
-spec fn is_first_too_wide(amounts: [Money?], columns: [Column], index: Int) -> Bool {
-  0 <= index < columns.size
-    and not columns[index].holds(amount_at(amounts, index))
-    and every left in 0..index { columns[left].holds(amount_at(amounts, left)) }
-}
-
-// In this column, the row would overflow the report's total, or that of a group that goes on.
-spec fn Grouper.would_overflow(self, row: Row, index: Int) -> Bool {
-  overflows(@totals, row.amounts, @format.grid.columns, index)
-    or any depth in 0..min(@groups.open.size, row.groups.size) {
-      same_names(@groups.open, row.groups, depth + 1)
-        and overflows(@groups.open[depth].totals, row.amounts, @format.grid.columns, index)
-    }
-}
-
-spec fn name_lines(format: Format, names: [[u8]], depth: Int) -> Int {
-  if 0 <= depth < min(names.size, format.levels.size)
-      and names[depth].utf8() is some(name)
-      and format.labels(depth, name) returns _ {
-    labels = format.labels(depth, name)
-    max(labels.heading.size, labels.continued.size) + labels.subtotal.size
-  } else {
-    0
-  }
+  has_fault(row, fault, @format, @groups.open, @totals)
 }
 
 // Holds `row`, and returns the blocks of the row before it.
@@ -167,25 +112,15 @@ pub fn Grouper.push(edit self, row: Row, format: Format) -> List<Block> fails Ba
   claim if succeeds { adds_row(old @entries, row, format, @entries) }
   claim if succeeds { identical(@blocks, old @blocks + result) }
 
-  if row.groups.size != format.levels.size { fail :wrong_group_count }
-  kept = @groups.kept_by(row.groups)
-  opened = new_groups(row.groups, kept, format)
-  label_count = @groups.open[..kept].sum(label_height) + opened.sum(label_height)
-  prove label_count == label_lines(@groups.open[..kept] + opened)
-  proof labels_are_of_names(@groups.open[..kept] + opened, row.groups, format)
-  spare_lines = format.room - room_needed(label_count)
-  if spare_lines < 0 { fail :names_too_long }
-
   above = @held?.row.notes() else []
-  wrapped = wrap_row(row, format, above, @note_count, spare_lines)
-  columns = format.grid.columns
-  check_amounts(row.amounts, columns)
-  check_totals(@totals, @groups.open[..kept], row.amounts, columns)
+  accepted = accept(row, format, @groups, @totals, above, @note_count)
+  AcceptedRow { wrapped, kept, opened } = take accepted
 
+  // Nothing has changed so far, and nothing from here on can refuse the row.
   blocks = @held_blocks(kept)
   @groups.move_on(kept, opened)
-  @groups.add(row.amounts, columns)
-  add_amounts(edit @totals, row.amounts, columns)
+  @groups.add(row.amounts, format.grid.columns)
+  add_amounts(edit @totals, row.amounts, format.grid.columns)
   @note_count += wrapped.new_note_count(@note_count)
   is_second_in_group = kept == @groups.open.size and @held is some(before) and before.kept < kept
   spec entry = Entry { row: wrapped, groups: @groups.open, kept }
@@ -207,61 +142,6 @@ pub fn Grouper.finish(take self) -> List<Block> {
 
   @held_blocks(0)
 }
-
-fn check_amounts(amounts: [Money?], columns: [Column]) fails BadRow {
-  claim succeeds == amounts_fit(amounts, columns)
-  claim if fails BadRow(fault) {
-    if amounts.size == columns.size {
-      fault is :amount_too_wide(index) and is_first_too_wide(amounts, columns, index)
-    } else {
-      fault is :wrong_amount_count
-    }
-  }
-
-  if amounts.size != columns.size { fail :wrong_amount_count }
-  for index, column in columns {
-    if amounts[index] is some(amount) and not column.has_room_for(amount) {
-      fail :amount_too_wide(index)
-    }
-  }
-}
-
-// A group that the row begins needs no check, since its totals will be the row's own amounts.
-fn check_totals(totals: [Money], going_on: [Group], amounts: [Money?], columns: [Column])
-    fails BadRow {
-  proved require totals_fit(totals, columns) and amounts.size == columns.size
-  proved require every group in going_on { totals_fit(group.totals, columns) }
-  claim if succeeds {
-    every index in 0..columns.size { not any_overflows(totals, going_on, amounts, columns, index) }
-  }
-
-  claim if fails BadRow(fault) {
-    fault is :total_too_large(index)
-      and any_overflows(totals, going_on, amounts, columns, index)
-      and every left in 0..index { not any_overflows(totals, going_on, amounts, columns, left) }
-  }
-
-  for index, column in columns {
-    if not column.is_totalled { continue }
-    amount = amounts[index] else continue
-    has_room = column.has_room_for_sum(totals[index], amount)
-      and going_on.all(group => column.has_room_for_sum(group.totals[index], amount))
-    if not has_room { fail :total_too_large(index) }
-  }
-}
-
-spec fn any_overflows(
-  totals: [Money],
-  groups: [Group],
-  amounts: [Money?],
-  columns: [Column],
-  index: Int,
-) -> Bool {
-  overflows(totals, amounts, columns, index)
-    or any group in groups { overflows(group.totals, amounts, columns, index) }
-}
-
-fn label_height(group: Group) -> Int { group.labels.height() }
 
 // Returns a block for each line of the held row, after which only the first `going_on` groups go
 // on.
@@ -305,7 +185,7 @@ fn Grouper.held_blocks(self, going_on: Size) -> List<Block> {
 
     proof labels_fit(@groups.open, if at == 0 { held.kept } else { @groups.open.size }, going_on)
     prove parts.repeated.size + parts.headings.size + parts.subtotals.size
-      <= label_lines(@groups.open)
+      <= lines_for_groups(@groups.open)
     block = Block(parts)
     proof first_mentions_pin_less([], block.notes)
     prove is_block_for(block, entry.place(at, going_on))

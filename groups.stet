@@ -38,15 +38,7 @@ pub fn new_groups(names: [[u8]], kept: Size, format: Format) -> List<Group> fail
   require names.size == format.levels.size
   proved require kept <= names.size
   claim if all_utf8(names[kept..]) { succeeds } else { fails :not_utf8 }
-  claim if succeeds {
-    result.size == names.size - kept and every at, group in result {
-      group.name.bytes == names[kept + at]
-        and are_zero(group.totals)
-        and totals_fit(group.totals, format.grid.columns)
-        and is_labeled(group, kept + at, format)
-        and group.labels.fit(format.grid)
-    }
-  }
+  claim if succeeds { are_new_groups(result, names, kept, format) }
 
   var opened = List<Group>()
   for depth in kept..names.size {
@@ -59,6 +51,16 @@ pub fn new_groups(names: [[u8]], kept: Size, format: Format) -> List<Group> fail
   }
 
   opened
+}
+
+pub spec fn are_new_groups(opened: [Group], names: [[u8]], kept: Size, format: Format) -> Bool {
+  opened.size == names.size - kept and every at, group in opened {
+    group.name.bytes == names[kept + at]
+      and are_zero(group.totals)
+      and totals_fit(group.totals, format.grid.columns)
+      and is_labeled(group, kept + at, format)
+      and group.labels.fit(format.grid)
+  }
 }
 
 // Ends all but the first `kept` groups, and begins `opened` in their place.
