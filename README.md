@@ -239,7 +239,7 @@ pass these checks.
 | paginator.stet | The three calls that C makes |
 | amounts.stet, grid.stet | Write and add up amounts, and line them up in their columns |
 | layout.stet, wrap.stet, cutting.stet, measure.stet | Divide the paper into columns, and measure and wrap text to them |
-| row.stet, groups.stet, refusals.stet, grouper.stet | Turn rows into blocks, with headings, subtotals and footnotes |
+| row.stet, groups.stet, refusals.stet, held.stet, grouper.stet | Turn rows into blocks, with headings, subtotals and footnotes |
 | block.stet, sheet.stet | What can't be split, and what's on one page. Their types keep the rules |
 | mentions.stet | Picks out the footnotes that a page doesn't have yet |
 | fill.stet, breaks.stet, pager.stet | Choose where each page ends, and hold blocks until then |

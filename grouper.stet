@@ -5,23 +5,21 @@ part proofs/grouper
 import ./amounts {
   Money, add_amounts, adds_amounts, amount_at, amounts_fit, total_at, totals_fit, zeros,
 }
-import ./block { Block, Parts, Seam, TotalLine }
+import ./block { Block }
+import ./breaks { can_start }
 import ./contents {
-  Entry, adds_row, are_blocks_for, are_grouped, are_labeled, are_totals_of, is_block_for,
-  last_notes, note_count, places_of, subtotal_of, subtotals_of,
+  Entry, Place, adds_row, are_blocks_for, are_grouped, are_labeled, are_totals_of, is_block_for,
+  last_notes, note_count, places_of, subtotals_of,
 }
-import ./groups { Group, Groups, continued_headings }
+import ./groups { Group, Groups }
+import ./held { HeldRow }
 import ./layout { Format }
 import ./mentions { first_mentions_pin_less }
-import ./pager { all_fit_alone, cents_of, never_overflows, one_more_never_overflows }
+import ./pager { all_fit_alone, cents_of, never_overflows }
 import ./refusals { AcceptedRow, accept, fits_page, has_fault, lines_for_groups }
-import ./row { BadRow, Row, WrappedRow, all_printable }
+import ./row { BadRow, Row, all_printable }
 import ./showing { block_fits }
 import ./proofs/widths { block_is_narrow_enough }
-
-// A row waits for the next one, which shows whether subtotals go below it. It's in the first
-// `kept` of its groups with the row before, and begins the others.
-type HeldRow { row: WrappedRow, kept: Size, is_second_in_group: Bool }
 
 pub type Grouper {
   pub readonly format: ProofOnly<Format>,
@@ -41,7 +39,7 @@ pub type Grouper {
     none => @held is none and @blocks.size == 0
     some(last) => {
       @held is some(held)
-        and last == Entry { row: held.row, groups: @groups.open, kept: held.kept }
+        and last == held.entry(@groups.open)
         and are_blocks_for(@blocks, places_of(@entries[..@entries.size - 1], last.kept))
     }
   }
@@ -143,8 +141,7 @@ pub fn Grouper.finish(take self) -> List<Block> {
   @held_blocks(0)
 }
 
-// Returns a block for each line of the held row, after which only the first `going_on` groups go
-// on.
+// Returns the blocks of the held row, after which only the first `going_on` groups go on.
 fn Grouper.held_blocks(self, going_on: Size) -> List<Block> {
   require going_on <= @groups.open.size
   claim @hands_on(result)
@@ -156,85 +153,14 @@ fn Grouper.held_blocks(self, going_on: Size) -> List<Block> {
   )
 
   held = @held else return []
-  spec entry = @entries[@entries.size - 1]
-  var blocks = List<Block>()
-  for at, line in held.row.lines {
-    invariant every index in 0..@format.grid.columns.size {
-      cents_of(blocks, index) == if at == held.row.lines.size { @held_cents(index) } else { 0 }
-    }
-
-    invariant every index, column in @format.grid.columns {
-      never_overflows(total_at(@totals, index) - @held_cents(index), blocks, index, column)
-    }
-
-    invariant all_fit_alone(blocks, @format.room)
-    invariant every block in blocks { block_fits(block, @format.grid) }
-    invariant are_blocks_for(blocks, entry.places(going_on)[..at])
-
-    seam: Seam = if at == 0 { held.seam_above(@groups.open.size, going_on) } else { :inside_row }
-    var parts = Parts { seam, repeated: @groups.repeated, text: line.text, notes: line.notes }
-    if at == 0 and held.kept < @groups.open.size {
-      parts.repeated = continued_headings(@groups.open[..held.kept])
-      parts.headings = @groups.open[held.kept..].flat_map(group => group.labels.heading)
-    }
-
-    if at == held.row.lines.size - 1 {
-      parts.amounts = held.row.amounts
-      parts.subtotals = subtotals(@groups.open[going_on..])
-    }
-
-    proof labels_fit(@groups.open, if at == 0 { held.kept } else { @groups.open.size }, going_on)
-    prove parts.repeated.size + parts.headings.size + parts.subtotals.size
-      <= lines_for_groups(@groups.open)
-    block = Block(parts)
-    proof first_mentions_pin_less([], block.notes)
-    prove is_block_for(block, entry.place(at, going_on))
-    proof block_is_narrow_enough(block, entry.place(at, going_on), @format.grid)
-    prove every index, column in @format.grid.columns {
-      never_overflows(
-        total_at(@totals, index) - @held_cents(index),
-        blocks + [block],
-        index,
-        column,
-      )
-    } by {
-      one_more_never_overflows(
-        total_at(@totals, index) - @held_cents(index),
-        blocks,
-        block,
-        index,
-        column,
-      )
-    }
-
-    blocks.push(block)
+  blocks = held.blocks(@groups, going_on)
+  spec places = held.entry(@groups.open).places(going_on)
+  prove every at, block in blocks {
+    can_start(0, [], block, @format.room) and block_fits(block, @format.grid)
+  } by {
+    block_is_short_enough(block, places[at], @format.room)
+    block_is_narrow_enough(block, places[at], @format.grid)
   }
 
   blocks
-}
-
-fn HeldRow.seam_above(self, depth: Size, going_on: Size) -> Seam {
-  if @kept < depth {
-    return if @kept == 0 { :outer_groups } else { :inner_groups }
-  }
-
-  if @is_second_in_group or going_on < depth { :lone_row } else { :rows }
-}
-
-fn subtotals(ended: [Group]) -> List<TotalLine> {
-  claim result == subtotals_of(ended)
-  claim result.size == ended.sum(group => group.labels.subtotal.size)
-
-  var lines = List<TotalLine>()
-  for group in reverse ended {
-    spec inner = lines
-    for at, text in group.labels.subtotal {
-      invariant lines == inner + subtotal_of(group)[..at]
-
-      is_last = at == group.labels.subtotal.size - 1
-      lines.push(TotalLine { text, totals: if is_last { group.totals } else { [] } })
-    }
-  }
-
-  lines
 }

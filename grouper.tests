@@ -1,4 +1,4 @@
-import ./block { Line, RowLine }
+import ./block { Line, RowLine, TotalLine }
 import ./layout { plain_layout }
 import ./row { row }
 
