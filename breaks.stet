@@ -72,7 +72,8 @@ fn price(fill: Fill, blocks: [Block], count: Size, room: Size) -> Int? {
   // A page that has the end of a footnote may end above its first block, but an empty one may not.
   if fill.height() == 0 { return none }
   if fill.height() > room {
-    can_run_on = fill.ends_at_last_mark and fill.least_height() <= room
+    // The page's last footnote would run on, which it may only do from a line that has its mark.
+    can_run_on = fill.least_height() <= room and fill.last_note_is_in(blocks[count - 1])
     return if can_run_on { split_cost } else { none }
   }
 

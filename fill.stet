@@ -16,18 +16,12 @@ pub type Fill {
   may_run_on: Size = 0,
   mentions: Mentions = Mentions(),
   last_note: Int? = none,
-  // The last block has the last footnote's mark, so that could run on if the page ended here.
-  pub readonly ends_at_last_mark: Bool = false,
 }
   claim @body == body_after(@blocks) and @body >= @blocks.size
   claim @notes == @left_over + starting_lines(foot_of(@blocks))
   claim @notes + @may_run_on == notes_after(@left_over, @blocks)
   claim @mentions.notes == notes_of(@blocks)
   claim @last_note == foot_of(@blocks).last()?.number
-  claim @ends_at_last_mark
-    == (@last_note is some(number)
-      and @blocks.last() is some(last)
-      and numbers_of(last.notes).has(number))
 
 pub fn Fill.new(left_over: Size) -> Fill {
   Fill { left_over: proof_only(left_over), notes: left_over }
@@ -58,6 +52,14 @@ pub fn Fill.height(self) -> Int {
   @least_height() + @may_run_on
 }
 
+// Whether `block` has the mark of the page's last footnote.
+pub fn Fill.last_note_is_in(self, block: Block) -> Bool {
+  claim result
+    == (foot_of(@blocks).last() is some(last) and numbers_of(block.notes).has(last.number))
+
+  block.notes.any(note => note.number == @last_note)
+}
+
 // Adds `block`, and the footnotes that it's the first on the page to mention.
 pub fn Fill.add(edit self, block: Block) {
   claim @left_over == old @left_over and identical(@blocks, old @blocks + [block])
@@ -74,7 +76,6 @@ pub fn Fill.add(edit self, block: Block) {
     @last_note = last.number
   }
 
-  @ends_at_last_mark = block.notes.any(note => note.number == @last_note)
   @blocks = proof_only(@blocks + [block])
   proof foot_grows(@blocks, @blocks.size - 1)
 }

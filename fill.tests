@@ -14,12 +14,8 @@ test "only the first block's headings are repeated" {
   expect Fill.of(0, List.filled(4, line([]))).height() == 5
 }
 
-test "a footnote may run on only while the last block has its mark" {
+test "a page's last footnote is the last to start, and not the last to be mentioned" {
   (first, last) = (footnote(1, ["a"]), footnote(2, ["b", "c"]))
-  var fill = Fill.of(0, [line([first, last])])
-  expect fill.ends_at_last_mark
-  fill.add(line([first]))
-  expect not fill.ends_at_last_mark
-  fill.add(line([last]))
-  expect fill.ends_at_last_mark
+  fill = Fill.of(0, [line([first, last]), line([first])])
+  expect fill.last_note_is_in(line([last])) and not fill.last_note_is_in(line([first]))
 }
