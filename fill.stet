@@ -31,12 +31,7 @@ pub fn Fill.of(left_over: Size, blocks: [Block]) -> Fill {
   claim result.left_over == left_over and identical(result.blocks, blocks)
 
   var fill = Fill(left_over)
-  for at, block in blocks {
-    invariant fill.left_over == left_over and identical(fill.blocks, blocks[..at])
-
-    fill.add(block)
-  }
-
+  for block in blocks { fill.add(block) }
   fill
 }
 

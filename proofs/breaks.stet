@@ -10,7 +10,6 @@ proof fn stays_too_full(left_over: Int, blocks: [Block], room: Int, at: Int, lat
 
   if later > at {
     stays_too_full(left_over, blocks, room, at, later - 1)
-    foot_grows(blocks, later - 1)
     more_notes_pin_more(foot_of(blocks[..later]), notes_added(blocks[..later], blocks[later]))
   }
 }
@@ -21,9 +20,6 @@ proof fn cannot_end_below(left_over: Int, blocks: [Block], room: Int, at: Int) {
   require not can_start(left_over, blocks[..at], blocks[at], room)
   claim not can_end(left_over, blocks, room, at + 1)
   claim height_after(left_over, blocks[..at + 1]) > room
-
-  foot_grows(blocks, at)
-  more_notes_pin_more([], foot_of(blocks[..at + 1]))
 }
 
 // Nor can it end below any later one, or take all of the blocks.
@@ -38,5 +34,4 @@ proof fn no_later_end(left_over: Int, blocks: [Block], room: Int, at: Int) {
   claim height_after(left_over, blocks) > room
 
   stays_too_full(left_over, blocks, room, at, blocks.size - 1)
-  cannot_end_below(left_over, blocks, room, blocks.size - 1)
 }
