@@ -44,9 +44,6 @@
 - README.md gives the other two reasons, which are an amount or a running total that doesn't fit its
   column. The running totals are the report's and those of the row's groups, and each has to fit in 64
   bits too. A total is only at fault if all of the row's amounts fit.
-- If no columns are set, the small caller refuses an empty amount.
-- If a line has several faults, the small caller names a stray carriage return first, and then a missing
-  line feed. So input that's cut between a carriage return and its line feed is refused for the former.
 
 ### Footnotes
 - Footnotes are numbered through the whole report. A row shares them with the last row that was
@@ -80,3 +77,8 @@
 - A word that's too long for a line is cut. If that would divide a figure, the figure starts the next
   line instead, unless it's wider than its text wraps to. A figure is a longest run of the digits 0 to
   9, with any single commas or points between digits, and one "-" if that comes just before it.
+
+### The small caller
+- If no columns are set, it refuses an empty amount.
+- If a line has several faults, it names a stray carriage return first, and then a missing line feed. So
+  input that's cut between a carriage return and its line feed is refused for the former.

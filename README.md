@@ -1,47 +1,90 @@
 # paginator
 
-A library for C that breaks an endless stream of grouped rows into printed pages. Push sorted rows one
-at a time, and it returns finished pages of text, with subtotals, repeated headings, totals that are
-carried forward, and footnotes. A row can have several amounts, side by side. The library holds
-about a page of rows, however long the report is.
+This is a library that C programs call to print long listings, such as an insurer's exposure by country,
+sector and buyer. You push sorted rows one at a time, and it returns finished pages of text. It adds
+subtotals, repeats the headings of groups that continue, carries totals from page to page, and makes
+room for footnotes. It holds about a page of rows, however long the report is.
 
-    Exposure by country, sector and buyer                             Page 2
-    Transaction                                               Exposure (EUR)
-    ------------------------------------------------------------------------
-    Brought forward ......................................... 100,570,400.20
-    Country: Brazil (continued)
-      Sector: Power (continued)
-        Buyer: Eólica do Nordeste Ltda (continued)
-          Grid connection                                       9,123,456.78
-          Blade transport                                         480,000.00
-          Maintenance contract                                  1,337,000.50
-          Performance bond                                      2,100,000.00
-        Buyer total: Eólica do Nordeste Ltda ................. 93,890,457.28
-      Sector total: Power .................................... 93,890,457.28
-    Country total: Brazil ................................... 113,610,857.48
+## Print a listing
+The library comes with a small caller, hosts/c/listing.c, which reads rows from standard input where
+your program would run its query. Build both from this folder:
 
-    Country: Côte d'Ivoire
-      Sector: Ports
-        Buyer: Terminal d'Abidjan Sud
-          Four container cranes [2] [3]                        27,600,000.00
-    Carried forward ......................................... 141,210,857.48
-    --------
-    [2] Guaranteed by the Ministry of Finance.
-    [3] Rescheduled in March. The first repayment now falls due 24 months
-        after the last crane is accepted.
-
-## Build it, and run the demo
     stet release paginator.stet --lib c -o out
     cc -O2 -Iout hosts/c/listing.c out/libpaginator.a -pthread -o out/listing
-    out/listing 72 24 < hosts/c/sample.tsv
 
-hosts/c/listing.c is a small batch job that reads tab-separated rows where yours would run its query.
-It prints about 400,000 rows a second. Each line has a country, a sector, a buyer, a description, an
-amount in cents, and any footnotes.
+Each line of input has a country, a sector, a buyer, a description, an amount in cents and any
+footnotes, with tabs between them. This prints four rows on paper that's 68 wide and 16 tall:
 
+    {
+      printf 'Chile\tPower\tAcme\tPumps\t125050\tUnder review.\n'
+      printf 'Chile\tPower\tAcme\tPipes\t40000\tUnder review.\n'
+      printf 'Chile\tPower\tAcme\tCranes\t9900000\n'
+      printf 'Chile\tPower\tAcme\tLess: share reinsured\t-2500000\n'
+    } | out/listing 68 16
+
+It gives two pages, with a form feed between them:
+
+    Exposure by country, sector and buyer                         Page 1
+    Transaction                                           Exposure (EUR)
+    --------------------------------------------------------------------
+
+    Country: Chile
+      Sector: Power
+        Buyer: Acme
+          Pumps [1]                                             1,250.50
+          Pipes [1]                                               400.00
+    Carried forward ........................................... 1,650.50
+
+
+
+
+    --------
+    [1] Under review.
+    Exposure by country, sector and buyer                         Page 2
+    Transaction                                           Exposure (EUR)
+    --------------------------------------------------------------------
+    Brought forward ........................................... 1,650.50
+    Country: Chile (continued)
+      Sector: Power (continued)
+        Buyer: Acme (continued)
+          Cranes                                               99,000.00
+          Less: share reinsured                               -25,000.00
+        Buyer total: Acme .................................... 75,650.50
+      Sector total: Power .................................... 75,650.50
+    Country total: Chile ..................................... 75,650.50
+
+    Report total ............................................. 75,650.50
+
+For a longer listing, run `out/listing 72 24 < hosts/c/sample.tsv`. The small caller prints about
+400,000 rows a second.
+
+### Several amounts
+To print amounts side by side, set the columns from left to right, each with its width and title. A line
+then has a field for each column in place of its one amount, and an empty field means none.
+
+    printf 'Peru\tPorts\tCallao SA\tCranes\t200000000\t\t9500\n' \
+      | out/listing 72 15 --totalled 12 Limit --totalled 10 Overdue --not-totalled 7 "Cover %"
+
+That prints:
+
+    Exposure by country, sector and buyer                             Page 1
+    Transaction                                   Limit     Overdue  Cover %
+    ------------------------------------------------------------------------
+
+    Country: Peru
+      Sector: Ports
+        Buyer: Callao SA
+          Cranes                           2,000,000.00           -    95.00
+        Buyer total: Callao SA ........... 2,000,000.00        0.00
+      Sector total: Ports ................ 2,000,000.00        0.00
+    Country total: Peru .................. 2,000,000.00        0.00
+
+    Report total ......................... 2,000,000.00        0.00
+
+### Bad input
 Every line, including the last, must end with a line feed, or with a carriage return and a line feed. It
-can't have a carriage return anywhere else. At a row that it can't print, the job names the row on
-standard error, prints no report total, and exits with 1. Empty input is a report with no rows. One
+can't have a carriage return anywhere else. At a row that it can't print, the small caller names the row
+on standard error, prints no report total, and exits with 1. Empty input is a report with no rows. One
 byte order mark is skipped at the very start of the input, and anywhere else it's text.
 
 Two kinds of damage can't be seen in the input, and may give a wrong total with an exit status of 0:
@@ -49,37 +92,9 @@ Two kinds of damage can't be seen in the input, and may give a wrong total with 
 - **A tab inside a field** shifts the later fields, so part of a description can be taken for the amount,
   and the amount for a footnote.
 
-For several amounts, set the columns from left to right, each with its width and title. A line then has
-a field for each in place of its one amount, and an empty field means none.
-
-    out/listing 80 20 --totalled 12 Limit --totalled 12 Drawn --totalled 10 Overdue \
-      --not-totalled 6 "Cover %" < hosts/c/columns.tsv
-
-The first page is:
-
-    Exposure by country, sector and buyer                                     Page 1
-    Transaction                              Limit         Drawn     Overdue   Cover
-                                                                                   %
-    --------------------------------------------------------------------------------
-
-    Country: Brazil
-      Sector: Mining
-        Buyer: Serra Azul SA
-          Conveyor systems            2,000,000.00  1,825,000.00           -   95.00
-          Two ore crushers with
-            spare parts [1]             750,000.00    640,050.25   12,500.00   90.00
-          Less: share reinsured        -550,000.00   -493,010.05           -       -
-        Buyer total: Serra Azul SA .. 2,200,000.00  1,972,040.20   12,500.00
-      Sector total: Mining .......... 2,200,000.00  1,972,040.20   12,500.00
-    Country total: Brazil ........... 2,200,000.00  1,972,040.20   12,500.00
-
-    Carried forward ................. 2,200,000.00  1,972,040.20   12,500.00
-
-    --------
-    [1] Cover is suspended for new drawings.
-
 ## Call it from C
-out/paginator.h describes each type, and each reason for a refusal. Amounts are in cents.
+The build writes out/paginator.h, which describes each type and each reason for a refusal. Amounts are in
+cents. This program prints a report of one row:
 
 ```c
 #include <stdio.h>
@@ -127,24 +142,12 @@ int main(void) {
 }
 ```
 
-Use a report from one thread at a time. Running out of memory aborts the process, and so does a failed
-check inside the library. NOTES.md has the smaller rules, such as how a break is chosen.
+NOTES.md has the smaller rules, such as how a break is chosen.
 
 ## Shared footnotes
 When a row has a footnote with the same text as one on the row before, it gets that footnote's mark, and
 the page has the text once. That lasts for as long as each next row has the text, even into another
-group. There's nothing to switch on.
-
-      Pumps [1]                                   1.00
-      Pipes [1]                                   1.00
-      Cranes [1] [2]                              1.00
-    ...
-    --------
-    [1] Under review.
-    [2] Paid.
-
-If the rows go on to another page, that page has the footnote too, under the same number. So a footnote
-still starts on every page that mentions it, even below its own end from the page before.
+group. If the rows go on to another page, that page has the footnote too, under the same number.
 
 Rows that share a long footnote can fill the page above its first line, and the rest of it runs on to
 the next. But that costs more than an ordinary break between rows, so **a footnote that just fits under
@@ -158,91 +161,78 @@ one row can still be printed for each row.**
 - **Sort the rows.** Rows that are out of order are accepted, and a group that comes back gets a second
   heading and a second subtotal.
 - **Names are compared byte for byte.** "Acme" and "Acme " are two groups that print alike, each with
-  part of the total, even if your database sorts them as equal. So are footnotes: "Late." and "Late. "
-  aren't shared.
+  part of the total, even if your database sorts them as equal. Footnotes are compared in the same way,
+  so "Late." and "Late. " aren't shared.
 - **Text that looks like a mark or a heading is printed as it's given.** "see [1]" in a description
   seems to mention a footnote, and a line feed in a name can start what looks like a heading.
 - **Memory grows with the size of a single row,** including its footnotes, and the library sets no
-  limit on that. One unbroken word can take some 60 times its size.
+  limit on that. On the smallest paper, one unbroken word can take 30 times its size or more.
+- **A held page's memory grows too,** with the paper's size, its columns and its footnotes. A footnote is
+  held as it was given, including any spaces that aren't printed.
+- **Leave enough stack.** Calls need what `paginator_stet_stack` in paginator.h asks for, on top of your
+  program's own. On a thread with 74 KB, one word that has to be cut aborts the process, though a short
+  row works on 16 KB.
+- **Running out of memory aborts the process,** and so does a failed check inside the library.
+- **Use a report from one thread at a time.**
 
-## What's proved
-These hold for any layout and any rows. All but the last three are about the text that `push` and
-`finish` return.
-- **Totals,** in each totalled column by itself. What a page prints as carried forward, the next prints
-  as brought forward, and it's what the page brought plus the amounts of its rows. A page's
-  `brought_forward` and `carried_forward` fields have the same totals, and 0 for any other column. The
-  report's total is that of all the accepted rows, and is printed once, on the page with the last row.
-  Each subtotal is the total of its group, which is a run of rows with the same names.
-- **Size.** A page has exactly as many lines as the layout's height, and none is wider than its width.
-- **Figures in the columns.** Each is printed whole, with at least two spaces or the dots before it, and
-  ends at the right edge of its own column. A row has "-" where it has no amount. A line of totals has a
-  figure in each totalled column and nothing in the others, has dots only before the first, and ends at
-  the last.
-- **Rows.** Each line of each accepted row is printed once and in order, under the headings of its own
-  groups on that page. The amounts are on the row's last line, which may have only marks beside them,
-  and may be on a later page than the description.
-- **Headings and subtotals.** No page ends with a heading: a line of a row always follows. A subtotal is
-  on the same page as the last line of its group's last row.
-- **Footnotes.** A footnote starts once on each page that has its mark, and on no other. They start in
-  the order that the page first mentions them, and each is printed in full, however far it runs on. So
-  a page may have the end of a shared footnote from the page before, and then start it again.
-- **Marks.** A row has one mark for each different footnote that it gave, apart from blank ones. If the
-  last accepted row had a footnote with the same bytes, the mark is that one's, and otherwise it's the
-  next number. A row's marks rise, and a number stands for the same text throughout the report.
-- **Refusals.** A row is refused if one of the reasons in NOTES.md is true of it, and only then. The
-  reason that's given is true, and a column that it names is the leftmost with that fault. A refused
-  row changes nothing. Each line of an accepted row fits on an empty page with its headings, subtotals
-  and the start of its footnotes.
+## What's proved, and what's only tested
+These are proved for any layout and any rows, of text that has been wrapped into lines. proved.stet
+states the main ones as a reader would check them.
+- **Totals.** What one page carries forward, the next brings forward. That total, each subtotal and the
+  report's total are the sums of their own rows, in each totalled column.
+- **Size.** A page has exactly as many lines as the paper, and none is too wide. Each amount and total
+  is whole, and ends at the right edge of its column.
+- **Rows.** Each line of an accepted row is printed once and in order, under its own groups' headings.
+  No page ends with a heading, and a subtotal is on the page where its group's last row ends.
+- **Footnotes.** Each mark leads to the text that its row gave. That footnote starts once on each page
+  that has the mark, and is printed in full.
+- **Refusals.** A row is refused exactly when one of the reasons in NOTES.md is true of it. The reason
+  that's given is true, and a refused row changes nothing.
 - **Breaks.** Among the lines that are being held, a page ends at the cheapest break that fits, by the
-  costs in NOTES.md, and at the latest if there's a tie. A break fits if the page's footnotes are whole,
-  or if just the last runs on, its first line fits, and the last line of a row there has its mark. A page
-  that has the end of a footnote may have no rows.
+  costs in NOTES.md.
 - **Memory and time.** Between calls, a report holds its newest row, and at most a page and one line of
-  earlier rows. Their footnotes are held too, and there's no limit on those. `push` and `finish` never
-  loop forever, but how long they take isn't proved.
+  earlier rows, along with their footnotes. `push` and `finish` never loop forever.
 
-proved.stet states the main rules as a reader would check them. contents.stet says what a whole report
-has to hold, and showing.stet what it means for a page's text to show that.
+These are only tested:
+- **Wrapping** keeps every word in order, leaves no line blank or with a control character, and doesn't
+  divide a figure that fits a line. It also gives headings and subtotals their wording, and decides which
+  footnotes are blank and which names are too long.
+- **Width,** which the proofs take as the sum of a line's words and spaces, agrees with the `unicode`
+  library's width for the whole line.
+- **Breaks** are each priced as the right kind, enough rows are held to see the best one, and each mark
+  goes on the right line. model.tests compares random reports with a slow paginator.
+- **Layouts** are refused for the right reasons, and each column's title is above it.
+- **Calls from C** leak nothing, and print a million rows in under 100 KB.
+- **The small caller** reads its input as described above. test/hosts.sh cuts its samples at every byte.
 
-**Where the proofs stop,** and what's only tested:
-- **Wrapping.** The rules above are about titles, names, descriptions and footnotes once they've been
-  wrapped into lines. It's proved that those lines fit, and the rest is only tested (wrap.tests,
-  layout.tests and reading.tests): that they have every word in order, that none is blank or has a
-  control character, that a figure in text is never divided if it would fit on a line by itself, and that
-  each heading and subtotal has the right wording and at least one line.
-  Wrapping also decides which footnotes are left out as blank, and which names are too long for a page.
-- **Width** is proved as the sum of a line's words and spaces. A word in ASCII takes a column for each
-  byte, and any other what the `unicode` library says. That the sum is the library's width for the
-  whole line is only tested (measure.tests). A figure's place is measured in the same way.
-- **Breaks.** The rule is proved of `Pager.next_sheet`, which makes every page. Three things are only
-  tested: what kind of break each one is (between groups, between rows and so on), that enough rows are
-  held to see the best one, and which line a footnote's mark goes on. model.tests compares random
-  reports with a slow paginator that has all of the rows in hand.
-- **Reports that share nothing.** That sharing changes none of their bytes is only tested, on the
-  samples and on 5,000 rows (test/hosts.sh).
-- **Layouts.** Which layouts are refused, the size that a refusal asks for, and that each column's
-  title is above it, are only tested.
-- **Calls from C.** That nothing leaks is only tested. test/hosts.sh runs the demo, a million rows in
-  under 100 KB, one row of two million words, two that share 200,000 footnotes, and as many columns as
-  the widest paper takes.
-- **The small caller** is in C, so it's only tested. test/hosts.sh cuts its samples at every byte, puts a
-  carriage return at every byte of one, and tries a byte order mark before good lines and bad.
+Some things are checked as the library runs, and the proofs are about calls that pass those checks. No
+count may overflow 64 bits, indexes and widths have to be in range, and what can't be cut has to fit a
+line.
 
-**Checked at run time,** where a failure aborts the process: that no count of lines, pages or footnotes
-overflows 64 bits; that indexes and widths are in range, as when a long word is cut; and that no single
-character is wider than a line, which a test tries for every character. The proofs are about calls that
-pass these checks.
+To check a change, run `stet prove --thorough`, and then `stet test --thorough --scripts`.
 
 ## Where things are
+These files make the pages, in about the order that a row meets them. The tests of x.stet are in x.tests.
+
 | File | What it does |
 |-|-|
-| paginator.stet | The three calls that C makes |
+| paginator.stet | Has the three calls that C makes |
+| layout.stet | Checks the layout, and words the titles and the groups' labels |
+| grouper.stet | Takes each row through the three steps below |
+| refusals.stet, row.stet | Decide whether a row is accepted, and wrap it and number its footnotes |
+| groups.stet | Finds where groups begin and end, and keeps their totals |
+| held.stet, block.stet | Turn a row into blocks, which no page break can split |
+| pager.stet, breaks.stet | Hold blocks until a page is full, and choose where it ends |
+| fill.stet, mentions.stet | Count how full a page would be, and which footnotes it has |
+| sheet.stet, page.stet | Put blocks on a page, and write it as text |
+
+These support them:
+
+| File | What it does |
+|-|-|
 | amounts.stet, grid.stet | Write and add up amounts, and line them up in their columns |
-| layout.stet, wrap.stet, cutting.stet, measure.stet | Divide the paper into columns, and measure and wrap text to them |
-| row.stet, groups.stet, refusals.stet, held.stet, grouper.stet | Turn rows into blocks, with headings, subtotals and footnotes |
-| block.stet, sheet.stet | What can't be split, and what's on one page. Their types keep the rules |
-| mentions.stet | Picks out the footnotes that a page doesn't have yet |
-| fill.stet, breaks.stet, pager.stet | Choose where each page ends, and hold blocks until then |
-| page.stet | Writes a page as text |
+| measure.stet, wrap.stet, cutting.stet | Measure text, wrap it, and cut words that are too long |
 | contents.stet, showing.stet, proved.stet | Say what a report has to be. Only proofs use them |
-| proofs/ | Lemmas, and the proofs that took a long search |
+| proofs/ | Has lemmas, and the proofs that took a long search |
+| deals.tests, reading.tests, model.tests | Make random reports, read them back, and check their breaks |
+| hosts/c/, test/hosts.sh | Have the small caller, its samples, and the tests that call from C |
