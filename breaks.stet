@@ -4,7 +4,7 @@ part proofs/breaks
 
 import ./block { Block, Seam, numbers_of }
 import ./fill { Fill, height_after, height_to_start, more_notes_pin_more }
-import ./mentions { foot_grows, foot_of, notes_added }
+import ./mentions { foot_of, notes_added }
 
 // A break costs the lines that it leaves blank, and these many more for what it separates. So a
 // page gives up a line or two to end with a group, and more to keep a row or a footnote whole.

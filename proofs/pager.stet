@@ -7,7 +7,7 @@ proof fn rest_never_overflows(cents: Int, blocks: [Block], done: Int, index: Int
   claim never_overflows(cents + cents_of(blocks[..done], index), blocks[done..], index, column)
 }
 
-pub proof fn one_more_never_overflows(
+proof fn one_more_never_overflows(
   cents: Int,
   blocks: [Block],
   next: Block,
